@@ -1,0 +1,37 @@
+// The rules that a chain of singers has to keep. A chain has a singer for each note, or none for a
+// gap. hocket.stet is proved against what's written here.
+import ./singers { Singer }
+import ./tune { Note }
+
+// Those who have a cottage, and each pair of them in which the first is heard by the second.
+pub data Choir { members: List<Singer>, in_earshot: List<(Singer, Singer)> }
+
+pub spec fn keeps_rules(choir: Choir, notes: [Note], chain: [Singer?]) -> Bool {
+  chain.size == notes.size and every at in 0..chain.size { keeps_rules_at(choir, notes, chain, at) }
+}
+
+// The note is a gap, or else its singer lives here, knows it, didn't sing the note before, and is
+// within earshot of whoever had the tune. A gap gives that person time to breathe and go on, but it
+// never lets the tune jump to someone who couldn't hear it.
+pub spec fn keeps_rules_at(choir: Choir, notes: [Note], chain: [Singer?], at: Int) -> Bool {
+  require 0 <= at < chain.size and at < notes.size
+
+  singer = chain[at] else return true
+  choir.members.has(singer)
+    and singer.knows(notes[at])
+    and (at == 0 or chain[at - 1] != singer)
+    and match last_singer(chain, at) {
+      some(giver) => giver == singer or choir.in_earshot.has((giver, singer))
+      none => true
+    }
+}
+
+// Who sang last before the note at `at`.
+pub spec fn last_singer(chain: [Singer?], at: Int) -> Singer? {
+  require 0 <= at <= chain.size
+
+  if at == 0 { return none }
+  if chain[at - 1] is none { last_singer(chain, at - 1) } else { chain[at - 1] }
+}
+
+pub spec fn gaps(chain: [Singer?]) -> Int { chain.count(voice => voice is none) }

@@ -1,0 +1,192 @@
+// Chooses who sings each note of a tune, so as to leave the fewest gaps.
+//
+// It works backward through the tune, noting how many gaps are still to come from each place that
+// the tune might be. Then it walks forward, and only takes steps that add nothing to that number.
+import ./chain { Choir, gaps, keeps_rules, keeps_rules_at, last_singer }
+import ./singers { Singer }
+import ./tune { Note }
+
+// Where the tune is between two notes. Through a gap it waits with whoever sang last.
+type Holder = nobody | winded(Singer) | rested(Singer)
+
+// For each holder, the fewest gaps that the rest of the tune can have.
+type Outlook { nobody: Int = 0, winded: [Int; 12] = [0; 12], rested: [Int; 12] = [0; 12] }
+
+pub fn best_chain(choir: Choir, notes: [Note]) -> List<Singer?> {
+  claim keeps_rules(choir, notes, result)
+  claim every other: List<Singer?> {
+    if keeps_rules(choir, notes, other) { gaps(result) <= gaps(other) }
+  }
+
+  outlooks = look_ahead(choir, notes)
+  var chain = List<Singer?>(), holder = Holder.nobody
+  for at, note in notes {
+    invariant keeps_rules(choir, notes[..at], chain) and holder == holder_at(chain, at)
+    invariant gaps(chain) + outlooks[at].gaps_from(holder) == outlooks[0].nobody
+
+    voice = choose_voice(choir, note, holder, outlooks[at + 1], chain)
+    proof extend_chain(choir, notes[..at + 1], chain, voice)
+    chain.push(voice)
+    holder = holder.after(voice)
+  }
+
+  prove every other: List<Singer?> {
+    if keeps_rules(choir, notes, other) { outlooks[0].nobody <= gaps(other) }
+  } by {
+    no_chain_does_better(choir, notes, outlooks, other, notes.size)
+  }
+
+  chain
+}
+
+// Gives the outlook before each note, and then the one at the tune's end.
+fn look_ahead(choir: Choir, notes: [Note]) -> List<Outlook> {
+  claim are_outlooks(choir, notes, result, 0)
+
+  var outlooks = List.filled(notes.size + 1, Outlook {})
+  for at in reverse 0..notes.size {
+    invariant are_outlooks(choir, notes, outlooks, at + 1)
+
+    outlooks[at] = outlook_before(choir, notes[at], outlooks[at + 1])
+  }
+
+  outlooks
+}
+
+fn outlook_before(choir: Choir, note: Note, later: Outlook) -> Outlook {
+  claim every holder: Holder {
+    is_fewest(choir, note, holder, later, result.gaps_from(holder))
+  }
+
+  var outlook = Outlook { nobody: fewest_gaps(choir, note, :nobody, later) }
+  for singer in Singer.all {
+    outlook.winded[Int(singer)] = fewest_gaps(choir, note, :winded(singer), later)
+    outlook.rested[Int(singer)] = fewest_gaps(choir, note, :rested(singer), later)
+  }
+
+  outlook
+}
+
+fn fewest_gaps(choir: Choir, note: Note, holder: Holder, later: Outlook) -> Int {
+  claim is_fewest(choir, note, holder, later, result)
+
+  var fewest = 1 + later.gaps_from(holder.after(none))
+  for singer in choir.members {
+    if may_sing(choir, note, holder, singer) {
+      fewest = min(fewest, later.gaps_from(:winded(singer)))
+    }
+  }
+
+  fewest
+}
+
+// Of those who can sing this note without costing a gap, it goes to whoever has rested longest.
+fn choose_voice(
+  choir: Choir,
+  note: Note,
+  holder: Holder,
+  later: Outlook,
+  so_far: [Singer?],
+) -> Singer? {
+  claim is_allowed(choir, note, holder, result)
+  claim is_fewest(choir, note, holder, later, gaps_after(holder, result, later))
+
+  fewest = fewest_gaps(choir, note, holder, later)
+  choir.members
+    .filter(singer => may_sing(choir, note, holder, singer))
+    .filter(singer => later.gaps_from(:winded(singer)) == fewest)
+    .min_by(singer => so_far.find_last_where(voice => voice == singer) else -1)
+}
+
+fn may_sing(choir: Choir, note: Note, holder: Holder, singer: Singer) -> Bool {
+  singer.knows(note) and match holder {
+    :nobody => true
+    :winded(giver) => giver != singer and choir.in_earshot.has((giver, singer))
+    :rested(giver) => giver == singer or choir.in_earshot.has((giver, singer))
+  }
+}
+
+fn Holder.after(self, voice: Singer?) -> Holder {
+  if voice is some(singer) { return :winded(singer) }
+  if self is :winded(singer) { :rested(singer) } else { self }
+}
+
+fn Outlook.gaps_from(self, holder: Holder) -> Int {
+  match holder {
+    :nobody => @nobody
+    :winded(singer) => @winded[Int(singer)]
+    :rested(singer) => @rested[Int(singer)]
+  }
+}
+
+// The rest of this file is the proof.
+
+spec fn is_allowed(choir: Choir, note: Note, holder: Holder, voice: Singer?) -> Bool {
+  singer = voice else return true
+  choir.members.has(singer) and may_sing(choir, note, holder, singer)
+}
+
+// The fewest gaps from this note on, if it's given to `voice`.
+spec fn gaps_after(holder: Holder, voice: Singer?, later: Outlook) -> Int {
+  (if voice is none { 1 } else { 0 }) + later.gaps_from(holder.after(voice))
+}
+
+// Some choice for this note leads to `count` gaps, and none leads to fewer.
+spec fn is_fewest(choir: Choir, note: Note, holder: Holder, later: Outlook, count: Int) -> Bool {
+  is_reached = count == gaps_after(holder, none, later) or any singer in choir.members {
+    may_sing(choir, note, holder, singer) and count == gaps_after(holder, singer, later)
+  }
+
+  is_reached and every voice: Singer? {
+    if is_allowed(choir, note, holder, voice) { count <= gaps_after(holder, voice, later) }
+  }
+}
+
+// The outlooks are right from `start` to the end of the tune.
+spec fn are_outlooks(choir: Choir, notes: [Note], outlooks: [Outlook], start: Int) -> Bool {
+  require start >= 0
+
+  outlooks.size == notes.size + 1
+    and outlooks[notes.size] == Outlook {}
+    and every at in start..notes.size {
+      every holder: Holder {
+        is_fewest(choir, notes[at], holder, outlooks[at + 1], outlooks[at].gaps_from(holder))
+      }
+    }
+}
+
+spec fn holder_at(chain: [Singer?], at: Int) -> Holder {
+  require 0 <= at <= chain.size
+
+  singer = last_singer(chain, at) else return :nobody
+  if chain[at - 1] is none { :rested(singer) } else { :winded(singer) }
+}
+
+proof fn extend_chain(choir: Choir, notes: [Note], chain: [Singer?], voice: Singer?) {
+  require notes.size == chain.size + 1 and keeps_rules(choir, notes[..chain.size], chain)
+  require is_allowed(choir, notes[chain.size], holder_at(chain, chain.size), voice)
+  claim keeps_rules(choir, notes, chain + [voice])
+  claim holder_at(chain + [voice], notes.size) == holder_at(chain, chain.size).after(voice)
+
+  prove every at in 0..=chain.size { last_singer(chain + [voice], at) == last_singer(chain, at) }
+}
+
+// Wherever a chain has got to, its gaps so far and its outlook add up to at least the first
+// outlook.
+proof fn no_chain_does_better(
+  choir: Choir,
+  notes: [Note],
+  outlooks: [Outlook],
+  chain: [Singer?],
+  at: Int,
+) {
+  require are_outlooks(choir, notes, outlooks, 0) and keeps_rules(choir, notes, chain)
+  require 0 <= at <= notes.size
+  claim outlooks[0].nobody <= gaps(chain[..at]) + outlooks[at].gaps_from(holder_at(chain, at))
+
+  if at > 0 {
+    no_chain_does_better(choir, notes, outlooks, chain, at - 1)
+    prove is_allowed(choir, notes[at - 1], holder_at(chain, at - 1), chain[at - 1])
+    prove holder_at(chain, at) == holder_at(chain, at - 1).after(chain[at - 1])
+  }
+}
