@@ -1,0 +1,47 @@
+// A map written as text, with a character for each square. Verses, saves and links all use it.
+//
+//     .  grass     ~  water     ^  a tree     +  a lane     =  a lane over water     *  an arch
+//
+// A cottage is its singer's initial. In a verse, a capital marks someone who lives there already.
+import ./grid { Plot, Plots, bare_plots, cell_count }
+import ./singers { Singer }
+import ./village { Ground }
+
+// The marks for the squares, in order, without the spaces and line breaks between them.
+pub fn marks_of(drawing: Str) -> List<u8> { drawing.bytes.filter(mark => not mark.is_space()) }
+
+pub fn ground_of(mark: u8) -> Ground {
+  match mark {
+    '~' | '=' => :water
+    '^' => :tree
+    else => :grass
+  }
+}
+
+pub fn read_plots(drawing: Str) -> Plots? {
+  marks = marks_of(drawing.lower_ascii())
+  if marks.size != cell_count { return none }
+  var plots = bare_plots
+  for cell, mark in marks { plots[cell] = try plot_of(mark) }
+  plots
+}
+
+pub fn write_plots(plots: Plots) -> Text { plots.map(plot => "{Char(mark_of(plot))}").join("") }
+
+fn plot_of(mark: u8) -> Plot? {
+  match mark {
+    '.' | '~' | '^' => :empty
+    '+' | '=' => :lane
+    '*' => :arch
+    else => :cottage(try Singer.all.first_where(singer => singer.name[0] == mark))
+  }
+}
+
+fn mark_of(plot: Plot) -> u8 {
+  match plot {
+    :empty => '.'
+    :lane => '+'
+    :arch => '*'
+    :cottage(singer) => singer.name[0]
+  }
+}

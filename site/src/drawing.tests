@@ -1,0 +1,8 @@
+test "what's written reads back the same" (plots: Plots) {
+  expect read_plots(write_plots(plots)) == plots
+}
+
+test "a drawing of the wrong size, or with an unknown mark, isn't read" {
+  expect read_plots(".".repeat(each(0, 76, 78))) is none
+  expect read_plots("z" + ".".repeat(76)) is none
+}
