@@ -1,0 +1,130 @@
+// A tune as a village sings it: who has each note, how it reaches them, and why any gap is there.
+import ./chain { Choir, gaps, keeps_rules }
+import ./earshot { joins, route_between }
+import ./grid { Cell, Plots, home_of }
+import ./hocket
+import ./singers { Singer }
+import ./tune { Note, Syllable }
+
+pub data Song { tune: List<Syllable>, choir: Choir, chain: List<Singer?> }
+
+// What keeps someone from filling a gap, though they know its note.
+pub type Obstacle =
+  | no_cottage
+  | just_sang
+  | cannot_hear(giver: Singer)
+  | cannot_reach(taker: Singer)
+
+pub data Absence { singer: Singer, obstacle: Obstacle }
+
+pub fn arrange(plots: Plots, tune: [Syllable]) -> Song {
+  spec notes = tune.map(syllable => syllable.note)
+  claim result.tune == tune and is_choir_of(plots, result.choir)
+  claim keeps_rules(result.choir, notes, result.chain)
+  claim every other: List<Singer?> {
+    if keeps_rules(result.choir, notes, other) { gaps(result.chain) <= gaps(other) }
+  }
+
+  // Whatever the rules say, a note never comes from an empty house, or from someone out of breath,
+  // or from a neighbor whom no lane joins to the singer before.
+  claim every at, voice in result.chain {
+    if voice is some(singer) {
+      plots.has(:cottage(singer))
+        and if at > 0 and result.chain[at - 1] is some(giver) {
+          giver != singer and is_in_earshot(plots, giver, singer)
+        }
+    }
+  }
+
+  choir = choir_of(plots)
+  Song { tune, choir, chain: hocket.best_chain(choir, tune.map(syllable => syllable.note)) }
+}
+
+spec fn is_choir_of(plots: Plots, choir: Choir) -> Bool {
+  every a: Singer {
+    choir.members.has(a) == plots.has(:cottage(a))
+      and every b: Singer { choir.in_earshot.has((a, b)) == is_in_earshot(plots, a, b) }
+  }
+}
+
+spec fn is_in_earshot(plots: Plots, giver: Singer, taker: Singer) -> Bool {
+  from = home_of(plots, giver) else return false
+  to = home_of(plots, taker) else return false
+  giver != taker and any route: List<Cell> { joins(plots, from, to, route) }
+}
+
+fn choir_of(plots: Plots) -> Choir {
+  claim is_choir_of(plots, result)
+
+  var in_earshot = List<(Singer, Singer)>()
+  for at, giver in Singer.all {
+    invariant every a: Singer {
+      every b: Singer {
+        in_earshot.has((a, b)) == (Int(a) < at and is_in_earshot(plots, a, b))
+      }
+    }
+
+    in_earshot.append(pairs_from(plots, giver))
+  }
+
+  Choir { members: Singer.all.filter(singer => plots.has(:cottage(singer))), in_earshot }
+}
+
+fn pairs_from(plots: Plots, giver: Singer) -> List<(Singer, Singer)> {
+  claim every a: Singer {
+    every b: Singer {
+      result.has((a, b)) == (a == giver and is_in_earshot(plots, a, b))
+    }
+  }
+
+  Singer.all.filter(taker => handoff(plots, giver, taker) is not none).map(taker => (giver, taker))
+}
+
+// The squares that the tune crosses between two singers, with a cottage at each end.
+pub fn handoff(plots: Plots, giver: Singer, taker: Singer) -> List<Cell>? {
+  claim (result is not none) == is_in_earshot(plots, giver, taker)
+
+  if giver == taker { return none }
+  from = try home_of(plots, giver)
+  to = try home_of(plots, taker)
+  route = try route_between(plots, from, to)
+  route + [to]
+}
+
+pub fn Song.gap_count(self) -> Int {
+  claim result == gaps(@chain)
+
+  @chain.count(voice => voice is none)
+}
+
+pub fn Song.is_whole(self) -> Bool { not @chain.is_empty() and @gap_count() == 0 }
+
+// Who has the tune as the note at `at` comes up.
+pub fn Song.giver(self, at: Int) -> Singer? { @chain[..at].filter_map(voice => voice).last() }
+
+// Who sings next after the note at `at`.
+pub fn Song.taker(self, at: Int) -> Singer? { @chain[at + 1..].filter_map(voice => voice).first() }
+
+// Everyone among `singers` who knows the note of the gap at `at`, and why they don't sing it.
+pub fn Song.absences(self, at: Int, singers: [Singer]) -> List<Absence> {
+  require @chain[at] is none
+
+  singers
+    .filter(singer => singer.knows(@tune[at].note))
+    .map(singer => Absence { singer, obstacle: @obstacle(at, singer) })
+}
+
+fn Song.obstacle(self, at: Int, singer: Singer) -> Obstacle {
+  if not @choir.members.has(singer) { return :no_cottage }
+  if at > 0 and @chain[at - 1] == singer { return :just_sang }
+  if @giver(at) is some(giver) and not @can_pass(giver, singer) { return :cannot_hear(giver) }
+  if @taker(at) is some(taker) and not @can_pass(singer, taker) { return :cannot_reach(taker) }
+
+  // They can't be saving their breath for the next note, since hocket.stet would rather they sang
+  // this one.
+  panic("a chain with the fewest gaps has none that someone is free to fill")
+}
+
+fn Song.can_pass(self, giver: Singer, taker: Singer) -> Bool {
+  giver == taker or @choir.in_earshot.has((giver, taker))
+}
