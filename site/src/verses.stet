@@ -1,0 +1,133 @@
+// The verses, in order. Each has a longer tune than the last, and its own corner of the village.
+import ./drawing { ground_of, marks_of, read_plots }
+import ./grid { Cell, Plots, bare_plots, cell_count }
+import ./singers { Singer }
+import ./tune { Syllable, parse_tune }
+import ./village { Ground, Site, Village }
+
+pub data Verse {
+  title: Text,
+  air: Text,
+  advice: Text,
+  tune: List<Syllable>,
+  // The village as the player finds it.
+  start: Village,
+  // One way to sing the verse whole, with the fewest lanes that we know of.
+  plan: Plots,
+}
+
+// Each map shows its verse solved, in the marks of drawing.stet.
+pub const verses: List<Verse> = [
+  verse(
+    title: "Three Doors",
+    air: "Hot Cross Buns",
+    advice: "Ada can’t sing this alone. Give Bram and Cleo a cottage each, and join the doors with lane. A voice carries three squares.",
+    melody: "3 2 1:4 3 2 1:4",
+    words: "Who lives here? Come and sing.",
+    lanes: 8,
+    arches: 0,
+    map: """
+      ^^.......^^
+      ^.........^
+      ......b....
+      ....A++....
+      ......c....
+      ~~.......^.
+      ~~~.....^^^
+      """,
+  ),
+  verse(
+    title: "The Millpond",
+    air: "Au clair de la lune",
+    advice: "Nobody sings twice running, so a repeated note takes two singers. A lane can cross the water on planks.",
+    melody: "1 1 1 2 3:4 2:4 1 3 2 2 1:8",
+    words: "Round the lit-tle mill-pond, hand the tune a-long.",
+    lanes: 11,
+    arches: 0,
+    map: """
+      ^^....^...^
+      ^..B+...l.^
+      ....+=h++..
+      ....~~~+g..
+      ^....~.+..^
+      ^......K..^
+      ^^^...^..^^
+      """,
+  ),
+  verse(
+    title: "Echo Hill",
+    air: "Joy to the World",
+    advice: "The tune runs down the scale, and then has to leap. An arch makes a voice new, so that it carries three squares more.",
+    melody: "8:4 7:3 6:1 5:6 4 3:4 2:4 1:6 5 6:6 6 7:6 7 8:8",
+    words: "Down from the hill the ech-o falls, and climbs back up a-gain.",
+    lanes: 12,
+    arches: 1,
+    map: """
+      ^...^^....^
+      .L++.^.....
+      ...+I+b^+K.
+      ...^.++*+..
+      ^...^.h.a..
+      .........~.
+      ^^......~~~
+      """,
+  ),
+  verse(
+    title: "Goose Mere",
+    air: "Dvořák’s Largo",
+    advice: "Ada and Greta live a long way apart. Look at which notes come next to theirs, and house those singers in between.",
+    melody: "3:3 5:1 5:4 3:3 2:1 1:4 2:3 3:1 5:3 3:1 2:8 3:3 5:1 5:4 3:3 2:1 1:4 2 3 2:3 1:1 1:8",
+    words: "Lan-terns lit, ket-tles on, geese a-cross the mere. Leave your door on the latch, some-one’s sing-ing near.",
+    lanes: 12,
+    arches: 1,
+    map: """
+      ^^..~~~...^
+      ^...~~~....
+      .A+..~j.d..
+      ..+h+++*+..
+      .^......+^.
+      .....^..+G.
+      ^....^^...^
+      """,
+  ),
+]
+
+fn verse(
+  title: Str,
+  air: Str,
+  advice: Str,
+  melody: Str,
+  words: Str,
+  lanes: Int,
+  arches: Int,
+  map: Str,
+) -> Verse {
+  tune = parse_tune(melody, words) else panic("a verse's melody is miswritten")
+  plan = read_plots(map) else panic("a verse's map is miswritten")
+  Verse { title, air, advice, tune, start: unbuilt(map, plan, lanes, arches), plan }
+}
+
+// The village of a map, with nothing in it but its residents' cottages.
+fn unbuilt(map: Str, plan: Plots, lanes: Int, arches: Int) -> Village {
+  var site = Site {
+    ground: [Ground.grass; cell_count],
+    residents: [],
+    newcomers: [],
+    lanes,
+    arches,
+  }
+
+  var plots = bare_plots
+  for cell, mark in marks_of(map) {
+    site.ground[cell] = ground_of(mark)
+    :cottage(singer) = plan[cell] else continue
+    if mark is 'A'..='Z' {
+      site.residents.push((singer, cell))
+      plots[cell] = plan[cell]
+    } else {
+      site.newcomers.push(singer)
+    }
+  }
+
+  Village(site, plots) catch _ { panic("a verse's residents break the rules of building") }
+}
