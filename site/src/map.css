@@ -1,0 +1,1 @@
+#map { display: block; width: 100%; height: 100%; max-width: none; user-select: none }
