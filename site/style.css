@@ -39,3 +39,13 @@ main {
 }
 
 .stage { grid-area: stage; position: relative; overflow: hidden; border-radius: 16px }
+
+/* Each note has one color, wherever it's shown. */
+.note-doh { --note: #ff8f87 }
+.note-re { --note: #ffb46b }
+.note-mi { --note: #f5e277 }
+.note-fa { --note: #a3dd85 }
+.note-sol { --note: #6fdad0 }
+.note-la { --note: #8db9ff }
+.note-ti { --note: #c5a2ff }
+.note-high_doh { --note: #ffb3df }
