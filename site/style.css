@@ -49,3 +49,29 @@ main {
 .note-la { --note: #8db9ff }
 .note-ti { --note: #c5a2ff }
 .note-high_doh { --note: #ffb3df }
+
+.pip {
+  min-width: 27px;
+  padding: 0 5px;
+  border-radius: 9px;
+  background: var(--note);
+  color: var(--ink);
+  font-size: 0.75rem;
+  font-weight: 700;
+  line-height: 17px;
+  text-align: center;
+}
+
+aside {
+  grid-area: side;
+  display: flex;
+  flex-direction: column;
+  gap: 10px;
+  overflow-y: auto;
+  padding: 14px;
+  border-radius: 16px;
+  background: var(--panel);
+}
+
+aside h2 { font-size: 1.4rem }
+aside hgroup p { margin-top: 4px; color: var(--dim); font-size: 0.875rem; line-height: 1.4 }

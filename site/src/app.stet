@@ -1,11 +1,23 @@
+import widgets/toasts
+
+import ./game
 import ./map { VillageMap }
-import ./verses { verses }
+import ./toolbox { Roster, Tools }
 
 view Page() {
   <div class="page dark">
     <header class="masthead"><h1>"One Syllable Per Doorstep"</h1></header>
     <main>
-      <div class="stage"><VillageMap village={verses[0].start}/></div>
+      <div class="stage"><VillageMap/></div>
+      <aside>
+        <hgroup>
+          <h2>{game.verse.title}</h2>
+          <p>{game.verse.advice}</p>
+        </hgroup>
+        <Tools/>
+        <Roster/>
+      </aside>
     </main>
+    <toasts.ToastList/>
   </div>
 }

@@ -1,5 +1,5 @@
 // Lanes, arches and cottages, as they're drawn on the map.
-import ./grid { Cell, Plots, cell_count, neighbors }
+import ./grid { Cell, Plots, cell_count, cell_name, neighbors }
 import ./portraits { Face, roof_color }
 import ./shapes { center, junction_path, waypoint }
 import ./singers { Singer }
@@ -14,7 +14,7 @@ pub view Lanes(village: Village) {
     <path
       class="lane"
       class.planks={village.site.ground[cell] == :water}
-      data-cell={cell}
+      data-square={cell_name(cell)}
       d={lane_path(village.plots, cell)}
     />
   }
@@ -33,7 +33,7 @@ pub view Arch(cell: Cell, is_ringing: Bool = false) {
   <g
     class="arch"
     class.ringing={is_ringing}
-    data-cell={cell}
+    data-square={cell_name(cell)}
     transform="translate({waypoint(cell).text()})"
   >
     <g class="rising">
@@ -60,7 +60,7 @@ pub view Cottage(cell: Cell, singer: Singer, is_resident: Bool = false, is_singi
   <g
     class="cottage"
     class.lit={is_singing}
-    data-cell={cell}
+    data-square={cell_name(cell)}
     data-singer={singer.title}
     transform="translate({center(cell).text()})"
   >

@@ -1,1 +1,21 @@
-#map { display: block; width: 100%; height: 100%; max-width: none; user-select: none }
+#map { display: block; width: 100%; height: 100%; max-width: none; border-radius: inherit; outline-offset: -3px; touch-action: none; user-select: none }
+
+.cursor { fill: #fff1; stroke: var(--cream); stroke-width: 2; opacity: 0.7; cursor: pointer }
+.cursor.movable { cursor: grab }
+.cursor.refused { fill: #ff5a4a33; stroke: #ff8f87; cursor: not-allowed }
+.ghost { opacity: 0.8; pointer-events: none }
+.ghost.refused { opacity: 0.35 }
+
+.caption {
+  position: absolute;
+  inset: auto 0 6px;
+  width: fit-content;
+  max-width: 96%;
+  margin: 0 auto;
+  padding: 2px 14px;
+  border-radius: 14px;
+  background: #0d1622d9;
+  font-size: 0.85rem;
+  text-align: center;
+  pointer-events: none;
+}

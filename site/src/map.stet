@@ -1,17 +1,108 @@
-// The picture of the village.
+// The picture of the village, and the pointer and keys that build in it.
 import ./buildings { Arch, Cottage, Lanes }
+import ./game
+import ./grid { Cell }
+import ./hand
 import ./scenery { Meadow, Trees }
-import ./shapes
+import ./shapes { Point, cell_under, center }
 import ./village { Village }
+import ./wording { square_text }
 
-pub view VillageMap(village: Village) {
-  <svg id="map" viewBox={shapes.view_box} role="img" aria-label="Village map">
+pub view VillageMap() {
+  // While one pointer is down, the others are ignored.
+  var pointer: Int? = none
+
+  fn is_other(event: PointerEvent) -> Bool { @pointer is some(id) and id != event.id }
+
+  <svg
+    id="map"
+    viewBox={shapes.view_box}
+    role="application"
+    aria-label="Village map"
+    aria-description="The arrow keys move, Enter builds and Delete clears."
+    tabindex="0"
+    on.pointerdown={
+      if event.button != 0 or is_other(event) { return }
+      @pointer = event.id
+      hand.press(cell_of(event))
+    }
+    on.pointermove={if not is_other(event) { hand.move_to(cell_of(event)) }}
+    on.pointerup={
+      if @pointer != event.id { return }
+      @pointer = none
+      hand.release()
+    }
+    on.pointercancel={
+      if is_other(event) { return }
+      @pointer = none
+      hand.interrupt()
+    }
+    on.pointerleave={if @pointer is none and not event.touch { hand.interrupt() }}
+    on.keydown={handle_key(event)}
+  >
     <Paints/>
-    <Meadow ground={village.site.ground}/>
-    <Lanes village={village}/>
-    <Trees ground={village.site.ground}/>
-    <Buildings village={village}/>
+    <Meadow ground={game.verse.start.site.ground}/>
+    <Lanes village={game.village}/>
+    <Trees ground={game.verse.start.site.ground}/>
+    <Buildings village={game.village}/>
+    if hand.cursor is some(cell) { <Cursor cell={cell}/> }
   </svg>
+  <p class="caption" aria-live="polite">{caption()}</p>
+}
+
+fn cell_of(event: PointerEvent) -> Cell? {
+  cell_under(Point { x: event.x, y: event.y }, event.width, event.height)
+}
+
+fn handle_key(event: KeyEvent) {
+  if event.ctrl or event.meta or event.alt { return }
+  match event.key {
+    "ArrowLeft" => hand.step_cursor(-1, 0)
+    "ArrowRight" => hand.step_cursor(1, 0)
+    "ArrowUp" => hand.step_cursor(0, -1)
+    "ArrowDown" => hand.step_cursor(0, 1)
+    "Enter" | " " => if hand.cursor is some(cell) and not event.repeat { hand.use_on(cell) }
+    "Delete" | "Backspace" => hand.clear_cursor()
+    else => return
+  }
+
+  event.prevent_default()
+}
+
+fn caption() -> Text {
+  if hand.cursor is some(cell) { return square_text(game.village, cell) }
+  match hand.held {
+    :lane => "Drag across the grass to lay a lane."
+    :arch => "Choose a square for the arch. It can stand on a lane."
+    :empty => "Choose what to take away."
+    :cottage(singer) => "Choose a square for {singer.title}’s cottage."
+  }
+}
+
+// Outlines a square, and shows what would be built there.
+view Cursor(cell: Cell) {
+  live plot = game.village.plots[cell]
+  live is_inspecting = @plot is :cottage(_) and hand.held is :lane | :arch
+  live is_refused =
+    not @is_inspecting and @plot != hand.held and game.village.refusal(cell, hand.held) is not none
+
+  <rect
+    class="cursor"
+    class.refused={@is_refused}
+    class.movable={@plot is :cottage(singer) and not game.village.site.is_resident(singer)}
+    x={center(cell).x - 38.0}
+    y={center(cell).y - 38.0}
+    width="76"
+    height="76"
+    rx="14"
+  />
+  <g class="ghost" class.refused={@is_refused}>
+    match hand.held {
+      :cottage(singer) => <Cottage cell={cell} singer={singer}/>
+      :arch if not @is_inspecting => <Arch cell={cell}/>
+      else => {}
+    }
+  </g>
 }
 
 view Buildings(village: Village) {

@@ -1,0 +1,72 @@
+import test_tabs { css, open_tab }
+
+import ./playing { address_of, house, lanes, point, stroke, x_of, y_of }
+
+with test_tabs
+
+test "a drag lays a lane with no holes, and a click takes a square up" {
+  tab = open_tab("/")
+  stroke(tab, "E4 H4 H3")
+  expect lanes(tab) == "H3 F4 G4 H4" and tab.texts(css(".tool small")) == ["4 left"]
+  stroke(tab, "G4")
+  expect lanes(tab) == "H3 F4 H4" and tab.texts(css(".tool small")) == ["5 left"]
+}
+
+test "a drag that runs out of lane says so once" {
+  tab = open_tab("/")
+  stroke(tab, "A3 K3")
+  expect lanes(tab) == "A3 B3 C3 D3 E3 F3 G3 H3"
+  expect tab.count(css(".toast"), showing: "no lane left") == 1
+}
+
+test "a singer is housed, dragged to another square, and cleared away" {
+  tab = open_tab("/")
+  house(tab, "Bram", "G3")
+  expect address_of(tab, "Bram") == "G3"
+  expect tab.texts(css(".singer small")) == ["lives here", "moved in", "needs a home"]
+  stroke(tab, "G3 H3 I5")
+  expect address_of(tab, "Bram") == "I5" and lanes(tab) == ""
+  tab.click("Clear")
+  stroke(tab, "I5 E4")
+  expect address_of(tab, "Bram") == "" and address_of(tab, "Ada") == "E4"
+}
+
+test "a singer who is refused a square stays in hand" {
+  tab = open_tab("/")
+  house(tab, "Bram", "F5")
+  expect address_of(tab, "Bram") == "" and tab.has_text(css(".toast"), "room for a garden")
+  stroke(tab, "G5")
+  expect address_of(tab, "Bram") == "G5"
+}
+
+test "a cottage that's dropped off the map stays where it was" {
+  tab = open_tab("/")
+  house(tab, "Bram", "G3")
+  point(tab, "G3")
+  tab.pointer_down()
+  point(tab, "H3")
+  tab.point_at(css("#map"), 500.0, -15.0)
+  tab.pointer_up()
+  expect address_of(tab, "Bram") == "G3"
+}
+
+test "a second finger is ignored, and an interrupted touch builds nothing" {
+  tab = open_tab("/")
+  tab.finger_down(css("#map"), x_of("C2"), y_of("C2"))
+  tab.finger_down(css("#map"), x_of("H6"), y_of("H6"), finger: 2)
+  tab.finger_up(finger: 2)
+  tab.finger_move(css("#map"), x_of("D2"), y_of("D2"))
+  tab.finger_up()
+  tab.finger_down(css("#map"), x_of("G2"), y_of("G2"))
+  tab.cancel_touch()
+  expect lanes(tab) == "C2 D2"
+}
+
+test "the keys build too" {
+  tab = open_tab("/")
+  tab.press_in("Village map", "right")
+  tab.press("enter")
+  expect lanes(tab) == "F4" and tab.is_visible("F4: lane.")
+  tab.press("delete")
+  expect lanes(tab) == "" and tab.is_visible("F4: grass.")
+}

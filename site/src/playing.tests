@@ -1,0 +1,41 @@
+// Steps and questions that the page tests share. Squares go by their names, such as "E4".
+import test_tabs { BrowserTab, css }
+
+pub fn x_of(square: Str) -> F64 { F64(square[0] - 'A') * 80.0 + 40.0 }
+pub fn y_of(square: Str) -> F64 { F64(square[1] - '1') * 80.0 + 40.0 }
+
+pub fn point(tab: BrowserTab, square: Str) { tab.point_at(css("#map"), x_of(square), y_of(square)) }
+
+// Presses on the first square, passes over the others, and lets go on the last.
+pub fn stroke(tab: BrowserTab, squares: Str) {
+  for at, square in squares.words().list() {
+    point(tab, square)
+    if at == 0 { tab.pointer_down() }
+  }
+
+  tab.pointer_up()
+}
+
+pub fn house(tab: BrowserTab, name: Str, square: Str) {
+  tab.click(css(".singer[aria-label={name}]"))
+  stroke(tab, square)
+}
+
+// The squares on which something that matches `selector` is drawn.
+pub fn squares_of(tab: BrowserTab, selector: Str) -> Text {
+  var found = List<Text>()
+  for row in 1..=7 {
+    if tab.count(css("{selector}[data-square$='{row}']")) == 0 { continue }
+    for column in "ABCDEFGHIJK".chars {
+      if tab.count(css("{selector}[data-square={column}{row}]")) > 0 { found.push("{column}{row}") }
+    }
+  }
+
+  found.join(" ")
+}
+
+pub fn lanes(tab: BrowserTab) -> Text { squares_of(tab, ".lane") }
+
+pub fn address_of(tab: BrowserTab, name: Str) -> Text {
+  squares_of(tab, "#map > .cottage[data-singer={name}]")
+}

@@ -1,0 +1,36 @@
+// The sentences in which the page explains itself.
+import ./grid { Cell, cell_name }
+import ./singers { Singer }
+import ./village { Refusal, Village }
+
+pub fn refusal_text(refusal: Refusal) -> Text {
+  match refusal {
+    :tree_in_the_way => "There’s a tree in the way."
+    :too_wet => "Only a lane can cross the water."
+    :no_garden => "A cottage needs room for a garden, so it can’t touch another, even at a corner."
+    :no_lanes_left => "There’s no lane left. Take some up to lay it elsewhere."
+    :no_arches_left => "There’s no arch left to build."
+    :rooted(singer) => "{singer.title} has always lived here, and won’t move."
+    :stranger(singer) => "{singer.title} isn’t in this verse."
+    :second_home(singer) => "{singer.title} has a cottage already."
+  }
+}
+
+// Joins names as in "Ada, Bram and Cleo".
+pub fn listed(names: [Text]) -> Text {
+  last = names.last() else return ""
+  if names.size == 1 { last } else { "{names[..names.size - 1].join(", ")} and {last}" }
+}
+
+pub fn notes_text(singer: Singer) -> Text { listed(singer.notes().map(note => "{note.label}")) }
+
+pub fn square_text(village: Village, cell: Cell) -> Text {
+  what = match village.plots[cell] {
+    :empty => "{village.site.ground[cell].name}"
+    :lane => "lane"
+    :arch => "echoing arch"
+    :cottage(singer) => "{singer.title}’s cottage"
+  }
+
+  "{cell_name(cell)}: {what}."
+}
