@@ -74,4 +74,5 @@ aside {
 }
 
 aside h2 { font-size: 1.4rem }
+h2, h3 { font-family: var(--font-heading); letter-spacing: 0 }
 aside hgroup p { margin-top: 4px; color: var(--dim); font-size: 0.875rem; line-height: 1.4 }

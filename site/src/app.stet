@@ -2,6 +2,7 @@ import widgets/toasts
 
 import ./game
 import ./map { VillageMap }
+import ./score { Missing, Score }
 import ./toolbox { Roster, Tools }
 
 view Page() {
@@ -16,7 +17,9 @@ view Page() {
         </hgroup>
         <Tools/>
         <Roster/>
+        <Missing/>
       </aside>
+      <Score/>
     </main>
     <toasts.ToastList/>
   </div>

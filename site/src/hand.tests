@@ -23,7 +23,7 @@ test "a singer is housed, dragged to another square, and cleared away" {
   tab = open_tab("/")
   house(tab, "Bram", "G3")
   expect address_of(tab, "Bram") == "G3"
-  expect tab.texts(css(".singer small")) == ["lives here", "moved in", "needs a home"]
+  expect tab.texts(css(".singer small")) == ["lives here", "moved in", "waiting"]
   stroke(tab, "G3 H3 I5")
   expect address_of(tab, "Bram") == "I5" and lanes(tab) == ""
   tab.click("Clear")

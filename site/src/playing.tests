@@ -39,3 +39,6 @@ pub fn lanes(tab: BrowserTab) -> Text { squares_of(tab, ".lane") }
 pub fn address_of(tab: BrowserTab, name: Str) -> Text {
   squares_of(tab, "#map > .cottage[data-singer={name}]")
 }
+
+// Who sings each note, as the score has it.
+pub fn voices(tab: BrowserTab) -> Text { tab.texts(css(".score .voice")).join(" ") }

@@ -99,6 +99,10 @@ pub fn Song.gap_count(self) -> Int {
 
 pub fn Song.is_whole(self) -> Bool { not @chain.is_empty() and @gap_count() == 0 }
 
+pub fn Song.is_gap(self, at: Int) -> Bool { 0 <= at < @chain.size and @chain[at] is none }
+
+pub fn Song.first_gap(self) -> Int? { try @chain.find_where(voice => voice is none) }
+
 // Who has the tune as the note at `at` comes up.
 pub fn Song.giver(self, at: Int) -> Singer? { @chain[..at].filter_map(voice => voice).last() }
 
@@ -107,7 +111,7 @@ pub fn Song.taker(self, at: Int) -> Singer? { @chain[at + 1..].filter_map(voice 
 
 // Everyone among `singers` who knows the note of the gap at `at`, and why they don't sing it.
 pub fn Song.absences(self, at: Int, singers: [Singer]) -> List<Absence> {
-  require @chain[at] is none
+  require @is_gap(at)
 
   singers
     .filter(singer => singer.knows(@tune[at].note))

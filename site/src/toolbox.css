@@ -16,7 +16,7 @@ small { color: var(--dim); font-size: 0.75rem; font-weight: 400 }
 
 .roster { display: grid; grid-template-columns: 1fr 1fr; gap: 6px; margin: 0; padding: 0; list-style: none }
 .roster li { min-width: 0; margin: 0 }
-.singer { width: 100%; padding: 5px 6px; background: transparent; text-align: start }
+.singer { justify-content: start; width: 100%; padding: 5px 6px; background: transparent; text-align: start }
 .singer.waiting { border: 1.5px dashed #8d7a55; background: var(--raised); cursor: grab }
 .about { display: grid; gap: 2px; line-height: 1.2; white-space: nowrap }
 .notes { display: flex; gap: 3px }

@@ -48,7 +48,7 @@ view SingerCard(singer: Singer) {
   live standing = if @is_resident {
     "lives here"
   } else if @is_waiting {
-    "needs a home"
+    "waiting"
   } else {
     "moved in"
   }

@@ -18,6 +18,13 @@ pub type Length = Int where 1 <= it <= 8
 // What is sung at one doorstep. A syllable that its word goes on from ends with a hyphen.
 pub data Syllable { text: Text, note: Note, length: Length = 2 }
 
+// The syllable without any punctuation after it, to be quoted.
+pub fn Syllable.bare_text(self) -> Text {
+  var bare = @text[..]
+  for mark in [",", ".", "?", "!", ";", ":"] { bare = bare.strip_suffix(mark) else bare }
+  bare
+}
+
 // Splits "lan-tern light" into "lan-", "tern" and "light".
 pub fn split_syllables(words: Str) -> List<Text> {
   words.replace("-", "- ").words().list().filter(part => part != "-").map(part => "{part}")

@@ -1,6 +1,7 @@
 // The sentences in which the page explains itself.
 import ./grid { Cell, cell_name }
 import ./singers { Singer }
+import ./song { Absence, Song }
 import ./village { Refusal, Village }
 
 pub fn refusal_text(refusal: Refusal) -> Text {
@@ -14,6 +15,21 @@ pub fn refusal_text(refusal: Refusal) -> Text {
     :stranger(singer) => "{singer.title} isn’t in this verse."
     :second_home(singer) => "{singer.title} has a cottage already."
   }
+}
+
+pub fn absence_text(absence: Absence) -> Text {
+  name = absence.singer.title
+  match absence.obstacle {
+    :no_cottage => "{name} has no cottage yet."
+    :just_sang => "{name} has just sung, and needs a breath."
+    :cannot_hear(giver) => "{name} can’t hear {giver.title}, who has the tune."
+    :cannot_reach(taker) => "{name} can’t be heard by {taker.title}, who sings next."
+  }
+}
+
+pub fn gap_count_text(song: Song) -> Text {
+  if song.is_whole() { return "No gaps!" }
+  "{song.gap_count().with_noun("gap", "gaps")} in {song.tune.size.with_noun("note", "notes")}"
 }
 
 // Joins names as in "Ada, Bram and Cleo".

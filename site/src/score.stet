@@ -1,0 +1,69 @@
+// The tune written out, with who sings each note, and who is missing from its gaps.
+import ./game
+import ./portraits { Portrait }
+import ./singers { Singer }
+import ./tune { Syllable }
+import ./wording { absence_text, gap_count_text }
+
+// The gap that the player asked about. It may have been filled since.
+var asked_gap: Int? = none
+
+live shown_gap = if @asked_gap is some(at) and game.song.is_gap(at) {
+  at
+} else {
+  game.song.first_gap()
+}
+
+pub view Score() {
+  <section class="song" aria-label="The song">
+    <div class="controls">
+      <p class="tally" class.whole={game.song.is_whole()} role="status">
+        {gap_count_text(game.song)}
+      </p>
+    </div>
+    <ol class="score">
+      for at, syllable in game.song.tune key at {
+        <ScoreNote at={at} syllable={syllable} voice={game.song.chain[at]}/>
+      }
+    </ol>
+  </section>
+}
+
+view ScoreNote(at: Int, syllable: Syllable, voice: Singer?) {
+  <li class="note-{syllable.note.name}" style.flex-grow={syllable.length}>
+    <button
+      class="plain"
+      class.gap={voice is none}
+      aria-label="{at + 1}. {syllable.text} on {syllable.note.label}, {voice?.title else "a gap"}"
+      aria-pressed={@shown_gap == at}
+      on.click={@asked_gap = at}
+    >
+      <span class="stave">
+        <span class="head" style.bottom="{Int(syllable.note) * 6}px">
+          if voice is some(singer) { <Portrait singer={singer}/> }
+          <span class="pip">{syllable.note.label}</span>
+        </span>
+      </span>
+      <span class="word">{syllable.text}</span>
+      <small class="voice">{voice?.title else "gap"}</small>
+    </button>
+  </li>
+}
+
+pub view Missing() {
+  at = @shown_gap else return
+  syllable = game.song.tune[at]
+
+  <section class="missing" aria-label="Who is missing">
+    <h3>
+      "Who could sing “{syllable.bare_text()}” on "
+      <span class="pip note-{syllable.note.name}">{syllable.note.label}</span>
+      "?"
+    </h3>
+    <ul>
+      for absence in game.song.absences(at, game.village.site.singers()) key absence.singer {
+        <li><Portrait singer={absence.singer}/>{absence_text(absence)}</li>
+      }
+    </ul>
+  </section>
+}

@@ -1,0 +1,38 @@
+import test_tabs { css, open_tab }
+
+import ./playing { house, stroke, voices }
+
+with test_tabs
+
+test "the score shows the words, the notes, and the gaps that Ada leaves alone" {
+  tab = open_tab("/")
+  expect tab.texts(css(".word")).join(" ") == "Who lives here? Come and sing."
+  expect tab.texts(css(".score .pip")).join(" ") == "mi re do mi re do"
+  expect voices(tab) == "Ada gap Ada gap gap Ada"
+  expect tab.texts(css(".tally")) == ["3 gaps in 6 notes"]
+}
+
+test "the first gap is explained, or whichever is asked about" {
+  tab = open_tab("/")
+  expect tab.texts(css(".missing h3")) == ["Who could sing “lives” on re?"]
+  expect tab.texts(css(".missing li")) == ["Bram has no cottage yet.", "Cleo has no cottage yet."]
+  tab.click("4. Come on mi, a gap")
+  expect tab.texts(css(".missing li"))
+    == ["Ada has just sung, and needs a breath.", "Cleo has no cottage yet."]
+}
+
+test "the gaps close as neighbors come within earshot" {
+  tab = open_tab("/")
+  house(tab, "Bram", "J4")
+  stroke(tab, "F4 I4")
+  expect voices(tab) == "Ada gap Ada gap gap Ada"
+  expect tab.texts(css(".missing li"))[0] == "Bram can’t hear Ada, who has the tune."
+
+  house(tab, "Bram", "I4")
+  expect voices(tab) == "Ada Bram Ada gap Bram Ada"
+  expect tab.texts(css(".tally")) == ["1 gap in 6 notes"]
+
+  house(tab, "Cleo", "G3")
+  expect voices(tab) == "Ada Bram Ada Cleo Bram Ada"
+  expect tab.texts(css(".tally")) == ["No gaps!"] and tab.count(css(".missing")) == 0
+}
