@@ -3,7 +3,10 @@ import widgets/toasts
 import ./game
 import ./map { VillageMap }
 import ./score { Missing, Score }
+import ./speaker { Speaker, WebSpeaker }
 import ./toolbox { Roster, Tools }
+
+with Speaker = WebSpeaker {}
 
 view Page() {
   <div class="page dark">

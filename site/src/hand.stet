@@ -4,6 +4,7 @@ import widgets/toasts
 import ./game
 import ./grid { Cell, Plot, cell_at, column_of, row_of, walk }
 import ./singers { Singer }
+import ./speaker { Speaker }
 import ./wording { refusal_text }
 
 type Gesture =
@@ -122,11 +123,15 @@ fn move_in(singer: Singer, cell: Cell) {
 }
 
 fn try_building(cell: Cell, plot: Plot) {
+  if game.village.plots[cell] == plot { return }
   game.build(cell, plot) catch refusal {
     if not @has_complained {
       toasts.show(refusal_text(refusal), kind: :warning, duration: 4s)
     }
 
     @has_complained = true
+    return
   }
+
+  Speaker.play(:knock, 0s)
 }

@@ -3,6 +3,8 @@ import ./buildings { Arch, Cottage, Lanes }
 import ./game
 import ./grid { Cell }
 import ./hand
+import ./lights { Bubbles, Handoff }
+import ./performance
 import ./scenery { Meadow, Trees }
 import ./shapes { Point, cell_under, center }
 import ./village { Village }
@@ -43,9 +45,11 @@ pub view VillageMap() {
     <Paints/>
     <Meadow ground={game.verse.start.site.ground}/>
     <Lanes village={game.village}/>
+    <Handoff/>
     <Trees ground={game.verse.start.site.ground}/>
     <Buildings village={game.village}/>
     if hand.cursor is some(cell) { <Cursor cell={cell}/> }
+    <Bubbles/>
   </svg>
   <p class="caption" aria-live="polite">{caption()}</p>
 }
@@ -106,11 +110,18 @@ view Cursor(cell: Cell) {
 }
 
 view Buildings(village: Village) {
+  live route = if performance.sung is some(at) { performance.route_to(at) } else { [] }
+
   for cell, plot in village.plots key (cell, plot) {
     match plot {
-      :arch => <Arch cell={cell}/>
+      :arch => <Arch cell={cell} is_ringing={@route.has(cell)}/>
       :cottage(singer) => {
-        <Cottage cell={cell} singer={singer} is_resident={village.site.is_resident(singer)}/>
+        <Cottage
+          cell={cell}
+          singer={singer}
+          is_resident={village.site.is_resident(singer)}
+          is_singing={performance.singer == singer}
+        />
       }
       else => {}
     }

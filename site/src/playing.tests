@@ -1,6 +1,16 @@
 // Steps and questions that the page tests share. Squares go by their names, such as "E4".
 import test_tabs { BrowserTab, css }
 
+import ./speaker { Sound, Speaker }
+
+// A speaker that makes no sound. A test reads back the calls that were made to it.
+pub data Ear {}
+
+pub Ear is Speaker {
+  fn play(self, _sound: Sound, _delay: Duration) {}
+  fn hush(self) {}
+}
+
 pub fn x_of(square: Str) -> F64 { F64(square[0] - 'A') * 80.0 + 40.0 }
 pub fn y_of(square: Str) -> F64 { F64(square[1] - '1') * 80.0 + 40.0 }
 
@@ -19,6 +29,12 @@ pub fn stroke(tab: BrowserTab, squares: Str) {
 pub fn house(tab: BrowserTab, name: Str, square: Str) {
   tab.click(css(".singer[aria-label={name}]"))
   stroke(tab, square)
+}
+
+pub fn solve_first_verse(tab: BrowserTab) {
+  house(tab, "Bram", "G3")
+  house(tab, "Cleo", "G5")
+  stroke(tab, "F4 G4")
 }
 
 // The squares on which something that matches `selector` is drawn.

@@ -8,6 +8,7 @@
 }
 
 .controls { display: grid; flex: none; align-content: center; gap: 6px; width: 138px }
+.sing { min-height: 48px; font-size: 1.1rem; font-weight: 700 }
 .tally { margin: 0; color: var(--dim); font-size: 0.85rem; text-align: center }
 .tally.whole { color: var(--lamp); font-weight: 700 }
 
@@ -29,6 +30,10 @@
 }
 
 .score button:hover, .score button[aria-pressed="true"] { background: var(--raised) }
+
+.score .now button { background: color-mix(in srgb, var(--note) 28%, transparent) }
+.now .head { scale: 1.18 }
+.score .now .word { color: white }
 
 .stave {
   position: relative;

@@ -1,5 +1,8 @@
 // The tune written out, with who sings each note, and who is missing from its gaps.
+import icons { Icon }
+
 import ./game
+import ./performance
 import ./portraits { Portrait }
 import ./singers { Singer }
 import ./tune { Syllable }
@@ -17,6 +20,20 @@ live shown_gap = if @asked_gap is some(at) and game.song.is_gap(at) {
 pub view Score() {
   <section class="song" aria-label="The song">
     <div class="controls">
+      <button class="primary sing" on.click={performance.toggle(:village)}>
+        if performance.performers == :village {
+          <Icon name={icons.square}/>"Stop"
+        } else {
+          <Icon name={icons.play}/>"Sing"
+        }
+      </button>
+      <button
+        class="small"
+        aria-pressed={performance.performers == :bells}
+        on.click={performance.toggle(:bells)}
+      >
+        <Icon name={icons.bell}/>"Hear the tune"
+      </button>
       <p class="tally" class.whole={game.song.is_whole()} role="status">
         {gap_count_text(game.song)}
       </p>
@@ -30,7 +47,11 @@ pub view Score() {
 }
 
 view ScoreNote(at: Int, syllable: Syllable, voice: Singer?) {
-  <li class="note-{syllable.note.name}" style.flex-grow={syllable.length}>
+  <li
+    class="note-{syllable.note.name}"
+    class.now={performance.sounding == at}
+    style.flex-grow={syllable.length}
+  >
     <button
       class="plain"
       class.gap={voice is none}
@@ -40,7 +61,9 @@ view ScoreNote(at: Int, syllable: Syllable, voice: Singer?) {
     >
       <span class="stave">
         <span class="head" style.bottom="{Int(syllable.note) * 6}px">
-          if voice is some(singer) { <Portrait singer={singer}/> }
+          if voice is some(singer) {
+            <Portrait singer={singer} is_singing={performance.sung == at}/>
+          }
           <span class="pip">{syllable.note.label}</span>
         </span>
       </span>

@@ -142,9 +142,9 @@ pub fn knock() -> List<F32> {
   })
 }
 
-// How a clap would die away between the cottages. Each ear takes its own seed.
-pub fn reverberation(seed: u64) -> List<F32> {
-  var noise = random.new(seed), smoothed = 0.0
+// How a clap would die away between the cottages.
+pub fn reverberation() -> List<F32> {
+  var noise = random.new(2), smoothed = 0.0
   List.filled_by(sample_count(1.2), at => {
     smoothed += (noise.float() - 0.5 - smoothed) * 0.3
     F32(smoothed * (-5.5 * F64(at) / sample_rate).exp())

@@ -1,0 +1,53 @@
+// What shows on the map while the village sings.
+import ./game
+import ./grid { Cell, home_of, row_of }
+import ./performance
+import ./shapes { Point, center, route_path }
+import ./tune { Note }
+
+// A spark that runs along the lanes, from one singer to the next.
+pub view Handoff() {
+  if performance.performers != :village { return }
+
+  at = performance.arriving else return
+  route = performance.route_to(at)
+
+  if route.is_empty() { return }
+  <g class="handoff note-{game.song.tune[at].note.name}" key={at}>
+    <path class="trail" pathLength="1" d={route_path(route)}/>
+    <path class="spark" pathLength="1" d={route_path(route)}/>
+  </g>
+}
+
+// The syllable over its singer's roof. In a gap, there's a question over each who knows the note.
+pub view Bubbles() {
+  at = performance.sung else return
+  syllable = game.song.tune.get(at) else return
+
+  <g key={at}>
+    for singer in game.song.choir.members {
+      home = home_of(game.village.plots, singer) else continue
+      if performance.singer == singer {
+        <Bubble home={home} text={syllable.text} note={syllable.note} is_gap={false}/>
+      } else if performance.singer is none and singer.knows(syllable.note) {
+        <Bubble home={home} text="?" note={syllable.note} is_gap={true}/>
+      }
+    }
+  </g>
+}
+
+view Bubble(home: Cell, text: Str, note: Note, is_gap: Bool) {
+  width = 28 + 12 * text.char_count()
+
+  // There's no room above the top row.
+  is_below = row_of(home) == 0
+  spot = Point { ..center(home), y: center(home).y + (if is_below { 76.0 } else { -68.0 }) }
+
+  <g transform="translate({spot.text()})">
+    <g class="bubble note-{note.name}" class.wondering={is_gap}>
+      <path d={if is_below { "M -8 -16 l 8 -11 l 8 11" } else { "M -8 16 l 8 11 l 8 -11" }}/>
+      <rect x={-width / 2} y="-19" width={width} height="38" rx="19"/>
+      <text y="8">{text}</text>
+    </g>
+  </g>
+}

@@ -1,0 +1,107 @@
+// Plays sounds through the browser. It's behind a port, so that a test can listen in.
+import browser
+
+import ./singers { Singer }
+import ./synth
+import ./tune { Note, Syllable }
+
+// A voice comes from -1 on the left to 1 on the right, and echoes if an arch brought it the tune.
+pub data Utterance { singer: Singer, syllable: Syllable, time: Duration, pan: F64, echoes: Bool }
+
+pub type Sound = voice(Utterance) | chime(Note) | knock
+
+pub port Speaker {
+  play(sound: Sound, delay: Duration)
+
+  // Cuts off whatever is sounding, or is about to.
+  hush()
+}
+
+pub data WebSpeaker {}
+
+pub WebSpeaker is Speaker {
+  fn play(self, sound: Sound, delay: Duration) { start(sound, delay) }
+  fn hush(self) { fade_out() }
+}
+
+// Sounds go through `channel`, which is replaced to hush them, and then through `room`.
+data Rig { context: AudioContext, room: GainNode, channel: GainNode }
+
+// A browser allows sound only after a click or a key press, so this is made for the first sound.
+var rig: Rig? = none
+
+fn start(sound: Sound, delay: Duration) {
+  if @rig is none and window.supports("AudioContext") { @rig = new_rig() }
+  Rig { context, channel, .. } = @rig else return
+  if context.state != :running { wake(context) }
+
+  // Making the samples takes a moment, so the time is fixed first.
+  when = context.current_time + F64(delay.ms()) / 1000.0
+  source = AudioBufferSourceNode(context, buffer: buffer_of(samples_of(sound)))
+  if sound is :voice(utterance) {
+    panner = StereoPannerNode(context, pan: utterance.pan)
+    source.connect(panner)
+    panner.connect(channel)
+    if utterance.echoes { add_echo(context, source, channel, -utterance.pan) }
+  } else {
+    source.connect(channel)
+  }
+
+  source.start(when)
+}
+
+action wake(context: AudioContext) {
+  overlap if running
+
+  // If the browser refuses, the next sound asks again.
+  await context.resume() catch _ {}
+}
+
+fn samples_of(sound: Sound) -> List<F32> {
+  match sound {
+    :voice(it) => synth.voice(it.singer, it.syllable, F64(it.time.ms()) / 1000.0)
+    :chime(note) => synth.chime(note)
+    :knock => synth.knock()
+  }
+}
+
+fn buffer_of(samples: [F32]) -> AudioBuffer {
+  buffer = AudioBuffer(length: samples.size, sample_rate: synth.sample_rate)
+  buffer.copy_to_channel(Float32Array(samples), 0)
+  buffer
+}
+
+// The echo is quiet and quick, so that it can't be taken for the next note.
+fn add_echo(context: AudioContext, source: AudioNode, channel: GainNode, pan: F64) {
+  delay = DelayNode(context, delay_time: 0.14)
+  softer = GainNode(context, gain: 0.25)
+  panner = StereoPannerNode(context, pan: pan)
+  source.connect(delay)
+  delay.connect(softer)
+  softer.connect(panner)
+  panner.connect(channel)
+}
+
+fn new_rig() -> Rig {
+  context = AudioContext(sample_rate: synth.sample_rate)
+  room = GainNode(context)
+  walls = ConvolverNode(context, buffer: buffer_of(synth.reverberation()))
+  softer = GainNode(context, gain: 0.3)
+  room.connect(context.destination)
+  room.connect(walls)
+  walls.connect(softer)
+  softer.connect(context.destination)
+  Rig { context, room, channel: new_channel(context, room) }
+}
+
+fn new_channel(context: AudioContext, room: GainNode) -> GainNode {
+  channel = GainNode(context)
+  channel.connect(room)
+  channel
+}
+
+fn fade_out() {
+  Rig { context, room, channel } = @rig else return
+  channel.gain.set_target_at_time(0, context.current_time, 0.02)
+  @rig = Rig { context, room, channel: new_channel(context, room) }
+}
