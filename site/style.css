@@ -14,6 +14,14 @@
   --ink: #1d1a26;
   --font-heading: "Iowan Old Style", "Palatino Linotype", Palatino, Georgia, serif;
   --radius: 10px;
+  --background: var(--night);
+  --foreground: var(--cream);
+  --card: var(--panel);
+  --popover: var(--raised);
+  --secondary: var(--raised);
+  --muted: var(--raised);
+  --accent: var(--edge);
+  --border: var(--edge);
 }
 
 body { background: var(--night) }
@@ -73,6 +81,8 @@ aside {
   background: var(--panel);
 }
 
-aside h2 { font-size: 1.4rem }
 h2, h3 { font-family: var(--font-heading); letter-spacing: 0 }
+aside h2 { display: inline; font-size: 1.4rem; margin-inline-end: 8px }
+aside hgroup { display: block }
+aside hgroup small { display: inline-block; color: var(--lamp); font: italic 0.875rem var(--font-heading) }
 aside hgroup p { margin-top: 4px; color: var(--dim); font-size: 0.875rem; line-height: 1.4 }

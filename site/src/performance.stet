@@ -75,6 +75,7 @@ action perform(who: Performers) {
 
   await sleep(due - Clock.monotonic())
   fall_silent()
+  if who == :village { game.finish_song() }
 }
 
 fn sound_of(who: Performers, at: Int, syllable: Syllable) -> Sound? {

@@ -30,6 +30,11 @@ pub fn split_syllables(words: Str) -> List<Text> {
   words.replace("-", "- ").words().list().filter(part => part != "-").map(part => "{part}")
 }
 
+// The words of a tune, as they'd be read out.
+pub fn join_syllables(tune: [Syllable]) -> Text {
+  tune.map(syllable => syllable.text).join(" ").replace("- ", "")
+}
+
 // Reads a melody such as "3 2 1:4", where a number is a step of the scale, and one after a colon is
 // a length. Notes that the words don't reach are sung to their own names.
 pub fn parse_tune(melody: Str, words: Str) -> List<Syllable>? {

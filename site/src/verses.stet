@@ -16,6 +16,9 @@ pub data Verse {
   plan: Plots,
 }
 
+// How much lane the plan takes.
+pub fn Verse.par(self) -> Int { @plan.count(plot => plot == :lane) }
+
 // Each map shows its verse solved, in the marks of drawing.stet.
 pub const verses: List<Verse> = [
   verse(

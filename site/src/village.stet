@@ -109,7 +109,8 @@ pub fn Village.refusal(self, cell: Cell, plot: Plot) -> Refusal? {
   none
 }
 
-pub fn Village.lanes_left(self) -> Int { @site.lanes - @plots.count(plot => plot == :lane) }
+pub fn Village.lanes_laid(self) -> Int { @plots.count(plot => plot == :lane) }
+pub fn Village.lanes_left(self) -> Int { @site.lanes - @lanes_laid() }
 pub fn Village.arches_left(self) -> Int { @site.arches - @plots.count(plot => plot == :arch) }
 
 pub fn Site.is_resident(self, singer: Singer) -> Bool {

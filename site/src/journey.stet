@@ -1,0 +1,87 @@
+// The way from one verse to the next.
+import icons { Icon }
+import widgets/dialog
+
+import ./game
+import ./hand
+import ./portraits { Portrait }
+import ./tune { join_syllables }
+import ./verses { Verse, verses }
+
+fn go_to(index: Int) {
+  hand.put_down()
+  game.open(index)
+}
+
+pub view VerseList() {
+  <nav aria-label="Verses">
+    for index, verse in verses key index {
+      <button
+        class="plain lantern"
+        class.sung={game.progress.is_sung(verse)}
+        aria-label="Verse {index + 1}"
+        aria-current={index == game.verse_index}
+        data-tip={lantern_tip(index, verse)}
+        disabled={not game.progress.is_unlocked(index)}
+        on.click={go_to(index)}
+      >
+        "{index + 1}"
+        if game.progress.has_star(verse) { <span class="star">"★"</span> }
+      </button>
+    }
+  </nav>
+}
+
+fn lantern_tip(index: Int, verse: Verse) -> Text {
+  if not game.progress.is_unlocked(index) { return "Sing verse {index} whole to open this one" }
+  "{verse.title}, {verse.tune.size} notes"
+}
+
+// What to do once there are no gaps.
+pub view Onward() {
+  <section class="onward">
+    if game.progress.is_sung(game.verse) {
+      <p>{thrift_text()}</p>
+      <NextButton/>
+    } else {
+      <p>
+        "Every note has a singer. Press " <b>"Sing"</b> ", and hear it through to finish the verse."
+      </p>
+    }
+  </section>
+}
+
+fn thrift_text() -> Text {
+  laid = "You’ve laid {game.village.lanes_laid().with_noun("square", "squares")} of lane."
+  if game.progress.has_star(game.verse) { return "{laid} This verse has its star for thrift." }
+  "{laid} Sing it with {game.verse.par()} or fewer to earn a star."
+}
+
+view NextButton() {
+  next = verses.get(game.verse_index + 1) else return
+
+  <button class="primary" on.click={go_to(game.verse_index + 1)}>
+    "Next verse: {next.tune.size} notes"
+    <Icon name={icons.arrow_right}/>
+  </button>
+}
+
+pub view Applause() {
+  <dialog.Dialog class="applause" aria-label="Verse complete" on.close={game.end_applause()}>
+    <div class="chorus">
+      for at, singer in game.song.choir.members key singer {
+        if not game.song.chain.has(singer) { continue }
+        <span style.animation-delay="{at * 110}ms">
+          <Portrait singer={singer} is_singing={true}/>
+        </span>
+      }
+    </div>
+    <h2>"{game.verse.title}, sung whole"</h2>
+    <blockquote>{join_syllables(game.verse.tune)}</blockquote>
+    <p>{thrift_text()}</p>
+    <footer>
+      <NextButton/>
+      <button on.click={game.end_applause()}>"Stay here"</button>
+    </footer>
+  </dialog.Dialog>
+}

@@ -1,0 +1,86 @@
+import test_tabs { css, open_blank_tab, open_tab, role, wait }
+
+import ./playing { Ear, address_of, house, lanes, solve_first_verse, stroke }
+import ./speaker { Speaker }
+
+with test_tabs, Speaker = Ear {}
+
+test "a verse that's sung whole brings a longer tune" {
+  tab = open_tab("/")
+  solve_first_verse(tab)
+  expect tab.is_disabled("Verse 2")
+  tab.click("Sing")
+  wait(4s)
+  expect tab.texts(css(".applause blockquote")) == ["Who lives here? Come and sing."]
+  expect tab.texts(css("nav button"))[..2] == ["1 ★", "2"]
+
+  tab.click(css(".applause .primary"))
+  expect tab.texts(css("aside h2")) == ["The Millpond"] and tab.count(css(".score li")) == 11
+  expect lanes(tab) == "" and tab.is_disabled("Verse 3")
+}
+
+test "a song with gaps, or on the bells, or cut short, doesn't finish the verse" {
+  tab = open_tab("/")
+  tab.click("Sing")
+  wait(4s)
+  solve_first_verse(tab)
+  tab.click("Hear the tune")
+  wait(4s)
+  tab.click("Sing")
+  wait(3s)
+  tab.click("Stop")
+  wait(4s)
+  expect tab.is_disabled("Verse 2") and tab.count(role(:dialog)) == 0
+}
+
+test "the star is for using no more lane than the plan" {
+  tab = open_tab("/")
+  solve_first_verse(tab)
+  stroke(tab, "H4")
+  tab.click("Sing")
+  wait(4s)
+  expect tab.texts(css(".applause p"))
+    == ["You’ve laid 3 squares of lane. Sing it with 2 or fewer to earn a star."]
+  tab.click("Stay here")
+  expect tab.count(css(".star")) == 0
+
+  stroke(tab, "H4")
+  tab.click("Sing")
+  wait(4s)
+  expect tab.count(css(".star")) == 1
+}
+
+test "each verse's village is kept, through a reload and in another tab" {
+  tab = open_tab("/")
+  solve_first_verse(tab)
+  tab.click("Sing")
+  wait(4s)
+  tab.click(css(".applause .primary"))
+  house(tab, "Hugo", "B4")
+  tab.reload()
+  expect address_of(tab, "Hugo") == "B4"
+
+  other = open_tab("/")
+  other.click("Verse 1")
+  expect lanes(other) == "F4 G4"
+  stroke(other, "H4")
+  stroke(tab, "C4")
+  tab.click("Verse 1")
+  expect lanes(tab) == "F4 G4 H4"
+}
+
+test "a save that's damaged, or breaks the rules, gives a fresh village" {
+  tab = open_blank_tab()
+  all_lanes = "+".repeat(77)
+  save = each("nonsense", `{"last_opened":"Echo Hill","maps":{"Three Doors":"` + all_lanes + `"}}`)
+  tab.store(:local, "progress", save)
+  tab.visit("/")
+  expect lanes(tab) == "" and address_of(tab, "Ada") == "E4"
+}
+
+test "the game can be played when nothing can be saved" {
+  tab = open_tab("/")
+  tab.set_storage_full(true)
+  solve_first_verse(tab)
+  expect tab.is_visible("No gaps!")
+}

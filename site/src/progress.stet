@@ -1,0 +1,48 @@
+// What is kept between visits. Verses go by their titles.
+import json { Json }
+
+import ./drawing { read_plots, write_plots }
+import ./verses { Verse, verses }
+import ./village { Village }
+
+pub data Progress {
+  last_opened: Text = "",
+  maps: Map<Text, Text> = Map(),
+  // For each verse that has been sung whole, the least lane that it has been done with.
+  records: Map<Text, Int> = Map(),
+}
+
+pub Progress is Json
+
+// A saved map that can't be read, or that breaks the rules of building, counts as none.
+pub fn Progress.village(self, verse: Verse) -> Village {
+  plots = read_plots(@maps.get(verse.title) else "") else return verse.start
+  Village(verse.start.site, plots) catch _ { verse.start }
+}
+
+pub fn Progress.keep(edit self, title: Str, village: Village) {
+  @maps[title] = write_plots(village.plots)
+}
+
+pub fn Progress.is_sung(self, verse: Verse) -> Bool { @records.has(verse.title) }
+
+// Whether the verse has been sung with as little lane as its plan has.
+pub fn Progress.has_star(self, verse: Verse) -> Bool {
+  @records.get(verse.title) is some(lanes) and lanes <= verse.par()
+}
+
+pub fn Progress.is_unlocked(self, index: Int) -> Bool {
+  index == 0 or (0 < index < verses.size and @is_sung(verses[index - 1]))
+}
+
+pub fn Progress.last_index(self) -> Int {
+  index = verses.find_where(verse => verse.title == @last_opened) else 0
+  if @is_unlocked(index) { index } else { 0 }
+}
+
+// Notes that a verse was sung whole. Returns true if that's the first time, or took less lane.
+pub fn Progress.record(edit self, title: Str, lanes: Int) -> Bool {
+  if @records.get(title) is some(fewest) and fewest <= lanes { return false }
+  @records[title] = lanes
+  true
+}
