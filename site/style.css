@@ -37,8 +37,9 @@ body { background: var(--night) }
   color: var(--cream);
 }
 
-.masthead { display: flex; flex-wrap: wrap; align-items: center; gap: 8px 16px }
-.masthead h1 { margin-inline-end: auto; font-size: 1.5rem; font-weight: 600; font-style: italic }
+.masthead { display: flex; flex-wrap: wrap; align-items: center; justify-content: space-between; gap: 8px 16px }
+.masthead .actions { display: flex; justify-content: end; gap: 2px }
+.masthead h1 { font-size: 1.5rem; font-weight: 600; font-style: italic }
 
 main {
   display: grid;

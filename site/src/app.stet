@@ -1,6 +1,8 @@
+import widgets/shortcuts
 import widgets/toasts
 import widgets/tooltips
 
+import ./commands { HistoryButtons, commands, run }
 import ./game
 import ./journey { Applause, Onward, VerseList }
 import ./map { VillageMap }
@@ -11,10 +13,13 @@ import ./toolbox { Roster, Tools }
 with Speaker = WebSpeaker {}
 
 view Page() {
-  <div class="page dark">
+  var keys = shortcuts.Listener()
+
+  <div class="page dark" on.keydown={if @keys.press(event, commands) is some(wanted) { run(wanted) }}>
     <header class="masthead">
       <h1>"One Syllable Per Doorstep"</h1>
       <VerseList/>
+      <div class="actions"><HistoryButtons/></div>
     </header>
     <main>
       <div class="stage"><VillageMap/></div>

@@ -1,4 +1,5 @@
 // The verse that's open, and what has been built for it.
+import extra/undo
 import storage
 
 import ./grid { Cell, Plot }
@@ -7,10 +8,11 @@ import ./song { arrange }
 import ./verses { verses }
 import ./village { Village }
 
-live saved = storage.slot("progress", Progress {})
+live saved = storage.slot("progress", Progress {}, on.outside_change: @history.clear())
 
 pub live progress = @saved.value
 pub var verse_index = @saved.value.last_index()
+pub var history = undo.History<Village>.new()
 pub var is_applauding = false
 
 pub live verse = verses[@verse_index]
@@ -20,15 +22,33 @@ pub live song = arrange(@village.plots, @verse.tune)
 pub fn open(index: Int) {
   @verse_index = index
   @is_applauding = false
+  @history.clear()
   title = @verse.title
   @saved.change(it => it.last_opened = copy title)
 }
 
-// Fails with a Refusal if the rules of building don't allow it.
-pub fn build(cell: Cell, plot: Plot) {
+// Fails with a Refusal if the rules of building don't allow it. A change that goes on from the last
+// one, as in a drag, is undone along with it.
+pub fn build(cell: Cell, plot: Plot, goes_on: Bool) {
   var changed = copy @village
   changed.build(cell, plot)
+  if not goes_on { @history.record(@village) }
   keep(changed)
+}
+
+pub fn start_over() {
+  @history.record(@village)
+  keep(@verse.start)
+}
+
+pub fn step_back() {
+  var changed = copy @village
+  if @history.undo(edit changed) { keep(changed) }
+}
+
+pub fn step_forward() {
+  var changed = copy @village
+  if @history.redo(edit changed) { keep(changed) }
 }
 
 fn keep(changed: Village) {

@@ -22,7 +22,8 @@ pub var cursor: Cell? = none
 
 var gesture = Gesture.idle
 
-// A drag complains only once, however many squares refuse it.
+// A drag is one step to undo, and complains only once, however many squares it crosses.
+var has_built = false
 var has_complained = false
 
 // What would be built on the cursor's square.
@@ -30,8 +31,10 @@ pub live held: Plot = if @gesture is :carrying(singer) { :cottage(singer) } else
 
 pub fn choose(plot: Plot) {
   @tool = plot
-  @gesture = :idle
+  end_gesture()
 }
+
+pub fn end_gesture() { @gesture = :idle }
 
 pub fn pick_up(singer: Singer) {
   if game.village.site.is_resident(singer) {
@@ -46,7 +49,7 @@ pub fn put_down() { choose(:lane) }
 
 pub fn press(cell: Cell?) {
   @cursor = cell
-  @has_complained = false
+  begin_step()
   @gesture = :pressing(cell else return)
   if @tool is :cottage(singer) { @gesture = :carrying(singer) }
 }
@@ -70,13 +73,13 @@ pub fn release() {
 
 // The browser took the pointer away, so nothing more is built.
 pub fn interrupt() {
-  @gesture = :idle
+  end_gesture()
   @cursor = none
 }
 
 // What a click or the Enter key does. A lane or an arch that's there already is taken up.
 pub fn use_on(cell: Cell) {
-  @has_complained = false
+  begin_step()
   match (@tool, game.village.plots[cell]) {
     (:cottage(singer), _) => move_in(singer, cell)
     (:lane | :arch, :cottage(_)) => {}
@@ -86,7 +89,7 @@ pub fn use_on(cell: Cell) {
 }
 
 pub fn clear_cursor() {
-  @has_complained = false
+  begin_step()
   try_building(@cursor else return, :empty)
 }
 
@@ -122,9 +125,14 @@ fn move_in(singer: Singer, cell: Cell) {
   if @tool is :cottage(_) and game.village.plots[cell] == :cottage(singer) { put_down() }
 }
 
+fn begin_step() {
+  @has_built = false
+  @has_complained = false
+}
+
 fn try_building(cell: Cell, plot: Plot) {
   if game.village.plots[cell] == plot { return }
-  game.build(cell, plot) catch refusal {
+  game.build(cell, plot, @has_built) catch refusal {
     if not @has_complained {
       toasts.show(refusal_text(refusal), kind: :warning, duration: 4s)
     }
@@ -133,5 +141,6 @@ fn try_building(cell: Cell, plot: Plot) {
     return
   }
 
+  @has_built = true
   Speaker.play(:knock, 0s)
 }

@@ -1,0 +1,64 @@
+// The keyboard's shortcuts, and the buttons for taking things back.
+import icons { Icon }
+import widgets/shortcuts { Command }
+
+import ./game
+import ./hand
+import ./performance
+
+pub type Action = sing | bells | lane | arch | clear | put_down | undo | redo
+
+pub const commands: List<Command<Action>> = [
+  Command { id: Action.sing, label: "Sing, or stop", keys: "s" },
+  Command { id: Action.bells, label: "Hear the tune", keys: "t" },
+  Command { id: Action.lane, label: "Lane", keys: "l" },
+  Command { id: Action.arch, label: "Arch", keys: "a" },
+  Command { id: Action.clear, label: "Clear", keys: "c" },
+  Command { id: Action.put_down, label: "Put down what’s in hand", keys: "escape" },
+  Command { id: Action.undo, label: "Undo", keys: "mod+z" },
+  Command { id: Action.redo, label: "Redo", keys: "mod+shift+z" },
+]
+
+pub fn run(wanted: Action) {
+  // A drag doesn't carry on with another tool, or in a village that has changed under it.
+  hand.end_gesture()
+  match wanted {
+    :sing => performance.toggle(:village)
+    :bells => performance.toggle(:bells)
+    :lane | :put_down => hand.put_down()
+    :arch => if game.village.site.arches > 0 { hand.choose(:arch) }
+    :clear => hand.choose(:empty)
+    :undo => game.step_back()
+    :redo => game.step_forward()
+  }
+}
+
+pub view HistoryButtons() {
+  <button
+    class="ghost icon"
+    aria-label="Undo"
+    data-tip="Undo"
+    disabled={not game.history.can_undo()}
+    on.click={run(:undo)}
+  >
+    <Icon name={icons.undo_2}/>
+  </button>
+  <button
+    class="ghost icon"
+    aria-label="Redo"
+    data-tip="Redo"
+    disabled={not game.history.can_redo()}
+    on.click={run(:redo)}
+  >
+    <Icon name={icons.redo_2}/>
+  </button>
+  <button
+    class="ghost icon"
+    aria-label="Start over"
+    data-tip="Start over"
+    disabled={game.village == game.verse.start}
+    on.click={game.start_over()}
+  >
+    <Icon name={icons.trash_2}/>
+  </button>
+}
