@@ -5,6 +5,7 @@ import ./grid { Cell }
 import ./hand
 import ./lights { Bubbles, Handoff }
 import ./performance
+import ./reach { Gardens, Reach, reach_text }
 import ./scenery { Meadow, Trees }
 import ./shapes { Point, cell_under, center }
 import ./village { Village }
@@ -45,6 +46,8 @@ pub view VillageMap() {
     <Paints/>
     <Meadow ground={game.verse.start.site.ground}/>
     <Lanes village={game.village}/>
+    <Gardens/>
+    if performance.performers != :village { <Reach/> }
     <Handoff/>
     <Trees ground={game.verse.start.site.ground}/>
     <Buildings village={game.village}/>
@@ -74,7 +77,7 @@ fn handle_key(event: KeyEvent) {
 }
 
 fn caption() -> Text {
-  if hand.cursor is some(cell) { return square_text(game.village, cell) }
+  if hand.cursor is some(cell) { return "{square_text(game.village, cell)} {reach_text() else ""}" }
   match hand.held {
     :lane => "Drag across the grass to lay a lane."
     :arch => "Choose a square for the arch. It can stand on a lane."
