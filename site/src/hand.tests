@@ -70,3 +70,16 @@ test "the keys build too" {
   tab.press("delete")
   expect lanes(tab) == "" and tab.is_visible("F4: grass.")
 }
+
+test "a singer can be dragged from the list to the map" {
+  tab = open_tab("/")
+  tab.hover("Cleo")
+  tab.pointer_down()
+  point(tab, "J2")
+  point(tab, "H2")
+  tab.pointer_up()
+  expect address_of(tab, "Cleo") == "H2"
+  expect tab.attribute("Lane", "aria-pressed") == "true"
+  house(tab, "Cleo", "B2")
+  expect address_of(tab, "Cleo") == "B2"
+}

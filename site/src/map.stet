@@ -1,4 +1,6 @@
 // The picture of the village, and the pointer and keys that build in it.
+import page
+
 import ./buildings { Arch, Cottage, Lanes }
 import ./game
 import ./grid { Cell }
@@ -59,6 +61,12 @@ pub view VillageMap() {
 
 fn cell_of(event: PointerEvent) -> Cell? {
   cell_under(Point { x: event.x, y: event.y }, event.width, event.height)
+}
+
+// The same, for an event that another element has heard.
+pub fn cell_at_pointer(event: PointerEvent) -> Cell? {
+  box = try page.rect("#map")
+  cell_under(Point { x: event.client_x - box.x, y: event.client_y - box.y }, box.width, box.height)
 }
 
 fn handle_key(event: KeyEvent) {

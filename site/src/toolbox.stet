@@ -4,6 +4,7 @@ import icons { Icon }
 import ./game
 import ./grid { Plot, home_of }
 import ./hand
+import ./map { cell_at_pointer }
 import ./portraits { Portrait }
 import ./singers { Singer }
 import ./wording { notes_text }
@@ -41,7 +42,13 @@ pub view Roster() {
   </ul>
 }
 
+// How far a press on a singer's card has got.
+type Press = released | down | dragged_to_map
+
+// A card is clicked to take its singer in hand, or dragged straight to the map.
 view SingerCard(singer: Singer) {
+  var press = Press.released
+  var was_dragged = false
   live is_resident = game.village.site.is_resident(singer)
   live is_waiting = home_of(game.village.plots, singer) is none
   live is_held = hand.tool == :cottage(singer)
@@ -53,13 +60,43 @@ view SingerCard(singer: Singer) {
     "moved in"
   }
 
+  fn follow(event: PointerEvent) {
+    if @press == :released or @is_resident { return }
+    cell = cell_at_pointer(event)
+    if @press == :down and cell is not none {
+      @press = :dragged_to_map
+      hand.pick_up(singer)
+    }
+
+    if @press == :dragged_to_map { hand.move_to(cell) }
+  }
+
+  fn let_go() {
+    if replace(edit @press, :released) != :dragged_to_map { return }
+    @was_dragged = true
+    if @is_held and hand.cursor is some(cell) { hand.use_on(cell) }
+  }
+
+  // A drag ends with a click, which mustn't pick the singer up again.
+  fn click(event: PointerEvent) {
+    if @was_dragged and event.click_count > 0 { return }
+    if @is_held { hand.put_down() } else { hand.pick_up(singer) }
+  }
+
   <button
     class="plain singer"
     class.waiting={@is_waiting}
     aria-label={singer.title}
     aria-description="Knows {notes_text(singer)}, and {@standing}"
     aria-pressed={@is_held}
-    on.click={if @is_held { hand.put_down() } else { hand.pick_up(singer) }}
+    on.pointerdown={
+      @was_dragged = false
+      if event.button == 0 { @press = :down }
+    }
+    on.pointermove={follow(event)}
+    on.pointerup={let_go()}
+    on.pointercancel={@press = :released}
+    on.click={click(event)}
   >
     <Portrait singer={singer}/>
     <span class="about">
