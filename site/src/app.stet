@@ -4,6 +4,7 @@ import widgets/tooltips
 
 import ./commands { HistoryButtons, commands, run }
 import ./game
+import ./hints { HintButton }
 import ./journey { Applause, Onward, VerseList }
 import ./map { VillageMap }
 import ./score { Missing, Score }
@@ -19,7 +20,7 @@ view Page() {
     <header class="masthead">
       <h1>"One Syllable Per Doorstep"</h1>
       <VerseList/>
-      <div class="actions"><HistoryButtons/></div>
+      <div class="actions"><HintButton/><HistoryButtons/></div>
     </header>
     <main>
       <div class="stage"><VillageMap/></div>

@@ -1,5 +1,5 @@
 // Lanes, arches and cottages, as they're drawn on the map.
-import ./grid { Cell, Plots, cell_count, cell_name, neighbors }
+import ./grid { Cell, Plots, all_cells, cell_name, neighbors }
 import ./portraits { Face, roof_color }
 import ./shapes { center, junction_path, waypoint }
 import ./singers { Singer }
@@ -7,7 +7,7 @@ import ./village { Village }
 
 pub view Lanes(village: Village) {
   live paved =
-    List.filled_by(cell_count, cell => cell).filter(cell => village.plots[cell].is_paved())
+    all_cells.filter(cell => village.plots[cell].is_paved())
 
   <path class="verge" d={@paved.map(cell => lane_path(village.plots, cell)).join(" ")}/>
   for cell in @paved {

@@ -11,6 +11,7 @@ pub type Cell = Int where 0 <= it < cell_count
 pub type Plot = empty | lane | arch | cottage(Singer)
 pub type Plots = [Plot; cell_count]
 
+pub const all_cells: List<Cell> = List.filled_by(cell_count, cell => cell)
 pub const bare_plots: Plots = [Plot.empty; cell_count]
 
 pub fn column_of(cell: Cell) -> Int { cell % columns }

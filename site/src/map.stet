@@ -5,6 +5,7 @@ import ./buildings { Arch, Cottage, Lanes }
 import ./game
 import ./grid { Cell }
 import ./hand
+import ./hints { Chalk }
 import ./lights { Bubbles, Handoff }
 import ./performance
 import ./reach { Gardens, Reach, reach_text }
@@ -53,6 +54,7 @@ pub view VillageMap() {
     <Handoff/>
     <Trees ground={game.verse.start.site.ground}/>
     <Buildings village={game.village}/>
+    <Chalk/>
     if hand.cursor is some(cell) { <Cursor cell={cell}/> }
     <Bubbles/>
   </svg>

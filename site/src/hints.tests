@@ -1,0 +1,19 @@
+import test_tabs { css, open_tab }
+
+import ./playing { Ear, house, squares_of }
+import ./speaker { Speaker }
+
+with test_tabs, Speaker = Ear {}
+
+test "hints come one at a time, and each is rubbed out when it's followed" {
+  tab = open_tab("/")
+  tab.click("Hint")
+  expect squares_of(tab, ".chalk") == "G3" and tab.texts(css(".chalk text")) == ["Bram"]
+  tab.click("Hint")
+  tab.click("Hint")
+  expect squares_of(tab, ".chalk") == "G3 F4 G4 G5"
+  house(tab, "Bram", "G3")
+  expect squares_of(tab, ".chalk") == "F4 G4 G5"
+  tab.click("Hide hints")
+  expect tab.count(css(".chalk")) == 0
+}
