@@ -39,7 +39,7 @@ body { background: var(--night) }
 
 .masthead { display: flex; flex-wrap: wrap; align-items: center; justify-content: space-between; gap: 8px 16px }
 .masthead .actions { display: flex; justify-content: end; gap: 2px }
-.masthead h1 { font-size: 1.5rem; font-weight: 600; font-style: italic }
+.masthead h1 { margin: 0; font-size: 1.5rem; font-weight: 600; font-style: italic }
 
 main {
   display: grid;
@@ -71,19 +71,4 @@ main {
   text-align: center;
 }
 
-aside {
-  grid-area: side;
-  display: flex;
-  flex-direction: column;
-  gap: 10px;
-  overflow-y: auto;
-  padding: 14px;
-  border-radius: 16px;
-  background: var(--panel);
-}
-
 h2, h3 { font-family: var(--font-heading); letter-spacing: 0 }
-aside h2 { display: inline; font-size: 1.4rem; margin-inline-end: 8px }
-aside hgroup { display: block }
-aside hgroup small { display: inline-block; color: var(--lamp); font: italic 0.875rem var(--font-heading) }
-aside hgroup p { margin-top: 4px; color: var(--dim); font-size: 0.875rem; line-height: 1.4 }

@@ -1,3 +1,4 @@
+import widgets/dialog
 import widgets/shortcuts
 import widgets/toasts
 import widgets/tooltips
@@ -5,38 +6,36 @@ import widgets/tooltips
 import ./commands { HistoryButtons, commands, run }
 import ./game
 import ./hints { HintButton }
-import ./journey { Applause, Onward, VerseList }
+import ./journey { Applause, VerseList }
 import ./map { VillageMap }
-import ./score { Missing, Score }
+import ./score { Score }
+import ./side { SidePanel }
 import ./speaker { Speaker, WebSpeaker }
-import ./toolbox { Roster, Tools }
 
 with Speaker = WebSpeaker {}
 
 view Page() {
   var keys = shortcuts.Listener()
 
-  <div class="page dark" on.keydown={if @keys.press(event, commands) is some(wanted) { run(wanted) }}>
+  <div
+    class="page dark"
+    on.keydown={if @keys.press(event, commands) is some(wanted) { run(wanted) }}
+  >
     <header class="masthead">
       <h1>"One Syllable Per Doorstep"</h1>
       <VerseList/>
-      <div class="actions"><HintButton/><HistoryButtons/></div>
+      <div class="actions">
+        if not game.is_on_green { <HintButton/> }
+        <HistoryButtons/>
+      </div>
     </header>
     <main>
       <div class="stage"><VillageMap/></div>
-      <aside>
-        <hgroup>
-          <h2>{game.verse.title}</h2>
-          <small>"to the air of {game.verse.air}"</small>
-          <p>{game.verse.advice}</p>
-        </hgroup>
-        <Tools/>
-        <Roster/>
-        if game.song.is_whole() { <Onward/> } else { <Missing/> }
-      </aside>
+      <SidePanel/>
       <Score/>
     </main>
     if game.is_applauding { <Applause/> }
+    <dialog.ConfirmDialog/>
     <toasts.ToastList/>
     <tooltips.Tooltips/>
   </div>

@@ -6,8 +6,7 @@ import ./singers { Singer }
 import ./village { Village }
 
 pub view Lanes(village: Village) {
-  live paved =
-    all_cells.filter(cell => village.plots[cell].is_paved())
+  live paved = all_cells.filter(cell => village.plots[cell].is_paved())
 
   <path class="verge" d={@paved.map(cell => lane_path(village.plots, cell)).join(" ")}/>
   for cell in @paved {

@@ -1,9 +1,10 @@
 // The verse that's open, and what has been built for it.
-import extra/undo
 import storage
+import extra/undo
 
+import ./composition { Revision }
 import ./grid { Cell, Plot }
-import ./progress { Progress }
+import ./progress { Progress, green_index }
 import ./song { arrange }
 import ./verses { verses }
 import ./village { Village }
@@ -15,7 +16,8 @@ pub var verse_index = @saved.value.last_index()
 pub var history = undo.History<Village>.new()
 pub var is_applauding = false
 
-pub live verse = verses[@verse_index]
+pub live is_on_green = @verse_index == green_index
+pub live verse = if @is_on_green { @progress.composition.verse() } else { verses[@verse_index] }
 pub live village = @progress.village(@verse)
 pub live song = arrange(@village.plots, @verse.tune)
 
@@ -56,9 +58,11 @@ fn keep(changed: Village) {
   @saved.change(it => it.keep(title, changed))
 }
 
+pub fn revise(revision: Revision) { @saved.change(it => it.composition.revise(revision)) }
+
 // The village has sung its song to the end.
 pub fn finish_song() {
-  if not @song.is_whole() { return }
+  if @is_on_green or not @song.is_whole() { return }
   (title, lanes) = (@verse.title, @village.lanes_laid())
   @is_applauding = @saved.change(it => it.record(title, lanes))
 }

@@ -13,6 +13,7 @@ nav { display: flex; align-items: center; gap: 6px }
   text-align: center;
 }
 
+.lantern.green { padding: 0 12px; border-radius: 18px; background: #2c5148; white-space: nowrap }
 .lantern:disabled { opacity: 0.4 }
 .lantern.sung { background: var(--lamp); color: var(--ink); box-shadow: 0 0 12px #ffcf7055 }
 .lantern[aria-current="true"] { box-shadow: 0 0 0 2px var(--night), 0 0 0 4px var(--cream) }

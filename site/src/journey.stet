@@ -5,6 +5,7 @@ import widgets/dialog
 import ./game
 import ./hand
 import ./portraits { Portrait }
+import ./progress { green_index }
 import ./tune { join_syllables }
 import ./verses { Verse, verses }
 
@@ -29,6 +30,14 @@ pub view VerseList() {
         if game.progress.has_star(verse) { <span class="star">"★"</span> }
       </button>
     }
+    <button
+      class="plain lantern green"
+      aria-current={game.is_on_green}
+      data-tip="Build freely, for a tune of your own"
+      on.click={go_to(green_index)}
+    >
+      "The Green"
+    </button>
   </nav>
 }
 
@@ -58,10 +67,14 @@ fn thrift_text() -> Text {
 }
 
 view NextButton() {
-  next = verses.get(game.verse_index + 1) else return
+  next = verses.get(game.verse_index + 1)
 
   <button class="primary" on.click={go_to(game.verse_index + 1)}>
-    "Next verse: {next.tune.size} notes"
+    if next is some(verse) {
+      "Next verse: {verse.tune.size} notes"
+    } else {
+      "Write your own on the green"
+    }
     <Icon name={icons.arrow_right}/>
   </button>
 }

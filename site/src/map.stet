@@ -87,7 +87,10 @@ fn handle_key(event: KeyEvent) {
 }
 
 fn caption() -> Text {
-  if hand.cursor is some(cell) { return "{square_text(game.village, cell)} {reach_text() else ""}" }
+  if hand.cursor is some(cell) {
+    return "{square_text(game.village, cell)} {reach_text() else ""}"
+  }
+
   match hand.held {
     :lane => "Drag across the grass to lay a lane."
     :arch => "Choose a square for the arch. It can stand on a lane."

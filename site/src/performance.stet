@@ -33,7 +33,7 @@ pub live singer: Singer? = if @sung is some(at) and game.song.chain.get(at) is s
 pub fn toggle(wanted: Performers) {
   was_playing = @performers == wanted
   stop()
-  if not was_playing { perform(wanted) }
+  if not was_playing and not game.song.tune.is_empty() { perform(wanted) }
 }
 
 pub fn stop() {

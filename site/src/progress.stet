@@ -1,15 +1,20 @@
 // What is kept between visits. Verses go by their titles.
 import json { Json }
 
+import ./composition { Composition }
 import ./drawing { read_plots, write_plots }
-import ./verses { Verse, verses }
+import ./verses { Verse, green, verses }
 import ./village { Village }
+
+// The green comes after the last verse, and is always open.
+pub const green_index = verses.size
 
 pub data Progress {
   last_opened: Text = "",
   maps: Map<Text, Text> = Map(),
   // For each verse that has been sung whole, the least lane that it has been done with.
   records: Map<Text, Int> = Map(),
+  composition: Composition = Composition {},
 }
 
 pub Progress is Json
@@ -32,10 +37,11 @@ pub fn Progress.has_star(self, verse: Verse) -> Bool {
 }
 
 pub fn Progress.is_unlocked(self, index: Int) -> Bool {
-  index == 0 or (0 < index < verses.size and @is_sung(verses[index - 1]))
+  index == 0 or index == green_index or (0 < index < verses.size and @is_sung(verses[index - 1]))
 }
 
 pub fn Progress.last_index(self) -> Int {
+  if @last_opened == green.title { return green_index }
   index = verses.find_where(verse => verse.title == @last_opened) else 0
   if @is_unlocked(index) { index } else { 0 }
 }

@@ -12,7 +12,8 @@
 .tally { margin: 0; color: var(--dim); font-size: 0.85rem; text-align: center }
 .tally.whole { color: var(--lamp); font-weight: 700 }
 
-.score { display: flex; flex: auto; min-width: 0; margin: 0; padding: 0; overflow-x: auto; list-style: none; scrollbar-width: thin }
+.no-tune { align-self: center; margin: 0; color: var(--dim) }
+.score { min-height: 128px; display: flex; flex: auto; min-width: 0; margin: 0; padding: 0; overflow-x: auto; list-style: none; scrollbar-width: thin }
 .score li { flex: 1 0 0; min-width: max-content; margin: 0 }
 
 .score button {

@@ -20,7 +20,11 @@ live shown_gap = if @asked_gap is some(at) and game.song.is_gap(at) {
 pub view Score() {
   <section class="song" aria-label="The song">
     <div class="controls">
-      <button class="primary sing" on.click={performance.toggle(:village)}>
+      <button
+        class="primary sing"
+        disabled={game.song.tune.is_empty()}
+        on.click={performance.toggle(:village)}
+      >
         if performance.performers == :village {
           <Icon name={icons.square}/>"Stop"
         } else {
@@ -29,6 +33,7 @@ pub view Score() {
       </button>
       <button
         class="small"
+        disabled={game.song.tune.is_empty()}
         aria-pressed={performance.performers == :bells}
         on.click={performance.toggle(:bells)}
       >
@@ -38,6 +43,9 @@ pub view Score() {
         {gap_count_text(game.song)}
       </p>
     </div>
+    if game.song.tune.is_empty() {
+      <p class="no-tune">"There’s no tune yet. Add some notes under Compose."</p>
+    }
     <ol class="score">
       for at, syllable in game.song.tune key at {
         <ScoreNote at={at} syllable={syllable} voice={game.song.chain[at]}/>

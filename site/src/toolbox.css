@@ -21,5 +21,11 @@ small { color: var(--dim); font-size: 0.75rem; font-weight: 400 }
 .about { display: grid; gap: 2px; line-height: 1.2; white-space: nowrap }
 .notes { display: flex; gap: 3px }
 
+.crowded { --portrait-size: 26px; grid-template-columns: repeat(auto-fill, minmax(108px, 1fr)); gap: 4px }
+.crowded .singer { gap: 4px; padding: 3px }
+.crowded small { display: none }
+.crowded .notes { gap: 2px }
+.crowded .pip { min-width: 22px; padding: 0 3px; font-size: 0.68rem; line-height: 15px }
+
 .tool:hover, .singer:hover { background: var(--edge) }
 :is(.tool, .singer)[aria-pressed="true"] { border: 1.5px solid var(--lamp); background: #4a4134 }

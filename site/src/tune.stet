@@ -53,6 +53,10 @@ pub fn parse_tune(melody: Str, words: Str) -> List<Syllable>? {
   tune
 }
 
+pub fn write_melody(tune: [Syllable]) -> Text {
+  tune.map(syllable => "{Int(syllable.note) + 1}:{syllable.length}").join(" ")
+}
+
 fn parse_digit(text: Str) -> Int? {
   if text.size == 1 { text.to_int() } else { none }
 }

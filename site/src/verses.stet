@@ -23,7 +23,7 @@ pub fn Verse.par(self) -> Int { @plan.count(plot => plot == :lane) }
 pub const verses: List<Verse> = [
   verse(
     title: "Three Doors",
-    air: "Hot Cross Buns",
+    air: "the air of Hot Cross Buns",
     advice: "Ada can’t sing this alone. Give Bram and Cleo a cottage each, and join the doors with lane. A voice carries three squares.",
     melody: "3 2 1:4 3 2 1:4",
     words: "Who lives here? Come and sing.",
@@ -41,7 +41,7 @@ pub const verses: List<Verse> = [
   ),
   verse(
     title: "The Millpond",
-    air: "Au clair de la lune",
+    air: "the air of Au clair de la lune",
     advice: "Nobody sings twice running, so a repeated note takes two singers. A lane can cross the water on planks.",
     melody: "1 1 1 2 3:4 2:4 1 3 2 2 1:8",
     words: "Round the lit-tle mill-pond, hand the tune a-long.",
@@ -59,7 +59,7 @@ pub const verses: List<Verse> = [
   ),
   verse(
     title: "Echo Hill",
-    air: "Joy to the World",
+    air: "the air of Joy to the World",
     advice: "The tune runs down the scale, and then has to leap. An arch makes a voice new, so that it carries three squares more.",
     melody: "8:4 7:3 6:1 5:6 4 3:4 2:4 1:6 5 6:6 6 7:6 7 8:8",
     words: "Down from the hill the ech-o falls, and climbs back up a-gain.",
@@ -77,7 +77,7 @@ pub const verses: List<Verse> = [
   ),
   verse(
     title: "Goose Mere",
-    air: "Dvořák’s Largo",
+    air: "the air of Dvořák’s Largo",
     advice: "Ada and Greta live a long way apart. Look at which notes come next to theirs, and house those singers in between.",
     melody: "3:3 5:1 5:4 3:3 2:1 1:4 2:3 3:1 5:3 3:1 2:8 3:3 5:1 5:4 3:3 2:1 1:4 2 3 2:3 1:1 1:8",
     words: "Lan-terns lit, ket-tles on, geese a-cross the mere. Leave your door on the latch, some-one’s sing-ing near.",
@@ -94,6 +94,26 @@ pub const verses: List<Verse> = [
       """,
   ),
 ]
+
+// Where the player writes the tune. Its map only says who comes, and solves nothing.
+pub const green: Verse = verse(
+  title: "The Green",
+  air: "a tune of your own",
+  advice: "Everyone has come. Write them something to sing.",
+  melody: "",
+  words: "",
+  lanes: 30,
+  arches: 5,
+  map: """
+    ^.........^
+    ..a.b.c.d..
+    ...........
+    .e.f.~.g.h.
+    ...........
+    ..i.j.k.l..
+    ^.........^
+    """,
+)
 
 fn verse(
   title: Str,

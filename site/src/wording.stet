@@ -28,6 +28,7 @@ pub fn absence_text(absence: Absence) -> Text {
 }
 
 pub fn gap_count_text(song: Song) -> Text {
+  if song.tune.is_empty() { return "No notes" }
   if song.is_whole() { return "No gaps!" }
   "{song.gap_count().with_noun("gap", "gaps")} in {song.tune.size.with_noun("note", "notes")}"
 }

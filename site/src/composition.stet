@@ -1,0 +1,50 @@
+// A tune of the player's own, and the green on which it's sung.
+import json { Json }
+
+import ./tune { Length, Note, Syllable, parse_tune, write_melody }
+import ./verses { Verse, green }
+
+pub const most_notes = 64
+pub const most_letters = 600
+
+// The melody is written as `parse_tune` reads it.
+pub data Composition {
+  melody: Text = "1 1 5 5 6 6 5:4 4 4 3 3 2 2 1:4",
+  words: Text = "Twin-kle, twin-kle, lit-tle star, how I won-der what you are.",
+}
+
+pub Composition is Json
+
+pub fn Composition.tune(self) -> List<Syllable> {
+  var tune = parse_tune(@melody, @words) else []
+  tune.truncate(most_notes)
+  tune
+}
+
+pub fn Composition.verse(self) -> Verse { Verse { ..green, tune: @tune() } }
+
+pub type Revision = add(Note) | lengthen | shorten | remove | reword(Text) | erase
+
+// A revision to the melody is at its end. One that there's no room for does nothing.
+pub fn Composition.revise(edit self, revision: Revision) {
+  var tune = @tune()
+  match revision {
+    :add(note) => if tune.size < most_notes { tune.push(Syllable { text: "", note }) }
+    :lengthen => stretch_last(edit tune, 1)
+    :shorten => stretch_last(edit tune, -1)
+    :remove => _ = tune.pop()
+    :reword(words) => @words = words
+    :erase => {
+      tune.clear()
+      @words = ""
+    }
+  }
+
+  @melody = write_melody(tune)
+}
+
+fn stretch_last(edit tune: List<Syllable>, half_beats: Int) {
+  if tune.is_empty() { return }
+  edit last = tune[tune.size - 1]
+  last.length = Length.of(last.length + half_beats) else return
+}
