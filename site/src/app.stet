@@ -9,6 +9,7 @@ import ./hints { HintButton }
 import ./journey { Applause, VerseList }
 import ./map { VillageMap }
 import ./score { Score }
+import ./sharing { LinkOpener, ShareButton }
 import ./side { SidePanel }
 import ./speaker { Speaker, WebSpeaker }
 
@@ -25,7 +26,7 @@ view Page() {
       <h1>"One Syllable Per Doorstep"</h1>
       <VerseList/>
       <div class="actions">
-        if not game.is_on_green { <HintButton/> }
+        if game.is_on_green { <ShareButton/> } else { <HintButton/> }
         <HistoryButtons/>
       </div>
     </header>
@@ -35,6 +36,7 @@ view Page() {
       <Score/>
     </main>
     if game.is_applauding { <Applause/> }
+    <LinkOpener/>
     <dialog.ConfirmDialog/>
     <toasts.ToastList/>
     <tooltips.Tooltips/>

@@ -2,7 +2,7 @@
 import icons { Icon }
 import widgets/dialog
 
-import ./composition { most_letters, most_notes }
+import ./composition { longest_words, most_notes }
 import ./game
 import ./speaker { Speaker }
 import ./tune { Note }
@@ -50,7 +50,7 @@ pub view Composer() {
     <label>
       "Words"
       <textarea
-        maxlength={most_letters}
+        maxlength={longest_words}
         placeholder="Split a word in-to syl-la-bles with hy-phens."
         value={game.progress.composition.words}
         on.input={game.revise(:reword(value))}

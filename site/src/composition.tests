@@ -17,3 +17,9 @@ test "a melody can be read after any revisions" (revisions: List<Revision>) {
   for revision in revisions { composition.revise(revision) }
   expect parse_tune(composition.melody, composition.words) is not none
 }
+
+test "words are cut short where a link would refuse them" {
+  var composition = Composition {}
+  composition.revise(:reword("a".repeat(601)))
+  expect composition.words.size == 600
+}

@@ -4,6 +4,7 @@ import extra/undo
 
 import ./composition { Revision }
 import ./grid { Cell, Plot }
+import ./postcard { Postcard }
 import ./progress { Progress, green_index }
 import ./song { arrange }
 import ./verses { verses }
@@ -59,6 +60,8 @@ fn keep(changed: Village) {
 }
 
 pub fn revise(revision: Revision) { @saved.change(it => it.composition.revise(revision)) }
+
+pub fn adopt(card: Postcard) { @saved.change(it => it.adopt(card)) }
 
 // The village has sung its song to the end.
 pub fn finish_song() {

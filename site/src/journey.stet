@@ -9,7 +9,7 @@ import ./progress { green_index }
 import ./tune { join_syllables }
 import ./verses { Verse, verses }
 
-fn go_to(index: Int) {
+pub fn go_to(index: Int) {
   hand.put_down()
   game.open(index)
 }

@@ -3,6 +3,7 @@ import json { Json }
 
 import ./composition { Composition }
 import ./drawing { read_plots, write_plots }
+import ./postcard { Postcard }
 import ./verses { Verse, green, verses }
 import ./village { Village }
 
@@ -27,6 +28,19 @@ pub fn Progress.village(self, verse: Verse) -> Village {
 
 pub fn Progress.keep(edit self, title: Str, village: Village) {
   @maps[title] = write_plots(village.plots)
+}
+
+pub fn Progress.postcard(self) -> Postcard {
+  Postcard { village: @village(green), composition: @composition }
+}
+
+pub fn Progress.has_own_green(self) -> Bool {
+  @village(green) != green.start or @composition != Composition {}
+}
+
+pub fn Progress.adopt(edit self, card: Postcard) {
+  @keep(green.title, card.village)
+  @composition = card.composition
 }
 
 pub fn Progress.is_sung(self, verse: Verse) -> Bool { @records.has(verse.title) }

@@ -1,0 +1,30 @@
+// A green and its tune, packed into a few hundred letters that fit in a link.
+import codec
+import json { Json }
+
+import ./composition { Composition, longest_words, most_notes }
+import ./drawing { read_plots, write_plots }
+import ./tune { parse_tune }
+import ./verses { green }
+import ./village { Village }
+
+pub data Postcard { village: Village, composition: Composition }
+
+data Packed { map: Text, composition: Composition }
+
+Packed is Json
+
+pub fn Postcard.pack(self) -> Text {
+  packed = Packed { map: write_plots(@village.plots), composition: @composition }
+  codec.base64_url(json.encode(packed))
+}
+
+// Anyone can write a link, so this takes only what could have been built and composed here.
+pub fn unpack(code: Str) -> Postcard? {
+  bytes = try codec.from_base64_exact(code, codec.base64_url_safe)
+  Packed { map, composition } = try json.try_decode<Packed>(try bytes.utf8())
+  tune = try parse_tune(composition.melody, composition.words)
+  if tune.size > most_notes or composition.words.size > longest_words { return none }
+  village = Village(green.start.site, try read_plots(map)) catch _ { return none }
+  Postcard { village, composition }
+}
