@@ -5,6 +5,7 @@ import widgets/tooltips
 
 import ./commands { HistoryButtons, commands, run }
 import ./game
+import ./help { HelpButton }
 import ./hints { HintButton }
 import ./journey { Applause, VerseList }
 import ./map { VillageMap }
@@ -28,6 +29,7 @@ view Page() {
       <div class="actions">
         if game.is_on_green { <ShareButton/> } else { <HintButton/> }
         <HistoryButtons/>
+        <HelpButton/>
       </div>
     </header>
     <main>
