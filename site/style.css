@@ -72,3 +72,18 @@ main {
 }
 
 h2, h3 { font-family: var(--font-heading); letter-spacing: 0 }
+
+/* On a narrow screen the page scrolls, and the map stays in sight above it. */
+@media (max-width: 860px) {
+  .page { height: auto; padding: 8px }
+  .masthead { gap: 8px }
+  .masthead h1 { font-size: 1.3rem }
+  .masthead .actions { margin-inline: auto }
+  .masthead > :not(.actions) { flex: 1 0 100%; justify-content: center; text-align: center }
+  main { display: flex; flex-direction: column; gap: 8px }
+  .stage { background: var(--night); border-radius: 12px }
+}
+
+@media (max-width: 860px) and (min-height: 600px) {
+  .stage { position: sticky; top: 0; z-index: 1 }
+}

@@ -34,8 +34,8 @@ view Page() {
     </header>
     <main>
       <div class="stage"><VillageMap/></div>
-      <SidePanel/>
       <Score/>
+      <SidePanel/>
     </main>
     if game.is_applauding { <Applause/> }
     <LinkOpener/>

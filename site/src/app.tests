@@ -1,4 +1,6 @@
-import test_tabs { css, open_tab }
+import test_tabs { css, open_tab, wait }
+
+import ./playing { house }
 
 with test_tabs
 
@@ -20,4 +22,20 @@ test "the help opens and closes" {
   expect tab.is_visible("How the village sings")
   tab.press("escape")
   expect not tab.is_visible("How the village sings")
+}
+
+test "the page fits a phone, where the score follows the song" {
+  tab = open_tab("/")
+  tab.resize(360, 740)
+  tab.click("The Green")
+  house(tab, "Ada", "C3")
+  expect not tab.overflows_horizontally(css("html"))
+
+  tab.set_reduced_motion(true)
+  tab.click("Hear the tune")
+  for time in [500ms, 5s] {
+    wait(time)
+    note = tab.bounding_box(css(".now"))
+    expect note.x >= 0.0 and note.x + note.width <= 360.0
+  }
 }

@@ -41,3 +41,8 @@ text { text-anchor: middle }
 
 @keyframes rise { from { scale: 0.8 0.5 } }
 @keyframes echo { from { scale: 0.3; opacity: 1 } }
+
+/* On a phone a cottage spreads into its garden, so that its name and notes can be read. */
+@media (max-width: 560px) {
+  .cottage .rising { transform: scale(1.35) translateY(4px) }
+}

@@ -34,3 +34,8 @@ nav { display: flex; align-items: center; gap: 6px }
 }
 
 @keyframes bow { to { translate: 0 -9px } }
+
+@media (max-width: 860px) {
+  nav { flex-wrap: wrap; gap: 5px }
+  .lantern { min-width: 30px; font-size: 0.9rem }
+}

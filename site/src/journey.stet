@@ -67,11 +67,11 @@ fn thrift_text() -> Text {
 }
 
 view NextButton() {
-  next = verses.get(game.verse_index + 1)
+  next_size = verses.get(game.verse_index + 1)?.tune.size
 
   <button class="primary" on.click={go_to(game.verse_index + 1)}>
-    if next is some(verse) {
-      "Next verse: {verse.tune.size} notes"
+    if next_size is some(size) {
+      "Next verse: {size} notes"
     } else {
       "Write your own on the green"
     }

@@ -1,5 +1,7 @@
 #map { display: block; width: 100%; height: 100%; max-width: none; border-radius: inherit; outline-offset: -3px; touch-action: none; user-select: none }
 
+#map:focus:not(:focus-visible) { outline: none }
+
 .cursor { fill: #fff1; stroke: var(--cream); stroke-width: 2; opacity: 0.7; cursor: pointer }
 .cursor.movable { cursor: grab }
 .cursor.refused { fill: #ff5a4a33; stroke: #ff8f87; cursor: not-allowed }
@@ -18,4 +20,9 @@
   font-size: 0.85rem;
   text-align: center;
   pointer-events: none;
+}
+
+@media (max-width: 860px) {
+  #map { height: auto; max-height: max(45dvh, 300px); aspect-ratio: 928 / 608 }
+  .caption { position: static; height: 1.6rem; overflow: hidden; padding: 3px 0; background: none; font-size: 0.78rem; text-overflow: ellipsis; white-space: nowrap }
 }

@@ -13,7 +13,7 @@
 .tally.whole { color: var(--lamp); font-weight: 700 }
 
 .no-tune { align-self: center; margin: 0; color: var(--dim) }
-.score { min-height: 128px; display: flex; flex: auto; min-width: 0; margin: 0; padding: 0; overflow-x: auto; list-style: none; scrollbar-width: thin }
+.score { position: relative; min-height: 128px; display: flex; flex: auto; min-width: 0; margin: 0; padding: 0; overflow-x: auto; list-style: none; scrollbar-width: thin }
 .score li { flex: 1 0 0; min-width: max-content; margin: 0 }
 
 .score button {
@@ -58,3 +58,14 @@
 .missing .pip { display: inline-block; font-family: var(--font-sans); vertical-align: 1px }
 .missing ul { display: grid; gap: 4px; margin: 0; padding: 0; list-style: none }
 .missing li { display: flex; align-items: center; gap: 8px; margin: 0; font-size: 0.85rem; line-height: 1.25 }
+
+@media (max-width: 860px) {
+  .song { flex-direction: column; gap: 4px; padding: 8px }
+  .controls { display: flex; align-items: center; width: auto }
+  .controls .sing { min-width: 96px; min-height: 40px }
+  .tally { margin-inline-start: auto; font-size: 0.8rem }
+}
+
+@media (prefers-reduced-motion: no-preference) {
+  .score { scroll-behavior: smooth }
+}

@@ -1,4 +1,5 @@
 // The tune written out, with who sings each note, and who is missing from its gaps.
+import browser
 import icons { Icon }
 
 import ./game
@@ -17,7 +18,28 @@ live shown_gap = if @asked_gap is some(at) and game.song.is_gap(at) {
   game.song.first_gap()
 }
 
+// A long tune is wider than the page, so the score slides along to keep this note in sight.
+fn slide_to(at: Int) {
+  score = document.element("ol.score")
+  note = score.children.get(at)?.as<HTMLElement>() else return
+  score.scroll_left = F64(note.offset_left) - F64(score.client_width) / 3.0
+}
+
 pub view Score() {
+  task follow_song {
+    restart on performance.sounding
+
+    if performance.sounding is some(at) { slide_to(at) }
+  }
+
+  // A new verse is shown from its start, and a tune that's being written from its end.
+  task follow_tune {
+    restart on game.verse_index, game.song.tune.size
+
+    await next_draw()
+    slide_to(if game.is_on_green { max(game.song.tune.size - 1, 0) } else { 0 })
+  }
+
   <section class="song" aria-label="The song">
     <div class="controls">
       <button
