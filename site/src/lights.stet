@@ -2,7 +2,7 @@
 import ./game
 import ./grid { Cell, home_of, row_of }
 import ./performance
-import ./shapes { Point, center, route_path }
+import ./shapes { Point, center, route_path, scatter }
 import ./tune { Note }
 
 // A spark that runs along the lanes, from one singer to the next.
@@ -34,6 +34,23 @@ pub view Bubbles() {
       }
     }
   </g>
+}
+
+// More fireflies come out as the gaps close.
+pub view Fireflies() {
+  live sung_notes = game.song.tune.size - game.song.gap_count()
+  live count = 30 * @sung_notes / max(game.song.tune.size, 1)
+
+  <div class="fireflies" class.dancing={game.song.is_whole() and performance.performers == :village}>
+    for number in 0..@count {
+      <span
+        style.left="{(scatter(number, 11) * 100.0).round()}%"
+        style.top="{(scatter(number, 12) * 90.0).round()}%"
+        style.animation-duration="{4 + number % 5}s"
+        style.animation-delay="{-number}s"
+      ></span>
+    }
+  </div>
 }
 
 view Bubble(home: Cell, text: Str, note: Note, is_gap: Bool) {

@@ -6,7 +6,7 @@ import ./game
 import ./grid { Cell }
 import ./hand
 import ./hints { Chalk }
-import ./lights { Bubbles, Handoff }
+import ./lights { Bubbles, Fireflies, Handoff }
 import ./performance
 import ./reach { Gardens, Reach, reach_text }
 import ./scenery { Meadow, Trees }
@@ -58,6 +58,7 @@ pub view VillageMap() {
     if hand.cursor is some(cell) { <Cursor cell={cell}/> }
     <Bubbles/>
   </svg>
+  <Fireflies/>
   <p class="caption" aria-live="polite">{caption()}</p>
 }
 

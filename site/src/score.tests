@@ -10,6 +10,7 @@ test "the score shows the words, the notes, and the gaps that Ada leaves alone" 
   expect tab.texts(css(".score .pip")).join(" ") == "mi re do mi re do"
   expect voices(tab) == "Ada gap Ada gap gap Ada"
   expect tab.texts(css(".tally")) == ["3 gaps in 6 notes"]
+  expect tab.count(css(".fireflies span")) == 15
 }
 
 test "the first gap is explained, or whichever is asked about" {
