@@ -1,6 +1,6 @@
 import test_tabs { css, open_tab, wait }
 
-import ./playing { house }
+import ./playing { house, open_planned }
 
 with test_tabs
 
@@ -38,4 +38,19 @@ test "the page fits a phone, where the score follows the song" {
     note = tab.bounding_box(css(".now"))
     expect note.x >= 0.0 and note.x + note.width <= 360.0
   }
+}
+
+// This uses the real speaker, so it would also catch a mistake in setting up the browser's sound.
+test "every verse can be sung in turn, and the last leads to the green" {
+  set_time_limit(180s)
+  tab = open_planned(1)
+  tab.set_frame_rate(2)
+  for notes in [6, 11, 14, 22, 24, 27, 30] {
+    expect tab.count(css(".score li")) == notes
+    tab.click("Sing")
+    wait(17s)
+    tab.click(css(".applause .primary"))
+  }
+
+  expect tab.texts(css("aside h2")) == ["The Green"] and tab.count(css(".star")) == 7
 }

@@ -1,6 +1,6 @@
 import test_tabs { css, open_tab, wait }
 
-import ./playing { Ear, solve_first_verse, squares_of, stroke }
+import ./playing { Ear, open_planned, solve_first_verse, squares_of, stroke, voices }
 
 with test_tabs, Speaker = Ear {}
 
@@ -69,4 +69,22 @@ test "the village takes over from the bells, and they don't play together" {
   tab.click("Sing")
   wait(4s)
   expect heard() == "mi Ada:mi:440 Ada:do:880 Ada:do:880"
+}
+
+test "a note that comes through an arch rings it, and echoes" {
+  tab = open_planned(7)
+  expect voices(tab).starts_with("Ada Kit Edie Finn Jun Edie")
+  tab.click("Sing")
+  wait(1600ms)
+  expect squares_of(tab, ".ringing") == "D4" and squares_of(tab, ".lit") == "B2"
+
+  // The trail runs from the middle of Edie's square, G4, to the middle of Finn's.
+  trail = tab.attribute(css(".trail"), "d") else ""
+  expect trail.starts_with("M 520 280 ") and trail.ends_with(" L 120 120")
+
+  wait(700ms)
+  sounds =
+    Speaker.play.calls.filter_map(call => if call.args.sound is :voice(it) { it } else { none })
+  expect sounds.map(it => it.echoes) == [false, false, false, true, false, true]
+  expect sounds.map(it => it.pan < 0.0) == [false, false, false, true, true, false]
 }

@@ -1,7 +1,11 @@
 // Steps and questions that the page tests share. Squares go by their names, such as "E4".
-import test_tabs { BrowserTab, css }
+import json
+import test_tabs { BrowserTab, css, open_blank_tab }
 
+import ./drawing { write_plots }
+import ./progress { Progress }
 import ./speaker { Sound, Speaker }
+import ./verses { verses }
 
 // A speaker that makes no sound. A test reads back the calls that were made to it.
 pub data Ear {}
@@ -35,6 +39,19 @@ pub fn solve_first_verse(tab: BrowserTab) {
   house(tab, "Bram", "G3")
   house(tab, "Cleo", "G5")
   stroke(tab, "F4 G4")
+}
+
+// Opens a verse that hasn't been sung yet, with every verse's village built to its plan.
+pub fn open_planned(number: Int) -> BrowserTab {
+  progress = Progress {
+    last_opened: verses[number - 1].title,
+    maps: Map.of(verses, verse => (verse.title, write_plots(verse.plan))),
+    records: Map.of(verses[..number - 1], verse => (verse.title, verse.par())),
+  }
+  tab = open_blank_tab()
+  tab.store(:local, "progress", json.encode(progress))
+  tab.visit("/")
+  tab
 }
 
 // The squares on which something that matches `selector` is drawn.

@@ -93,6 +93,60 @@ pub const verses: List<Verse> = [
       ^....^^...^
       """,
   ),
+  verse(
+    title: "Both Banks",
+    air: "the air of London Bridge",
+    advice: "The river is two planks wide, and nothing else can stand in it. One arch can hand a voice on to another.",
+    melody: "5:3 6:1 5 4 3 4 5:4 2 3 4:4 3 4 5:4 5:3 6:1 5 4 3 4 5:4 2:4 5:4 3 1:6",
+    words: "Lay a plank from bank to bank, one by one, two by two. Throw a note a-cross the stream. Catch it, neigh-bor!",
+    lanes: 12,
+    arches: 2,
+    map: """
+      ^...~~....^
+      ....~~.....
+      .H..~~..^..
+      .+...~~.l..
+      ^++*+==*++.
+      ..^j.~~e.A.
+      ^^...~~~..^
+      """,
+  ),
+  verse(
+    title: "The Orchard",
+    air: "the air of Brahms’s Lullaby",
+    advice: "A lullaby that wanders over nearly the whole scale. An arch at a fork serves every lane that meets there.",
+    melody: "3:1 3:1 5:4 3:1 3:1 5:4 3:1 5:1 8 7:3 6:1 6 5 2:1 3:1 4 2 2:1 3:1 4:4 2:1 4:1 7:1 6:1 5 7 8:6",
+    words: "Ap-ples sleep, pears are still, and the moon’s on the or-chard. Hush the hens now, bank the fire, pass the last note soft-ly on.",
+    lanes: 14,
+    arches: 2,
+    map: """
+      ^.j^e.h^..^
+      .+++*++++C.
+      .A.^i.*^...
+      .....^+....
+      ...^..+^...
+      ......+G...
+      ^^...^...^^
+      """,
+  ),
+  verse(
+    title: "Every Door",
+    air: "the air of the Ode to Joy",
+    advice: "The high notes live west of the brook, and the low ones east. The tune has to cross over, and come back.",
+    melody: "3 3 4 5 5 4 3 2 1 1 2 3 3:3 2:1 2:4 3 3 4 5 5 4 3 2 1 1 2 3 2:3 1:1 1:6",
+    words: "None of us knows all the mu-sic, each of us a note or two. O-pen ev-ery door this eve-ning, I will hand the song to you.",
+    lanes: 13,
+    arches: 2,
+    map: """
+      ^...~...^^^
+      .F..~....B.
+      .+..~~...*.
+      ^++*+=e+k+l
+      .+....~..+^
+      .J.^..~..A.
+      ^...^.~~..^
+      """,
+  ),
 ]
 
 // Where the player writes the tune. Its map only says who comes, and solves nothing.
