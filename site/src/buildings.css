@@ -1,3 +1,4 @@
+.lawn { fill: #3a6853 }
 .verge, .lane, .cobbles { fill: none; stroke-linecap: round }
 .verge { stroke: #5b5f52; stroke-width: 31 }
 .lane { stroke: #a89c82; stroke-width: 25 }

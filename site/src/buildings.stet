@@ -8,6 +8,9 @@ import ./village { Village }
 pub view Lanes(village: Village) {
   live paved = all_cells.filter(cell => village.plots[cell].is_paved())
 
+  for cell in all_cells.filter(cell => village.plots[cell] is :cottage(_)) {
+    <circle class="lawn" cx={center(cell).x} cy={center(cell).y + 4.0} r="49"/>
+  }
   <path class="verge" d={@paved.map(cell => lane_path(village.plots, cell)).join(" ")}/>
   for cell in @paved {
     <path

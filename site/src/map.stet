@@ -3,7 +3,7 @@ import page
 
 import ./buildings { Arch, Cottage, Lanes }
 import ./game
-import ./grid { Cell }
+import ./grid { Cell, all_cells, home_of }
 import ./hand
 import ./hints { Chalk }
 import ./lights { Bubbles, Fireflies, Handoff }
@@ -129,19 +129,19 @@ view Cursor(cell: Cell) {
 view Buildings(village: Village) {
   live route = if performance.sung is some(at) { performance.route_to(at) } else { [] }
 
-  for cell, plot in village.plots key (cell, plot) {
-    match plot {
-      :arch => <Arch cell={cell} is_ringing={@route.has(cell)}/>
-      :cottage(singer) => {
-        <Cottage
-          cell={cell}
-          singer={singer}
-          is_resident={village.site.is_resident(singer)}
-          is_singing={performance.singer == singer}
-        />
-      }
-      else => {}
-    }
+  // Cottages come last, so that an arch never hides their notes.
+  for cell in all_cells.filter(cell => village.plots[cell] == :arch) {
+    <Arch cell={cell} is_ringing={@route.has(cell)}/>
+  }
+  for singer in village.site.singers() {
+    home = home_of(village.plots, singer) else continue
+    <Cottage
+      key={home}
+      cell={home}
+      singer={singer}
+      is_resident={village.site.is_resident(singer)}
+      is_singing={performance.singer == singer}
+    />
   }
 }
 
