@@ -54,3 +54,8 @@ test "every verse can be sung in turn, and the last leads to the green" {
 
   expect tab.texts(css("aside h2")) == ["The Green"] and tab.count(css(".star")) == 7
 }
+
+test "clicking and typing at random never breaks the page" {
+  set_time_limit(120s)
+  open_planned(each(1, 7)).run_random_steps(60)
+}

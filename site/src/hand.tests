@@ -83,3 +83,22 @@ test "a singer can be dragged from the list to the map" {
   house(tab, "Cleo", "B2")
   expect address_of(tab, "Cleo") == "B2"
 }
+
+test "a singer can be housed with the keys alone" {
+  tab = open_tab("/")
+  tab.press_in("Bram", "enter")
+  for key in ["right", "right", "up", "enter"] { tab.press(key) }
+  expect address_of(tab, "Bram") == "G3"
+}
+
+test "a finger can clear the cottage under it, and go on to build" {
+  tab = open_tab("/")
+  house(tab, "Bram", "G3")
+  tab.click("Clear")
+  tab.finger_down(css("#map"), x_of("G3"), y_of("G3"))
+  tab.finger_move(css("#map"), x_of("H3"), y_of("H3"))
+  tab.finger_up()
+  tab.click("Lane")
+  stroke(tab, "C2")
+  expect address_of(tab, "Bram") == "" and lanes(tab) == "C2"
+}

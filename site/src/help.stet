@@ -8,7 +8,12 @@ import ./commands { commands }
 pub view HelpButton() {
   var is_open = false
 
-  <button class="ghost icon" aria-label="How to play" data-tip="How to play" on.click={@is_open = true}>
+  <button
+    class="ghost icon"
+    aria-label="How to play"
+    data-tip="How to play"
+    on.click={@is_open = true}
+  >
     <Icon name={icons.circle_question_mark}/>
   </button>
   if @is_open { <Help on.close={@is_open = false}/> }
@@ -22,7 +27,9 @@ view Help(on.close) {
       ": one tune, shared out a note at a time. You decide who lives where, and the village finds the chain of singers that leaves the fewest gaps."
     </p>
     <ul>
-      <li><b>"Each singer knows two or three notes. "</b>"A note that nobody can take is a gap."</li>
+      <li>
+        <b>"Each singer knows two or three notes. "</b>"A note that nobody can take is a gap."
+      </li>
       <li><b>"Nobody sings twice running. "</b>"They need one note’s time to breathe."</li>
       <li>
         <b>"A voice follows the lanes for three squares. "</b>

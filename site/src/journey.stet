@@ -70,11 +70,7 @@ view NextButton() {
   next_size = verses.get(game.verse_index + 1)?.tune.size
 
   <button class="primary" on.click={go_to(game.verse_index + 1)}>
-    if next_size is some(size) {
-      "Next verse: {size} notes"
-    } else {
-      "Write your own on the green"
-    }
+    if next_size is some(size) { "Next verse: {size} notes" } else { "Write your own on the green" }
     <Icon name={icons.arrow_right}/>
   </button>
 }

@@ -41,7 +41,10 @@ pub view Fireflies() {
   live sung_notes = game.song.tune.size - game.song.gap_count()
   live count = 30 * @sung_notes / max(game.song.tune.size, 1)
 
-  <div class="fireflies" class.dancing={game.song.is_whole() and performance.performers == :village}>
+  <div
+    class="fireflies"
+    class.dancing={game.song.is_whole() and performance.performers == :village}
+  >
     for number in 0..@count {
       <span
         style.left="{(scatter(number, 11) * 100.0).round()}%"

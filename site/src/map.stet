@@ -93,6 +93,7 @@ fn caption() -> Text {
   }
 
   match hand.held {
+    :lane if game.village == game.verse.start => "Choose a singer to house, or drag to lay a lane."
     :lane => "Drag across the grass to lay a lane."
     :arch => "Choose a square for the arch. It can stand on a lane."
     :empty => "Choose what to take away."

@@ -88,3 +88,9 @@ test "a note that comes through an arch rings it, and echoes" {
   expect sounds.map(it => it.echoes) == [false, false, false, true, false, true]
   expect sounds.map(it => it.pan < 0.0) == [false, false, false, true, true, false]
 }
+
+test "a note of the score rings its bell when it's clicked" {
+  tab = open_tab("/")
+  tab.click("2. lives on re, a gap")
+  expect heard() == "re"
+}

@@ -48,6 +48,7 @@ pub fn open_planned(number: Int) -> BrowserTab {
     maps: Map.of(verses, verse => (verse.title, write_plots(verse.plan))),
     records: Map.of(verses[..number - 1], verse => (verse.title, verse.par())),
   }
+
   tab = open_blank_tab()
   tab.store(:local, "progress", json.encode(progress))
   tab.visit("/")

@@ -6,6 +6,7 @@ import ./game
 import ./performance
 import ./portraits { Portrait }
 import ./singers { Singer }
+import ./speaker { Speaker }
 import ./tune { Syllable }
 import ./wording { absence_text, gap_count_text }
 
@@ -36,6 +37,7 @@ pub view Score() {
   task follow_tune {
     restart on game.verse_index, game.song.tune.size
 
+    @asked_gap = none
     await next_draw()
     slide_to(if game.is_on_green { max(game.song.tune.size - 1, 0) } else { 0 })
   }
@@ -87,7 +89,10 @@ view ScoreNote(at: Int, syllable: Syllable, voice: Singer?) {
       class.gap={voice is none}
       aria-label="{at + 1}. {syllable.text} on {syllable.note.label}, {voice?.title else "a gap"}"
       aria-pressed={@shown_gap == at}
-      on.click={@asked_gap = at}
+      on.click={
+        @asked_gap = at
+        if performance.performers is none { Speaker.play(:chime(syllable.note), 0s) }
+      }
     >
       <span class="stave">
         <span class="head" style.bottom="{Int(syllable.note) * 6}px">

@@ -81,6 +81,9 @@ view SingerCard(singer: Singer) {
   fn click(event: PointerEvent) {
     if @was_dragged and event.click_count > 0 { return }
     if @is_held { hand.put_down() } else { hand.pick_up(singer) }
+
+    // Someone who chose the singer with a key will choose the square with keys too.
+    if @is_held and event.click_count == 0 { Window.focus("map") }
   }
 
   <button
