@@ -15,9 +15,9 @@
 .roses { stroke: #ff9db0; stroke-width: 4.5; stroke-linecap: round }
 
 .chimney { fill: #7d6a68 }
-.wall { fill: #cfc3b2; transition: fill 0.6s }
-.window { fill: #c99a55; stroke: #66504a; stroke-width: 1.5; transition: fill 0.6s }
-.door { fill: #4b3838; transition: fill 0.6s }
+.wall { fill: #cfc3b2; transition: fill 0.35s }
+.window { fill: #c99a55; stroke: #66504a; stroke-width: 1.5; transition: fill 0.35s }
+.door { fill: #4b3838; transition: fill 0.35s }
 .knob { fill: #d9b36b }
 .roof { stroke-width: 5; stroke-linejoin: round }
 text { text-anchor: middle }
@@ -25,11 +25,11 @@ text { text-anchor: middle }
 .tag rect { fill: var(--note); stroke: #16262c; stroke-width: 1.5 }
 .tag text { fill: var(--ink); font-size: 13px; font-weight: 700 }
 
-.lamplight { opacity: 0; transition: opacity 0.7s }
+.lamplight { opacity: 0; transition: opacity 0.45s }
 .lit .lamplight { opacity: 1 }
 .lit .wall { fill: #ffefcc }
 .lit .door, .lit .window { fill: #ffd35e }
-.lit * { transition-duration: 0.05s }
+.cottage.lit * { transition: none }
 
 .ringing .stone { fill: #e1fbff }
 .echo { fill: none; stroke: #a5f1f7; stroke-width: 3; opacity: 0; transform-origin: 0 -8px }

@@ -2,6 +2,7 @@
 .keys { display: grid; grid-template-columns: repeat(8, minmax(0, 1fr)); gap: 4px }
 
 .keys button {
+  display: flex;
   align-items: end;
   justify-content: center;
   height: 68px;

@@ -27,6 +27,7 @@
   color: var(--cream);
   line-height: 1.25;
   text-align: center;
+  transition: none;
   outline-offset: -2px;
 }
 

@@ -84,7 +84,7 @@ fn add_echo(context: AudioContext, source: AudioNode, channel: GainNode, pan: F6
 
 fn new_rig() -> Rig {
   context = AudioContext(sample_rate: synth.sample_rate)
-  room = GainNode(context)
+  room = GainNode(context, gain: 1.5)
   walls = ConvolverNode(context, buffer: buffer_of(synth.reverberation()))
   softer = GainNode(context, gain: 0.3)
   room.connect(context.destination)

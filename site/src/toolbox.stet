@@ -37,7 +37,7 @@ view Tool(plot: Plot, label: Str, left: Int?, children: view()) {
 }
 
 pub view Roster() {
-  <ul class="roster" class.crowded={game.village.site.singers().size > 8} aria-label="Singers">
+  <ul class="roster" class.crowded={game.village.site.singers().size > 6} aria-label="Singers">
     for singer in game.village.site.singers() { <li><SingerCard singer={singer}/></li> }
   </ul>
 }
