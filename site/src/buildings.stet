@@ -12,6 +12,7 @@ pub view Lanes(village: Village) {
     <circle class="lawn" cx={center(cell).x} cy={center(cell).y + 4.0} r="49"/>
   }
   <path class="verge" d={@paved.map(cell => lane_path(village.plots, cell)).join(" ")}/>
+
   // Planks are laid last, over the ends of the lanes that they join.
   for cell in @paved.sorted_by(cell => village.site.ground[cell] == :water) {
     <path

@@ -41,6 +41,8 @@ pub fn neighbors(cell: Cell) -> List<Cell> {
 
 // Whether two squares meet, along a side or at a corner.
 pub fn touch(a: Cell, b: Cell) -> Bool {
+  claim result == (max((a % columns - b % columns).abs(), (a / columns - b / columns).abs()) == 1)
+
   a != b and (column_of(a) - column_of(b)).abs() <= 1 and (row_of(a) - row_of(b)).abs() <= 1
 }
 
