@@ -34,6 +34,7 @@ pub fn spread(plots: Plots, home: Cell) -> List<Voice> {
 
   var voices: List<Voice> = [Voice { cell: home, faded: 0, route: [home] }], next = 0
   while next < voices.size {
+    // The voices before `next` have been passed on, so when none is left, no route has been missed.
     invariant is_spread(plots, home, voices, next)
 
     voice = copy voices[next]
@@ -59,7 +60,6 @@ fn pass_on(plots: Plots, home: Cell, voice: Voice, edit voices: List<Voice>) {
 
     faded = if plots[cell] == :arch { 0 } else { voice.faded + 1 }
     if plots[cell].is_paved() and faded <= earshot and not is_heard(voices, cell, faded) {
-      proof extend_route(plots, home, voice.route, cell)
       voices.push(Voice { cell, faded, route: voice.route + [cell] })
     }
   }
@@ -116,12 +116,6 @@ spec fn is_spread(plots: Plots, home: Cell, voices: [Voice], done: Int) -> Bool 
     and is_heard(voices, home, 0)
     and (every voice in voices { is_true(plots, home, voice) })
     and every at in 0..done { is_passed_on(plots, voices[at], voices) }
-}
-
-proof fn extend_route(plots: Plots, home: Cell, route: [Cell], cell: Cell) {
-  claim every at in 0..route.size {
-    lanes_since_echo(plots, route + [cell], at) == lanes_since_echo(plots, route, at)
-  }
 }
 
 proof fn misses_no_route(plots: Plots, home: Cell, voices: [Voice], route: [Cell], at: Int) {

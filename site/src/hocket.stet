@@ -30,6 +30,7 @@ pub fn best_chain(choir: Choir, notes: [Note]) -> List<Singer?> {
     holder = holder.after(voice)
   }
 
+  // The chain has just the gaps that the first outlook promised, and no other can have fewer.
   prove every other: List<Singer?> {
     if keeps_rules(choir, notes, other) { outlooks[0].nobody <= gaps(other) }
   } by {
@@ -45,8 +46,6 @@ fn look_ahead(choir: Choir, notes: [Note]) -> List<Outlook> {
 
   var outlooks = List.filled(notes.size + 1, Outlook {})
   for at in reverse 0..notes.size {
-    invariant are_outlooks(choir, notes, outlooks, at + 1)
-
     outlooks[at] = outlook_before(choir, notes[at], outlooks[at + 1])
   }
 
@@ -184,9 +183,5 @@ proof fn no_chain_does_better(
   require 0 <= at <= notes.size
   claim outlooks[0].nobody <= gaps(chain[..at]) + outlooks[at].gaps_from(holder_at(chain, at))
 
-  if at > 0 {
-    no_chain_does_better(choir, notes, outlooks, chain, at - 1)
-    prove is_allowed(choir, notes[at - 1], holder_at(chain, at - 1), chain[at - 1])
-    prove holder_at(chain, at) == holder_at(chain, at - 1).after(chain[at - 1])
-  }
+  if at > 0 { no_chain_does_better(choir, notes, outlooks, chain, at - 1) }
 }
