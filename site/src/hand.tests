@@ -1,6 +1,6 @@
 import test_tabs { css, open_tab }
 
-import ./playing { address_of, house, lanes, point, stroke, x_of, y_of }
+import ./playing { address_of, house, lanes, open_planned, point, squares_of, stroke, x_of, y_of }
 
 with test_tabs
 
@@ -101,4 +101,15 @@ test "a finger can clear the cottage under it, and go on to build" {
   tab.click("Lane")
   stroke(tab, "C2")
   expect address_of(tab, "Bram") == "" and lanes(tab) == "C2"
+}
+
+test "an arch is taken down, and built again on a lane, which gives that lane back" {
+  tab = open_planned(7)
+  expect tab.texts(css(".tool small")) == ["4 left", "0 left"]
+  tab.click("Arch")
+  stroke(tab, "D4")
+  expect tab.texts(css(".tool small")) == ["4 left", "1 left"]
+  stroke(tab, "C4")
+  expect tab.texts(css(".tool small")) == ["5 left", "0 left"]
+  expect squares_of(tab, "#map > .arch") == "J3 C4"
 }

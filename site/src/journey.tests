@@ -1,6 +1,6 @@
 import test_tabs { css, open_blank_tab, open_tab, role, wait }
 
-import ./playing { Ear, address_of, house, lanes, solve_first_verse, stroke }
+import ./playing { Ear, address_of, house, lanes, open_planned, solve_first_verse, stroke }
 import ./speaker { Speaker }
 
 with test_tabs, Speaker = Ear {}
@@ -83,4 +83,15 @@ test "the game can be played when nothing can be saved" {
   tab.set_storage_full(true)
   solve_first_verse(tab)
   expect tab.is_visible("No gaps!")
+}
+
+test "a verse's hints, undo steps and singer in hand don't follow to another" {
+  tab = open_planned(2)
+  tab.click("Start over")
+  tab.click("Hint")
+  tab.click("Hugo")
+  tab.click("The Green")
+  expect tab.is_disabled("Undo") and tab.attribute("Lane", "aria-pressed") == "true"
+  tab.click("Verse 2")
+  expect tab.count(css(".chalk")) == 0
 }

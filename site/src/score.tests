@@ -1,6 +1,6 @@
 import test_tabs { css, open_tab }
 
-import ./playing { house, stroke, voices }
+import ./playing { house, open_planned, stroke, voices }
 
 with test_tabs
 
@@ -36,4 +36,15 @@ test "the gaps close as neighbors come within earshot" {
   house(tab, "Cleo", "G3")
   expect voices(tab) == "Ada Bram Ada Cleo Bram Ada"
   expect tab.texts(css(".tally")) == ["No gaps!"] and tab.count(css(".missing")) == 0
+}
+
+test "a gap before the tune has begun says who couldn't hand it on" {
+  tab = open_planned(2)
+  tab.click("Start over")
+  house(tab, "Lark", "J6")
+  house(tab, "Greta", "H4")
+  stroke(tab, "I6 I5 H5")
+  expect voices(tab) == "gap gap gap Greta Kit Lark gap Kit Greta Lark gap"
+  expect tab.texts(css(".missing li"))
+    == ["Bram can’t be heard by Greta, who sings next.", "Hugo has no cottage yet."]
 }
