@@ -1,4 +1,4 @@
-.tools { display: flex; gap: 6px }
+.tools { display: flex; flex-wrap: wrap; gap: 5px }
 
 .tool, .singer {
   display: flex;
@@ -10,7 +10,7 @@
   color: var(--cream);
 }
 
-.tool { flex: auto; justify-content: center; min-height: 42px; padding: 0 6px; font-weight: 600; white-space: nowrap }
+.tool { flex: auto; gap: 5px; justify-content: center; min-height: 42px; padding: 0 6px; font-weight: 600; white-space: nowrap }
 small { color: var(--dim); font-size: 0.75rem; font-weight: 400 }
 .spent { color: #ffab9e }
 
