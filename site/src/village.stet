@@ -26,7 +26,9 @@ pub type Refusal =
 pub type Village { pub readonly site: Site, pub readonly plots: Plots }
   claim is_lawful(@site, @plots)
 
-spec fn is_lawful(site: Site, plots: Plots) -> Bool {
+spec fn is_lawful(site: Site, plots: [Plot]) -> Bool {
+  require plots.size == cell_count
+
   plots.count(plot => plot == :lane) <= site.lanes
     and plots.count(plot => plot == :arch) <= site.arches
     and (every resident in site.residents { plots[resident.1] == :cottage(resident.0) })
@@ -42,7 +44,9 @@ spec fn suits(ground: Ground, plot: Plot) -> Bool {
 }
 
 // The singer belongs here and has no other cottage, and this one has room for a garden.
-spec fn is_fit_home(site: Site, plots: Plots, home: Cell, singer: Singer) -> Bool {
+spec fn is_fit_home(site: Site, plots: [Plot], home: Cell, singer: Singer) -> Bool {
+  require plots.size == cell_count
+
   (site.newcomers.has(singer) or site.is_resident(singer)) and every cell: Cell {
     if cell != home and plots[cell] is :cottage(other) { other != singer and not touch(home, cell) }
   }
@@ -91,7 +95,19 @@ fn check_cottage(site: Site, plots: Plots, home: Cell, singer: Singer) {
 // Puts `plot` in place of whatever is on a square. Someone who has a cottage moves house, and if
 // that's into another's, the two swap.
 pub fn Village.build(edit self, cell: Cell, plot: Plot) {
-  claim if fails { identical(self, old self) } else { @plots[cell] == plot and @site == old @site }
+  spec wanted = with_built(old @plots, cell, plot)
+  claim succeeds == is_lawful(old @site, wanted)
+  claim if fails { identical(self, old self) } else { @plots == wanted and @site == old @site }
+
+  // Whatever building means, nothing is lost that the player didn't build over.
+  claim every other: Cell {
+    if other != cell {
+      match old @plots[other] {
+        :cottage(singer) => @plots.has(:cottage(singer))
+        else => @plots[other] == old @plots[other]
+      }
+    }
+  }
 
   var plots = copy @plots
   if plot is :cottage(singer) and home_of(plots, singer) is some(old_home) {
@@ -102,8 +118,21 @@ pub fn Village.build(edit self, cell: Cell, plot: Plot) {
   self = Village(copy @site, plots)
 }
 
+// The map that the player asks for by building `plot` on a square, whether or not it's lawful.
+spec fn with_built(plots: Plots, cell: Cell, plot: Plot) -> [Plot] {
+  range_list(0, cell_count).map(other => if other == cell {
+    plot
+  } else if plot is :cottage(_) and plots[other] == plot {
+    if plots[cell] is :cottage(_) { plots[cell] } else { :empty }
+  } else {
+    plots[other]
+  })
+}
+
 // Why `plot` can't be built on a square, or none if it can.
 pub fn Village.refusal(self, cell: Cell, plot: Plot) -> Refusal? {
+  claim (result is none) == is_lawful(@site, with_built(@plots, cell, plot))
+
   var trial = copy self
   trial.build(cell, plot) catch refusal { return refusal }
   none
@@ -114,6 +143,8 @@ pub fn Village.lanes_left(self) -> Int { @site.lanes - @lanes_laid() }
 pub fn Village.arches_left(self) -> Int { @site.arches - @plots.count(plot => plot == :arch) }
 
 pub fn Site.is_resident(self, singer: Singer) -> Bool {
+  claim result == any cell: Cell { @residents.has((singer, cell)) }
+
   @residents.any(((resident, _)) => resident == singer)
 }
 
