@@ -19,6 +19,10 @@ pub fn ground_of(mark: u8) -> Ground {
 }
 
 pub fn read_plots(drawing: Str) -> Plots? {
+  claim every plots: Plots {
+    if drawing.bytes == plots.map(mark_of) { result == plots }
+  }
+
   marks = marks_of(drawing.lower_ascii())
   if marks.size != cell_count { return none }
   var plots = bare_plots
@@ -26,7 +30,14 @@ pub fn read_plots(drawing: Str) -> Plots? {
   plots
 }
 
-pub fn write_plots(plots: Plots) -> Text { plots.map(plot => "{Char(mark_of(plot))}").join("") }
+pub fn write_plots(plots: Plots) -> Text {
+  claim result.bytes == plots.map(mark_of)
+
+  plots.map(plot => "{Char(mark_of(plot))}").join("")
+}
+
+// Every change to a village is saved as text and read back, so this has to lose nothing.
+pub proof fn reads_back(plots: Plots) { claim read_plots(write_plots(plots)) == plots }
 
 fn plot_of(mark: u8) -> Plot? {
   match mark {

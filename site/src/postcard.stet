@@ -21,6 +21,8 @@ pub fn Postcard.pack(self) -> Text {
 
 // Anyone can write a link, so this takes only what could have been built and composed here.
 pub fn unpack(code: Str) -> Postcard? {
+  claim if result is some(card) { card.village.site == green.start.site }
+
   bytes = try codec.from_base64_exact(code, codec.base64_url_safe)
   Packed { map, composition } = try json.try_decode<Packed>(try bytes.utf8())
   tune = try parse_tune(composition.melody, composition.words)

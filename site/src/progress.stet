@@ -2,7 +2,7 @@
 import json { Json }
 
 import ./composition { Composition }
-import ./drawing { read_plots, write_plots }
+import ./drawing { read_plots, reads_back, write_plots }
 import ./postcard { Postcard }
 import ./verses { Verse, green, verses }
 import ./village { Village }
@@ -22,11 +22,25 @@ pub Progress is Json
 
 // A saved map that can't be read, or that breaks the rules of building, counts as none.
 pub fn Progress.village(self, verse: Verse) -> Village {
+  claim result.site == verse.start.site
+
   plots = read_plots(@maps.get(verse.title) else "") else return verse.start
   Village(verse.start.site, plots) catch _ { verse.start }
 }
 
 pub fn Progress.keep(edit self, title: Str, village: Village) {
+  // The village comes back just as it was kept, and nothing else that's saved is touched.
+  claim every verse: Verse {
+    if verse.title == title and verse.start.site == village.site { @village(verse) == village }
+  }
+
+  claim every other: Text {
+    if other != title { @maps.get(other) == old @maps.get(other) }
+  }
+
+  claim identical(self, Progress { ..old self, maps: @maps })
+
+  proof reads_back(village.plots)
   @maps[title] = write_plots(village.plots)
 }
 
@@ -55,6 +69,8 @@ pub fn Progress.is_unlocked(self, index: Int) -> Bool {
 }
 
 pub fn Progress.last_index(self) -> Int {
+  claim @is_unlocked(result)
+
   if @last_opened == green.title { return green_index }
   index = verses.find_where(verse => verse.title == @last_opened) else 0
   if @is_unlocked(index) { index } else { 0 }
@@ -62,6 +78,15 @@ pub fn Progress.last_index(self) -> Int {
 
 // Notes that a verse was sung whole. Returns true if that's the first time, or took less lane.
 pub fn Progress.record(edit self, title: Str, lanes: Int) -> Bool {
+  spec fewest_yet = old @records.get(title)
+  claim @records.get(title) == min(lanes, fewest_yet else lanes)
+  claim result == (@records.get(title) != fewest_yet)
+  claim every other: Text {
+    if other != title { @records.get(other) == old @records.get(other) }
+  }
+
+  claim identical(self, Progress { ..old self, records: @records })
+
   if @records.get(title) is some(fewest) and fewest <= lanes { return false }
   @records[title] = lanes
   true
