@@ -35,3 +35,32 @@ pub spec fn last_singer(chain: [Singer?], at: Int) -> Singer? {
 }
 
 pub spec fn gaps(chain: [Singer?]) -> Int { chain.count(voice => voice is none) }
+
+// How a tie is broken, among the chains that have at most `fewest` gaps.
+pub spec fn takes_turns(choir: Choir, notes: [Note], chain: [Singer?], fewest: Int) -> Bool {
+  every at in 0..chain.size { is_fair_turn(choir, notes, chain[..at], chain[at], fewest) }
+}
+
+// If any such chain begins with `so_far` and has a singer for the next note, then `voice` isn't a
+// gap, and that singer hasn't rested longer than `voice` has.
+pub spec fn is_fair_turn(
+  choir: Choir,
+  notes: [Note],
+  so_far: [Singer?],
+  voice: Singer?,
+  fewest: Int,
+) -> Bool {
+  every other: List<Singer?> {
+    is_as_good = keeps_rules(choir, notes, other) and gaps(other) <= fewest
+    if is_as_good and so_far.is_prefix_of(other) and other.get(so_far.size) is some(some(rival)) {
+      voice is some(singer) and not has_rested_longer(so_far, rival, singer)
+    }
+  }
+}
+
+// `b` has sung a note since which `a` has been silent.
+pub spec fn has_rested_longer(so_far: [Singer?], a: Singer, b: Singer) -> Bool {
+  any at in 0..so_far.size {
+    so_far[at] == b and every later in at..so_far.size { so_far[later] != a }
+  }
+}

@@ -2,7 +2,10 @@
 //
 // It works backward through the tune, noting how many gaps are still to come from each place that
 // the tune might be. Then it walks forward, and only takes steps that add nothing to that number.
-import ./chain { Choir, gaps, keeps_rules, keeps_rules_at, last_singer }
+import ./chain {
+  Choir, gaps, has_rested_longer, is_fair_turn, keeps_rules, keeps_rules_at, last_singer,
+  takes_turns,
+}
 import ./singers { Singer }
 import ./tune { Note }
 
@@ -18,14 +21,18 @@ pub fn best_chain(choir: Choir, notes: [Note]) -> List<Singer?> {
     if keeps_rules(choir, notes, other) { gaps(result) <= gaps(other) }
   }
 
+  claim takes_turns(choir, notes, result, gaps(result))
+
   outlooks = look_ahead(choir, notes)
   var chain = List<Singer?>(), holder = Holder.nobody
   for at, note in notes {
     invariant keeps_rules(choir, notes[..at], chain) and holder == holder_at(chain, at)
     invariant gaps(chain) + outlooks[at].gaps_from(holder) == outlooks[0].nobody
+    invariant takes_turns(choir, notes, chain, outlooks[0].nobody)
 
     voice = choose_voice(choir, note, holder, outlooks[at + 1], chain)
     proof extend_chain(choir, notes[..at + 1], chain, voice)
+    proof turn_is_fair(choir, notes, outlooks, chain, voice)
     chain.push(voice)
     holder = holder.after(voice)
   }
@@ -34,7 +41,7 @@ pub fn best_chain(choir: Choir, notes: [Note]) -> List<Singer?> {
   prove every other: List<Singer?> {
     if keeps_rules(choir, notes, other) { outlooks[0].nobody <= gaps(other) }
   } by {
-    no_chain_does_better(choir, notes, outlooks, other, notes.size)
+    no_chain_does_better(choir, notes, outlooks, other, 0, notes.size)
   }
 
   chain
@@ -89,6 +96,7 @@ fn choose_voice(
 ) -> Singer? {
   claim is_allowed(choir, note, holder, result)
   claim is_fewest(choir, note, holder, later, gaps_after(holder, result, later))
+  claim is_most_rested(choir, note, holder, later, so_far, result)
 
   fewest = fewest_gaps(choir, note, holder, later)
   choir.members
@@ -141,6 +149,23 @@ spec fn is_fewest(choir: Choir, note: Note, holder: Holder, later: Outlook, coun
   }
 }
 
+// Nobody who could take this note at no cost is passed over for a gap, or for someone less rested.
+spec fn is_most_rested(
+  choir: Choir,
+  note: Note,
+  holder: Holder,
+  later: Outlook,
+  so_far: [Singer?],
+  voice: Singer?,
+) -> Bool {
+  every rival: Singer {
+    if is_allowed(choir, note, holder, rival)
+        and gaps_after(holder, rival, later) <= gaps_after(holder, voice, later) {
+      voice is some(singer) and not has_rested_longer(so_far, rival, singer)
+    }
+  }
+}
+
 // The outlooks are right from `start` to the end of the tune.
 spec fn are_outlooks(choir: Choir, notes: [Note], outlooks: [Outlook], start: Int) -> Bool {
   require start >= 0
@@ -170,18 +195,57 @@ proof fn extend_chain(choir: Choir, notes: [Note], chain: [Singer?], voice: Sing
   prove every at in 0..=chain.size { last_singer(chain + [voice], at) == last_singer(chain, at) }
 }
 
-// Wherever a chain has got to, its gaps so far and its outlook add up to at least the first
-// outlook.
+// As a chain goes on from `from` to `at`, its gaps so far and its outlook never add up to less.
 proof fn no_chain_does_better(
   choir: Choir,
   notes: [Note],
   outlooks: [Outlook],
   chain: [Singer?],
+  from: Int,
   at: Int,
 ) {
   require are_outlooks(choir, notes, outlooks, 0) and keeps_rules(choir, notes, chain)
-  require 0 <= at <= notes.size
-  claim outlooks[0].nobody <= gaps(chain[..at]) + outlooks[at].gaps_from(holder_at(chain, at))
+  require 0 <= from <= at <= notes.size
+  claim prospect(outlooks, chain, from) <= prospect(outlooks, chain, at)
 
-  if at > 0 { no_chain_does_better(choir, notes, outlooks, chain, at - 1) }
+  if at > from {
+    no_chain_does_better(choir, notes, outlooks, chain, from, at - 1)
+  }
+}
+
+// The fewest gaps that a chain can end with, if it begins as this one does before `at`.
+spec fn prospect(outlooks: [Outlook], chain: [Singer?], at: Int) -> Int {
+  require 0 <= at <= chain.size and at < outlooks.size
+
+  gaps(chain[..at]) + outlooks[at].gaps_from(holder_at(chain, at))
+}
+
+// A rival in a chain that's as good was one of those whom `choose_voice` had to choose from.
+proof fn turn_is_fair(
+  choir: Choir,
+  notes: [Note],
+  outlooks: [Outlook],
+  so_far: [Singer?],
+  voice: Singer?,
+) {
+  spec at = so_far.size
+  spec holder = holder_at(so_far, at)
+
+  require are_outlooks(choir, notes, outlooks, 0) and at < notes.size
+  require is_most_rested(choir, notes[at], holder, outlooks[at + 1], so_far, voice)
+  require gaps(so_far) + gaps_after(holder, voice, outlooks[at + 1]) == outlooks[0].nobody
+
+  claim is_fair_turn(choir, notes, so_far, voice, outlooks[0].nobody)
+
+  prove every other: List<Singer?> {
+    if keeps_rules(choir, notes, other)
+        and so_far.is_prefix_of(other)
+        and other[at] is some(rival) {
+      is_allowed(choir, notes[at], holder, rival)
+        and gaps(so_far) + gaps_after(holder, rival, outlooks[at + 1]) <= gaps(other)
+    }
+  } by {
+    prove last_singer(other, at) == last_singer(so_far, at)
+    no_chain_does_better(choir, notes, outlooks, other, at + 1, notes.size)
+  }
 }

@@ -33,6 +33,33 @@ test "a note that several could sing goes to whoever has rested longest" {
   expect sung(choir, [:doh, :doh, :doh, :doh, :doh]) == "Ada Bram Hugo Ada Bram"
 }
 
+// A choir in which everyone hears everyone.
+fn huddle(members: [Singer]) -> Choir {
+  choir_of(members, members.flat_map(a => members.filter(b => a != b).map(b => (a, b))))
+}
+
+test "rest is counted from a singer's latest note, and not from their first or by how many" {
+  choir = huddle([:ada, :bram, :hugo, :edie])
+  expect sung(choir, [:re, :mi, :fa, :mi, :sol, :re, :fa, :doh])
+    == "Bram Ada Edie Ada Hugo Bram Edie Ada"
+  expect sung(choir, [:mi, :sol, :re, :mi, :fa, :doh]) == "Ada Hugo Bram Ada Edie Hugo"
+}
+
+test "whoever has the tune through a gap gives way to someone more rested" {
+  expect sung(huddle([:ada, :hugo]), [:sol, :mi, :fa, :doh]) == "Hugo Ada - Hugo"
+}
+
+test "whoever has rested longest is passed over, if they're needed next or can't hear" {
+  expect sung(huddle([:ada, :bram, :hugo]), [:sol, :re, :mi, :doh, :sol])
+    == "Hugo Bram Ada Bram Hugo"
+  street = choir_of([:hugo, :bram, :ada], [(:hugo, :bram), (:bram, :ada)])
+  expect sung(street, [:sol, :re, :mi, :doh]) == "Hugo Bram Ada Bram"
+}
+
+test "someone who can sing only one of two notes takes the first" {
+  expect sung(choir_of([:ada], []), [:doh, :mi]) == "Ada -"
+}
+
 // Tries every chain.
 fn slowly_fewest(choir: Choir, notes: [Note], giver: Singer?, was_gap: Bool) -> Int {
   note = notes.first() else return 0

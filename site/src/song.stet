@@ -1,5 +1,5 @@
 // A tune as a village sings it: who has each note, how it reaches them, and why any gap is there.
-import ./chain { Choir, gaps, keeps_rules }
+import ./chain { Choir, gaps, keeps_rules, takes_turns }
 import ./earshot { joins, route_between }
 import ./grid { Cell, Plots, home_of }
 import ./hocket
@@ -24,6 +24,8 @@ pub fn arrange(plots: Plots, tune: [Syllable]) -> Song {
   claim every other: List<Singer?> {
     if keeps_rules(result.choir, notes, other) { gaps(result.chain) <= gaps(other) }
   }
+
+  claim takes_turns(result.choir, notes, result.chain, gaps(result.chain))
 
   // Whatever the rules say, a note never comes from an empty house, or from someone out of breath,
   // or from a neighbor whom no lane joins to the singer before.
