@@ -1,12 +1,20 @@
 // A tune as a village sings it: who has each note, how it reaches them, and why any gap is there.
-import ./chain { Choir, gaps, keeps_rules, takes_turns }
+import ./chain { Choir, gaps, is_fair_turn, keeps_rules, last_singer, takes_turns }
 import ./earshot { joins, route_between }
 import ./grid { Cell, Plots, home_of }
 import ./hocket
 import ./singers { Singer }
 import ./tune { Note, Syllable }
 
-pub data Song { tune: List<Syllable>, choir: Choir, chain: List<Singer?> }
+pub type Song {
+  pub readonly tune: List<Syllable>,
+  pub readonly choir: Choir,
+  pub readonly chain: List<Singer?>,
+}
+  claim keeps_rules(@choir, notes_of(@tune), @chain)
+  claim takes_turns(@choir, notes_of(@tune), @chain, gaps(@chain))
+
+spec fn notes_of(tune: [Syllable]) -> [Note] { tune.map(syllable => syllable.note) }
 
 // What keeps someone from filling a gap, though they know its note.
 pub type Obstacle =
@@ -18,7 +26,7 @@ pub type Obstacle =
 pub data Absence { singer: Singer, obstacle: Obstacle }
 
 pub fn arrange(plots: Plots, tune: [Syllable]) -> Song {
-  spec notes = tune.map(syllable => syllable.note)
+  spec notes = notes_of(tune)
   claim result.tune == tune and is_choir_of(plots, result.choir)
   claim keeps_rules(result.choir, notes, result.chain)
   claim every other: List<Singer?> {
@@ -99,28 +107,74 @@ pub fn Song.gap_count(self) -> Int {
   @chain.count(voice => voice is none)
 }
 
-pub fn Song.is_whole(self) -> Bool { not @chain.is_empty() and @gap_count() == 0 }
+pub fn Song.is_whole(self) -> Bool {
+  claim result == (@tune.size > 0 and every voice in @chain { voice is not none })
+
+  not @chain.is_empty() and @gap_count() == 0
+}
 
 pub fn Song.is_gap(self, at: Int) -> Bool { 0 <= at < @chain.size and @chain[at] is none }
 
 pub fn Song.first_gap(self) -> Int? { try @chain.find_where(voice => voice is none) }
 
 // Who has the tune as the note at `at` comes up.
-pub fn Song.giver(self, at: Int) -> Singer? { @chain[..at].filter_map(voice => voice).last() }
+pub fn Song.giver(self, at: Int) -> Singer? {
+  require 0 <= at <= @chain.size
+  claim result == last_singer(@chain, at)
+
+  @chain[..at].filter_map(voice => voice).last()
+}
 
 // Who sings next after the note at `at`.
-pub fn Song.taker(self, at: Int) -> Singer? { @chain[at + 1..].filter_map(voice => voice).first() }
+pub fn Song.taker(self, at: Int) -> Singer? {
+  require 0 <= at < @chain.size
+  claim result == next_singer(@chain, at)
+
+  @chain[at + 1..].filter_map(voice => voice).first()
+}
+
+spec fn next_singer(chain: [Singer?], at: Int) -> Singer? {
+  require 0 <= at < chain.size
+  decreases chain.size - at
+
+  if at + 1 == chain.size { return none }
+  if chain[at + 1] is none { next_singer(chain, at + 1) } else { chain[at + 1] }
+}
 
 // Everyone among `singers` who knows the note of the gap at `at`, and why they don't sing it.
 pub fn Song.absences(self, at: Int, singers: [Singer]) -> List<Absence> {
   require @is_gap(at)
+  claim never panics
+  claim result.map(absence => absence.singer)
+    == singers.filter(singer => singer.knows(@tune[at].note))
+  claim every absence in result { @is_kept_by(at, absence.singer, absence.obstacle) }
 
   singers
     .filter(singer => singer.knows(@tune[at].note))
     .map(singer => Absence { singer, obstacle: @obstacle(at, singer) })
 }
 
+// The obstacle is really there.
+spec fn Song.is_kept_by(self, at: Int, singer: Singer, obstacle: Obstacle) -> Bool {
+  require 0 <= at < @chain.size
+
+  match obstacle {
+    :no_cottage => not @choir.members.has(singer)
+    :just_sang => at > 0 and @chain[at - 1] == singer
+    :cannot_hear(giver) => last_singer(@chain, at) == giver
+      and giver != singer
+      and not @choir.in_earshot.has((giver, singer))
+    :cannot_reach(taker) => next_singer(@chain, at) == taker
+      and taker != singer
+      and not @choir.in_earshot.has((singer, taker))
+  }
+}
+
 fn Song.obstacle(self, at: Int, singer: Singer) -> Obstacle {
+  proved require @is_gap(at) and singer.knows(@tune[at].note)
+  claim never panics
+  claim @is_kept_by(at, singer, result)
+
   if not @choir.members.has(singer) { return :no_cottage }
   if at > 0 and @chain[at - 1] == singer { return :just_sang }
   if @giver(at) is some(giver) and not @can_pass(giver, singer) { return :cannot_hear(giver) }
@@ -128,9 +182,71 @@ fn Song.obstacle(self, at: Int, singer: Singer) -> Obstacle {
 
   // They can't be saving their breath for the next note, since hocket.stet would rather they sang
   // this one.
+  proof nobody_is_free(@choir, notes_of(@tune), @chain, at, singer)
   panic("a chain with the fewest gaps has none that someone is free to fill")
 }
 
 fn Song.can_pass(self, giver: Singer, taker: Singer) -> Bool {
   giver == taker or @choir.in_earshot.has((giver, taker))
+}
+
+// The rest of this file is the proof.
+
+// If nothing kept `singer` from a gap, then a chain that gave them its note would be as good, and
+// this one wouldn't have taken turns.
+proof fn nobody_is_free(choir: Choir, notes: [Note], chain: [Singer?], at: Int, singer: Singer) {
+  require keeps_rules(choir, notes, chain) and takes_turns(choir, notes, chain, gaps(chain))
+  require 0 <= at < chain.size and chain[at] is none
+  claim not is_free(choir, notes, chain, at, singer)
+
+  if is_free(choir, notes, chain, at, singer) {
+    other = filled(chain, at, singer)
+    filling_keeps_rules(choir, notes, chain, at, singer)
+    prove gaps(other) <= gaps(chain) and chain[..at].is_prefix_of(other) and other[at] == singer
+    prove is_fair_turn(choir, notes, chain[..at], none, gaps(chain))
+  }
+}
+
+spec fn is_free(choir: Choir, notes: [Note], chain: [Singer?], at: Int, singer: Singer) -> Bool {
+  require 0 <= at < chain.size and at < notes.size
+
+  choir.members.has(singer)
+    and singer.knows(notes[at])
+    and (at == 0 or chain[at - 1] != singer)
+    and (if last_singer(chain, at) is some(giver) {
+      giver == singer or choir.in_earshot.has((giver, singer))
+    })
+    and if next_singer(chain, at) is some(taker) {
+      taker == singer or choir.in_earshot.has((singer, taker))
+    }
+}
+
+// The chain with `singer` in the gap at `at`. If they had the next note, that becomes the gap.
+spec fn filled(chain: [Singer?], at: Int, singer: Singer) -> [Singer?] {
+  require 0 <= at < chain.size
+
+  if chain.get(at + 1) is some(next) and next == singer {
+    chain[..at] + [some(singer), none] + chain[at + 2..]
+  } else {
+    chain[..at] + [some(singer)] + chain[at + 1..]
+  }
+}
+
+proof fn filling_keeps_rules(
+  choir: Choir,
+  notes: [Note],
+  chain: [Singer?],
+  at: Int,
+  singer: Singer,
+) {
+  require keeps_rules(choir, notes, chain) and 0 <= at < chain.size and chain[at] is none
+  require is_free(choir, notes, chain, at, singer)
+  claim keeps_rules(choir, notes, filled(chain, at, singer))
+
+  other = filled(chain, at, singer)
+  prove every i in 0..=at { last_singer(other, i) == last_singer(chain, i) }
+  prove every i in at + 1..chain.size {
+    last_singer(other, i) == last_singer(chain, i)
+      or (last_singer(other, i) == singer and next_singer(chain, i - 1) == next_singer(chain, at))
+  }
 }

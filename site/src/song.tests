@@ -1,6 +1,7 @@
 import ./drawing { read_plots }
 import ./grid { cell_count }
 import ./tune { parse_tune }
+import ./verses { verses }
 
 // How a melody is sung on a map whose first row is this.
 fn song_on(row: Str, melody: Str) -> Song {
@@ -36,5 +37,18 @@ test "everyone who could fill a gap has a reason not to" (
   song = arrange(read_plots(row.pad_end(cell_count, '.')) else panic("it's miswritten"), tune)
   for at, voice in song.chain {
     if voice is none { expect song.absences(at, Singer.all).size >= 2 }
+  }
+}
+
+// The plans have forks, loops and arches, and clearing squares cuts them into separate hamlets.
+test "so does everyone in a branching village" (cleared: [Cell; 12], tune: [Syllable; 16]) {
+  for verse in verses {
+    var plots = copy verse.plan
+    for cell in cleared { plots[cell] = :empty }
+    for song in [arrange(plots, verse.tune), arrange(plots, tune)] {
+      for at, voice in song.chain {
+        if voice is none { expect song.absences(at, Singer.all).size >= 2 }
+      }
+    }
   }
 }
