@@ -1,5 +1,5 @@
 // How far a voice carries. It follows the lanes, fading with each square, and an arch makes it new.
-import ./grid { Cell, Plots, neighbors, share_a_side }
+import ./grid { Cell, Plots, cell_count, neighbors, share_a_side }
 
 // How many squares of plain lane a voice can cross in a row.
 pub const earshot = 3
@@ -15,6 +15,7 @@ pub spec fn carries(plots: Plots, home: Cell, route: [Cell]) -> Bool {
 
 spec fn lanes_since_echo(plots: Plots, route: [Cell], at: Int) -> Int {
   require 0 <= at < route.size
+  claim result >= 0
 
   if at == 0 or plots[route[at]] == :arch { 0 } else { 1 + lanes_since_echo(plots, route, at - 1) }
 }
@@ -31,11 +32,13 @@ pub data Voice { cell: Cell, faded: Int, route: List<Cell> }
 // way, through an arch, brings the voice there louder.
 pub fn spread(plots: Plots, home: Cell) -> List<Voice> {
   claim is_spread(plots, home, result, result.size)
+  claim terminates
 
   var voices: List<Voice> = [Voice { cell: home, faded: 0, route: [home] }], next = 0
   while next < voices.size {
     // The voices before `next` have been passed on, so when none is left, no route has been missed.
     invariant is_spread(plots, home, voices, next)
+    decreases voices.size - next + unheard(voices)
 
     voice = copy voices[next]
     pass_on(plots, home, voice, edit voices)
@@ -51,16 +54,20 @@ fn pass_on(plots: Plots, home: Cell, voice: Voice, edit voices: List<Voice>) {
     and every other in voices { is_true(plots, home, other) }
   claim (old voices).is_prefix_of(voices) and every other in voices { is_true(plots, home, other) }
   claim is_passed_on(plots, voice, voices)
+  claim voices.size + unheard(voices) <= (old voices).size + unheard(old voices)
 
   sides = neighbors(voice.cell)
   for at, cell in sides {
     invariant (old voices).is_prefix_of(voices)
       and every other in voices { is_true(plots, home, other) }
     invariant every side in sides[..at] { is_passed_to(plots, voice, side, voices) }
+    invariant voices.size + unheard(voices) <= (old voices).size + unheard(old voices)
 
     faded = if plots[cell] == :arch { 0 } else { voice.faded + 1 }
     if plots[cell].is_paved() and faded <= earshot and not is_heard(voices, cell, faded) {
+      spec before = voices
       voices.push(Voice { cell, faded, route: voice.route + [cell] })
+      proof hears_more(before, voices, cell, faded, cell_count * 4)
     }
   }
 }
@@ -126,4 +133,26 @@ proof fn misses_no_route(plots: Plots, home: Cell, voices: [Voice], route: [Cell
   })
 
   if at > 0 { misses_no_route(plots, home, voices, route, at - 1) }
+}
+
+// How many of the pairs of a square and a loudness no voice has reached. Each new voice reaches
+// one, which is why a ring of arches doesn't echo forever.
+spec fn unheard(voices: [Voice]) -> Int { unheard_below(voices, cell_count * 4) }
+
+spec fn unheard_below(voices: [Voice], pairs: Int) -> Int {
+  require 0 <= pairs <= cell_count * 4
+  claim result >= 0
+
+  if pairs == 0 { return 0 }
+  pair = pairs - 1
+  unheard_below(voices, pair) + (if is_heard(voices, pair / 4, pair % 4) { 0 } else { 1 })
+}
+
+proof fn hears_more(before: [Voice], after: [Voice], cell: Cell, faded: Int, pairs: Int) {
+  require before.is_prefix_of(after) and 0 <= faded < 4 and 0 <= pairs <= cell_count * 4
+  require is_heard(after, cell, faded) and not is_heard(before, cell, faded)
+  claim unheard_below(after, pairs) + (if cell * 4 + faded < pairs { 1 } else { 0 })
+    <= unheard_below(before, pairs)
+
+  if pairs > 0 { hears_more(before, after, cell, faded, pairs - 1) }
 }

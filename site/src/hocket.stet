@@ -50,9 +50,12 @@ pub fn best_chain(choir: Choir, notes: [Note]) -> List<Singer?> {
 // Gives the outlook before each note, and then the one at the tune's end.
 fn look_ahead(choir: Choir, notes: [Note]) -> List<Outlook> {
   claim are_outlooks(choir, notes, result, 0)
+  claim every outlook in result { is_at_most(outlook, notes.size) }
 
   var outlooks = List.filled(notes.size + 1, Outlook {})
   for at in reverse 0..notes.size {
+    invariant every outlook in outlooks { is_at_most(outlook, notes.size - at) }
+
     outlooks[at] = outlook_before(choir, notes[at], outlooks[at + 1])
   }
 
@@ -131,6 +134,11 @@ fn Outlook.gaps_from(self, holder: Holder) -> Int {
 spec fn is_allowed(choir: Choir, note: Note, holder: Holder, voice: Singer?) -> Bool {
   singer = voice else return true
   choir.members.has(singer) and may_sing(choir, note, holder, singer)
+}
+
+// No count is larger than this, so none overflows.
+spec fn is_at_most(outlook: Outlook, most: Int) -> Bool {
+  every holder: Holder { outlook.gaps_from(holder) <= most }
 }
 
 // The fewest gaps from this note on, if it's given to `voice`.

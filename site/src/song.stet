@@ -27,6 +27,8 @@ pub data Absence { singer: Singer, obstacle: Obstacle }
 
 pub fn arrange(plots: Plots, tune: [Syllable]) -> Song {
   spec notes = notes_of(tune)
+  claim never panics
+  claim terminates
   claim result.tune == tune and is_choir_of(plots, result.choir)
   claim keeps_rules(result.choir, notes, result.chain)
   claim every other: List<Singer?> {
