@@ -9,7 +9,7 @@ pub spec fn carries(plots: Plots, home: Cell, route: [Cell]) -> Bool {
   route.size > 0 and route[0] == home and every at in 1..route.size {
     share_a_side(route[at - 1], route[at])
       and (plots[route[at]] == :lane or plots[route[at]] == :arch)
-      and lanes_since_echo(plots, route, at) <= earshot
+      and lanes_since_echo(plots, route, at) <= 3
   }
 }
 
