@@ -1,0 +1,118 @@
+// Serves the built site on the loopback address, and opens it in a headless Chromium.
+import { spawn } from "node:child_process";
+import { once } from "node:events";
+import { existsSync, mkdtempSync, readFileSync, rmSync } from "node:fs";
+import { createServer } from "node:http";
+import { tmpdir } from "node:os";
+import { delimiter, extname, join } from "node:path";
+import { setTimeout as sleep } from "node:timers/promises";
+
+const timeLimit = 300_000;
+const contentTypes = { ".html": "text/html", ".js": "text/javascript", ".svg": "image/svg+xml" };
+
+// Calls `work` with a function that opens the page in a fresh browser profile, and then tidies up.
+export async function withChromium(work) {
+  const server = createServer(serveFile).listen(0, "127.0.0.1");
+  await once(server, "listening");
+  const profile = mkdtempSync(join(tmpdir(), "doorstep-"));
+  const flags = ["--headless", "--mute-audio", "--remote-debugging-pipe", `--user-data-dir=${profile}`];
+  if (process.env.STET_NO_BROWSER_SANDBOX) flags.push("--no-sandbox");
+  const browser = spawn(findChromium(), flags, { stdio: ["ignore", "ignore", "ignore", "pipe", "pipe"] });
+  const closed = once(browser, "exit");
+  const send = connect(browser);
+  const address = `http://127.0.0.1:${server.address().port}/`;
+  try {
+    await Promise.race([
+      work((prelude) => openPage(send, address, prelude)),
+      closed.then(() => Promise.reject(new Error("Chromium quit"))),
+      sleep(timeLimit, null, { ref: false }).then(() => Promise.reject(new Error("out of time"))),
+    ]);
+  } finally {
+    browser.kill();
+    await closed;
+    server.closeAllConnections();
+    server.close();
+    rmSync(profile, { recursive: true, force: true, maxRetries: 10 });
+  }
+}
+
+function findChromium() {
+  const onPath = process.env.PATH.split(delimiter).flatMap((folder) =>
+    ["chromium", "chromium-browser", "google-chrome"].map((name) => join(folder, name)),
+  );
+  const found = process.env.CHROME || process.env.CHROME_PATH || onPath.find(existsSync);
+  if (!found) throw new Error("Chromium isn't on the PATH, and CHROME_PATH isn't set");
+  return found;
+}
+
+function serveFile(request, response) {
+  const { pathname } = new URL(request.url, "http://localhost");
+  const file = join(process.env.SITE, pathname === "/" ? "index.html" : pathname);
+  if (!existsSync(file)) return response.writeHead(404).end();
+  response.writeHead(200, { "content-type": contentTypes[extname(file)] ?? "text/plain" });
+  response.end(readFileSync(file));
+}
+
+// The DevTools protocol, whose messages are JSON with a zero byte after each.
+function connect(browser) {
+  const waiting = new Map();
+  let lastId = 0;
+  let unread = "";
+  browser.stdio[4].setEncoding("utf8").on("data", (chunk) => {
+    const messages = (unread + chunk).split("\0");
+    unread = messages.pop();
+    for (const message of messages.map((text) => JSON.parse(text))) waiting.get(message.id)?.(message);
+  });
+
+  return async (method, params, sessionId) => {
+    const id = ++lastId;
+    browser.stdio[3].write(JSON.stringify({ id, method, params, sessionId }) + "\0");
+    const { result, error } = await new Promise((resolve) => waiting.set(id, resolve));
+    if (error) throw new Error(`${method}: ${error.message}`);
+    return result;
+  };
+}
+
+// `prelude` is a script that runs in the page before the page's own.
+async function openPage(send, address, prelude) {
+  const { browserContextId } = await send("Target.createBrowserContext");
+  const { targetId } = await send("Target.createTarget", { url: "about:blank", browserContextId });
+  const { sessionId } = await send("Target.attachToTarget", { targetId, flatten: true });
+  const ask = (method, params) => send(method, params, sessionId);
+
+  const page = {
+    async evaluate(expression) {
+      const answer = await ask("Runtime.evaluate", { expression, awaitPromise: true, returnByValue: true });
+      if (answer.exceptionDetails) throw new Error(answer.exceptionDetails.exception.description);
+      return answer.result.value;
+    },
+
+    async waitFor(expression) {
+      for (let tries = 0; tries < 600; tries++) {
+        if (await page.evaluate(`Boolean(${expression})`)) return;
+        await sleep(50);
+      }
+      throw new Error(`this never came true: ${expression}`);
+    },
+
+    // A real click, which is what makes a browser allow sound.
+    async click(selector) {
+      const box = await page.evaluate(
+        `document.querySelector(${JSON.stringify(selector)}).getBoundingClientRect().toJSON()`,
+      );
+      const middle = { x: box.x + box.width / 2, y: box.y + box.height / 2 };
+      for (const type of ["mousePressed", "mouseReleased"]) {
+        await ask("Input.dispatchMouseEvent", { type, ...middle, button: "left", clickCount: 1 });
+      }
+    },
+
+    close: () => send("Target.disposeBrowserContext", { browserContextId }),
+  };
+
+  await ask("Page.enable");
+  await ask("Emulation.setDeviceMetricsOverride", { width: 1280, height: 800, deviceScaleFactor: 1, mobile: false });
+  await ask("Page.addScriptToEvaluateOnNewDocument", { source: prelude });
+  await ask("Page.navigate", { url: address });
+  await page.waitFor(`document.querySelector(".sing")`);
+  return page;
+}
