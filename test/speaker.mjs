@@ -1,0 +1,135 @@
+#!/usr/bin/env node
+// Records the built page through its real speaker, and checks what a player would hear.
+import assert from "node:assert/strict";
+
+import { withChromium } from "./support/chromium.mjs";
+import { record } from "./support/recording.mjs";
+
+// In milliseconds. The first note is due `lead` after the click.
+const halfBeat = 220;
+const lead = 190;
+
+const sing = ".sing";
+const bells = ".controls .small";
+
+// Ada, Bram, Ada, a gap, Bram, Ada, and a gap since Ada has just sung.
+const duet = { map: ".a+b", melody: "3 2 1:4 6 2:1 1:1 3" };
+const duetHeard = "mi mi re re do do do do - - re do - -";
+
+// The note that's heard in each half beat, once the last one has had time to fade.
+function transcribe(recording, start, halfBeats, octave = 0) {
+  const starts = Array.from({ length: halfBeats }, (_, at) => start + at * halfBeat);
+  return starts.map((from) => recording.note(from + 60, from + halfBeat - 10, octave)).join(" ");
+}
+
+// A voice swells for about 10 ms before it counts as begun.
+function assertBegins(recording, due) {
+  const onset = recording.onset(due - 150);
+  assert(due <= onset && onset <= due + 25, `a note that was due at ${due} ms began at ${onset}`);
+}
+
+function singThrough(open, green) {
+  return record(open, green, async ({ click, wait }) => {
+    await click(sing);
+    await wait(3600);
+  });
+}
+
+const tests = {
+  async "each note sounds when it's due, at its pitch and for its length, and gaps are silent"(open) {
+    const recording = await singThrough(open, duet);
+    assert.equal(transcribe(recording, lead, 14), duetHeard);
+    assertBegins(recording, lead);
+    assertBegins(recording, lead + 10 * halfBeat);
+  },
+
+  async "the bells ring every note, an octave up, in an empty village"(open) {
+    const recording = await record(open, { map: "", melody: "3:1 2:1 1:1 6:1 5:1" }, async ({ click, wait }) => {
+      await click(bells);
+      await wait(1400);
+    });
+    assert.equal(transcribe(recording, lead, 5, 1), "mi re do la sol");
+    assertBegins(recording, lead);
+  },
+
+  async "Stop cuts off the note that's sounding"(open) {
+    const recording = await record(open, { map: ".a+b", melody: "3:8 2" }, async ({ click, wait }) => {
+      await click(sing);
+      await wait(lead + 2 * halfBeat);
+      await click(sing);
+      await wait(2000);
+    });
+    assert.equal(transcribe(recording, lead, 10), "mi mi - - - - - - - -");
+  },
+
+  async "Stop silences a note that was on its way, and the village can sing again"(open) {
+    const recording = await record(open, duet, async ({ click, wait }) => {
+      for (const time of [40, 960, 3600]) {
+        await click(sing);
+        await wait(time);
+      }
+    });
+    assert(recording.onset(0, 0.001) > 1000 + lead, "something was heard after Stop");
+    assert.equal(transcribe(recording, 1000 + lead, 14), duetHeard);
+  },
+
+  async "starting over cuts off the note that's sounding"(open) {
+    const recording = await record(open, { map: ".a+b", melody: "3:8" }, async ({ click, wait }) => {
+      await click(sing);
+      await wait(lead + 2 * halfBeat);
+      await click("[aria-label='Start over']");
+      await wait(1400);
+    });
+    assert.equal(transcribe(recording, lead, 8), "mi mi - - - - - -");
+  },
+
+  async "if the page is held up, the rest of the song comes late and not all at once"(open) {
+    const recording = await record(open, duet, async ({ click, wait, freeze }) => {
+      await click(sing);
+      await wait(300);
+      await freeze(1700);
+      await wait(2800);
+    });
+    assert.equal(transcribe(recording, lead, 8), "mi mi - - - - - -");
+    assert.equal(transcribe(recording, 2000, 12), "re re do do do do - - re do - -");
+  },
+
+  async "building knocks"(open) {
+    const recording = await record(open, duet, async ({ click, wait }) => {
+      await wait(200);
+      await click("#map");
+      await wait(200);
+    });
+    assertBegins(recording, 200);
+  },
+
+  async "a voice comes from its cottage's side of the map"(open) {
+    const west = await singThrough(open, { map: "a", melody: "3" });
+    const east = await singThrough(open, { map: "..........a", melody: "3" });
+    assert(west.level(250, 600, "left") > 2 * west.level(250, 600, "right"));
+    assert(east.level(250, 600, "right") > 2 * east.level(250, 600, "left"));
+  },
+
+  async "an arch adds a quiet echo to the note that it brings, and the two don't clip"(open) {
+    const plain = await singThrough(open, { map: "a+d", melody: "1 5:4" });
+    const arched = await singThrough(open, { map: "a*d", melody: "1 5:4" });
+    const echo = arched.minus(plain);
+    const delay = echo.onset(0, 0.001) - (lead + 2 * halfBeat);
+    assert(100 < delay && delay < halfBeat, `the echo came after ${delay} ms`);
+    const share = echo.level(900, 1400) / plain.level(900, 1400);
+    assert(0.1 < share && share < 0.4, `the echo was ${share} as loud as the voice`);
+    assert(arched.peak() < 0.8, `the sound peaked at ${arched.peak()}`);
+  },
+};
+
+await withChromium(async (open) => {
+  for (const [title, test] of Object.entries(tests)) {
+    try {
+      await test(open);
+      console.log(`ok: ${title}`);
+    } catch (error) {
+      console.log(`FAILED: ${title}\n${error.stack}`);
+      process.exitCode = 1;
+    }
+  }
+});
