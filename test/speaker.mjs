@@ -94,6 +94,20 @@ const tests = {
     assert.equal(transcribe(recording, 2000, 12), "re re do do do do - - re do - -");
   },
 
+  async "a song that's held up while the browser refuses sound still comes to its end"(open) {
+    await record(open, duet, async ({ click, wait, freeze, evaluate }) => {
+      const buttonText = () => evaluate(`document.querySelector("${sing}").textContent`);
+      await evaluate("studio.refuseSound(), studio.slowDown()");
+      await click(sing);
+      await wait(300);
+      await freeze(1700);
+      await wait(100);
+      assert.equal(await buttonText(), "Stop");
+      await wait(2800);
+      assert.equal(await buttonText(), "Sing");
+    });
+  },
+
   async "building knocks"(open) {
     const recording = await record(open, duet, async ({ click, wait }) => {
       await wait(200);
@@ -119,6 +133,18 @@ const tests = {
     const share = echo.level(900, 1400) / plain.level(900, 1400);
     assert(0.1 < share && share < 0.4, `the echo was ${share} as loud as the voice`);
     assert(arched.peak() < 0.8, `the sound peaked at ${arched.peak()}`);
+  },
+
+  async "Stop silences an echo that was on its way"(open) {
+    const stopBeforeSecondNote = async ({ click, wait }) => {
+      await click(sing);
+      await wait(2 * halfBeat + 40);
+      await click(sing);
+      await wait(1000);
+    };
+    const plain = await record(open, { map: "a+d", melody: "1 5:4" }, stopBeforeSecondNote);
+    const arched = await record(open, { map: "a*d", melody: "1 5:4" }, stopBeforeSecondNote);
+    assert.equal(arched.minus(plain).onset(0, 0.001), Infinity);
   },
 };
 

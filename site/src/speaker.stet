@@ -35,8 +35,9 @@ fn start(sound: Sound, delay: Duration) {
   Rig { context, channel, .. } = @rig else return
   if context.state != :running { wake(context) }
 
-  // Making the samples takes a moment, so the time is fixed first.
-  when = context.current_time + F64(delay.ms()) / 1000.0
+  // Making the samples takes a moment, so the time is fixed first. A sound that's overdue plays at
+  // once, since the browser throws at a time before 0, where a sleeping context's clock stands.
+  when = context.current_time + F64(max(delay, 0s).ms()) / 1000.0
   source = AudioBufferSourceNode(context, buffer: buffer_of(samples_of(sound)))
   if sound is :voice(utterance) {
     panner = StereoPannerNode(context, pan: utterance.pan)

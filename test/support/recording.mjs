@@ -15,7 +15,7 @@ export async function record(open, { map, melody }, play) {
   };
   const page = await open(`localStorage.progress = ${JSON.stringify(JSON.stringify(progress))};\n${studio}`);
   await play({
-    click: page.click,
+    ...page,
     wait: (time) => page.evaluate(`studio.pass(${time})`),
     freeze: (time) => page.evaluate(`studio.pass(${time}, true)`),
   });

@@ -9,8 +9,11 @@ window.studio = (() => {
   let now = 0;
   let lastTimer = 0;
   let tape;
+  let isSoundAllowed = true;
+  let timeToReadClock = 0;
+  let timeSpentReading = 0;
 
-  performance.now = () => now;
+  performance.now = () => now + (timeSpentReading += timeToReadClock);
   window.setTimeout = (run, delay = 0) => {
     timers.set(++lastTimer, { run, due: now + delay });
     return lastTimer;
@@ -33,7 +36,7 @@ window.studio = (() => {
     }
 
     async resume() {
-      this.wokeAt ??= now;
+      if (isSoundAllowed) this.wokeAt ??= now;
     }
 
     async catchUp() {
@@ -67,6 +70,15 @@ window.studio = (() => {
   }
 
   return {
+    refuseSound() {
+      isSoundAllowed = false;
+    },
+
+    // As on a slow phone, the clock moves on while the page is working.
+    slowDown() {
+      timeToReadClock = 1;
+    },
+
     // With `isFrozen`, the sound goes on but the page is held up, as by a long pause of the machine.
     async pass(time, isFrozen = false) {
       await runTimers();
