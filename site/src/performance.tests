@@ -1,6 +1,10 @@
-import test_tabs { css, open_tab, wait }
+import json
+import test_tabs { BrowserTab, css, open_tab, wait }
 
-import ./playing { Ear, open_planned, solve_first_verse, squares_of, stroke, voices }
+import ./playing {
+  Ear, green_save, house, open_planned, open_saved, point, solve_first_verse, squares_of, stroke,
+  voices,
+}
 
 with test_tabs, Speaker = Ear {}
 
@@ -60,6 +64,96 @@ test "Stop, or building something, ends the song" {
   expect tab.count(css(".lit")) == 0 and Speaker.hush.calls.size == 1
   wait(4s)
   expect heard() == "Ada:mi:440"
+}
+
+type Change =
+  | take_up_lane
+  | raise_arch
+  | take_down_arch
+  | house_singer
+  | move_cottage
+  | swap_cottages
+  | clear_cottage
+  | undo
+  | redo
+  | start_over
+  | lengthen_note
+  | reword
+  | open_verse
+  | move_lane_in_other_tab
+  | change_note_in_other_tab
+
+const street = "a+b*c"
+const street_melody = "3 2 1 3"
+
+fn make(tab: BrowserTab, change: Change) {
+  match change {
+    :take_up_lane => stroke(tab, "B3")
+    :raise_arch => use_tool(tab, "Arch", "B4")
+    :take_down_arch => use_tool(tab, "Arch", "D3")
+    :house_singer => house(tab, "Dov", "H6")
+    :move_cottage => stroke(tab, "E3 E2")
+    :swap_cottages => stroke(tab, "A3 E3")
+    :clear_cottage => use_tool(tab, "Clear", "E3")
+    :undo => tab.click("Undo")
+    :redo => tab.click("Redo")
+    :start_over => tab.click("Start over")
+    :lengthen_note => {
+      tab.click("Compose")
+      tab.click("Longer")
+    }
+    :reword => {
+      tab.click("Compose")
+      tab.type("Words", "O")
+    }
+    :open_verse => tab.click("Verse 1")
+    :move_lane_in_other_tab => save_elsewhere(tab, "a.b*c+", street_melody)
+    :change_note_in_other_tab => save_elsewhere(tab, street, "3 2 1 2")
+  }
+}
+
+fn use_tool(tab: BrowserTab, tool: Str, square: Str) {
+  tab.click(tool)
+  stroke(tab, square)
+}
+
+fn save_elsewhere(tab: BrowserTab, row: Str, melody: Str) {
+  tab.store(:local, "progress", json.encode(green_save(row, melody)))
+}
+
+test "every kind of change ends the song, so that two chains are never spliced" {
+  set_time_limit(120s)
+  change = Change.all[each(0..Change.all.size)]
+  tab = open_saved(green_save(street, street_melody))
+  tab.set_frame_rate(4)
+  if change is :undo | :redo { stroke(tab, "E3 E2") }
+  if change == :redo { tab.click("Undo") }
+
+  tab.click("Sing")
+  wait(300ms)
+  expect squares_of(tab, ".lit") == "A3"
+  make(tab, change)
+  expect tab.is_visible("Sing") and tab.count(css(".lit")) == 0 and Speaker.hush.calls.size == 1
+  wait(3s)
+  expect heard() == "Ada:mi:440"
+}
+
+test "whatever leaves the village and its tune as they are lets the song go on" {
+  tab = open_saved(green_save(street, street_melody))
+  tab.set_frame_rate(4)
+  tab.click("Sing")
+  wait(300ms)
+  point(tab, "C3")
+  use_tool(tab, "Arch", "F4")
+  expect tab.has_text(css(".toast"), "Only a lane can cross the water")
+  house(tab, "Bram", "C3")
+  tab.click("3. do on do, Ada")
+
+  var elsewhere = green_save(street, street_melody)
+  elsewhere.records["Three Doors"] = 2
+  tab.store(:local, "progress", json.encode(elsewhere))
+  wait(3s)
+  expect heard() == "Ada:mi:440 Bram:re:440 Ada:do:440" and Speaker.hush.calls.is_empty()
 }
 
 test "the village takes over from the bells, and they don't play together" {

@@ -2,10 +2,11 @@
 import json
 import test_tabs { BrowserTab, css, open_blank_tab }
 
+import ./composition { Composition }
 import ./drawing { write_plots }
 import ./progress { Progress }
 import ./speaker { Sound, Speaker }
-import ./verses { verses }
+import ./verses { green, verses }
 
 // A speaker that makes no sound. A test reads back the calls that were made to it.
 pub data Ear {}
@@ -43,12 +44,21 @@ pub fn solve_first_verse(tab: BrowserTab) {
 
 // Opens a verse that hasn't been sung yet, with every verse's village built to its plan.
 pub fn open_planned(number: Int) -> BrowserTab {
-  progress = Progress {
+  open_saved(Progress {
     last_opened: verses[number - 1].title,
     maps: Map.of(verses, verse => (verse.title, write_plots(verse.plan))),
     records: Map.of(verses[..number - 1], verse => (verse.title, verse.par())),
-  }
+  })
+}
 
+// A save that's open on the green, with `row` as the map's third row.
+pub fn green_save(row: Str, melody: Str) -> Progress {
+  var maps = Map<Text, Text>()
+  maps[green.title] = (".".repeat(22) + row).pad_end(77, '.')
+  Progress { last_opened: green.title, maps, composition: Composition { melody, words: "" } }
+}
+
+pub fn open_saved(progress: Progress) -> BrowserTab {
   tab = open_blank_tab()
   tab.store(:local, "progress", json.encode(progress))
   tab.visit("/")
