@@ -1,10 +1,13 @@
 import json
 import test_tabs { BrowserTab, css, open_tab, wait }
 
+import ./grid { home_of }
 import ./playing {
   Ear, green_save, house, open_planned, open_saved, point, solve_first_verse, squares_of, stroke,
   voices,
 }
+import ./song { arrange }
+import ./verses { verses }
 
 with test_tabs, Speaker = Ear {}
 
@@ -45,6 +48,42 @@ test "a gap is silent and dark, and takes its time like any note" {
   expect tab.texts(css(".wondering")) == ["?"]
   wait(2s)
   expect heard() == "Ada:mi:440 Ada:do:880 Ada:do:880"
+}
+
+test "a long song is shown, lit and played as it was arranged, each note on its beat" {
+  set_time_limit(120s)
+
+  // Without Kit, the last verse has gaps from its start to its end.
+  verse = verses[6]
+  var plots = copy verse.plan
+  plots[home_of(plots, :kit) else panic("Kit is in the plan")] = :empty
+  chain = arrange(plots, verse.tune).chain
+  expect chain[..10].has(none) and chain[20..].has(none)
+
+  tab = open_planned(7)
+  tab.set_frame_rate(4)
+  use_tool(tab, "Clear", "I4")
+  expect voices(tab) == chain.map(voice => voice?.title else "gap").join(" ")
+
+  // Each note is looked at 10 ms before it's due, and 10 ms after.
+  tab.click("Sing")
+  wait(180ms)
+  var lit = "", so_far = List<Text>()
+  for at, syllable in verse.tune {
+    expect tab.texts(css(".lit .name")).join(" ") == lit
+    wait(20ms)
+    lit = chain[at]?.title else ""
+    expect tab.texts(css(".lit .name")).join(" ") == lit
+    if lit != "" {
+      so_far.push("{lit}:{syllable.note.label}:{220 * syllable.length}")
+    }
+
+    expect heard() == so_far.join(" ")
+    wait(220ms * syllable.length - 20ms)
+  }
+
+  wait(20ms)
+  expect heard() == so_far.join(" ") and tab.count(css(".lit")) == 0
 }
 
 test "the bells play every note, and light no doorway" {
