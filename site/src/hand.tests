@@ -1,6 +1,15 @@
-import test_tabs { css, open_tab }
+import json
+import test_tabs { BrowserTab, css, open_tab }
 
-import ./playing { address_of, house, lanes, open_planned, point, squares_of, stroke, x_of, y_of }
+import ./drawing { read_plots, write_plots }
+import ./grid { cell_count, cell_name }
+import ./playing {
+  address_of, green_save, house, lanes, open_planned, open_saved, point, squares_of, stroke, x_of,
+  y_of,
+}
+import ./progress { Progress }
+import ./verses { green }
+import ./village { Village }
 
 with test_tabs
 
@@ -112,4 +121,49 @@ test "an arch is taken down, and built again on a lane, which gives that lane ba
   stroke(tab, "C4")
   expect tab.texts(css(".tool small")) == ["5 left", "0 left"]
   expect squares_of(tab, "#map > .arch") == "J3 C4"
+}
+
+test "a drag passes over arches, cottages and trees, and leaves them standing" {
+  tab = open_saved(green_save(".*.b", ""))
+  stroke(tab, "E3 A3 A1")
+  expect lanes(tab) == "A2 A3 B3 C3 E3" and squares_of(tab, "#map > .arch") == "B3"
+  expect address_of(tab, "Bram") == "D3" and tab.count(css(".toast")) == 0
+}
+
+const busy_green = """
+  ^a+.b+*+.c^
+  ...........
+  d+.*+.+e.+.
+  .+...=.....
+  .f+.+*.+g..
+  ...........
+  ^h.+.i.+++^
+  """
+
+fn saved_green(tab: BrowserTab) -> Text? {
+  (try json.try_decode<Progress>(try tab.stored(:local, "progress"))).maps.get(green.title)
+}
+
+// Village.build is proved, so this is about the handlers and the saving that come around it.
+test "a click on any square makes just the change that the rules allow" {
+  set_time_limit(300s)
+  (label, plot) = each(("Lane", Plot.lane), ("Arch", Plot.arch), ("Ada", Plot.cottage(:ada)))
+  start = Village(green.start.site, read_plots(busy_green) else panic("the map is miswritten"))
+  var save = green_save("", "")
+  save.keep(green.title, start)
+  tab = open_saved(save)
+  button = css("button[aria-label={label}]")
+  for cell in 0..cell_count {
+    var wanted = copy start
+    match (plot, start.plots[cell]) {
+      (:lane | :arch, :cottage(_)) => {}
+      (:lane, :lane) | (:arch, :arch) => wanted.build(cell, :empty)
+      else => wanted.build(cell, plot) catch _ {}
+    }
+
+    if tab.attribute(button, "aria-pressed") != "true" { tab.click(button) }
+    stroke(tab, cell_name(cell))
+    expect saved_green(tab) == write_plots(wanted.plots)
+    if wanted != start { tab.press("ctrl+z") }
+  }
 }
