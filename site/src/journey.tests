@@ -33,6 +33,16 @@ test "a song with gaps, or on the bells, or cut short, doesn't finish the verse"
   expect tab.is_disabled("Verse 2") and tab.count(role(:dialog)) == 0
 }
 
+test "a single gap is enough to leave a verse unfinished" {
+  tab = open_tab("/")
+  house(tab, "Bram", "G4")
+  stroke(tab, "F4")
+  expect tab.texts(css(".tally")) == ["1 gap in 6 notes"]
+  tab.click("Sing")
+  wait(4s)
+  expect tab.is_visible("Sing") and tab.is_disabled("Verse 2") and tab.count(role(:dialog)) == 0
+}
+
 test "the star is for using no more lane than the plan" {
   tab = open_tab("/")
   solve_first_verse(tab)

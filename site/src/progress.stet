@@ -65,6 +65,10 @@ pub fn Progress.has_star(self, verse: Verse) -> Bool {
 }
 
 pub fn Progress.is_unlocked(self, index: Int) -> Bool {
+  // Between the first verse and the green, each is opened by the one before it, and by no other.
+  claim if 0 < index < verses.size { result == @records.has(verses[index - 1].title) }
+  claim if index == 0 or index == verses.size { result }
+
   index == 0 or index == green_index or (0 < index < verses.size and @is_sung(verses[index - 1]))
 }
 

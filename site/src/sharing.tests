@@ -36,6 +36,17 @@ test "a friend's own green is replaced only if they agree" {
   expect lanes(friend) == "" and address_of(friend, "Hugo") == "C3"
 }
 
+test "so is a friend's own tune, though they've built nothing" {
+  address = shared_address(open_tab("/"))
+  friend = open_tab("/", browser: "friend")
+  friend.click("The Green")
+  friend.click("Compose")
+  friend.type("Words", "Mine")
+  friend.visit(address)
+  friend.click("Cancel")
+  expect friend.texts(css(".word"))[0] == "Mine" and address_of(friend, "Hugo") == ""
+}
+
 test "a damaged link says so" {
   tab = open_tab("/#green-eyJtYXAi")
   expect tab.has_text(css(".toast"), "damaged") and tab.is_visible(role(:heading, "Three Doors"))

@@ -17,3 +17,12 @@ test "the words end where the melody does" {
   last = verses[each(0..verses.size)].tune.last() else panic("a verse has a tune")
   expect last.text.ends_with(".") or last.text.ends_with("!")
 }
+
+test "there's water under a plan's planks, so nothing but a lane can stand there" {
+  both_banks = verses[4].start
+  plank = each(49, 50)
+  expect verses[4].plan[plank] == :lane and both_banks.refusal(plank, :arch) == :too_wet
+}
+
+// Villages and records are saved under the titles.
+expect Set.of(verses.map(verse => verse.title) + [green.title]).size == verses.size + 1
