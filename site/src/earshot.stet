@@ -61,7 +61,6 @@ fn pass_on(plots: Plots, home: Cell, voice: Voice, edit voices: List<Voice>) {
     invariant (old voices).is_prefix_of(voices)
       and every other in voices { is_true(plots, home, other) }
     invariant every side in sides[..at] { is_passed_to(plots, voice, side, voices) }
-    invariant voices.size + unheard(voices) <= (old voices).size + unheard(old voices)
 
     faded = if plots[cell] == :arch { 0 } else { voice.faded + 1 }
     if plots[cell].is_paved() and faded <= earshot and not is_heard(voices, cell, faded) {

@@ -253,7 +253,6 @@ proof fn turn_is_fair(
         and gaps(so_far) + gaps_after(holder, rival, outlooks[at + 1]) <= gaps(other)
     }
   } by {
-    prove last_singer(other, at) == last_singer(so_far, at)
     no_chain_does_better(choir, notes, outlooks, other, at + 1, notes.size)
   }
 }

@@ -2,7 +2,7 @@
 import json { Json }
 
 import ./composition { Composition }
-import ./drawing { read_plots, reads_back, write_plots }
+import ./drawing { read_plots, write_plots }
 import ./postcard { Postcard }
 import ./verses { Verse, green, verses }
 import ./village { Village }
@@ -40,7 +40,6 @@ pub fn Progress.keep(edit self, title: Str, village: Village) {
 
   claim identical(self, Progress { ..old self, maps: @maps })
 
-  proof reads_back(village.plots)
   @maps[title] = write_plots(village.plots)
 }
 

@@ -246,7 +246,11 @@ proof fn filling_keeps_rules(
   claim keeps_rules(choir, notes, filled(chain, at, singer))
 
   other = filled(chain, at, singer)
+
+  // Up to the gap, the tune is in the same hands as before.
   prove every i in 0..=at { last_singer(other, i) == last_singer(chain, i) }
+
+  // After it, the tune is with `singer` until the one who was to sing next takes it.
   prove every i in at + 1..chain.size {
     last_singer(other, i) == last_singer(chain, i)
       or (last_singer(other, i) == singer and next_singer(chain, i - 1) == next_singer(chain, at))
