@@ -150,20 +150,25 @@ test "a click on any square makes just the change that the rules allow" {
   (label, plot) = each(("Lane", Plot.lane), ("Arch", Plot.arch), ("Ada", Plot.cottage(:ada)))
   start = Village(green.start.site, read_plots(busy_green) else panic("the map is miswritten"))
   var save = green_save("", "")
-  save.keep(green.title, start)
   tab = open_saved(save)
   button = css("button[aria-label={label}]")
   for cell in 0..cell_count {
-    var wanted = copy start
-    match (plot, start.plots[cell]) {
-      (:lane | :arch, :cottage(_)) => {}
-      (:lane, :lane) | (:arch, :arch) => wanted.build(cell, :empty)
-      else => wanted.build(cell, plot) catch _ {}
-    }
+    // A square that's built on is tried both as it is and bare.
+    var cleared = copy start
+    cleared.build(cell, :empty)
+    for before in Set.of([start.plots, cleared.plots]) {
+      var village = Village(green.start.site, before)
+      save.keep(green.title, village)
+      tab.store(:local, "progress", json.encode(save))
+      if tab.attribute(button, "aria-pressed") != "true" { tab.click(button) }
+      stroke(tab, cell_name(cell))
+      match (plot, before[cell]) {
+        (:lane | :arch, :cottage(_)) => {}
+        (:lane, :lane) | (:arch, :arch) => village.build(cell, :empty)
+        else => village.build(cell, plot) catch _ {}
+      }
 
-    if tab.attribute(button, "aria-pressed") != "true" { tab.click(button) }
-    stroke(tab, cell_name(cell))
-    expect saved_green(tab) == write_plots(wanted.plots)
-    if wanted != start { tab.press("ctrl+z") }
+      expect saved_green(tab) == write_plots(village.plots)
+    }
   }
 }
