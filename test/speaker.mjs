@@ -108,6 +108,15 @@ const tests = {
     });
   },
 
+  async "a device that takes a second to wake doesn't sound the first notes as a chord"(open) {
+    const recording = await record(open, duet, async ({ click, wait, evaluate }) => {
+      await evaluate("studio.wakeSlowly(1000)");
+      await click(sing);
+      await wait(4600);
+    });
+    assert.equal(transcribe(recording, recording.onset(0), 14), duetHeard);
+  },
+
   async "building knocks"(open) {
     const recording = await record(open, duet, async ({ click, wait }) => {
       await wait(200);

@@ -10,6 +10,7 @@ window.studio = (() => {
   let lastTimer = 0;
   let tape;
   let isSoundAllowed = true;
+  let timeToWake = 0;
   let timeToReadClock = 0;
   let timeSpentReading = 0;
 
@@ -36,7 +37,7 @@ window.studio = (() => {
     }
 
     async resume() {
-      if (isSoundAllowed) this.wokeAt ??= now;
+      if (isSoundAllowed) this.wokeAt ??= now + timeToWake;
     }
 
     async catchUp() {
@@ -72,6 +73,11 @@ window.studio = (() => {
   return {
     refuseSound() {
       isSoundAllowed = false;
+    },
+
+    // As with wireless headphones. Chromium says that it's running meanwhile, but its clock stands.
+    wakeSlowly(time) {
+      timeToWake = time;
     },
 
     // As on a slow phone, the clock moves on while the page is working.
