@@ -117,6 +117,41 @@ const tests = {
     assert.equal(transcribe(recording, recording.onset(0), 14), duetHeard);
   },
 
+  async "however slowly the device wakes, a note sounds while its doorway is lit, or not at all"(open) {
+    // The song waits for two seconds, and after that goes on in silence.
+    const heardAfter = new Map([100, 240, 400, 700, 1900].map((time) => [time, duetHeard]));
+    heardAfter.set(2600, "- - - - do do do do - - re do - -");
+    heardAfter.set(3600, "- - - - - - - - - - re do - -");
+    for (const [time, heard] of heardAfter) {
+      let firstLit = 0;
+      const recording = await record(open, duet, async ({ click, wait, evaluate }) => {
+        await evaluate(`studio.wakeSlowly(${time})`);
+        await click(sing);
+        for (; firstLit < 3000 && !(await evaluate(`!!document.querySelector(".lit")`)); firstLit += 20) {
+          await wait(20);
+        }
+        await wait(3400);
+      });
+      assert.equal(transcribe(recording, firstLit, 14), heard, `when waking takes ${time} ms`);
+    }
+  },
+
+  async "sounds that were asked for while the device slept don't all come when it wakes"(open) {
+    for (const target of [".score button", "#map"]) {
+      const clickOften = (times) =>
+        record(open, duet, async ({ click, wait, evaluate }) => {
+          await evaluate("studio.wakeSlowly(1600)");
+          for (let count = 0; count < times; count++) {
+            await click(target);
+            await wait(200);
+          }
+          await wait(2000);
+        });
+      const [once, often] = [(await clickOften(1)).peak(), (await clickOften(7)).peak()];
+      assert(once > 0.1 && often < 1.1 * once, `${target} peaked at ${once} once, and ${often} often`);
+    }
+  },
+
   async "building knocks"(open) {
     const recording = await record(open, duet, async ({ click, wait }) => {
       await wait(200);
