@@ -5,9 +5,11 @@ import assert from "node:assert/strict";
 import { withChromium } from "./support/chromium.mjs";
 import { record } from "./support/recording.mjs";
 
-// In milliseconds. The first note is due `lead` after the click.
+// In milliseconds. The first note is due `lead` after the click, and waits for a sleeping device
+// until `patience` after it.
 const halfBeat = 220;
 const lead = 190;
+const patience = 2000;
 
 const sing = ".sing";
 const bells = ".controls .small";
@@ -95,17 +97,20 @@ const tests = {
   },
 
   async "a song that's held up while the browser refuses sound still comes to its end"(open) {
-    await record(open, duet, async ({ click, wait, freeze, evaluate }) => {
-      const buttonText = () => evaluate(`document.querySelector("${sing}").textContent`);
-      await evaluate("studio.refuseSound(), studio.slowDown()");
-      await click(sing);
-      await wait(300);
-      await freeze(1700);
-      await wait(100);
-      assert.equal(await buttonText(), "Stop");
-      await wait(2800);
-      assert.equal(await buttonText(), "Sing");
-    });
+    for (const button of [sing, bells]) {
+      await record(open, duet, async ({ click, wait, freeze, evaluate }) => {
+        const isPlaying = () => evaluate(`!!document.querySelector(".now")`);
+        await evaluate("studio.refuseSound(), studio.slowDown()");
+        await click(button);
+        await wait(patience + 110);
+        await freeze(1700);
+        await wait(100);
+        assert(await isPlaying());
+        await wait(2800);
+        assert(!(await isPlaying()));
+        assert.equal(await evaluate(`document.querySelector("${sing}").textContent`), "Sing");
+      });
+    }
   },
 
   async "a device that takes a second to wake doesn't sound the first notes as a chord"(open) {
@@ -118,7 +123,6 @@ const tests = {
   },
 
   async "however slowly the device wakes, a note sounds while its doorway is lit, or not at all"(open) {
-    // The song waits for two seconds, and after that goes on in silence.
     const heardAfter = new Map([100, 240, 400, 700, 1900].map((time) => [time, duetHeard]));
     heardAfter.set(2600, "- - - - do do do do - - re do - -");
     heardAfter.set(3600, "- - - - - - - - - - re do - -");
@@ -134,6 +138,18 @@ const tests = {
       });
       assert.equal(transcribe(recording, firstLit, 14), heard, `when waking takes ${time} ms`);
     }
+  },
+
+  async "Stop ends a song that's waiting for the device"(open) {
+    const recording = await record(open, duet, async ({ click, wait, evaluate }) => {
+      await evaluate("studio.wakeSlowly(1000)");
+      for (const time of [400, 2400]) {
+        await click(sing);
+        await wait(time);
+      }
+      assert.equal(await evaluate(`document.querySelectorAll(".now").length`), 0);
+    });
+    assert.equal(recording.peak(), 0);
   },
 
   async "sounds that were asked for while the device slept don't all come when it wakes"(open) {

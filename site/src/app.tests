@@ -1,6 +1,6 @@
 import test_tabs { css, open_tab, wait }
 
-import ./playing { house, open_planned }
+import ./playing { Ear, house, open_planned }
 
 with test_tabs
 
@@ -24,7 +24,7 @@ test "the help opens and closes" {
   expect not tab.is_visible("How the village sings")
 }
 
-test "the page fits a phone, where the score follows the song" {
+test "the page fits a phone, where the score follows the song" with Speaker = Ear {} {
   tab = open_tab("/")
   tab.resize(360, 740)
   tab.click("The Green")

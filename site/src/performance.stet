@@ -61,6 +61,9 @@ action perform(who: Performers) {
 
   @performers = who
   var due = Clock.monotonic() + lead
+
+  // If the speaker doesn't wake in time, the doorways are lit without it.
+  _ = await Speaker.wake()
   for at, syllable in copy game.song.tune {
     await sleep(due - lead - Clock.monotonic())
 

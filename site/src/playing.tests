@@ -12,6 +12,7 @@ import ./verses { green, verses }
 pub data Ear {}
 
 pub Ear is Speaker {
+  fn wake(self) -> Speaker.wake { :ok }
   fn play(self, _sound: Sound, _delay: Duration) {}
   fn hush(self) {}
 }

@@ -11,6 +11,9 @@ pub data Utterance { singer: Singer, syllable: Syllable, time: Duration, pan: F6
 pub type Sound = voice(Utterance) | chime(Note) | knock
 
 pub port Speaker {
+  // Waits until a sound can be heard on time. Wireless headphones may take a second.
+  wake() within 2s
+
   play(sound: Sound, delay: Duration)
 
   // Cuts off whatever is sounding, or is about to.
@@ -20,6 +23,12 @@ pub port Speaker {
 pub data WebSpeaker {}
 
 pub WebSpeaker is Speaker {
+  fn wake(self) -> Speaker.wake {
+    switch_on()
+    while is_asleep() { await sleep(10ms) }
+    :ok
+  }
+
   fn play(self, sound: Sound, delay: Duration) { start(sound, delay) }
   fn hush(self) { fade_out() }
 }
@@ -30,10 +39,27 @@ data Rig { context: AudioContext, room: GainNode, channel: GainNode }
 // A browser allows sound only after a click or a key press, so this is made for the first sound.
 var rig: Rig? = none
 
-fn start(sound: Sound, delay: Duration) {
+fn switch_on() {
   if @rig is none and window.supports("AudioContext") { @rig = new_rig() }
+  if @rig is some(rig) and rig.context.state != :running { resume(rig.context) }
+}
+
+// Chromium says that it's running before the device has started, so this asks the clock too.
+fn is_asleep() -> Bool {
+  @rig is some(rig) and (rig.context.state != :running or rig.context.current_time == 0.0)
+}
+
+fn start(sound: Sound, delay: Duration) {
+  switch_on()
+
+  // Whatever a sleeping device is given comes late, and all at once. So it's given no voices, and
+  // holds only the newest of the other sounds.
+  if is_asleep() {
+    if sound is :voice(_) { return }
+    swap_channel()?.disconnect()
+  }
+
   Rig { context, channel, .. } = @rig else return
-  if context.state != :running { wake(context) }
 
   // Making the samples takes a moment, so the time is fixed first. A sound that's overdue plays at
   // once, since the browser throws at a time before 0, where a sleeping context's clock stands.
@@ -51,7 +77,7 @@ fn start(sound: Sound, delay: Duration) {
   source.start(when)
 }
 
-action wake(context: AudioContext) {
+action resume(context: AudioContext) {
   overlap if running
 
   // If the browser refuses, the next sound asks again.
@@ -101,8 +127,14 @@ fn new_channel(context: AudioContext, room: GainNode) -> GainNode {
   channel
 }
 
-fn fade_out() {
-  Rig { context, room, channel } = @rig else return
-  channel.gain.set_target_at_time(0, context.current_time, 0.02)
+// Gives later sounds a channel of their own, and returns the one that the earlier sounds are in.
+fn swap_channel() -> GainNode? {
+  Rig { context, room, channel } = try @rig
   @rig = Rig { context, room, channel: new_channel(context, room) }
+  channel
+}
+
+fn fade_out() {
+  channel = swap_channel() else return
+  channel.gain.set_target_at_time(0, channel.context.current_time, 0.02)
 }
