@@ -48,3 +48,11 @@ test "a gap before the tune has begun says who couldn't hand it on" {
   expect tab.texts(css(".missing li"))
     == ["Bram can’t be heard by Greta, who sings next.", "Hugo has no cottage yet."]
 }
+
+test "a gap is explained while its tune is being written" {
+  tab = open_tab("/")
+  tab.click("The Green")
+  tab.click("Compose")
+  tab.click("3. twin- on sol, a gap")
+  expect tab.texts(css(".missing h3")) == ["Who could sing “twin-” on sol?"]
+}
