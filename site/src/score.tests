@@ -1,6 +1,8 @@
 import test_tabs { css, open_tab }
 
-import ./playing { house, open_planned, stroke, voices }
+import ./playing { house, open_planned, open_saved, stroke, voices }
+import ./progress { Progress }
+import ./verses { verses }
 
 with test_tabs
 
@@ -55,4 +57,22 @@ test "a gap is explained while its tune is being written" {
   tab.click("Compose")
   tab.click("3. twin- on sol, a gap")
   expect tab.texts(css(".missing h3")) == ["Who could sing “twin-” on sol?"]
+}
+
+test "on any screen, a click on a gap brings its whole explanation into sight" {
+  set_time_limit(120s)
+  (width, height) = each((1280, 800), (1024, 700), (390, 800), (360, 600), (800, 360))
+  tab = open_saved(Progress { records: Map.of(verses, verse => (verse.title, verse.par())) })
+  tab.resize(width, height)
+  for screen in ["Verse 1", "Verse 7", "The Green", "Compose"] {
+    tab.click(screen)
+    tab.click(css(".score li:nth-child(2) .gap"))
+    answer = tab.bounding_box(css(".missing"))
+    panel = tab.bounding_box(css("aside"))
+
+    // Scrolling goes by whole pixels.
+    expect answer.y + 1.0 >= max(panel.y, 0.0)
+    expect answer.y + answer.height - 1.0 <= min(panel.y + panel.height, F64(height))
+    expect not answer.overlaps(tab.bounding_box(css(".stage")))
+  }
 }
