@@ -54,7 +54,7 @@
 .gap .word { color: #8f9bb5 }
 .gap .voice { color: #ffab9e }
 
-.missing { --portrait-size: 24px; margin-top: auto; padding-top: 10px; border-top: 1px solid var(--edge) }
+.missing { --portrait-size: 24px; margin-top: auto; padding-top: 10px; scroll-margin-bottom: 10px; border-top: 1px solid var(--edge) }
 .missing h3 { margin: 0 0 6px; font-size: 1rem }
 .missing .pip { display: inline-block; font-family: var(--font-sans); vertical-align: 1px }
 .missing ul { display: grid; gap: 4px; margin: 0; padding: 0; list-style: none }

@@ -91,6 +91,7 @@ view ScoreNote(at: Int, syllable: Syllable, voice: Singer?) {
       aria-pressed={@shown_gap == at}
       on.click={
         @asked_gap = at
+        if voice is none { Window.scroll_into_view("missing") }
         if performance.performers is none { Speaker.play(:chime(syllable.note), 0s) }
       }
     >
@@ -112,7 +113,7 @@ pub view Missing() {
   at = @shown_gap else return
   syllable = game.song.tune[at]
 
-  <section class="missing" aria-label="Who is missing">
+  <section id="missing" class="missing" aria-label="Who is missing">
     <h3>
       "Who could sing “{syllable.bare_text()}” on "
       <span class="pip note-{syllable.note.name}">{syllable.note.label}</span>

@@ -32,16 +32,15 @@ pub view SidePanel() {
         view label(desk) { {desk.label} }
       </tabs.Tabs>
       <tabs.Panel id="desk" class="desk">
-        if @desk == :build { <Building/> } else { <Composer/> }
+        if @desk == :build { <Tools/><Roster/> } else { <Composer/> }
+        <Missing/>
       </tabs.Panel>
     } else {
-      <div class="desk"><Building/></div>
+      <div class="desk">
+        <Tools/>
+        <Roster/>
+        if game.song.is_whole() { <Onward/> } else { <Missing/> }
+      </div>
     }
   </aside>
-}
-
-view Building() {
-  <Tools/>
-  <Roster/>
-  if not game.song.is_whole() { <Missing/> } else if not game.is_on_green { <Onward/> }
 }
