@@ -1,6 +1,6 @@
 import test_tabs { BrowserTab, css, open_tab, role, wait }
 
-import ./playing { Ear, house, stroke, voices }
+import ./playing { Ear, green_save, house, open_saved, stroke, voices }
 
 with test_tabs, Speaker = Ear {}
 
@@ -48,4 +48,17 @@ test "shortening the tune while it plays stops it" {
   expect tab.texts(css(".now .word")) == ["re"]
   tab.click("Remove")
   expect tab.is_visible("Sing") and tab.count(css(".now")) == 0
+}
+
+test "typing at the start of long Russian words leaves their end alone" {
+  words = "да ".repeat(118) + "конец"
+  var save = green_save("", "1")
+  save.composition.words = copy words
+  tab = open_saved(save)
+  tab.click("Compose")
+  tab.press_in("Words", "ctrl+home")
+  tab.press("o")
+  tab.reload()
+  tab.click("Compose")
+  expect tab.value("Words") == "o{words}"
 }
