@@ -27,6 +27,13 @@ pub type Revision = add(Note) | lengthen | shorten | remove | reword(Text) | era
 
 // A revision to the melody is at its end. One that there's no room for does nothing.
 pub fn Composition.revise(edit self, revision: Revision) {
+  // Words are kept whole or not at all, and nothing but erasing or rewording changes them.
+  claim @words == match revision {
+    :reword(words) if words.char_count() <= 600 => words
+    :erase => ""
+    else => old @words
+  }
+
   var tune = @tune()
   match revision {
     :add(note) => if tune.size < most_notes { tune.push(Syllable { text: "", note }) }
