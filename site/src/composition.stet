@@ -5,7 +5,7 @@ import ./tune { Length, Note, Syllable, parse_tune, write_melody }
 import ./verses { Verse, green }
 
 pub const most_notes = 64
-pub const longest_words = 600  // In bytes.
+pub const longest_words = 600  // In characters, so that whatever fits the field fits here.
 
 // The melody is written as `parse_tune` reads it.
 pub data Composition {
@@ -40,7 +40,7 @@ pub fn Composition.revise(edit self, revision: Revision) {
     :lengthen => stretch_last(edit tune, 1)
     :shorten => stretch_last(edit tune, -1)
     :remove => _ = tune.pop()
-    :reword(words) => @words = words.first_bytes(longest_words)
+    :reword(words) => if words.char_count() <= longest_words { @words = words }
     :erase => {
       tune.clear()
       @words = ""

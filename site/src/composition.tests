@@ -18,8 +18,10 @@ test "a melody can be read after any revisions" (revisions: List<Revision>) {
   expect parse_tune(composition.melody, composition.words) is not none
 }
 
-test "words are cut short where a link would refuse them" {
+test "words stop growing at 600 letters, in any alphabet" {
+  letter = each("a", "я", "歌", "🎵")
   var composition = Composition {}
-  composition.revise(:reword("a".repeat(601)))
-  expect composition.words.size == 600
+  composition.revise(:reword(letter.repeat(600)))
+  composition.revise(:reword("o" + letter.repeat(600)))
+  expect composition.words == letter.repeat(600)
 }

@@ -26,7 +26,7 @@ pub fn unpack(code: Str) -> Postcard? {
   bytes = try codec.from_base64_exact(code, codec.base64_url_safe)
   Packed { map, composition } = try json.try_decode<Packed>(try bytes.utf8())
   tune = try parse_tune(composition.melody, composition.words)
-  if tune.size > most_notes or composition.words.size > longest_words { return none }
+  if tune.size > most_notes or composition.words.char_count() > longest_words { return none }
   village = Village(green.start.site, try read_plots(map)) catch _ { return none }
   Postcard { village, composition }
 }

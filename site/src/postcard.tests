@@ -25,6 +25,7 @@ test "a postcard that couldn't have been made here is refused" {
   expect forged(".a+a", "1 2", "la") is none
   expect forged("", "1 9", "la") is none
   expect forged("", "1 ".repeat(65), "la") is none
+  expect forged("", "1", "歌".repeat(600)) is not none
   expect forged("", "1", "a".repeat(601)) is none
   expect unpack(each("", "!", "e30")) is none
 }
