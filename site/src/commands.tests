@@ -54,3 +54,12 @@ test "keys choose a tool, and Escape puts a singer down" {
   tab.press("a")
   expect tab.texts(css("aside [aria-pressed=true]")) == ["Lane 8 left"]
 }
+
+test "starting over can still be undone after a click on the open verse" {
+  tab = open_tab("/")
+  stroke(tab, "F4 G4")
+  tab.click("Start over")
+  tab.click("Verse 1")
+  tab.press("ctrl+z")
+  expect lanes(tab) == "F4 G4"
+}
