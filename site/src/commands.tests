@@ -1,6 +1,6 @@
-import test_tabs { css, open_tab }
+import test_tabs { BrowserTab, css, open_tab }
 
-import ./playing { Ear, address_of, house, lanes, point, stroke }
+import ./playing { Ear, address_of, green_save, house, lanes, open_saved, point, stroke }
 import ./speaker { Speaker }
 
 with test_tabs, Speaker = Ear {}
@@ -62,4 +62,72 @@ test "starting over can still be undone after a click on the open verse" {
   tab.click("Verse 1")
   tab.press("ctrl+z")
   expect lanes(tab) == "F4 G4"
+}
+
+// Whatever a player can do that leaves the green's village as it is.
+type Detour =
+  | reopen
+  | build_in_a_verse
+  | compose
+  | open_own_link
+  | decline_link
+  | look_in_other_tab
+  | build_a_verse_in_other_tab
+  | compose_in_other_tab
+
+fn go_by(tab: BrowserTab, detour: Detour) {
+  match detour {
+    :reopen => tab.click("The Green")
+    :build_in_a_verse => build_in_a_verse(tab)
+    :compose => compose(tab)
+    :open_own_link => {
+      tab.click("Share")
+      tab.visit("/#{tab.copied()?.cut('#').1 else panic("no link was copied")}")
+    }
+    :decline_link => {
+      offer_link(tab)
+      tab.click("Cancel")
+    }
+    :look_in_other_tab => open_tab("/").click("Verse 1")
+    :build_a_verse_in_other_tab => build_in_a_verse(open_tab("/"))
+    :compose_in_other_tab => compose(open_tab("/"))
+  }
+}
+
+fn build_in_a_verse(tab: BrowserTab) {
+  tab.click("Verse 1")
+  stroke(tab, "F4")
+  tab.click("The Green")
+}
+
+fn compose(tab: BrowserTab) {
+  tab.click("Compose")
+  tab.click("Add re")
+}
+
+fn offer_link(tab: BrowserTab) {
+  tab.visit("/#green-{green_save("+++", "5").postcard().pack()}")
+}
+
+test "Undo and Redo last for as long as nothing else changes their village" {
+  set_time_limit(120s)
+  detour = Detour.all[each(0..Detour.all.size)]
+  tab = open_saved(green_save("a+b", "1"))
+  tab.click("Start over")
+  stroke(tab, "H2")
+  tab.click("Undo")
+
+  go_by(tab, detour)
+  tab.press("ctrl+shift+z")
+  expect lanes(tab) == "H2"
+  for _ in 0..2 { tab.press("ctrl+z") }
+  expect lanes(tab) == "B3" and address_of(tab, "Bram") == "C3" and tab.is_disabled("Undo")
+}
+
+test "undo never erases a village that came in a link" {
+  tab = open_saved(green_save("", "1"))
+  stroke(tab, "H2")
+  offer_link(tab)
+  tab.click("Open it")
+  expect tab.is_disabled("Undo") and lanes(tab) == "A3 B3 C3"
 }
