@@ -10,11 +10,16 @@ import ./song { arrange }
 import ./verses { verses }
 import ./village { Village }
 
-live saved = storage.slot("progress", Progress {}, on.outside_change: @history.clear())
+// The steps that can be undone and redone, and the village that they start from.
+data Trail { history: undo.History<Village>, village: Village }
+
+live saved = storage.slot("progress", Progress {})
+
+// Each verse has its own, under its index.
+var trails = Map<Int, Trail>()
 
 pub live progress = @saved.value
 pub var verse_index = @saved.value.last_index()
-pub var history = undo.History<Village>.new()
 pub var is_applauding = false
 
 pub live is_on_green = @verse_index == green_index
@@ -22,10 +27,16 @@ pub live verse = if @is_on_green { @progress.composition.verse() } else { verses
 pub live village = @progress.village(@verse)
 pub live song = arrange(@village.plots, @verse.tune)
 
+// If another tab or a link has changed the village, a step back would erase that change.
+pub live history = if @trails.get(@verse_index) is some(trail) and trail.village == @village {
+  trail.history
+} else {
+  undo.History<Village>.new()
+}
+
 pub fn open(index: Int) {
   @verse_index = index
   @is_applauding = false
-  @history.clear()
   title = @verse.title
   @saved.change(it => it.last_opened = copy title)
 }
@@ -33,30 +44,33 @@ pub fn open(index: Int) {
 // Fails with a Refusal if the rules of building don't allow it. A change that goes on from the last
 // one, as in a drag, is undone along with it.
 pub fn build(cell: Cell, plot: Plot, goes_on: Bool) {
-  var changed = copy @village
-  changed.build(cell, plot)
-  if not goes_on { @history.record(@village) }
-  keep(changed)
+  change(trail => {
+    trail.village.build(cell, plot)
+    if not goes_on { trail.history.record(@village) }
+  })
 }
 
 pub fn start_over() {
-  @history.record(@village)
-  keep(@verse.start)
+  change(trail => {
+    trail.village = @verse.start
+    trail.history.record(@village)
+  })
 }
 
 pub fn step_back() {
-  var changed = copy @village
-  if @history.undo(edit changed) { keep(changed) }
+  if @history.can_undo() { change(trail => trail.history.undo(edit trail.village)) }
 }
 
 pub fn step_forward() {
-  var changed = copy @village
-  if @history.redo(edit changed) { keep(changed) }
+  if @history.can_redo() { change(trail => trail.history.redo(edit trail.village)) }
 }
 
-fn keep(changed: Village) {
+fn change<E>(make_change: fn(edit Trail) fails E) fails E {
+  var trail = Trail { history: @history, village: @village }
+  make_change(edit trail)
   title = @verse.title
-  @saved.change(it => it.keep(title, changed))
+  @saved.change(it => it.keep(title, trail.village))
+  @trails[@verse_index] = trail
 }
 
 pub fn revise(revision: Revision) { @saved.change(it => it.composition.revise(revision)) }
