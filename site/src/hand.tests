@@ -172,3 +172,10 @@ test "a click on any square makes just the change that the rules allow" {
     }
   }
 }
+
+test "a drag that goes round the outside of the map clears nothing on the way" {
+  tab = open_saved(green_save("a+b+c", ""))
+  tab.click("Clear")
+  stroke(tab, "A3 @3 @0 L0 L3 K3")
+  expect lanes(tab) == "B3 D3" and address_of(tab, "Cleo") == "E3"
+}

@@ -17,8 +17,9 @@ pub Ear is Speaker {
   fn hush(self) {}
 }
 
-pub fn x_of(square: Str) -> F64 { F64(square[0] - 'A') * 80.0 + 40.0 }
-pub fn y_of(square: Str) -> F64 { F64(square[1] - '1') * 80.0 + 40.0 }
+// The squares just outside the map are in columns @ and L, and in rows 0 and 8.
+pub fn x_of(square: Str) -> F64 { F64(Int(square[0]) - Int('A')) * 80.0 + 40.0 }
+pub fn y_of(square: Str) -> F64 { F64(Int(square[1]) - Int('1')) * 80.0 + 40.0 }
 
 pub fn point(tab: BrowserTab, square: Str) { tab.point_at(css("#map"), x_of(square), y_of(square)) }
 
