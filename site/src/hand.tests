@@ -1,8 +1,9 @@
 import json
+import random
 import test_tabs { BrowserTab, css, open_tab }
 
 import ./drawing { read_plots, write_plots }
-import ./grid { cell_count, cell_name }
+import ./grid { Plot, bare_plots, cell_at, cell_count, cell_name, columns, rows }
 import ./playing {
   address_of, green_save, house, lanes, open_planned, open_saved, point, squares_of, stroke, x_of,
   y_of,
@@ -178,4 +179,27 @@ test "a drag that goes round the outside of the map clears nothing on the way" {
   tab.click("Clear")
   stroke(tab, "A3 @3 @0 L0 L3 K3")
   expect lanes(tab) == "B3 D3" and address_of(tab, "Cleo") == "E3"
+}
+
+test "a drag that wanders on and off the map lays lane just where the pointer went" {
+  set_time_limit(120s)
+  var dice = random.new(each(0..4)), wanted = bare_plots, path = List<Text>()
+  for _ in 0..5 {
+    // It comes in from the top or the bottom, goes a little way along, and leaves as it came.
+    column = 1 + dice.below(columns - 4)
+    (outside, inward) = if dice.below(2) == 0 { (-1, 1) } else { (rows, -1) }
+    for (across, depth) in [(0, 0), (0, 1), (0, 2), (1, 2), (1, 1), (1, 0)] {
+      row = outside + inward * depth
+      path.push("{Char(u8(65 + column + across))}{row + 1}")
+      if cell_at(column + across, row) is some(cell) { wanted[cell] = :lane }
+    }
+  }
+
+  tab = open_saved(green_save("", ""))
+  stroke(tab, path[1..].join(" "))
+  expect saved_green(tab) == write_plots(wanted)
+
+  // It's still one step to undo.
+  tab.click("Undo")
+  expect lanes(tab) == ""
 }
