@@ -11,7 +11,8 @@ type Gesture =
   | idle
   // The pointer is down on one square, and hasn't left it.
   | pressing(Cell)
-  | painting(last: Cell)
+  // `last` is none while the pointer is off the map.
+  | painting(last: Cell?)
   | carrying(Singer)
 
 // A tool is the plot that it builds, so the one that clears a square is `:empty`.
@@ -57,10 +58,14 @@ pub fn press(cell: Cell?) {
 pub fn move_to(cell: Cell?) {
   @cursor = cell
   if @gesture is :pressing(start) and cell != start { begin_drag(start) }
-  if @gesture is :painting(last) and cell is some(here) {
-    for step in walk(last, here) { paint(step) }
-    @gesture = :painting(here)
+  :painting(last) = @gesture else return
+  match (last, cell) {
+    (some(from), some(here)) => for step in walk(from, here) { paint(step) }
+    (none, some(here)) => paint(here)
+    (_, none) => {}
   }
+
+  @gesture = :painting(cell)
 }
 
 pub fn release() {
