@@ -203,3 +203,16 @@ test "a drag that wanders on and off the map lays lane just where the pointer we
   tab.click("Undo")
   expect lanes(tab) == ""
 }
+
+fn slide_to(tab: BrowserTab, square: Str) {
+  tab.finger_move(css("#map"), x_of(square), y_of(square))
+  tab.finger_up()
+}
+
+test "on a tablet, a finger can drag a singer from the list to the map" {
+  tab = open_tab("/")
+  tab.resize(1180, 820)
+  tab.finger_down("Bram", 100.0, 20.0)
+  slide_to(tab, "G3")
+  expect address_of(tab, "Bram") == "G3"
+}
