@@ -216,3 +216,29 @@ test "on a tablet, a finger can drag a singer from the list to the map" {
   slide_to(tab, "G3")
   expect address_of(tab, "Bram") == "G3"
 }
+
+test "a finger can make every drag that a mouse can, whether the list is beside the map or below" {
+  set_time_limit(120s)
+  (width, height) = each((1180, 820), (820, 1180), (390, 1100))
+  tab = open_saved(green_save("", ""))
+  tab.resize(width, height)
+  tab.finger_down(css(".singer[aria-label=Bram] .portrait"), 0.0, 0.0)
+  slide_to(tab, "G3")
+  expect address_of(tab, "Bram") == "G3"
+
+  for (from, to) in [("G3", "G6"), ("C2", "C4")] {
+    tab.finger_down(css("#map"), x_of(from), y_of(from))
+    slide_to(tab, to)
+  }
+
+  expect address_of(tab, "Bram") == "G6" and lanes(tab) == "C2 C3 C4"
+}
+
+test "on a phone, a finger on a singer's name still scrolls the page" {
+  tab = open_saved(green_save("", ""))
+  tab.resize(390, 900)
+  top = tab.bounding_box("Bram").y
+  tab.finger_down("Bram", 70.0, 12.0)
+  slide_to(tab, "G6")
+  expect tab.bounding_box("Bram").y < top - 50.0 and address_of(tab, "Bram") == ""
+}
