@@ -18,6 +18,11 @@ small { color: var(--dim); font-size: 0.75rem; font-weight: 400 }
 .roster li { min-width: 0; margin: 0 }
 .singer { justify-content: start; width: 100%; padding: 5px 6px; background: transparent; text-align: start }
 .singer.waiting { border: 1.5px dashed #8d7a55; background: var(--raised); cursor: grab }
+
+/* A finger scrolls by sliding up or down a card. It drags by going sideways, or by the portrait. */
+.singer { touch-action: pan-y pinch-zoom }
+.singer :global(.portrait) { touch-action: none }
+
 .about { display: grid; gap: 2px; line-height: 1.2; white-space: nowrap }
 .notes { display: flex; gap: 3px }
 
