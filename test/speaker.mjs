@@ -37,6 +37,22 @@ function singThrough(open, green) {
   });
 }
 
+// Lays a lane across the map, in this many moves that are `pause` apart.
+function dragAcross(open, moves, pause) {
+  return record(open, { map: "", melody: "1" }, async ({ click, mouse, wait }) => {
+    // This wakes the device.
+    await click(bells);
+    await click(bells);
+    await wait(200);
+    await mouse("mousePressed", "#map", 0.1);
+    for (let move = 1; move <= moves; move++) {
+      await mouse("mouseMoved", "#map", 0.1 + (0.8 * move) / moves);
+      await wait(pause);
+    }
+    await wait(400);
+  });
+}
+
 const tests = {
   async "each note sounds when it's due, at its pitch and for its length, and gaps are silent"(open) {
     const recording = await singThrough(open, duet);
@@ -175,6 +191,11 @@ const tests = {
       await wait(200);
     });
     assertBegins(recording, 200);
+  },
+
+  async "a lane that's laid with one flick doesn't bang"(open) {
+    const peak = (await dragAcross(open, 1, 0)).peak();
+    assert(0.1 < peak && peak < 0.3, `the sound peaked at ${peak}`);
   },
 
   async "a voice comes from its cottage's side of the map"(open) {

@@ -97,13 +97,17 @@ async function openPage(send, address, prelude) {
 
     // A real click, which is what makes a browser allow sound.
     async click(selector) {
+      await page.mouse("mousePressed", selector);
+      await page.mouse("mouseReleased", selector);
+    },
+
+    // `across` is 0 at the element's left edge, and 1 at its right.
+    async mouse(type, selector, across = 0.5) {
       const box = await page.evaluate(
         `document.querySelector(${JSON.stringify(selector)}).getBoundingClientRect().toJSON()`,
       );
-      const middle = { x: box.x + box.width / 2, y: box.y + box.height / 2 };
-      for (const type of ["mousePressed", "mouseReleased"]) {
-        await ask("Input.dispatchMouseEvent", { type, ...middle, button: "left", clickCount: 1 });
-      }
+      const point = { x: box.x + box.width * across, y: box.y + box.height / 2 };
+      await ask("Input.dispatchMouseEvent", { type, ...point, button: "left", clickCount: 1 });
     },
 
     close: () => send("Target.disposeBrowserContext", { browserContextId }),
