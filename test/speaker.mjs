@@ -198,6 +198,25 @@ const tests = {
     assert(0.1 < peak && peak < 0.3, `the sound peaked at ${peak}`);
   },
 
+  async "however fast the player drags or repeats a note, it's heard and doesn't clip"(open) {
+    const peaks = {};
+    for (const [moves, pause] of [[2, 16], [4, 8], [10, 4], [10, 60]]) {
+      peaks[`${moves} moves, ${pause} ms apart`] = (await dragAcross(open, moves, pause)).peak();
+    }
+
+    // A key that's held repeats about every 32 ms, and low do's bell is in step with itself at 100 and 200.
+    for (const pause of [32, 100, 200]) {
+      const recording = await record(open, { map: "", melody: "1" }, async ({ click, wait }) => {
+        for (let count = 0; count < 12; count++) {
+          await click(".score button");
+          await wait(pause);
+        }
+      });
+      peaks[`notes ${pause} ms apart`] = recording.peak();
+    }
+    assert.deepEqual(Object.entries(peaks).filter(([, peak]) => peak < 0.1 || peak > 0.8), []);
+  },
+
   async "a voice comes from its cottage's side of the map"(open) {
     const west = await singThrough(open, { map: "a", melody: "3" });
     const east = await singThrough(open, { map: "..........a", melody: "3" });
