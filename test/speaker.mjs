@@ -70,6 +70,16 @@ const tests = {
     assertBegins(recording, lead);
   },
 
+  async "the bells ring a repeated note each time, however short it is"(open) {
+    const recording = await record(open, { map: "", melody: "3:1 3:1 3:1 3:1" }, async ({ click, wait }) => {
+      await click(bells);
+      await wait(1200);
+    });
+    for (const due of [1, 2, 3].map((at) => lead + at * halfBeat)) {
+      assert(recording.level(due + 10, due + 50) > recording.level(due - 50, due - 10), `at ${due} ms`);
+    }
+  },
+
   async "Stop cuts off the note that's sounding"(open) {
     const recording = await record(open, { map: ".a+b", melody: "3:8 2" }, async ({ click, wait }) => {
       await click(sing);

@@ -34,7 +34,14 @@ pub WebSpeaker is Speaker {
 }
 
 // Sounds go through `channel`, which is replaced to hush them, and then through `room`.
-data Rig { context: AudioContext, room: GainNode, channel: GainNode }
+data Rig { context: AudioContext, room: GainNode, channel: GainNode, latest: Cue? = none }
+
+// A sound in the channel, and when it begins on the context's clock.
+data Cue { sound: Sound, when: F64 }
+
+// Copies of a sound add up to a bang if they're closer than this many seconds, as the knocks of a
+// quick drag would be. It's less than the shortest note.
+const least_spacing = 0.15
 
 // A browser allows sound only after a click or a key press, so this is made for the first sound.
 var rig: Rig? = none
@@ -59,11 +66,14 @@ fn start(sound: Sound, delay: Duration) {
     swap_channel()?.disconnect()
   }
 
-  Rig { context, channel, .. } = @rig else return
+  Rig { context, room, channel, latest } = @rig else return
 
   // Making the samples takes a moment, so the time is fixed first. A sound that's overdue plays at
   // once, since the browser throws at a time before 0, where a sleeping context's clock stands.
   when = context.current_time + F64(max(delay, 0s).ms()) / 1000.0
+  if latest is some(cue) and cue.sound == sound and when < cue.when + least_spacing { return }
+  @rig = Rig { context, room, channel, latest: Cue { sound, when } }
+
   source = AudioBufferSourceNode(context, buffer: buffer_of(samples_of(sound)))
   if sound is :voice(utterance) {
     panner = StereoPannerNode(context, pan: utterance.pan)
@@ -129,7 +139,7 @@ fn new_channel(context: AudioContext, room: GainNode) -> GainNode {
 
 // Gives later sounds a channel of their own, and returns the one that the earlier sounds are in.
 fn swap_channel() -> GainNode? {
-  Rig { context, room, channel } = try @rig
+  Rig { context, room, channel, .. } = try @rig
   @rig = Rig { context, room, channel: new_channel(context, room) }
   channel
 }
