@@ -17,3 +17,10 @@ test "hints come one at a time, and each is rubbed out when it's followed" {
   tab.click("Hide hints")
   expect tab.count(css(".chalk")) == 0
 }
+
+test "a hint that the player has already followed is passed over" {
+  tab = open_tab("/")
+  house(tab, "Bram", "G3")
+  tab.click("Hint")
+  expect squares_of(tab, ".chalk") == "G5"
+}
