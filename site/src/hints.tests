@@ -1,7 +1,10 @@
 import test_tabs { css, open_tab }
 
-import ./playing { Ear, house, squares_of }
+import ./drawing { write_plots }
+import ./playing { Ear, house, open_saved, squares_of }
+import ./progress { Progress }
 import ./speaker { Speaker }
+import ./verses { verses }
 
 with test_tabs, Speaker = Ear {}
 
@@ -23,4 +26,30 @@ test "a hint that the player has already followed is passed over" {
   house(tab, "Bram", "G3")
   tab.click("Hint")
   expect squares_of(tab, ".chalk") == "G5"
+}
+
+test "whatever part of the plan is built, each hint chalks more, until the rest is shown" {
+  set_time_limit(120s)
+  verse = verses[0]
+  pieces = all_cells.filter(cell => verse.plan[cell] != verse.start.plots[cell])
+  built = each(0..1 << 4)
+  var plots = copy verse.start.plots, unbuilt = List<Text>()
+  for at, cell in pieces {
+    if (built >> at) % 2 == 1 {
+      plots[cell] = verse.plan[cell]
+    } else {
+      unbuilt.push(cell_name(cell))
+    }
+  }
+
+  tab = open_saved(Progress { maps: Map.of([verse], it => (it.title, write_plots(plots))) })
+  expect tab.is_disabled("Hint") == unbuilt.is_empty()
+  while tab.count(css(".chalk")) < unbuilt.size {
+    before = tab.count(css(".chalk"))
+    tab.click("Hint")
+    expect tab.count(css(".chalk")) > before
+  }
+
+  expect squares_of(tab, ".chalk") == unbuilt.join(" ")
+  expect unbuilt.is_empty() or tab.is_visible("Hide hints")
 }
