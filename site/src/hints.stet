@@ -26,21 +26,31 @@ fn hints_for(verse: Verse) -> List<List<Cell>> {
   found
 }
 
-pub view HintButton() {
-  live has_more = @given < @hints.size
+fn is_built(cell: Cell) -> Bool { game.village.plots[cell] == game.verse.plan[cell] }
 
-  <button class="ghost" on.click={@given = if @has_more { @given + 1 } else { 0 }}>
+// How many hints it takes to chalk something new, or none if no later one would.
+fn next_count() -> Int? {
+  for at in @given..@hints.size {
+    if not @hints[at].all(is_built) { return at + 1 }
+  }
+
+  none
+}
+
+pub view HintButton() {
+  live next = next_count()
+
+  <button class="ghost" disabled={@next is none and @given == 0} on.click={@given = @next else 0}>
     <Icon name={icons.lightbulb}/>
-    if @has_more { "Hint" } else { "Hide hints" }
+    if @next is none and @given > 0 { "Hide hints" } else { "Hint" }
   </button>
 }
 
 pub view Chalk() {
   for cell in @hints[..min(@given, @hints.size)].flat_map(hint => hint) {
-    plot = game.verse.plan[cell]
-    if game.village.plots[cell] == plot { continue }
+    if is_built(cell) { continue }
     <g class="chalk" data-square={cell_name(cell)} transform="translate({center(cell).text()})">
-      match plot {
+      match game.verse.plan[cell] {
         :cottage(singer) => {
           <path d="M -32 28 v -36 l 32 -24 l 32 24 v 36 z"/>
           <text y="14">{singer.title}</text>
