@@ -1,4 +1,5 @@
 // Notes, and the tunes that are made of them.
+import unicode
 
 // One octave of a major scale. The semitones are counted up from the lowest note.
 pub table Note | label: Str | semitones: Int {
@@ -27,7 +28,7 @@ pub fn Syllable.bare_text(self) -> Text {
 
 // Splits "lan-tern light" into "lan-", "tern" and "light".
 pub fn split_syllables(words: Str) -> List<Text> {
-  words.replace("-", "- ").words().list().filter(part => part != "-").map(part => "{part}")
+  unicode.words(words.replace("-", "- ")).filter(part => part != "-").map(part => "{part}")
 }
 
 // The words of a tune, as they'd be read out.
