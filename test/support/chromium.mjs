@@ -17,8 +17,11 @@ export async function withChromium(work) {
   const profile = mkdtempSync(join(tmpdir(), "doorstep-"));
   const flags = ["--headless", "--mute-audio", "--remote-debugging-pipe", `--user-data-dir=${profile}`];
   if (process.env.STET_NO_BROWSER_SANDBOX) flags.push("--no-sandbox");
-  const browser = spawn(findChromium(), flags, { stdio: ["ignore", "ignore", "ignore", "pipe", "pipe"] });
-  const closed = once(browser, "exit");
+  const browser = spawn(findChromium(), flags, { stdio: ["ignore", "ignore", "pipe", "pipe", "pipe"] });
+
+  // Its helpers outlive it, and still write to the profile. They share its stderr, so "close" waits for them.
+  browser.stderr.resume();
+  const closed = once(browser, "close");
   const send = connect(browser);
   const address = `http://127.0.0.1:${server.address().port}/`;
   try {
