@@ -1,6 +1,6 @@
 // Steps and questions that the page tests share. Squares go by their names, such as "E4".
 import json
-import test_tabs { BrowserTab, css, open_blank_tab }
+import test_tabs { BrowserTab, css, open_blank_tab, open_tab }
 
 import ./composition { Composition }
 import ./drawing { write_plots }
@@ -88,3 +88,24 @@ pub fn address_of(tab: BrowserTab, name: Str) -> Text {
 
 // Who sings each note, as the score has it.
 pub fn voices(tab: BrowserTab) -> Text { tab.texts(css(".score .voice")).join(" ") }
+
+// Opens a green that nobody has changed, with Compose open.
+pub fn open_composer() -> BrowserTab {
+  tab = open_tab("/")
+  tab.click("The Green")
+  tab.click("Compose")
+  tab
+}
+
+pub fn notes(tab: BrowserTab) -> Text { tab.texts(css(".score .pip")).join(" ") }
+
+// How many half beats each note of the score is drawn as lasting.
+pub fn lengths(tab: BrowserTab) -> Text {
+  var found = List<Text>()
+  for at in 1..=tab.count(css(".score li")) {
+    style = tab.attribute(css(".score li:nth-child({at})"), "style") else ""
+    found.push(style.replace("flex-grow:", "").replace(";", "").trim())
+  }
+
+  found.join(" ")
+}
