@@ -1,8 +1,12 @@
 // Undo and Redo on the green, where building and composing share one history.
-import test_tabs { css }
+import json
+import random
+import test_tabs { BrowserTab, css }
 
 import ./playing { Ear, lanes, lengths, notes, open_composer, stroke }
 import ./speaker { Speaker }
+import ./tune { Syllable }
+import ./verses { green }
 
 with test_tabs, Speaker = Ear {}
 
@@ -40,5 +44,87 @@ test "a spell of typing is one step, which can be undone under Build" {
   expect notes(tab) == twinkle and tab.texts(css(".word"))[..4] == ["Hel-", "lo", "there", "sol"]
   tab.click("Undo")
   expect tab.texts(css(".word")).join(" ").replace("- ", "-") == twinkle_words
+  expect tab.is_disabled("Undo")
+}
+
+// Everything that a player can do to the green. Some of it often changes nothing.
+type Deed =
+  | click_square
+  | drag_lane
+  | start_over
+  | add_note
+  | shorten
+  | lengthen
+  | remove
+  | erase
+  | type_words
+  | type_and_delete
+
+fn perform(tab: BrowserTab, deed: Deed) {
+  match deed {
+    :click_square => stroke(tab, "C3")
+    :drag_lane => stroke(tab, "C3 E3")
+    :start_over => click_if_enabled(tab, "Start over")
+    :add_note => tab.click("Add ti")
+    :shorten => click_if_enabled(tab, "Shorter")
+    :lengthen => click_if_enabled(tab, "Longer")
+    :remove => click_if_enabled(tab, "Remove")
+    :erase => for button in ["New tune", "Erase"] { tab.click(button) }
+    :type_words => type_and_leave(tab, ["ctrl+end", "space", "o"])
+    :type_and_delete => type_and_leave(tab, ["o", "backspace"])
+  }
+}
+
+fn click_if_enabled(tab: BrowserTab, button: Str) {
+  if tab.is_enabled(button) { tab.click(button) }
+}
+
+fn type_and_leave(tab: BrowserTab, keys: [Str]) {
+  tab.focus("Words")
+  for key in keys { tab.press(key) }
+  tab.press("tab")
+}
+
+// The green as it's saved, which has to be as it's shown.
+fn look_at(tab: BrowserTab) -> (Village, List<Syllable>, Text) {
+  save = json.decode<Progress>(tab.stored(:local, "progress") else "\{}")
+  (built, tune) = (save.village(green), save.composition.tune())
+  expect tab.count(css(".lane")) == built.lanes_laid()
+  expect notes(tab) == tune.map(syllable => syllable.note.label).join(" ")
+  expect tab.value("Words") == save.composition.words
+  (built, tune, save.composition.words)
+}
+
+test "whatever is done to the green, Undo and Redo go through each change to it in order" {
+  set_time_limit(300s)
+  var dice = random.new(each(0..3)), deeds = Deed.all[..] + Deed.all
+  dice.shuffle(edit deeds)
+
+  // The model is a list of the greens that there have been, and a place in it.
+  tab = open_composer()
+  var greens: List<(Village, List<Syllable>, Text)> = [look_at(tab)], at = 0
+  for deed in deeds {
+    perform(tab, deed)
+    now = look_at(tab)
+    if now != greens[at] {
+      greens.truncate(at + 1)
+      greens.push(now)
+      at += 1
+    }
+
+    for _ in 0..dice.below(4) {
+      expect tab.is_enabled("Undo") == (at > 0) and tab.is_enabled("Redo") == (at < greens.size - 1)
+      (keys, stride) = if dice.below(5) < 3 { ("ctrl+z", -1) } else { ("ctrl+shift+z", 1) }
+      tab.press(keys)
+      if 0 <= at + stride < greens.size { at += stride }
+      expect look_at(tab) == greens[at]
+    }
+  }
+
+  for earlier in reverse greens[..at] {
+    tab.click("Undo")
+    expect look_at(tab) == earlier
+  }
+
   expect tab.is_disabled("Undo")
 }
