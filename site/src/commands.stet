@@ -28,8 +28,8 @@ pub fn run(wanted: Action) {
     :lane | :put_down => hand.put_down()
     :arch => if game.village.site.arches > 0 { hand.choose(:arch) }
     :clear => hand.choose(:empty)
-    :undo => game.step_back()
-    :redo => game.step_forward()
+    :undo => if game.can_undo { game.step_back() }
+    :redo => if game.can_redo { game.step_forward() }
   }
 }
 
@@ -38,7 +38,7 @@ pub view HistoryButtons() {
     class="ghost icon"
     aria-label="Undo"
     data-tip="Undo"
-    disabled={not game.history.can_undo()}
+    disabled={not game.can_undo}
     on.click={run(:undo)}
   >
     <Icon name={icons.undo_2}/>
@@ -47,7 +47,7 @@ pub view HistoryButtons() {
     class="ghost icon"
     aria-label="Redo"
     data-tip="Redo"
-    disabled={not game.history.can_redo()}
+    disabled={not game.can_redo}
     on.click={run(:redo)}
   >
     <Icon name={icons.redo_2}/>

@@ -64,22 +64,22 @@ test "starting over can still be undone after a click on the open verse" {
   expect lanes(tab) == "F4 G4"
 }
 
-// Whatever a player can do that leaves the green's village as it is.
+// Whatever a player can do that leaves the green as it is.
 type Detour =
   | reopen
   | build_in_a_verse
-  | compose
+  | look_at_words
   | open_own_link
   | decline_link
   | look_in_other_tab
   | build_a_verse_in_other_tab
-  | compose_in_other_tab
+  | look_at_words_in_other_tab
 
 fn go_by(tab: BrowserTab, detour: Detour) {
   match detour {
     :reopen => tab.click("The Green")
     :build_in_a_verse => build_in_a_verse(tab)
-    :compose => compose(tab)
+    :look_at_words => look_at_words(tab)
     :open_own_link => {
       tab.click("Share")
       tab.visit("/#{tab.copied()?.cut('#').1 else panic("no link was copied")}")
@@ -90,7 +90,7 @@ fn go_by(tab: BrowserTab, detour: Detour) {
     }
     :look_in_other_tab => open_tab("/").click("Verse 1")
     :build_a_verse_in_other_tab => build_in_a_verse(open_tab("/"))
-    :compose_in_other_tab => compose(open_tab("/"))
+    :look_at_words_in_other_tab => look_at_words(open_tab("/"))
   }
 }
 
@@ -100,16 +100,15 @@ fn build_in_a_verse(tab: BrowserTab) {
   tab.click("The Green")
 }
 
-fn compose(tab: BrowserTab) {
-  tab.click("Compose")
-  tab.click("Add re")
+fn look_at_words(tab: BrowserTab) {
+  for target in ["Compose", "Words", "Build"] { tab.click(target) }
 }
 
 fn offer_link(tab: BrowserTab) {
   tab.visit("/#green-{green_save("+++", "5").postcard().pack()}")
 }
 
-test "Undo and Redo last for as long as nothing else changes their village" {
+test "Undo and Redo last for as long as nothing else changes the green" {
   set_time_limit(120s)
   detour = Detour.all[each(0..Detour.all.size)]
   tab = open_saved(green_save("a+b", "1"))

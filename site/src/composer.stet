@@ -54,6 +54,7 @@ pub view Composer() {
         placeholder="Split a word in-to syl-la-bles with hy-phens."
         value={game.progress.composition.words}
         on.input={game.revise(:reword(value))}
+        on.blur={game.end_typing()}
       ></textarea>
     </label>
     <button class="small" on.click={erase()}><Icon name={icons.eraser}/>"New tune"</button>

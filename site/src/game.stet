@@ -1,22 +1,18 @@
 // The verse that's open, and what has been built for it.
 import storage
-import extra/undo
 
 import ./composition { Revision }
 import ./grid { Cell, Plot }
 import ./postcard { Postcard }
 import ./progress { Progress, green_index }
 import ./song { arrange }
-import ./verses { verses }
-import ./village { Village }
-
-// The steps that can be undone and redone, and the village that they start from.
-data Trail { history: undo.History<Village>, village: Village }
+import ./trail { Snapshot, Trail }
+import ./verses { Verse, green, verses }
 
 live saved = storage.slot("progress", Progress {})
 
-// Each verse has its own, under its index.
-var trails = Map<Int, Trail>()
+// Each verse has its own, under its title.
+var trails = Map<Text, Trail>()
 
 pub live progress = @saved.value
 pub var verse_index = @saved.value.last_index()
@@ -27,12 +23,8 @@ pub live verse = if @is_on_green { @progress.composition.verse() } else { verses
 pub live village = @progress.village(@verse)
 pub live song = arrange(@village.plots, @verse.tune)
 
-// If another tab or a link has changed the village, a step back would erase that change.
-pub live history = if @trails.get(@verse_index) is some(trail) and trail.village == @village {
-  trail.history
-} else {
-  undo.History<Village>.new()
-}
+pub live can_undo = trail_of(@verse).can_undo()
+pub live can_redo = trail_of(@verse).can_redo()
 
 pub fn open(index: Int) {
   @verse_index = index
@@ -44,36 +36,50 @@ pub fn open(index: Int) {
 // Fails with a Refusal if the rules of building don't allow it. A change that goes on from the last
 // one, as in a drag, is undone along with it.
 pub fn build(cell: Cell, plot: Plot, goes_on: Bool) {
-  change(trail => {
-    trail.village.build(cell, plot)
-    if not goes_on { trail.history.record(@village) }
+  change(@verse, trail => {
+    var after = copy trail.now
+    after.village.build(cell, plot)
+    if not goes_on { trail.end_step() }
+    trail.go_to(after, spell: :dragging)
   })
 }
 
 pub fn start_over() {
-  change(trail => {
-    trail.village = @verse.start
-    trail.history.record(@village)
+  start = @verse.start
+  change(@verse, trail => trail.go_to(Snapshot { ..trail.now, village: start }))
+}
+
+pub fn revise(revision: Revision) {
+  change(green, trail => {
+    var after = copy trail.now
+    if edit after.composition is some(composition) { composition.revise(revision) }
+    trail.go_to(after, spell: if revision is :reword(_) { :typing } else { none })
   })
 }
 
-pub fn step_back() {
-  if @history.can_undo() { change(trail => trail.history.undo(edit trail.village)) }
+pub fn end_typing() {
+  if edit @trails.get(green.title) is some(trail) { trail.end_step() }
 }
 
-pub fn step_forward() {
-  if @history.can_redo() { change(trail => trail.history.redo(edit trail.village)) }
-}
+pub fn step_back() { change(@verse, trail => trail.undo()) }
+pub fn step_forward() { change(@verse, trail => trail.redo()) }
 
-fn change<E>(make_change: fn(edit Trail) fails E) fails E {
-  var trail = Trail { history: @history, village: @village }
+fn change<E>(subject: Verse, make_change: fn(edit Trail) fails E) fails E {
+  var trail = trail_of(subject)
   make_change(edit trail)
-  title = @verse.title
-  @saved.change(it => it.keep(title, trail.village))
-  @trails[@verse_index] = trail
+  @saved.change(it => it.restore(subject, trail.now))
+  @trails[subject.title] = trail
 }
 
-pub fn revise(revision: Revision) { @saved.change(it => it.composition.revise(revision)) }
+// If another tab or a link has changed the verse, a step back would erase that change.
+fn trail_of(subject: Verse) -> Trail {
+  found = @progress.snapshot(subject)
+  if @trails.get(subject.title) is some(trail) and trail.now.is_like(found) {
+    trail
+  } else {
+    Trail(found)
+  }
+}
 
 pub fn adopt(card: Postcard) { @saved.change(it => it.adopt(card)) }
 

@@ -6,7 +6,7 @@ import test_tabs { BrowserTab, css }
 import ./playing { Ear, lanes, lengths, notes, open_composer, stroke }
 import ./speaker { Speaker }
 import ./tune { Syllable }
-import ./verses { green }
+import ./village { Village }
 
 with test_tabs, Speaker = Ear {}
 
@@ -45,6 +45,39 @@ test "a spell of typing is one step, which can be undone under Build" {
   tab.click("Undo")
   expect tab.texts(css(".word")).join(" ").replace("- ", "-") == twinkle_words
   expect tab.is_disabled("Undo")
+}
+
+test "leaving the field ends a spell of typing" {
+  tab = open_composer()
+  for words in ["One", "Two"] {
+    tab.type("Words", words)
+    tab.click("Compose")
+  }
+
+  tab.press("ctrl+z")
+  expect tab.value("Words") == "One"
+}
+
+test "inside the field, Ctrl+Z changes only the words" {
+  tab = open_composer()
+  stroke(tab, "C3")
+  tab.click("Remove")
+  tab.press_in("Words", "o")
+  expect tab.value("Words") != twinkle_words
+  for _ in 0..3 { tab.press("ctrl+z") }
+  expect tab.value("Words") == twinkle_words
+  expect lanes(tab) == "C3" and tab.is_visible("13 gaps in 13 notes")
+
+  // The typing came to nothing, so it's no step.
+  tab.click("Undo")
+  expect notes(tab) == twinkle
+}
+
+test "Ctrl+Z brings back the only note, though its Remove went dim under the focus" {
+  tab = open_composer()
+  for button in ["New tune", "Erase", "Add re", "Remove"] { tab.click(button) }
+  tab.press("ctrl+z")
+  expect notes(tab) == "re"
 }
 
 // Everything that a player can do to the green. Some of it often changes nothing.

@@ -4,6 +4,7 @@ import json { Json }
 import ./composition { Composition }
 import ./drawing { read_plots, write_plots }
 import ./postcard { Postcard }
+import ./trail { Snapshot }
 import ./verses { Verse, green, verses }
 import ./village { Village }
 
@@ -41,6 +42,18 @@ pub fn Progress.keep(edit self, title: Str, village: Village) {
   claim identical(self, Progress { ..old self, maps: @maps })
 
   @maps[title] = write_plots(village.plots)
+}
+
+pub fn Progress.snapshot(self, verse: Verse) -> Snapshot {
+  Snapshot {
+    village: @village(verse),
+    composition: if verse.title == green.title { @composition } else { none },
+  }
+}
+
+pub fn Progress.restore(edit self, verse: Verse, snapshot: Snapshot) {
+  @keep(verse.title, snapshot.village)
+  if snapshot.composition is some(composition) { @composition = composition }
 }
 
 pub fn Progress.postcard(self) -> Postcard {

@@ -1,0 +1,62 @@
+// The steps that Undo and Redo go through.
+import extra/undo
+
+import ./composition { Composition }
+import ./village { Village }
+
+// All that the player has made of a verse. Only the green has a composition.
+pub data Snapshot { village: Village, composition: Composition? }
+
+// A melody can be written in more than one way, so `==` would see changes that a player doesn't.
+pub fn Snapshot.is_like(self, other: Snapshot) -> Bool {
+  @village == other.village
+    and @composition?.tune() == other.composition?.tune()
+    and @composition?.words == other.composition?.words
+}
+
+// A run of changes that make one step together.
+pub type Spell = dragging | typing
+
+// The latest step goes from `before` to `now`. It stays out of `history` until it's over, since a
+// spell may yet come to nothing, and then it mustn't have ended Redo.
+pub type Trail {
+  history: undo.History<Snapshot>,
+  before: Snapshot,
+  pub readonly now: Snapshot,
+  spell: Spell?,
+}
+
+pub fn Trail.new(now: Snapshot) -> Trail {
+  Trail { history: undo.History<Snapshot>.new(), before: now, now, spell: none }
+}
+
+fn Trail.has_moved(self) -> Bool { not @now.is_like(@before) }
+
+pub fn Trail.can_undo(self) -> Bool { @has_moved() or @history.can_undo() }
+pub fn Trail.can_redo(self) -> Bool { not @has_moved() and @history.can_redo() }
+
+// Makes a change. It's a step of its own, unless it's part of the spell that's going on.
+pub fn Trail.go_to(edit self, after: Snapshot, spell: Spell? = none) {
+  if after.is_like(@now) { return }
+  if spell is none or spell != @spell { @end_step() }
+  @now = after
+  @spell = spell
+}
+
+pub fn Trail.end_step(edit self) {
+  if @has_moved() { @history.record(copy @before) }
+  @before = @now
+  @spell = none
+}
+
+pub fn Trail.undo(edit self) {
+  @end_step()
+  @history.undo(edit @now)
+  @before = @now
+}
+
+pub fn Trail.redo(edit self) {
+  @end_step()
+  @history.redo(edit @now)
+  @before = @now
+}
