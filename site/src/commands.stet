@@ -28,8 +28,15 @@ pub fn run(wanted: Action) {
     :lane | :put_down => hand.put_down()
     :arch => if game.village.site.arches > 0 { hand.choose(:arch) }
     :clear => hand.choose(:empty)
-    :undo => if game.can_undo { game.step_back() }
-    :redo => if game.can_redo { game.step_forward() }
+    // These end a song even if all that they bring back is words that have no note.
+    :undo => if game.can_undo {
+      performance.stop()
+      game.step_back()
+    }
+    :redo => if game.can_redo {
+      performance.stop()
+      game.step_forward()
+    }
   }
 }
 

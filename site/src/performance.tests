@@ -187,12 +187,30 @@ test "whatever leaves the village and its tune as they are lets the song go on" 
   expect tab.has_text(css(".toast"), "Only a lane can cross the water")
   house(tab, "Bram", "C3")
   tab.click("3. do on do, Ada")
+  for keys in ["ctrl+z", "ctrl+shift+z"] { tab.press(keys) }
 
   var elsewhere = green_save(street, street_melody)
   elsewhere.records["Three Doors"] = 2
   tab.store(:local, "progress", json.encode(elsewhere))
   wait(3s)
   expect heard() == "Ada:mi:440 Bram:re:440 Ada:do:440" and Speaker.hush.calls.is_empty()
+}
+
+test "Undo and Redo end the song even if they only bring back unsung words" {
+  tab = open_saved(green_save(street, "3:8"))
+  tab.set_frame_rate(4)
+  tab.click("Compose")
+  for words in ["O", "O my"] {
+    tab.type("Words", words)
+    tab.click("Compose")
+  }
+
+  for (keys, words) in [("ctrl+z", "O"), ("ctrl+shift+z", "O my")] {
+    tab.click("Sing")
+    wait(300ms)
+    tab.press(keys)
+    expect tab.value("Words") == words and tab.is_visible("Sing")
+  }
 }
 
 test "the village takes over from the bells, and they don't play together" {
