@@ -1,6 +1,8 @@
 import test_tabs { BrowserTab, css, open_tab }
 
-import ./playing { Ear, address_of, green_save, house, lanes, open_saved, point, stroke }
+import ./playing {
+  Ear, address_of, green_save, house, lanes, offer_link, open_saved, point, stroke,
+}
 import ./speaker { Speaker }
 
 with test_tabs, Speaker = Ear {}
@@ -70,6 +72,7 @@ type Detour =
   | build_in_a_verse
   | look_at_words
   | open_own_link
+  | open_link_with_melody_respelled
   | decline_link
   | look_in_other_tab
   | build_a_verse_in_other_tab
@@ -84,8 +87,9 @@ fn go_by(tab: BrowserTab, detour: Detour) {
       tab.click("Share")
       tab.visit("/#{tab.copied()?.cut('#').1 else panic("no link was copied")}")
     }
+    :open_link_with_melody_respelled => offer_link(tab, "", "1:2")
     :decline_link => {
-      offer_link(tab)
+      offer_link(tab, "+++", "5")
       tab.click("Cancel")
     }
     :look_in_other_tab => open_tab("/").click("Verse 1")
@@ -104,10 +108,6 @@ fn look_at_words(tab: BrowserTab) {
   for target in ["Compose", "Words", "Build"] { tab.click(target) }
 }
 
-fn offer_link(tab: BrowserTab) {
-  tab.visit("/#green-{green_save("+++", "5").postcard().pack()}")
-}
-
 test "Undo and Redo last for as long as nothing else changes the green" {
   set_time_limit(120s)
   detour = Detour.all[each(0..Detour.all.size)]
@@ -121,12 +121,4 @@ test "Undo and Redo last for as long as nothing else changes the green" {
   expect lanes(tab) == "H2"
   for _ in 0..2 { tab.press("ctrl+z") }
   expect lanes(tab) == "B3" and address_of(tab, "Bram") == "C3" and tab.is_disabled("Undo")
-}
-
-test "undo never erases a village that came in a link" {
-  tab = open_saved(green_save("", "1"))
-  stroke(tab, "H2")
-  offer_link(tab)
-  tab.click("Open it")
-  expect tab.is_disabled("Undo") and lanes(tab) == "A3 B3 C3"
 }

@@ -61,6 +61,8 @@ pub fn end_typing() {
   if edit @trails.get(green.title) is some(trail) { trail.end_step() }
 }
 
+pub fn adopt(card: Postcard) { change(green, trail => trail.go_to(card.snapshot())) }
+
 pub fn step_back() { change(@verse, trail => trail.undo()) }
 pub fn step_forward() { change(@verse, trail => trail.redo()) }
 
@@ -71,7 +73,7 @@ fn change<E>(subject: Verse, make_change: fn(edit Trail) fails E) fails E {
   @trails[subject.title] = trail
 }
 
-// If another tab or a link has changed the verse, a step back would erase that change.
+// If another tab has changed the verse, a step back would erase that change.
 fn trail_of(subject: Verse) -> Trail {
   found = @progress.snapshot(subject)
   if @trails.get(subject.title) is some(trail) and trail.now.is_like(found) {
@@ -80,8 +82,6 @@ fn trail_of(subject: Verse) -> Trail {
     Trail(found)
   }
 }
-
-pub fn adopt(card: Postcard) { @saved.change(it => it.adopt(card)) }
 
 // The village has sung its song to the end.
 pub fn finish_song() {

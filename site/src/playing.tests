@@ -67,6 +67,11 @@ pub fn open_saved(progress: Progress) -> BrowserTab {
   tab
 }
 
+// Follows a link to the green that `green_save` makes.
+pub fn offer_link(tab: BrowserTab, row: Str, melody: Str) {
+  tab.visit("/#green-{green_save(row, melody).postcard().pack()}")
+}
+
 // The squares on which something that matches `selector` is drawn.
 pub fn squares_of(tab: BrowserTab, selector: Str) -> Text {
   var found = List<Text>()

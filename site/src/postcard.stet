@@ -4,6 +4,7 @@ import json { Json }
 
 import ./composition { Composition, longest_words, most_notes }
 import ./drawing { read_plots, write_plots }
+import ./trail { Snapshot }
 import ./tune { parse_tune }
 import ./verses { green }
 import ./village { Village }
@@ -13,6 +14,8 @@ pub data Postcard { village: Village, composition: Composition }
 data Packed { map: Text, composition: Composition }
 
 Packed is Json
+
+pub fn Postcard.snapshot(self) -> Snapshot { Snapshot { village: @village, composition: @composition } }
 
 pub fn Postcard.pack(self) -> Text {
   packed = Packed { map: write_plots(@village.plots), composition: @composition }

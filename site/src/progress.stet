@@ -64,11 +64,6 @@ pub fn Progress.has_own_green(self) -> Bool {
   @village(green) != green.start or @composition != Composition {}
 }
 
-pub fn Progress.adopt(edit self, card: Postcard) {
-  @keep(green.title, card.village)
-  @composition = card.composition
-}
-
 pub fn Progress.is_sung(self, verse: Verse) -> Bool { @records.has(verse.title) }
 
 // Whether the verse has been sung with as little lane as its plan has.

@@ -9,6 +9,7 @@ import ./game
 import ./journey
 import ./postcard { unpack }
 import ./progress { green_index }
+import ./verses { green }
 
 const link_mark = "green-"
 
@@ -56,8 +57,8 @@ fn open_postcard(code: Str) {
     return
   }
 
-  if game.progress.has_own_green() and game.progress.postcard() != card {
-    detail = "It will take the place of your own green and its tune."
+  if game.progress.has_own_green() and not game.progress.snapshot(green).is_like(card.snapshot()) {
+    detail = "It will take the place of your own green and its tune. Undo brings your own back, until a reload."
     if not await dialog.confirm("Open the shared village?", detail: detail, accept: "Open it") {
       return
     }

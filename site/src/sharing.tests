@@ -1,6 +1,8 @@
 import test_tabs { BrowserTab, css, open_tab, role }
 
-import ./playing { Ear, address_of, house, lanes, stroke, voices }
+import ./playing {
+  Ear, address_of, green_save, house, lanes, notes, offer_link, open_saved, stroke, voices,
+}
 import ./speaker { Speaker }
 
 with test_tabs, Speaker = Ear {}
@@ -45,6 +47,60 @@ test "so is a friend's own tune, though they've built nothing" {
   friend.visit(address)
   friend.click("Cancel")
   expect friend.texts(css(".word"))[0] == "Mine" and address_of(friend, "Hugo") == ""
+}
+
+// The green's lanes, notes and syllables.
+fn summary(tab: BrowserTab) -> Text {
+  "{lanes(tab)}: {notes(tab)}: {tab.texts(css(".word")).join(" ")}"
+}
+
+test "Undo brings back a green that a link has replaced, until a reload" {
+  var mine = green_save("", "1")
+  mine.composition.words = "Mine"
+  tab = open_saved(mine)
+  stroke(tab, "H2")
+  tab.click("Verse 1")
+  offer_link(tab, "+++", "5")
+  expect tab.has_text(role(:dialog), "Undo brings your own back, until a reload.")
+  tab.click("Open it")
+  tab.click("Undo")
+  expect summary(tab) == "H2: do: Mine"
+  tab.click("Redo")
+  expect summary(tab) == "A3 B3 C3: sol: sol"
+  tab.click("Undo")
+  tab.reload()
+  expect summary(tab) == "H2: do: Mine" and tab.is_disabled("Undo") and tab.is_disabled("Redo")
+}
+
+test "a link is one step, and the steps before it can still be undone, in a verse too" {
+  tab = open_saved(green_save("", "1"))
+  stroke(tab, "H2")
+  tab.click("Verse 1")
+  stroke(tab, "F4")
+  offer_link(tab, "+++", "5")
+  tab.click("Open it")
+  for earlier in ["H2: do: do", ": do: do"] {
+    tab.click("Undo")
+    expect summary(tab) == earlier
+  }
+
+  expect tab.is_disabled("Undo")
+  tab.click("Verse 1")
+  tab.click("Undo")
+  expect lanes(tab) == ""
+}
+
+test "a link ends a spell of typing, though the player never left the field" {
+  tab = open_saved(green_save("", "1"))
+  tab.click("Compose")
+  tab.type("Words", "Mine")
+  offer_link(tab, "+++", "5")
+  tab.click("Open it")
+  tab.type("Words", "Ours")
+  for earlier in ["A3 B3 C3: sol: sol", ": do: Mine", ": do: do"] {
+    tab.click("Undo")
+    expect summary(tab) == earlier
+  }
 }
 
 test "a damaged link says so" {
