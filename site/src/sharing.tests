@@ -90,6 +90,22 @@ test "a link is one step, and the steps before it can still be undone, in a vers
   expect lanes(tab) == ""
 }
 
+test "a second link doesn't throw Undo away, whatever became of the first" {
+  answer = each("Open it", "Cancel")
+  tab = open_saved(green_save("", "1"))
+  stroke(tab, "H2")
+  offer_link(tab, "+++", "5")
+  tab.click(answer)
+  offer_link(tab, "+", "6")
+  tab.click("Open it")
+  for _ in 0..3 { tab.press("ctrl+z") }
+  expect summary(tab) == ": do: do"
+
+  // Nor does this player's own link make a friend's page load afresh.
+  tab.click("Share")
+  expect tab.copied()?.contains("/#green-") == true
+}
+
 test "a link ends a spell of typing, though the player never left the field" {
   tab = open_saved(green_save("", "1"))
   tab.click("Compose")
