@@ -46,8 +46,9 @@ pub view LinkOpener() {
     code = fragment.strip_prefix(link_mark) else return
     await open_postcard(code)
 
-    // Otherwise a reload would offer the same green again.
-    router.replace("?")
+    // Otherwise a reload would offer the same green again. Even a "?" left in the address would
+    // make the browser load the next link afresh, which drops every history.
+    router.replace(Href.on_this_site(window.location.pathname) else "/")
   }
 }
 
