@@ -1,9 +1,9 @@
 // Undo and Redo on the green, where building and composing share one history.
 import json
 import random
-import test_tabs { BrowserTab, css }
+import test_tabs { BrowserTab, css, open_tab }
 
-import ./playing { Ear, lanes, lengths, notes, open_composer, stroke }
+import ./playing { Ear, green_save, lanes, lengths, notes, open_composer, open_saved, stroke }
 import ./speaker { Speaker }
 import ./tune { Syllable }
 import ./village { Village }
@@ -160,4 +160,33 @@ test "whatever is done to the green, Undo and Redo go through each change to it 
   }
 
   expect tab.is_disabled("Undo")
+}
+
+test "another tab drops the green's history by changing the green, and not by building a verse" {
+  tab = open_composer()
+  tab.click("Add re")
+  other = open_tab("/")
+  other.click("Verse 1")
+  stroke(other, "F4")
+  expect tab.is_enabled("Undo")
+  for button in ["The Green", "Compose", "Add mi"] { other.click(button) }
+  expect notes(tab) == "{twinkle} re mi" and tab.is_disabled("Undo") and tab.is_disabled("Redo")
+}
+
+test "Undo doesn't take back a note that another tab removed and added again" {
+  tab = open_composer()
+  tab.click("Add re")
+  other = open_tab("/")
+  for button in ["Compose", "Remove", "Add re"] { other.click(button) }
+  tab.press("ctrl+z")
+  expect notes(other) == "{twinkle} re"
+}
+
+test "Undo doesn't erase a lane from another tab that this one hasn't heard of yet" {
+  tab = open_saved(green_save("", "1"))
+  stroke(tab, "A3")
+  tab.store(:local, "progress", json.encode(green_save("++", "1")), is_heard: false)
+  tab.press("ctrl+z")
+  tab.reload()
+  expect lanes(tab) == "A3 B3"
 }
