@@ -3,7 +3,9 @@ import json
 import random
 import test_tabs { BrowserTab, css, open_tab }
 
-import ./playing { Ear, green_save, lanes, lengths, notes, open_composer, open_saved, stroke }
+import ./playing {
+  Ear, green_save, lanes, lengths, notes, open_composer, open_saved, point, stroke,
+}
 import ./speaker { Speaker }
 import ./tune { Syllable }
 import ./village { Village }
@@ -189,4 +191,48 @@ test "Undo doesn't erase a lane from another tab that this one hasn't heard of y
   tab.press("ctrl+z")
   tab.reload()
   expect lanes(tab) == "A3 B3"
+}
+
+// How this tab comes to know of another's change to the green.
+type News = heard | unheard | heard_and_changed_back
+
+test "whatever another tab changes, and whatever is done next, Undo stops at that tab's green" {
+  set_time_limit(180s)
+  news = News.all[each(0..News.all.size)]
+  tab = open_saved(green_save("", "1"))
+  tab.click("Compose")
+  for (row, melody, words) in [("+", "1 7", ""), ("", "1 6", ""), ("", "1 7", "O")] {
+    for next in [none, some(Deed.click_square), some(Deed.add_note), some(Deed.type_words)] {
+      // This leaves the tune do, ti, with a step to undo and a step to redo.
+      tab.store(:local, "progress", json.encode(green_save("", "1")))
+      for button in ["Add ti", "Add ti", "Undo"] { tab.click(button) }
+
+      var theirs = green_save(row, melody)
+      theirs.composition.words = words
+      tab.store(:local, "progress", json.encode(theirs), is_heard: news != :unheard)
+      if news == :heard_and_changed_back {
+        theirs = green_save("", "1 7")
+        tab.store(:local, "progress", json.encode(theirs))
+      }
+
+      if next is some(deed) { perform(tab, deed) }
+      for keys in ["ctrl+shift+z", "ctrl+z", "ctrl+z"] { tab.press(keys) }
+      expect look_at(tab)
+        == (theirs.village(green), theirs.composition.tune(), theirs.composition.words)
+      expect tab.is_disabled("Undo")
+    }
+  }
+}
+
+test "if another tab changes the green in the middle of a drag, Undo takes back the rest of it" {
+  tab = open_saved(green_save("", "1"))
+  point(tab, "A3")
+  tab.pointer_down()
+  point(tab, "B3")
+  tab.store(:local, "progress", json.encode(green_save("++", "5")))
+  point(tab, "D3")
+  tab.pointer_up()
+  expect lanes(tab) == "A3 B3 C3 D3"
+  tab.click("Undo")
+  expect lanes(tab) == "A3 B3" and notes(tab) == "sol" and tab.is_disabled("Undo")
 }
