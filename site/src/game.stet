@@ -9,7 +9,7 @@ import ./song { arrange }
 import ./trail { Snapshot, Trail }
 import ./verses { Verse, green, verses }
 
-live saved = storage.slot("progress", Progress {})
+live saved = storage.slot("progress", Progress {}, on.outside_change: hear_other_tab())
 
 // Each verse has its own, under its title.
 var trails = Map<Text, Trail>()
@@ -23,8 +23,8 @@ pub live verse = if @is_on_green { @progress.composition.verse() } else { verses
 pub live village = @progress.village(@verse)
 pub live song = arrange(@village.plots, @verse.tune)
 
-pub live can_undo = trail_of(@verse).can_undo()
-pub live can_redo = trail_of(@verse).can_redo()
+pub live can_undo = @trails.get(@verse.title) is some(trail) and trail.can_undo()
+pub live can_redo = @trails.get(@verse.title) is some(trail) and trail.can_redo()
 
 pub fn open(index: Int) {
   @verse_index = index
@@ -66,20 +66,22 @@ pub fn adopt(card: Postcard) { change(green, trail => trail.go_to(card.snapshot(
 pub fn step_back() { change(@verse, trail => trail.undo()) }
 pub fn step_forward() { change(@verse, trail => trail.redo()) }
 
-fn change<E>(subject: Verse, make_change: fn(edit Trail) fails E) fails E {
-  var trail = trail_of(subject)
-  make_change(edit trail)
-  @saved.change(it => it.restore(subject, trail.now))
-  @trails[subject.title] = trail
+// This starts from the newest save, since another tab's may not have been heard of yet.
+fn change<E>(subject: Verse, make_change: pure fn(edit Trail) fails E) fails E {
+  known = @trails.get(subject.title) else Trail(@progress.snapshot(subject))
+  @trails[subject.title] = @saved.change(it => {
+    var trail = copy known
+    trail.catch_up(it.snapshot(subject))
+    make_change(edit trail)
+    it.restore(subject, trail.now)
+    trail
+  })
 }
 
-// If another tab has changed the verse, a step back would erase that change.
-fn trail_of(subject: Verse) -> Trail {
-  found = @progress.snapshot(subject)
-  if @trails.get(subject.title) is some(trail) and trail.now.is_like(found) {
-    trail
-  } else {
-    Trail(found)
+fn hear_other_tab() {
+  for subject in verses + [green] {
+    found = @progress.snapshot(subject)
+    if edit @trails.get(subject.title) is some(trail) { trail.catch_up(found) }
   }
 }
 

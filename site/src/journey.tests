@@ -93,6 +93,8 @@ test "the game can be played when nothing can be saved" {
   tab.set_storage_full(true)
   solve_first_verse(tab)
   expect tab.is_visible("No gaps!")
+  tab.click("Undo")
+  expect lanes(tab) == "" and address_of(tab, "Cleo") == "G5"
 }
 
 test "a verse's hints, undo steps and singer in hand don't follow to another" {

@@ -35,6 +35,11 @@ fn Trail.has_moved(self) -> Bool { not @now.is_like(@before) }
 pub fn Trail.can_undo(self) -> Bool { @has_moved() or @history.can_undo() }
 pub fn Trail.can_redo(self) -> Bool { not @has_moved() and @history.can_redo() }
 
+// Drops every step if the verse was changed elsewhere, since a step back would erase that change.
+pub fn Trail.catch_up(edit self, found: Snapshot) {
+  if not found.is_like(@now) { self = Trail(found) }
+}
+
 // Makes a change. It's a step of its own, unless it's part of the spell that's going on.
 pub fn Trail.go_to(edit self, after: Snapshot, spell: Spell? = none) {
   if after.is_like(@now) { return }
