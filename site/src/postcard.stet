@@ -15,7 +15,9 @@ data Packed { map: Text, composition: Composition }
 
 Packed is Json
 
-pub fn Postcard.snapshot(self) -> Snapshot { Snapshot { village: @village, composition: @composition } }
+pub fn Postcard.snapshot(self) -> Snapshot {
+  Snapshot { village: @village, composition: @composition }
+}
 
 pub fn Postcard.pack(self) -> Text {
   packed = Packed { map: write_plots(@village.plots), composition: @composition }

@@ -52,6 +52,16 @@ pub fn Progress.snapshot(self, verse: Verse) -> Snapshot {
 }
 
 pub fn Progress.restore(edit self, verse: Verse, snapshot: Snapshot) {
+  spec is_green = verse.title == green.title
+  spec fits =
+    snapshot.village.site == verse.start.site and is_green == (snapshot.composition is not none)
+
+  // The snapshot comes back just as it was, and no other verse's work is touched.
+  claim if fits { @snapshot(verse) == snapshot }
+  claim every other: Verse {
+    if fits and other.title != verse.title { @snapshot(other) == old @snapshot(other) }
+  }
+
   @keep(verse.title, snapshot.village)
   if snapshot.composition is some(composition) { @composition = composition }
 }
