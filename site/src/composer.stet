@@ -55,6 +55,8 @@ pub view Composer() {
         value={game.progress.composition.words}
         on.input={game.revise(:reword(value))}
         on.blur={game.end_typing()}
+        // A field that's removed while it has the focus gets no blur.
+        on.focus={game.end_typing()}
       ></textarea>
     </label>
     <button class="small" on.click={erase()}><Icon name={icons.eraser}/>"New tune"</button>

@@ -60,6 +60,17 @@ test "leaving the field ends a spell of typing" {
   expect tab.value("Words") == "One"
 }
 
+test "so does closing Compose with a tap that leaves the focus in the field, as on an iPhone" {
+  tab = open_composer()
+  for words in ["One", "Two"] {
+    tab.type("Words", words)
+    for desk in ["Build", "Compose"] { tab.fire_event(desk, "click") }
+  }
+
+  tab.click("Undo")
+  expect tab.value("Words") == "One"
+}
+
 test "inside the field, Ctrl+Z changes only the words" {
   tab = open_composer()
   stroke(tab, "C3")
