@@ -245,6 +245,11 @@ const tests = {
     assert(arched.peak() < 0.8, `the sound peaked at ${arched.peak()}`);
   },
 
+  async "no note is heard in the shortest gap after an echo"(open) {
+    const recording = await singThrough(open, { map: "a*d", melody: "1 5 5:1 1" });
+    assert.equal(transcribe(recording, lead, 7), "do do sol sol - do do");
+  },
+
   async "Stop silences an echo that was on its way"(open) {
     const stopBeforeSecondNote = async ({ click, wait }) => {
       await click(sing);
