@@ -250,6 +250,21 @@ const tests = {
     assert.equal(transcribe(recording, lead, 7), "do do sol sol - do do");
   },
 
+  async "nor after la, at which the walls ring loudest"(open) {
+    const recording = await singThrough(open, { map: "...a*f", melody: "1 6 6:1 1" });
+    assert.equal(transcribe(recording, lead, 7), "do do la la - do do");
+  },
+
+  async "a bell that was rung just before a song isn't heard in its first gap"(open) {
+    const recording = await record(open, { map: "a", melody: "6:1 1" }, async ({ click, wait }) => {
+      await click(".score button");
+      await wait(40);
+      await click(sing);
+      await wait(1000);
+    });
+    assert.equal(transcribe(recording, 40 + lead, 3), "- do do");
+  },
+
   async "Stop silences an echo that was on its way"(open) {
     const stopBeforeSecondNote = async ({ click, wait }) => {
       await click(sing);
