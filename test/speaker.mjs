@@ -3,12 +3,9 @@
 import assert from "node:assert/strict";
 
 import { withChromium } from "./support/chromium.mjs";
-import { record } from "./support/recording.mjs";
+import { halfBeat, lead, record } from "./support/recording.mjs";
 
-// In milliseconds. The first note is due `lead` after the click, and waits for a sleeping device
-// until `patience` after it.
-const halfBeat = 220;
-const lead = 190;
+// The first note waits for a sleeping device until this many milliseconds after the click.
 const patience = 2000;
 
 const sing = ".sing";
