@@ -247,7 +247,7 @@ const tests = {
     assert.equal(transcribe(recording, lead, 7), "do do sol sol - do do");
   },
 
-  async "nor after la, at which the walls ring loudest"(open) {
+  async "nor after an echoed la, at which the walls ring loudest"(open) {
     const recording = await singThrough(open, { map: "...a*f", melody: "1 6 6:1 1" });
     assert.equal(transcribe(recording, lead, 7), "do do la la - do do");
   },

@@ -11,7 +11,8 @@ pub data Utterance { singer: Singer, syllable: Syllable, time: Duration, pan: F6
 pub type Sound = voice(Utterance) | chime(Note) | knock
 
 pub port Speaker {
-  // Waits until a sound can be heard on time. Wireless headphones may take a second.
+  // Gets ready for a song. It cuts off any bell that's still ringing, and waits until a sound can
+  // be heard on time. Wireless headphones may take a second.
   wake() within 2s
 
   play(sound: Sound, delay: Duration)
@@ -24,6 +25,7 @@ pub data WebSpeaker {}
 
 pub WebSpeaker is Speaker {
   fn wake(self) -> Speaker.wake {
+    fade_out()
     switch_on()
     while is_asleep() { await sleep(10ms) }
     :ok
@@ -123,7 +125,9 @@ fn new_rig() -> Rig {
   context = AudioContext(sample_rate: synth.sample_rate)
   room = GainNode(context, gain: 1.5)
   walls = ConvolverNode(context, buffer: buffer_of(synth.reverberation()))
-  softer = GainNode(context, gain: 0.3)
+
+  // The walls and an echo add up, and together have to leave the shortest gap a gap.
+  softer = GainNode(context, gain: 0.1)
   room.connect(context.destination)
   room.connect(walls)
   walls.connect(softer)
