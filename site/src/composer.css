@@ -1,4 +1,4 @@
-.composer { display: grid; gap: 10px }
+.composer { position: relative; display: grid; gap: 10px }
 .keys { display: grid; grid-template-columns: repeat(8, minmax(0, 1fr)); gap: 4px }
 
 .keys button {
@@ -17,4 +17,9 @@
 .keys button:disabled { opacity: 0.4 }
 .last { display: flex; flex-wrap: wrap; align-items: center; gap: 4px }
 .last small { margin-inline-end: auto; color: var(--dim) }
+.remark { margin: 0; color: var(--lamp); font-size: 0.85rem }
+
+/* An empty remark stays where a screen reader is listening to it, but takes no room. */
+.remark:empty { position: absolute }
+
 textarea { min-height: 4.5rem; max-height: 8rem }

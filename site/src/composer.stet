@@ -6,6 +6,7 @@ import ./composition { longest_words, most_notes }
 import ./game
 import ./speaker { Speaker }
 import ./tune { Note }
+import ./wording { unsung_text }
 
 action erase() {
   skip if running
@@ -18,6 +19,8 @@ action erase() {
 pub view Composer() {
   live last = game.verse.tune.last()
   live length = @last?.length else 0
+  live is_full = game.verse.tune.size >= most_notes
+  live unsung = game.progress.composition.unsung_count()
 
   <div class="composer">
     <div class="keys" role="group" aria-label="Add a note">
@@ -25,7 +28,7 @@ pub view Composer() {
         <button
           class="plain note-{note.name}"
           aria-label="Add {note.label}"
-          disabled={game.verse.tune.size >= most_notes}
+          disabled={@is_full}
           on.click={
             game.revise(:add(note))
             Speaker.play(:chime(note), 0s)
@@ -47,6 +50,9 @@ pub view Composer() {
         "Remove"
       </button>
     </div>
+    <p class="remark" role="status">
+      if @is_full { "The tune is full, at {most_notes} notes." }
+    </p>
     <label>
       "Words"
       <textarea
@@ -59,6 +65,9 @@ pub view Composer() {
         on.focus={game.end_typing()}
       ></textarea>
     </label>
+    <p class="remark" role="status">
+      if @unsung > 0 { {unsung_text(@unsung)} }
+    </p>
     <button class="small" on.click={erase()}><Icon name={icons.eraser}/>"New tune"</button>
   </div>
 }

@@ -1,13 +1,11 @@
-import test_tabs { BrowserTab, css, open_tab, role, wait }
+import test_tabs { BrowserTab, css, role, wait }
 
-import ./playing { Ear, green_save, house, open_saved, stroke, voices }
+import ./playing { Ear, green_save, house, open_composer, open_saved, stroke, voices }
 
 with test_tabs, Speaker = Ear {}
 
 fn open_blank_tune() -> BrowserTab {
-  tab = open_tab("/")
-  tab.click("The Green")
-  tab.click("Compose")
+  tab = open_composer()
   tab.click("New tune")
   tab.click("Erase")
   tab
@@ -61,4 +59,37 @@ test "typing at the start of long Russian words leaves their end alone" {
   tab.reload()
   tab.click("Compose")
   expect tab.value("Words") == "o{words}"
+}
+
+fn remarks(tab: BrowserTab) -> Text { tab.texts(css(".remark")).join(" ").trim() }
+
+test "syllables that have no note are counted, and kept until they get one" {
+  tab = open_composer()
+  expect remarks(tab) == ""
+  tab.type("Words", tab.value("Words") + " Up a-bove")
+  for remark in [
+    "3 syllables have no note.",
+    "2 syllables have no note.",
+    "1 syllable has no note.",
+  ] {
+    expect remarks(tab) == remark
+    tab.click("Add sol")
+  }
+
+  expect remarks(tab) == "" and tab.texts(css(".word")).last() == "bove"
+  tab.click("Add sol")
+  expect remarks(tab) == ""
+}
+
+test "a tune says that it's full at 64 notes, and not before" {
+  var save = green_save("", "1 ".repeat(63))
+  save.composition.words = "la ".repeat(66)
+  tab = open_saved(save)
+  tab.click("Compose")
+  expect remarks(tab) == "3 syllables have no note."
+  tab.click("Add re")
+  expect remarks(tab) == "The tune is full, at 64 notes. 2 syllables have no note."
+  expect tab.is_disabled("Add re")
+  tab.click("Remove")
+  expect remarks(tab) == "3 syllables have no note." and tab.is_enabled("Add re")
 }

@@ -1,7 +1,7 @@
 // A tune of the player's own, and the green on which it's sung.
 import json { Json }
 
-import ./tune { Length, Note, Syllable, parse_tune, write_melody }
+import ./tune { Length, Note, Syllable, parse_tune, split_syllables, write_melody }
 import ./verses { Verse, green }
 
 pub const most_notes = 64
@@ -20,6 +20,9 @@ pub fn Composition.tune(self) -> List<Syllable> {
   tune.truncate(most_notes)
   tune
 }
+
+// How many syllables of the words come after the last note.
+pub fn Composition.unsung_count(self) -> Int { max(split_syllables(@words).size - @tune().size, 0) }
 
 pub fn Composition.verse(self) -> Verse { Verse { ..green, tune: @tune() } }
 

@@ -33,6 +33,10 @@ pub fn gap_count_text(song: Song) -> Text {
   "{song.gap_count().with_noun("gap", "gaps")} in {song.tune.size.with_noun("note", "notes")}"
 }
 
+pub fn unsung_text(count: Int) -> Text {
+  "{count.with_noun("syllable has", "syllables have")} no note."
+}
+
 // Joins names as in "Ada, Bram and Cleo".
 pub fn listed(names: [Text]) -> Text {
   last = names.last() else return ""
