@@ -81,7 +81,7 @@ h2, h3 { font-family: var(--font-heading); letter-spacing: 0 }
   .masthead .actions { margin-inline: auto }
   .masthead > :not(.actions) { flex: 1 0 100%; justify-content: center; text-align: center }
   main { display: flex; flex-direction: column; gap: 8px }
-  .stage { background: var(--night); border-radius: 12px }
+  .stage { order: -1; background: var(--night); border-radius: 12px }
 }
 
 @media (max-width: 860px) and (min-height: 600px) {

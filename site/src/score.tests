@@ -61,14 +61,16 @@ test "a gap is explained while its tune is being written" {
 
 test "on any screen, a click on a gap brings its whole explanation into sight" {
   set_time_limit(120s)
-  (width, height) = each((1280, 800), (1024, 700), (390, 800), (360, 600), (800, 360))
+  (width, height) = each((1280, 800), (1024, 700), (390, 800), (390, 700), (360, 600), (800, 360))
   tab = open_saved(Progress { records: Map.of(verses, verse => (verse.title, verse.par())) })
   tab.resize(width, height)
   for screen in ["Verse 1", "Verse 7", "The Green", "Compose"] {
     tab.click(screen)
     tab.click(css(".score li:nth-child(2) .gap"))
     answer = tab.bounding_box(css(".missing"))
-    panel = tab.bounding_box(css("aside"))
+
+    // On a narrow screen the panel has no box, and it's the page that scrolls.
+    panel = tab.bounding_box(css(if width > 860 { "aside" } else { "main" }))
 
     // Scrolling goes by whole pixels.
     expect answer.y + 1.0 >= max(panel.y, 0.0)
