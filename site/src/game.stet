@@ -1,4 +1,4 @@
-// The verse that's open, and what has been built for it.
+// The verse that's open, what has been made of it, and the steps that led there.
 import storage
 
 import ./composition { Revision }
