@@ -26,8 +26,8 @@ pub fn run(wanted: Action) {
     :sing => performance.toggle(:village)
     :bells => performance.toggle(:bells)
     :lane | :put_down => hand.put_down()
-    :arch => if game.village.site.arches > 0 { hand.choose(:arch) }
-    :clear => hand.choose(:empty)
+    :arch => if game.village.site.arches > 0 { hand.choose(:build(:arch)) }
+    :clear => hand.choose(:build(:empty))
     // These end a song even if all that they bring back is words that have no note.
     :undo => if game.can_undo {
       performance.stop()

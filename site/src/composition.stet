@@ -1,8 +1,7 @@
-// A tune of the player's own, and the green on which it's sung.
+// A tune of the player's own.
 import json { Json }
 
 import ./tune { Length, Note, Syllable, parse_tune, split_syllables, write_melody }
-import ./verses { Verse, green }
 
 pub const most_notes = 64
 pub const longest_words = 600  // In characters, so that whatever fits the field fits here.
@@ -23,8 +22,6 @@ pub fn Composition.tune(self) -> List<Syllable> {
 
 // How many syllables of the words come after the last note.
 pub fn Composition.unsung_count(self) -> Int { max(split_syllables(@words).size - @tune().size, 0) }
-
-pub fn Composition.verse(self) -> Verse { Verse { ..green, tune: @tune() } }
 
 pub type Revision = add(Note) | lengthen | shorten | remove | reword(Text) | erase
 

@@ -7,7 +7,8 @@ import ./postcard { Postcard }
 import ./progress { Progress, green_index }
 import ./song { arrange }
 import ./trail { Snapshot, Trail }
-import ./verses { Verse, green, verses }
+import ./verses { Verse, bare_green, green, verses }
+import ./village { Ground }
 
 live saved = storage.slot("progress", Progress {}, on.outside_change: hear_other_tab())
 
@@ -19,7 +20,7 @@ pub var verse_index = @saved.value.last_index()
 pub var is_applauding = false
 
 pub live is_on_green = @verse_index == green_index
-pub live verse = if @is_on_green { @progress.composition.verse() } else { verses[@verse_index] }
+pub live verse = if @is_on_green { @progress.own_green() } else { verses[@verse_index] }
 pub live village = @progress.village(@verse)
 pub live song = arrange(@village.plots, @verse.tune)
 
@@ -36,17 +37,31 @@ pub fn open(index: Int) {
 // Fails with a Refusal if the rules of building don't allow it. A change that goes on from the last
 // one, as in a drag, is undone along with it.
 pub fn build(cell: Cell, plot: Plot, goes_on: Bool) {
-  change(@verse, trail => {
+  change_map(@verse, goes_on, after => after.village.build(cell, plot))
+}
+
+// The same, for the green's land.
+pub fn shape(cell: Cell, ground: Ground, goes_on: Bool) {
+  change_map(green, goes_on, after => after.village.shape(cell, ground))
+}
+
+fn change_map<E>(subject: Verse, goes_on: Bool, make_change: pure fn(edit Snapshot) fails E)
+    fails E {
+  change(subject, trail => {
     var after = copy trail.now
-    after.village.build(cell, plot)
+    make_change(edit after)
     if not goes_on { trail.end_step() }
     trail.go_to(after, spell: :dragging)
   })
 }
 
 pub fn start_over() {
-  start = @verse.start
-  change(@verse, trail => trail.go_to(Snapshot { ..trail.now, village: start }))
+  (start, is_green) = (@verse.start, @is_on_green)
+  change(@verse, trail => {
+    // The land is the trail's, which may be newer than what this tab shows.
+    unbuilt = if is_green { bare_green(trail.now.village.site.ground) } else { start }
+    trail.go_to(Snapshot { ..trail.now, village: unbuilt })
+  })
 }
 
 pub fn revise(revision: Revision) {

@@ -5,7 +5,8 @@ import ./game
 import ./grid { Cell, Plot, cell_at, column_of, row_of, walk }
 import ./singers { Singer }
 import ./speaker { Speaker }
-import ./wording { refusal_text }
+import ./village { Ground }
+import ./wording { land_refusal_text, refusal_text }
 
 type Gesture =
   | idle
@@ -15,8 +16,10 @@ type Gesture =
   | painting(last: Cell?)
   | carrying(Singer)
 
-// A tool is the plot that it builds, so the one that clears a square is `:empty`.
-pub var tool = Plot.lane
+// The tool that clears a square builds `:empty`.
+pub type Tool = build(Plot) | shape(Ground)
+
+pub var tool = Tool.build(:lane)
 
 // The square that the pointer or the keyboard is on.
 pub var cursor: Cell? = none
@@ -27,11 +30,11 @@ var gesture = Gesture.idle
 var has_built = false
 var has_complained = false
 
-// What would be built on the cursor's square.
-pub live held: Plot = if @gesture is :carrying(singer) { :cottage(singer) } else { @tool }
+// What would be used on the cursor's square.
+pub live held: Tool = if @gesture is :carrying(singer) { :build(:cottage(singer)) } else { @tool }
 
-pub fn choose(plot: Plot) {
-  @tool = plot
+pub fn choose(wanted: Tool) {
+  @tool = wanted
   end_gesture()
 }
 
@@ -41,18 +44,18 @@ pub fn pick_up(singer: Singer) {
   if game.village.site.is_resident(singer) {
     toasts.show(refusal_text(:rooted(singer)), duration: 4s)
   } else {
-    choose(:cottage(singer))
+    choose(:build(:cottage(singer)))
   }
 }
 
 // Drops whatever the hand was doing, and goes back to laying lanes.
-pub fn put_down() { choose(:lane) }
+pub fn put_down() { choose(:build(:lane)) }
 
 pub fn press(cell: Cell?) {
   @cursor = cell
   begin_step()
   @gesture = :pressing(cell else return)
-  if @tool is :cottage(singer) { @gesture = :carrying(singer) }
+  if @tool is :build(:cottage(singer)) { @gesture = :carrying(singer) }
 }
 
 pub fn move_to(cell: Cell?) {
@@ -82,14 +85,15 @@ pub fn interrupt() {
   @cursor = none
 }
 
-// What a click or the Enter key does. A lane or an arch that's there already is taken up.
+// What a click or the Enter key does. A lane, an arch, a tree or water that's there already goes.
 pub fn use_on(cell: Cell) {
   begin_step()
   match (@tool, game.village.plots[cell]) {
-    (:cottage(singer), _) => move_in(singer, cell)
-    (:lane | :arch, :cottage(_)) => {}
-    (:lane, :lane) | (:arch, :arch) => try_building(cell, :empty)
-    else => try_building(cell, @tool)
+    (:build(:cottage(singer)), _) => move_in(singer, cell)
+    (:build(:lane | :arch), :cottage(_)) => {}
+    (:build(plot), there) => try_building(cell, if plot == there { :empty } else { plot })
+    (:shape(ground), _) if ground == game.village.site.ground[cell] => try_shaping(cell, :grass)
+    (:shape(ground), _) => try_shaping(cell, ground)
   }
 }
 
@@ -107,11 +111,11 @@ pub fn step_cursor(across: Int, down: Int) {
   @cursor = cell_at(column_of(from) + across, row_of(from) + down) else from
 }
 
-// Dragging a newcomer's cottage moves it. Any other drag paints with the tool.
+// A drag paints with the tool, or else moves the newcomer's cottage that it starts on.
 fn begin_drag(start: Cell) {
   if game.village.plots[start] is :cottage(singer)
       and not game.village.site.is_resident(singer)
-      and @tool != :empty {
+      and @tool is not (:build(:empty) | :shape(_)) {
     @gesture = :carrying(singer)
   } else {
     paint(start)
@@ -122,12 +126,15 @@ fn begin_drag(start: Cell) {
 // A drag passes over whatever is in its way, and never builds on top of anything.
 fn paint(cell: Cell) {
   is_free = game.village.plots[cell] == :empty and game.village.site.ground[cell] != :tree
-  if is_free or @tool == :empty { try_building(cell, @tool) }
+  match @tool {
+    :build(plot) => if is_free or plot == :empty { try_building(cell, plot) }
+    :shape(ground) => try_shaping(cell, ground)
+  }
 }
 
 fn move_in(singer: Singer, cell: Cell) {
   try_building(cell, :cottage(singer))
-  if @tool is :cottage(_) and game.village.plots[cell] == :cottage(singer) { put_down() }
+  if @tool is :build(:cottage(_)) and game.village.plots[cell] == :cottage(singer) { put_down() }
 }
 
 fn begin_step() {
@@ -137,15 +144,22 @@ fn begin_step() {
 
 fn try_building(cell: Cell, plot: Plot) {
   if game.village.plots[cell] == plot { return }
-  game.build(cell, plot, @has_built) catch refusal {
-    if not @has_complained {
-      toasts.show(refusal_text(refusal), kind: :warning, duration: 4s)
-    }
+  game.build(cell, plot, @has_built) catch refusal { return complain(refusal_text(refusal)) }
+  note_change()
+}
 
-    @has_complained = true
-    return
-  }
+fn try_shaping(cell: Cell, ground: Ground) {
+  if game.village.site.ground[cell] == ground { return }
+  game.shape(cell, ground, @has_built) catch refusal { return complain(land_refusal_text(refusal)) }
+  note_change()
+}
 
+fn complain(reason: Str) {
+  if not @has_complained { toasts.show(reason, kind: :warning, duration: 4s) }
+  @has_complained = true
+}
+
+fn note_change() {
   @has_built = true
   Speaker.play(:knock, 0s)
 }

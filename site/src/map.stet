@@ -93,20 +93,26 @@ fn caption() -> Text {
   }
 
   match hand.held {
-    :lane if game.village == game.verse.start => "Choose a singer to house, or drag to lay a lane."
-    :lane => "Drag across the grass to lay a lane."
-    :arch => "Choose a square for the arch. It can stand on a lane."
-    :empty => "Choose what to take away."
-    :cottage(singer) => "Choose a square for {singer.title}’s cottage."
+    :build(:lane) if game.village == game.verse.start =>
+      "Choose a singer to house, or drag to lay a lane."
+    :build(:lane) => "Drag across the grass to lay a lane."
+    :build(:arch) => "Choose a square for the arch. It can stand on a lane."
+    :build(:empty) => "Choose what to take away."
+    :build(:cottage(singer)) => "Choose a square for {singer.title}’s cottage."
+    :shape(:tree) => "Click or drag to plant trees. Click one to fell it."
+    :shape(_) => "Click or drag to let in water. Click it to drain it."
   }
 }
 
 // Outlines a square, and shows what would be built there.
 view Cursor(cell: Cell) {
   live plot = game.village.plots[cell]
-  live is_inspecting = @plot is :cottage(_) and hand.held is :lane | :arch
-  live is_refused =
-    not @is_inspecting and @plot != hand.held and game.village.refusal(cell, hand.held) is not none
+  live is_inspecting = @plot is :cottage(_) and hand.held is :build(:lane | :arch)
+  live is_refused = match hand.held {
+    :build(wanted) =>
+      not @is_inspecting and @plot != wanted and game.village.refusal(cell, wanted) is not none
+    :shape(ground) => not game.village.can_shape(cell, ground)
+  }
 
   <rect
     class="cursor"
@@ -120,8 +126,8 @@ view Cursor(cell: Cell) {
   />
   <g class="ghost" class.refused={@is_refused}>
     match hand.held {
-      :cottage(singer) => <Cottage cell={cell} singer={singer}/>
-      :arch if not @is_inspecting => <Arch cell={cell}/>
+      :build(:cottage(singer)) => <Cottage cell={cell} singer={singer}/>
+      :build(:arch) if not @is_inspecting => <Arch cell={cell}/>
       else => {}
     }
   </g>

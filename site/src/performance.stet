@@ -51,7 +51,7 @@ fn fall_silent() {
 
 // Half of one chain and half of another could break the rules, so any change ends the song.
 task stop_at_change {
-  restart on game.village.plots, game.song.tune
+  restart on game.village, game.song.tune
 
   stop()
 }

@@ -4,8 +4,9 @@ import test_tabs { BrowserTab, css, open_tab, wait }
 import ./grid { home_of }
 import ./playing {
   Ear, green_save, house, open_planned, open_saved, point, solve_first_verse, squares_of, stroke,
-  voices,
+  use_tool, voices,
 }
+import ./progress { Progress }
 import ./song { arrange }
 import ./verses { verses }
 
@@ -121,6 +122,9 @@ type Change =
   | open_verse
   | move_lane_in_other_tab
   | change_note_in_other_tab
+  | plant_tree
+  | drain_pond
+  | change_land_in_other_tab
 
 const street = "a+b*c"
 const street_melody = "3 2 1 3"
@@ -148,12 +152,19 @@ fn make(tab: BrowserTab, change: Change) {
     :open_verse => tab.click("Verse 1")
     :move_lane_in_other_tab => save_elsewhere(tab, "a.b*c+", street_melody)
     :change_note_in_other_tab => save_elsewhere(tab, street, "3 2 1 2")
+    :plant_tree => {
+      tab.click("Set")
+      use_tool(tab, "Tree", "H6")
+    }
+    :drain_pond => {
+      tab.click("Set")
+      use_tool(tab, "Water", "F4")
+    }
+    :change_land_in_other_tab => {
+      save = Progress { ..green_save(street, street_melody), land: ".".repeat(77) }
+      tab.store(:local, "progress", json.encode(save))
+    }
   }
-}
-
-fn use_tool(tab: BrowserTab, tool: Str, square: Str) {
-  tab.click(tool)
-  stroke(tab, square)
 }
 
 fn save_elsewhere(tab: BrowserTab, row: Str, melody: Str) {

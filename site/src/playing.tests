@@ -38,6 +38,11 @@ pub fn house(tab: BrowserTab, name: Str, square: Str) {
   stroke(tab, square)
 }
 
+pub fn use_tool(tab: BrowserTab, tool: Str, squares: Str) {
+  tab.click(tool)
+  stroke(tab, squares)
+}
+
 pub fn solve_first_verse(tab: BrowserTab) {
   house(tab, "Bram", "G3")
   house(tab, "Cleo", "G5")
@@ -86,6 +91,9 @@ pub fn squares_of(tab: BrowserTab, selector: Str) -> Text {
 }
 
 pub fn lanes(tab: BrowserTab) -> Text { squares_of(tab, ".lane") }
+
+pub fn trees(tab: BrowserTab) -> Text { squares_of(tab, ".tree") }
+pub fn water(tab: BrowserTab) -> Text { squares_of(tab, ".ripple") }
 
 pub fn address_of(tab: BrowserTab, name: Str) -> Text {
   squares_of(tab, "#map > .cottage[data-singer={name}]")

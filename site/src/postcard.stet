@@ -3,15 +3,16 @@ import codec
 import json { Json }
 
 import ./composition { Composition, longest_words, most_notes }
-import ./drawing { read_plots, write_plots }
+import ./drawing { read_land, read_plots, write_land, write_plots }
 import ./trail { Snapshot }
 import ./tune { parse_tune }
 import ./verses { green }
-import ./village { Village }
+import ./village { Site, Village }
 
 pub data Postcard { village: Village, composition: Composition }
 
-data Packed { map: Text, composition: Composition }
+// A link from before land could be shaped has none.
+data Packed { map: Text, composition: Composition, land: Text? = none }
 
 Packed is Json
 
@@ -20,18 +21,27 @@ pub fn Postcard.snapshot(self) -> Snapshot {
 }
 
 pub fn Postcard.pack(self) -> Text {
-  packed = Packed { map: write_plots(@village.plots), composition: @composition }
+  packed = Packed {
+    map: write_plots(@village.plots),
+    composition: @composition,
+    land: write_land(@village.site.ground),
+  }
+
   codec.base64_url(json.encode(packed))
 }
 
 // Anyone can write a link, so this takes only what could have been built and composed here.
 pub fn unpack(code: Str) -> Postcard? {
-  claim if result is some(card) { card.village.site == green.start.site }
+  claim if result is some(card) {
+    card.village.site == Site { ..green.start.site, ground: card.village.site.ground }
+  }
 
   bytes = try codec.from_base64_exact(code, codec.base64_url_safe)
-  Packed { map, composition } = try json.try_decode<Packed>(try bytes.utf8())
+  Packed { map, composition, land } = try json.try_decode<Packed>(try bytes.utf8())
   tune = try parse_tune(composition.melody, composition.words)
   if tune.size > most_notes or composition.words.char_count() > longest_words { return none }
-  village = Village(green.start.site, try read_plots(map)) catch _ { return none }
+  ground = if land is some(drawing) { try read_land(drawing) } else { green.start.site.ground }
+  site = Site { ..green.start.site, ground }
+  village = Village(site, try read_plots(map)) catch _ { return none }
   Postcard { village, composition }
 }

@@ -2,11 +2,11 @@
 import json { Json }
 
 import ./composition { Composition }
-import ./drawing { read_plots, write_plots }
+import ./drawing { read_land, read_plots, write_land, write_plots }
 import ./postcard { Postcard }
 import ./trail { Snapshot }
-import ./verses { Verse, green, verses }
-import ./village { Village }
+import ./verses { Verse, bare_green, green, verses }
+import ./village { Site, Village }
 
 // The green comes after the last verse, and is always open.
 pub const green_index = verses.size
@@ -17,22 +17,36 @@ pub data Progress {
   // For each verse that has been sung whole, the least lane that it has been done with.
   records: Map<Text, Int> = Map(),
   composition: Composition = Composition {},
+  // The green's land. If it can't be read, that's the four trees and the pond.
+  land: Text = "",
 }
 
 pub Progress is Json
 
+// A verse's village before anything is built. Only the green's land can change.
+pub fn Progress.start(self, verse: Verse) -> Village {
+  if verse.title != green.title { return verse.start }
+  bare_green(read_land(@land) else green.start.site.ground)
+}
+
+pub fn Progress.own_green(self) -> Verse {
+  Verse { ..green, tune: @composition.tune(), start: @start(green) }
+}
+
 // A saved map that can't be read, or that breaks the rules of building, counts as none.
 pub fn Progress.village(self, verse: Verse) -> Village {
-  claim result.site == verse.start.site
+  claim result.site == @start(verse).site
+  claim if verse.title != green.title { result.site == verse.start.site }
 
-  plots = read_plots(@maps.get(verse.title) else "") else return verse.start
-  Village(verse.start.site, plots) catch _ { verse.start }
+  start = @start(verse)
+  plots = read_plots(@maps.get(verse.title) else "") else return start
+  Village(start.site, plots) catch _ { start }
 }
 
 pub fn Progress.keep(edit self, title: Str, village: Village) {
   // The village comes back just as it was kept, and nothing else that's saved is touched.
   claim every verse: Verse {
-    if verse.title == title and verse.start.site == village.site { @village(verse) == village }
+    if verse.title == title and @start(verse).site == village.site { @village(verse) == village }
   }
 
   claim every other: Text {
@@ -53,8 +67,12 @@ pub fn Progress.snapshot(self, verse: Verse) -> Snapshot {
 
 pub fn Progress.restore(edit self, verse: Verse, snapshot: Snapshot) {
   spec is_green = verse.title == green.title
-  spec fits =
-    snapshot.village.site == verse.start.site and is_green == (snapshot.composition is not none)
+  spec site = snapshot.village.site
+  spec fits = if is_green {
+    site == Site { ..green.start.site, ground: site.ground } and snapshot.composition is not none
+  } else {
+    site == verse.start.site and snapshot.composition is none
+  }
 
   // The snapshot comes back just as it was, and no other verse's work is touched.
   claim if fits { @snapshot(verse) == snapshot }
@@ -63,7 +81,10 @@ pub fn Progress.restore(edit self, verse: Verse, snapshot: Snapshot) {
   }
 
   @keep(verse.title, snapshot.village)
-  if snapshot.composition is some(composition) { @composition = composition }
+  if snapshot.composition is some(composition) {
+    @composition = composition
+    @land = write_land(snapshot.village.site.ground)
+  }
 }
 
 pub fn Progress.postcard(self) -> Postcard {

@@ -17,8 +17,8 @@ live subject = find_subject()
 fn find_subject() -> Subject? {
   home = try hand.cursor
   var village = copy game.village
-  if hand.held is :cottage(_) {
-    village.build(home, hand.held) catch _ { return none }
+  if hand.held is :build(:cottage(held)) {
+    village.build(home, :cottage(held)) catch _ { return none }
   }
 
   :cottage(singer) = village.plots[home] else return none
@@ -63,9 +63,10 @@ pub view Reach() {
 
 // Shades the squares that are too close to another cottage for the one in hand.
 pub view Gardens() {
-  if hand.held is not :cottage(_) { return }
+  :build(:cottage(singer)) = hand.held else return
+
   for cell in 0..cell_count {
-    if game.village.refusal(cell, hand.held) != :no_garden { continue }
+    if game.village.refusal(cell, :cottage(singer)) != :no_garden { continue }
     <rect
       class="garden"
       data-square={cell_name(cell)}

@@ -1,12 +1,12 @@
 // The land: a meadow in a wood, with its water and its trees.
-import ./grid { Cell, cell_at, cell_count, columns, rows }
+import ./grid { Cell, cell_at, cell_count, cell_name, columns, rows }
 import ./shapes { Point, center, middle_of, scatter, square }
-import ./village { Ground }
+import ./village { Ground, Land }
 
 // How many squares of wood are drawn on each side, to fill a frame of any shape.
 const wood_depth = 3
 
-pub view Meadow(ground: [Ground; cell_count]) {
+pub view Meadow(ground: Land) {
   live water = water_path(ground)
 
   <rect class="wood-floor" x="-2000" y="-2000" width="5000" height="5000"/>
@@ -25,6 +25,7 @@ pub view Meadow(ground: [Ground; cell_count]) {
     if ground[cell] != :water { continue }
     <path
       class="ripple"
+      data-square={cell_name(cell)}
       transform="translate({center(cell).nudged(cell, 30.0).text()})"
       d="M -16 -8 q 5 -4 10 0 t 10 0 M -2 12 q 5 -4 10 0 t 10 0"
     />
@@ -44,24 +45,26 @@ view Turf(cell: Cell) {
   </g>
 }
 
-pub view Trees(ground: [Ground; cell_count]) {
+pub view Trees(ground: Land) {
   for row in -wood_depth..rows + wood_depth {
     for column in -wood_depth..columns + wood_depth {
-      is_inside = cell_at(column, row) is not none
+      cell = cell_at(column, row)
       nearest = ground_at(ground, column, row)
-      if nearest == :tree or (not is_inside and nearest != :water) {
-        <Tree spot={middle_of(column, row)} seed={row * 31 + column} is_far={not is_inside}/>
+      if nearest == :tree or (cell is none and nearest != :water) {
+        <Tree spot={middle_of(column, row)} seed={row * 31 + column} cell={cell}/>
       }
     }
   }
 }
 
-view Tree(spot: Point, seed: Int, is_far: Bool) {
+view Tree(spot: Point, seed: Int, cell: Cell?) {
+  is_far = cell is none
   size = 0.9 + scatter(seed, 3) * 0.22 + (if is_far { 0.2 } else { 0.0 })
 
   <g
     class="tree"
     class.far={is_far}
+    data-square={cell.map(cell_name)}
     transform="translate({spot.nudged(seed, 14.0).text()}) scale({size.to_fixed(2)})"
   >
     <ellipse class="shade" cy="29" rx="24" ry="7"/>
@@ -86,12 +89,12 @@ view Tree(spot: Point, seed: Int, is_far: Bool) {
 }
 
 // Beyond the map, the ground is like that of the nearest square, so a river runs on out of sight.
-fn ground_at(ground: [Ground; cell_count], column: Int, row: Int) -> Ground {
+fn ground_at(ground: Land, column: Int, row: Int) -> Ground {
   ground[row.clamp(0, rows - 1) * columns + column.clamp(0, columns - 1)]
 }
 
 // Lines between neighboring squares of water. Stroked thickly, they run together into one pool.
-fn water_path(ground: [Ground; cell_count]) -> Text {
+fn water_path(ground: Land) -> Text {
   var path = ""
   for row in -wood_depth..rows + wood_depth {
     for column in -wood_depth..columns + wood_depth {

@@ -3,18 +3,26 @@ import widgets/tabs
 
 import ./composer { Composer }
 import ./game
+import ./hand
 import ./journey { Onward }
 import ./score { Missing }
-import ./toolbox { Roster, Tools }
+import ./toolbox { Roster, SettingTools, Tools }
 
 table Desk | label: Str {
   build    | "Build"
   compose  | "Compose"
+  set      | "Set"
+}
+
+var desk = Desk.build
+
+// Set's tools are put down as it closes, so that a click under Build never changes the land.
+fn open_desk(wanted: Desk) {
+  @desk = wanted
+  if wanted != :set and hand.tool is not :build(_) { hand.put_down() }
 }
 
 pub view SidePanel() {
-  var desk = Desk.build
-
   <aside>
     <hgroup>
       <h2>{game.verse.title}</h2>
@@ -27,12 +35,16 @@ pub view SidePanel() {
         aria-label="On the green"
         items={Desk.all}
         selected={@desk}
-        on.select={@desk = value}
+        on.select={open_desk(value)}
       >
-        view label(desk) { {desk.label} }
+        view label(item) { {item.label} }
       </tabs.Tabs>
       <tabs.Panel id="desk" class="desk">
-        if @desk == :build { <Tools/><Roster/> } else { <Composer/> }
+        match @desk {
+          :build => { <Tools/><Roster/> }
+          :compose => <Composer/>
+          :set => <SettingTools/>
+        }
         <Missing/>
       </tabs.Panel>
     } else {

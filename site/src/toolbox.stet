@@ -2,7 +2,7 @@
 import icons { Icon }
 
 import ./game
-import ./grid { Plot, home_of }
+import ./grid { home_of }
 import ./hand
 import ./map { cell_at_pointer }
 import ./portraits { Portrait }
@@ -11,24 +11,31 @@ import ./wording { notes_text }
 
 pub view Tools() {
   <div class="tools" role="group" aria-label="Tools">
-    <Tool plot={:lane} label="Lane" left={game.village.lanes_left()}>
+    <Tool tool={:build(:lane)} label="Lane" left={game.village.lanes_left()}>
       <Icon name={icons.route}/>
     </Tool>
     if game.village.site.arches > 0 {
-      <Tool plot={:arch} label="Arch" left={game.village.arches_left()}>
+      <Tool tool={:build(:arch)} label="Arch" left={game.village.arches_left()}>
         <Icon name={icons.rainbow}/>
       </Tool>
     }
-    <Tool plot={:empty} label="Clear" left={none}><Icon name={icons.shovel}/></Tool>
+    <Tool tool={:build(:empty)} label="Clear"><Icon name={icons.shovel}/></Tool>
   </div>
 }
 
-view Tool(plot: Plot, label: Str, left: Int?, children: view()) {
+pub view SettingTools() {
+  <div class="tools" role="group" aria-label="Tools">
+    <Tool tool={:shape(:tree)} label="Tree"><Icon name={icons.tree_pine}/></Tool>
+    <Tool tool={:shape(:water)} label="Water"><Icon name={icons.droplets}/></Tool>
+  </div>
+}
+
+view Tool(tool: hand.Tool, label: Str, left: Int? = none, children: view()) {
   <button
     class="plain tool"
     aria-label={label}
-    aria-pressed={hand.tool == plot}
-    on.click={hand.choose(plot)}
+    aria-pressed={hand.tool == tool}
+    on.click={hand.choose(tool)}
   >
     children()
     {label}
@@ -51,7 +58,7 @@ view SingerCard(singer: Singer) {
   var was_dragged = false
   live is_resident = game.village.site.is_resident(singer)
   live is_waiting = home_of(game.village.plots, singer) is none
-  live is_held = hand.tool == :cottage(singer)
+  live is_held = hand.tool == :build(:cottage(singer))
   live standing = if @is_resident {
     "lives here"
   } else if @is_waiting {

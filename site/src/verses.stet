@@ -3,7 +3,7 @@ import ./drawing { ground_of, marks_of, read_plots }
 import ./grid { Cell, Plots, bare_plots, cell_count }
 import ./singers { Singer }
 import ./tune { Syllable, parse_tune }
-import ./village { Ground, Site, Village }
+import ./village { Ground, Land, Site, Village }
 
 pub data Verse {
   title: Text,
@@ -168,6 +168,15 @@ pub const green: Verse = verse(
     ^.........^
     """,
 )
+
+// The green with nothing built, on land that the player has shaped.
+pub fn bare_green(land: Land) -> Village {
+  claim result.site == Site { ..green.start.site, ground: land } and result.plots == bare_plots
+
+  Village(Site { ..green.start.site, ground: land }, bare_plots) catch _ {
+    panic("an empty green keeps the rules on any land")
+  }
+}
 
 fn verse(
   title: Str,

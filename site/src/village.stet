@@ -3,10 +3,11 @@ import ./grid { Cell, Plot, Plots, cell_count, home_of, touch }
 import ./singers { Singer }
 
 pub type Ground = grass | water | tree
+pub type Land = [Ground; cell_count]
 
 // The land, who lives there already, who is waiting for a cottage, and what there is to build with.
 pub data Site {
-  ground: [Ground; cell_count],
+  ground: Land,
   residents: List<(Singer, Cell)>,
   newcomers: List<Singer>,
   lanes: Int,
@@ -136,6 +137,25 @@ pub fn Village.refusal(self, cell: Cell, plot: Plot) -> Refusal? {
   var trial = copy self
   trial.build(cell, plot) catch refusal { return refusal }
   none
+}
+
+// Changes the ground under a square, and leaves all that's built as it is.
+pub fn Village.shape(edit self, cell: Cell, ground: Ground) {
+  claim succeeds == suits(ground, old @plots[cell])
+  claim if fails { identical(self, old self) } else { @site.ground[cell] == ground }
+  claim @plots == old @plots and @site == Site { ..old @site, ground: @site.ground }
+  claim every other: Cell {
+    if other != cell { @site.ground[other] == old @site.ground[other] }
+  }
+
+  var site = copy @site
+  site.ground[cell] = ground
+  self = Village(site, @plots)
+}
+
+pub fn Village.can_shape(self, cell: Cell, ground: Ground) -> Bool {
+  check_ground(ground, @plots[cell]) catch _ { return false }
+  true
 }
 
 pub fn Village.lanes_laid(self) -> Int { @plots.count(plot => plot == :lane) }

@@ -17,6 +17,15 @@ pub fn refusal_text(refusal: Refusal) -> Text {
   }
 }
 
+// The same rules, as they look to someone who is changing the land under what's built.
+pub fn land_refusal_text(refusal: Refusal) -> Text {
+  match refusal {
+    :tree_in_the_way => "A tree can’t grow where something is built."
+    :too_wet => "A cottage or an arch can’t stand in water. Only a lane can cross it."
+    else => refusal_text(refusal)
+  }
+}
+
 pub fn absence_text(absence: Absence) -> Text {
   name = absence.singer.title
   match absence.obstacle {
@@ -48,6 +57,7 @@ pub fn notes_text(singer: Singer) -> Text { listed(singer.notes().map(note => "{
 pub fn square_text(village: Village, cell: Cell) -> Text {
   what = match village.plots[cell] {
     :empty => "{village.site.ground[cell].name}"
+    :lane if village.site.ground[cell] == :water => "lane, on planks over water"
     :lane => "lane"
     :arch => "echoing arch"
     :cottage(singer) => "{singer.title}’s cottage"
