@@ -60,7 +60,7 @@ pub view Arch(cell: Cell, is_ringing: Bool = false) {
   </g>
 }
 
-pub view Cottage(cell: Cell, singer: Singer, is_resident: Bool = false, is_singing: Bool = false) {
+pub view Cottage(cell: Cell, singer: Singer, has_roses: Bool = false, is_singing: Bool = false) {
   <g
     class="cottage"
     class.lit={is_singing}
@@ -87,8 +87,7 @@ pub view Cottage(cell: Cell, singer: Singer, is_resident: Bool = false, is_singi
         d="M -38 -13 l 12 -24 h 52 l 12 24 z"
       />
       <text class="name" y="-19">{singer.title}</text>
-      if is_resident {
-        // Roses have had time to grow on the cottages that were here first.
+      if has_roses {
         <path
           class="moss"
           d="M -33 22 h 0.1 M -35 14 h 0.1 M -33 6 h 0.1 M -35 -2 h 0.1 M -26 22 h 0.1 M 33 22 h 0.1 M 35 15 h 0.1"

@@ -5,8 +5,10 @@ import ./composition { Revision }
 import ./grid { Cell, Plot }
 import ./postcard { Postcard }
 import ./progress { Progress, green_index }
+import ./singers { Singer }
+import ./snapshot { Snapshot }
 import ./song { arrange }
-import ./trail { Snapshot, Trail }
+import ./trail { Trail }
 import ./verses { Verse, bare_green, green, verses }
 import ./village { Ground }
 
@@ -27,6 +29,11 @@ pub live song = arrange(@village.plots, @verse.tune)
 pub live can_undo = @trails.get(@verse.title) is some(trail) and trail.can_undo()
 pub live can_redo = @trails.get(@verse.title) is some(trail) and trail.can_redo()
 
+// Roses grow on the cottages that were there first, and on the green, on those that will be.
+pub fn has_roses(singer: Singer) -> Bool {
+  if @is_on_green { @progress.roses.has(singer) } else { @village.site.is_resident(singer) }
+}
+
 pub fn open(index: Int) {
   @verse_index = index
   @is_applauding = false
@@ -37,12 +44,16 @@ pub fn open(index: Int) {
 // Fails with a Refusal if the rules of building don't allow it. A change that goes on from the last
 // one, as in a drag, is undone along with it.
 pub fn build(cell: Cell, plot: Plot, goes_on: Bool) {
-  change_map(@verse, goes_on, after => after.village.build(cell, plot))
+  change_map(@verse, goes_on, after => after.build(cell, plot))
 }
 
 // The same, for the green's land.
 pub fn shape(cell: Cell, ground: Ground, goes_on: Bool) {
   change_map(green, goes_on, after => after.village.shape(cell, ground))
+}
+
+pub fn toggle_roses(singer: Singer) {
+  change_map(green, false, after => after.toggle_roses(singer))
 }
 
 fn change_map<E>(subject: Verse, goes_on: Bool, make_change: pure fn(edit Snapshot) fails E)
@@ -60,7 +71,7 @@ pub fn start_over() {
   change(@verse, trail => {
     // The land is the trail's, which may be newer than what this tab shows.
     unbuilt = if is_green { bare_green(trail.now.village.site.ground) } else { start }
-    trail.go_to(Snapshot { ..trail.now, village: unbuilt })
+    trail.go_to(Snapshot { ..trail.now, village: unbuilt, roses: [] })
   })
 }
 

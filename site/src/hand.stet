@@ -17,7 +17,7 @@ type Gesture =
   | carrying(Singer)
 
 // The tool that clears a square builds `:empty`.
-pub type Tool = build(Plot) | shape(Ground)
+pub type Tool = build(Plot) | shape(Ground) | roses
 
 pub var tool = Tool.build(:lane)
 
@@ -94,6 +94,11 @@ pub fn use_on(cell: Cell) {
     (:build(plot), there) => try_building(cell, if plot == there { :empty } else { plot })
     (:shape(ground), _) if ground == game.village.site.ground[cell] => try_shaping(cell, :grass)
     (:shape(ground), _) => try_shaping(cell, ground)
+    (:roses, :cottage(singer)) => {
+      game.toggle_roses(singer)
+      note_change()
+    }
+    (:roses, _) => complain("Roses need a cottage to grow on.")
   }
 }
 
@@ -129,6 +134,7 @@ fn paint(cell: Cell) {
   match @tool {
     :build(plot) => if is_free or plot == :empty { try_building(cell, plot) }
     :shape(ground) => try_shaping(cell, ground)
+    :roses => {}
   }
 }
 

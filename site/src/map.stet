@@ -89,7 +89,9 @@ fn handle_key(event: KeyEvent) {
 
 fn caption() -> Text {
   if hand.cursor is some(cell) {
-    return "{square_text(game.village, cell)} {reach_text() else ""}"
+    is_marked =
+      game.is_on_green and game.village.plots[cell] is :cottage(singer) and game.has_roses(singer)
+    return "{square_text(game.village, cell, is_marked)} {reach_text() else ""}"
   }
 
   match hand.held {
@@ -101,6 +103,7 @@ fn caption() -> Text {
     :build(:cottage(singer)) => "Choose a square for {singer.title}’s cottage."
     :shape(:tree) => "Click or drag to plant trees. Click one to fell it."
     :shape(_) => "Click or drag to let in water. Click it to drain it."
+    :roses => "Choose a cottage that your friend will find standing."
   }
 }
 
@@ -112,6 +115,7 @@ view Cursor(cell: Cell) {
     :build(wanted) =>
       not @is_inspecting and @plot != wanted and game.village.refusal(cell, wanted) is not none
     :shape(ground) => not game.village.can_shape(cell, ground)
+    :roses => @plot is not :cottage(_)
   }
 
   <rect
@@ -146,7 +150,7 @@ view Buildings(village: Village) {
       key={home}
       cell={home}
       singer={singer}
-      is_resident={village.site.is_resident(singer)}
+      has_roses={game.has_roses(singer)}
       is_singing={performance.singer == singer}
     />
   }

@@ -5,6 +5,7 @@ import test_tabs { BrowserTab, css, open_blank_tab, open_tab }
 import ./composition { Composition }
 import ./drawing { write_plots }
 import ./progress { Progress }
+import ./singers { Singer }
 import ./speaker { Sound, Speaker }
 import ./verses { green, verses }
 
@@ -94,6 +95,13 @@ pub fn lanes(tab: BrowserTab) -> Text { squares_of(tab, ".lane") }
 
 pub fn trees(tab: BrowserTab) -> Text { squares_of(tab, ".tree") }
 pub fn water(tab: BrowserTab) -> Text { squares_of(tab, ".ripple") }
+
+pub fn roses(tab: BrowserTab) -> Text {
+  Singer.all
+    .filter(singer => tab.count(css(".cottage[data-singer={singer.title}] .roses")) > 0)
+    .map(singer => singer.title)
+    .join(" ")
+}
 
 pub fn address_of(tab: BrowserTab, name: Str) -> Text {
   squares_of(tab, "#map > .cottage[data-singer={name}]")

@@ -4,20 +4,21 @@ import json { Json }
 
 import ./composition { Composition, longest_words, most_notes }
 import ./drawing { read_land, read_plots, write_land, write_plots }
-import ./trail { Snapshot }
+import ./singers { Singer }
+import ./snapshot { Snapshot, housed }
 import ./tune { parse_tune }
 import ./verses { green }
 import ./village { Site, Village }
 
-pub data Postcard { village: Village, composition: Composition }
+pub data Postcard { village: Village, composition: Composition, roses: List<Singer> = [] }
 
 // A link from before land could be shaped has none.
-data Packed { map: Text, composition: Composition, land: Text? = none }
+data Packed { map: Text, composition: Composition, land: Text? = none, roses: List<Singer> = [] }
 
 Packed is Json
 
 pub fn Postcard.snapshot(self) -> Snapshot {
-  Snapshot { village: @village, composition: @composition }
+  Snapshot { village: @village, composition: @composition, roses: @roses }
 }
 
 pub fn Postcard.pack(self) -> Text {
@@ -25,6 +26,7 @@ pub fn Postcard.pack(self) -> Text {
     map: write_plots(@village.plots),
     composition: @composition,
     land: write_land(@village.site.ground),
+    roses: @roses,
   }
 
   codec.base64_url(json.encode(packed))
@@ -37,11 +39,13 @@ pub fn unpack(code: Str) -> Postcard? {
   }
 
   bytes = try codec.from_base64_exact(code, codec.base64_url_safe)
-  Packed { map, composition, land } = try json.try_decode<Packed>(try bytes.utf8())
+  Packed { map, composition, land, roses } = try json.try_decode<Packed>(try bytes.utf8())
   tune = try parse_tune(composition.melody, composition.words)
   if tune.size > most_notes or composition.words.char_count() > longest_words { return none }
   ground = if land is some(drawing) { try read_land(drawing) } else { green.start.site.ground }
   site = Site { ..green.start.site, ground }
   village = Village(site, try read_plots(map)) catch _ { return none }
-  Postcard { village, composition }
+  marked = housed(village.plots, roses)
+  if marked.size != roses.size { return none }
+  Postcard { village, composition, roses: marked }
 }

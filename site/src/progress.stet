@@ -4,7 +4,8 @@ import json { Json }
 import ./composition { Composition }
 import ./drawing { read_land, read_plots, write_land, write_plots }
 import ./postcard { Postcard }
-import ./trail { Snapshot }
+import ./singers { Singer }
+import ./snapshot { Snapshot, housed }
 import ./verses { Verse, bare_green, green, verses }
 import ./village { Site, Village }
 
@@ -19,6 +20,7 @@ pub data Progress {
   composition: Composition = Composition {},
   // The green's land. If it can't be read, that's the four trees and the pond.
   land: Text = "",
+  roses: List<Singer> = [],
 }
 
 pub Progress is Json
@@ -59,19 +61,19 @@ pub fn Progress.keep(edit self, title: Str, village: Village) {
 }
 
 pub fn Progress.snapshot(self, verse: Verse) -> Snapshot {
-  Snapshot {
-    village: @village(verse),
-    composition: if verse.title == green.title { @composition } else { none },
-  }
+  if verse.title == green.title { return @postcard().snapshot() }
+  Snapshot { village: @village(verse), composition: none }
 }
 
 pub fn Progress.restore(edit self, verse: Verse, snapshot: Snapshot) {
   spec is_green = verse.title == green.title
   spec site = snapshot.village.site
   spec fits = if is_green {
-    site == Site { ..green.start.site, ground: site.ground } and snapshot.composition is not none
+    site == Site { ..green.start.site, ground: site.ground }
+      and snapshot.composition is not none
+      and snapshot.roses == housed(snapshot.village.plots, snapshot.roses)
   } else {
-    site == verse.start.site and snapshot.composition is none
+    site == verse.start.site and snapshot.composition is none and snapshot.roses.is_empty()
   }
 
   // The snapshot comes back just as it was, and no other verse's work is touched.
@@ -84,11 +86,13 @@ pub fn Progress.restore(edit self, verse: Verse, snapshot: Snapshot) {
   if snapshot.composition is some(composition) {
     @composition = composition
     @land = write_land(snapshot.village.site.ground)
+    @roses = snapshot.roses
   }
 }
 
 pub fn Progress.postcard(self) -> Postcard {
-  Postcard { village: @village(green), composition: @composition }
+  built = @village(green)
+  Postcard { village: built, composition: @composition, roses: housed(built.plots, @roses) }
 }
 
 pub fn Progress.has_own_green(self) -> Bool {

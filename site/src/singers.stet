@@ -1,4 +1,6 @@
 // The people of the village, and the few notes that each of them knows.
+import json { Json }
+
 import ./tune { Note }
 
 pub table Singer | title: Str | first: Note | second: Note | third: Note? {
@@ -15,6 +17,8 @@ pub table Singer | title: Str | first: Note | second: Note | third: Note? {
   kit            | "Kit"      | :mi         | :fa          | :ti
   lark           | "Lark"     | :re         | :la          | :high_doh
 }
+
+pub Singer is Json
 
 claim every singer: Singer { 2 <= Note.all.count(note => singer.knows(note)) <= 3 }
 

@@ -27,6 +27,7 @@ pub view SettingTools() {
   <div class="tools" role="group" aria-label="Tools">
     <Tool tool={:shape(:tree)} label="Tree"><Icon name={icons.tree_pine}/></Tool>
     <Tool tool={:shape(:water)} label="Water"><Icon name={icons.droplets}/></Tool>
+    <Tool tool={:roses} label="Roses"><Icon name={icons.flower}/></Tool>
   </div>
 }
 

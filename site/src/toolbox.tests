@@ -3,7 +3,8 @@ import json
 import test_tabs { BrowserTab, css, open_tab }
 
 import ./playing {
-  Ear, address_of, green_save, house, lanes, open_saved, squares_of, stroke, trees, use_tool, water,
+  Ear, address_of, green_save, house, lanes, open_saved, roses, squares_of, stroke, trees, use_tool,
+  water,
 }
 import ./progress { Progress }
 import ./speaker { Speaker }
@@ -80,4 +81,40 @@ test "a save from before land could be shaped has the four trees and the pond" {
   tab.store(:local, "progress", `{"last_opened":"The Green","maps":{"The Green":"` + map + `"}}`)
   tab.reload()
   expect trees(tab) == "A1 K1 A7 K7" and water(tab) == "F4" and lanes(tab) == "C1"
+}
+
+test "Roses marks or unmarks a cottage in one step, which is saved" {
+  tab = open_set("a+b")
+  use_tool(tab, "Roses", "B3")
+  expect tab.is_visible("Roses need a cottage to grow on.") and tab.is_disabled("Undo")
+  for square in ["C3", "A3", "C3"] { stroke(tab, square) }
+  expect roses(tab) == "Ada"
+  tab.click("Undo")
+  tab.reload()
+  expect roses(tab) == "Ada Bram"
+}
+
+test "roses go with a cottage that's moved or swapped" {
+  tab = open_set("a+b")
+  use_tool(tab, "Roses", "A3")
+  expect tab.has_text(css(".caption"), "A3: Ada’s cottage, with roses.")
+  stroke(tab, "A3 H5")
+  tab.click("Build")
+  house(tab, "Bram", "H5")
+  expect address_of(tab, "Ada") == "C3" and roses(tab) == "Ada"
+}
+
+test "however a cottage goes, its roses go too, and only Undo brings them back" {
+  tab = open_set("a")
+  use_tool(tab, "Roses", "A3")
+  tab.click("Build")
+  match each("Clear", "Dov", "Start over") {
+    "Start over" => tab.click("Start over")
+    tool => use_tool(tab, tool, "A3")
+  }
+
+  house(tab, "Ada", "H5")
+  expect roses(tab) == ""
+  for _ in 0..2 { tab.click("Undo") }
+  expect roses(tab) == "Ada" and address_of(tab, "Ada") == "A3"
 }

@@ -1,18 +1,7 @@
 // The steps that Undo and Redo go through.
 import extra/undo
 
-import ./composition { Composition }
-import ./village { Village }
-
-// All that the player has made of a verse. Only the green has a composition.
-pub data Snapshot { village: Village, composition: Composition? }
-
-// A melody can be written in more than one way, so `==` would see changes that a player doesn't.
-pub fn Snapshot.is_like(self, other: Snapshot) -> Bool {
-  @village == other.village
-    and @composition?.tune() == other.composition?.tune()
-    and @composition?.words == other.composition?.words
-}
+import ./snapshot { Snapshot }
 
 // A run of changes that make one step together.
 pub type Spell = dragging | typing

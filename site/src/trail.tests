@@ -1,3 +1,4 @@
+import ./composition { Composition }
 import ./verses { green }
 
 fn worded(words: Str) -> Snapshot {

@@ -54,12 +54,13 @@ pub fn listed(names: [Text]) -> Text {
 
 pub fn notes_text(singer: Singer) -> Text { listed(singer.notes().map(note => "{note.label}")) }
 
-pub fn square_text(village: Village, cell: Cell) -> Text {
+pub fn square_text(village: Village, cell: Cell, has_roses: Bool) -> Text {
   what = match village.plots[cell] {
     :empty => "{village.site.ground[cell].name}"
     :lane if village.site.ground[cell] == :water => "lane, on planks over water"
     :lane => "lane"
     :arch => "echoing arch"
+    :cottage(singer) if has_roses => "{singer.title}’s cottage, with roses"
     :cottage(singer) => "{singer.title}’s cottage"
   }
 
