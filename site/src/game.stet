@@ -79,7 +79,7 @@ pub fn revise(revision: Revision) {
   change(green, trail => {
     var after = copy trail.now
     if edit after.composition is some(composition) { composition.revise(revision) }
-    trail.go_to(after, spell: if revision is :reword(_) { :typing } else { none })
+    trail.go_to(after, spell: if revision is :reword(_) | :retitle(_) { :typing } else { none })
   })
 }
 

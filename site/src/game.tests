@@ -4,8 +4,9 @@ import random
 import test_tabs { BrowserTab, css, open_tab }
 
 import ./playing {
-  Ear, green_save, lanes, lengths, notes, open_composer, open_saved, point, stroke,
+  Ear, green_save, lanes, lengths, notes, open_composer, open_saved, point, stroke, use_tool, house,
 }
+import ./singers { Singer }
 import ./speaker { Speaker }
 import ./tune { Syllable }
 import ./village { Village }
@@ -105,6 +106,11 @@ type Deed =
   | erase
   | type_words
   | type_and_delete
+  | click_tree
+  | drag_water
+  | house_ada
+  | click_roses
+  | type_title
 
 fn perform(tab: BrowserTab, deed: Deed) {
   match deed {
@@ -116,29 +122,53 @@ fn perform(tab: BrowserTab, deed: Deed) {
     :lengthen => click_if_enabled(tab, "Longer")
     :remove => click_if_enabled(tab, "Remove")
     :erase => for button in ["New tune", "Erase"] { tab.click(button) }
-    :type_words => type_and_leave(tab, ["ctrl+end", "space", "o"])
-    :type_and_delete => type_and_leave(tab, ["o", "backspace"])
+    :type_words => type_and_leave(tab, "Words", ["ctrl+end", "space", "o"])
+    :type_and_delete => type_and_leave(tab, "Words", ["o", "backspace"])
+    :click_tree => at_desk(tab, "Set", () => use_tool(tab, "Tree", "D3"))
+    :drag_water => at_desk(tab, "Set", () => use_tool(tab, "Water", "C2 C4"))
+    :house_ada => at_desk(tab, "Build", () => house(tab, "Ada", "H5"))
+    :click_roses => at_desk(tab, "Set", () => use_tool(tab, "Roses", "H5"))
+    :type_title => at_desk(tab, "Set", () => type_and_leave(tab, "Title", ["s", "w"]))
   }
+}
+
+fn at_desk(tab: BrowserTab, desk: Str, steps: fn()) {
+  tab.click(desk)
+  steps()
+  tab.click("Compose")
 }
 
 fn click_if_enabled(tab: BrowserTab, button: Str) {
   if tab.is_enabled(button) { tab.click(button) }
 }
 
-fn type_and_leave(tab: BrowserTab, keys: [Str]) {
-  tab.focus("Words")
+fn type_and_leave(tab: BrowserTab, field: Str, keys: [Str]) {
+  tab.focus(field)
   for key in keys { tab.press(key) }
   tab.press("tab")
 }
 
+data Seen { village: Village, tune: List<Syllable>, words: Text, roses: List<Singer>, title: Text }
+
+fn seen_in(save: Progress) -> Seen {
+  written = save.composition
+  Seen {
+    village: save.village(green),
+    tune: written.tune(),
+    words: written.words,
+    roses: save.roses,
+    title: written.title,
+  }
+}
+
 // The green as it's saved, which has to be as it's shown.
-fn look_at(tab: BrowserTab) -> (Village, List<Syllable>, Text) {
+fn look_at(tab: BrowserTab) -> Seen {
   save = json.decode<Progress>(tab.stored(:local, "progress") else "\{}")
   (built, tune) = (save.village(green), save.composition.tune())
   expect tab.count(css(".lane")) == built.lanes_laid()
   expect notes(tab) == tune.map(syllable => syllable.note.label).join(" ")
   expect tab.value("Words") == save.composition.words
-  (built, tune, save.composition.words)
+  seen_in(save)
 }
 
 test "whatever is done to the green, Undo and Redo go through each change to it in order" {
@@ -148,7 +178,7 @@ test "whatever is done to the green, Undo and Redo go through each change to it 
 
   // The model is a list of the greens that there have been, and a place in it.
   tab = open_composer()
-  var greens: List<(Village, List<Syllable>, Text)> = [look_at(tab)], at = 0
+  var greens: List<Seen> = [look_at(tab)], at = 0
   for deed in deeds {
     perform(tab, deed)
     now = look_at(tab)
@@ -228,8 +258,7 @@ test "whatever another tab changes, and whatever is done next, Undo stops at tha
 
       if next is some(deed) { perform(tab, deed) }
       for keys in ["ctrl+shift+z", "ctrl+z", "ctrl+z"] { tab.press(keys) }
-      expect look_at(tab)
-        == (theirs.village(green), theirs.composition.tune(), theirs.composition.words)
+      expect look_at(tab) == seen_in(theirs)
       expect tab.is_disabled("Undo")
     }
   }
@@ -246,4 +275,11 @@ test "if another tab changes the green in the middle of a drag, Undo takes back 
   expect lanes(tab) == "A3 B3 C3 D3"
   tab.click("Undo")
   expect lanes(tab) == "A3 B3" and notes(tab) == "sol" and tab.is_disabled("Undo")
+}
+
+test "another tab drops the green's history by changing its land, roses or title" {
+  tab = open_composer()
+  perform(tab, :house_ada)
+  perform(open_tab("/"), each(Deed.click_tree, Deed.click_roses, Deed.type_title))
+  expect tab.is_disabled("Undo")
 }

@@ -73,6 +73,24 @@ pub fn open_saved(progress: Progress) -> BrowserTab {
   tab
 }
 
+// A save that's open on a green which Hugo, Ada, Hugo and Dov sing whole.
+pub fn brook() -> Progress {
+  var save = green_save(".a+++h+d", "1 1 5 3")
+  save.composition.title = "The Brook"
+  save.composition.words = "Come o-ver here"
+  save.roses = [:ada]
+  save.land = """
+    ^.........^
+    ...~.......
+    ...~.......
+    ...~.~.....
+    ...........
+    ...........
+    ^.........^
+    """.replace("\n", "")
+  save
+}
+
 // Follows a link to the green that `green_save` makes.
 pub fn offer_link(tab: BrowserTab, row: Str, melody: Str) {
   tab.visit("/#green-{green_save(row, melody).postcard().pack()}")

@@ -2,7 +2,7 @@
 import codec
 import json { Json }
 
-import ./composition { Composition, longest_words, most_notes }
+import ./composition { Composition, fits_as_title, longest_words, most_notes }
 import ./drawing { read_land, read_plots, write_land, write_plots }
 import ./singers { Singer }
 import ./snapshot { Snapshot, housed }
@@ -42,6 +42,7 @@ pub fn unpack(code: Str) -> Postcard? {
   Packed { map, composition, land, roses } = try json.try_decode<Packed>(try bytes.utf8())
   tune = try parse_tune(composition.melody, composition.words)
   if tune.size > most_notes or composition.words.char_count() > longest_words { return none }
+  if not fits_as_title(composition.title) { return none }
   ground = if land is some(drawing) { try read_land(drawing) } else { green.start.site.ground }
   site = Site { ..green.start.site, ground }
   village = Village(site, try read_plots(map)) catch _ { return none }

@@ -1,15 +1,23 @@
 import ./composition { Revision }
 import ./grid { Cell, Plot }
+import ./village { Ground }
 
 test "a postcard unpacks to what was packed" (
   builds: List<(Cell, Plot)>,
   revisions: List<Revision>,
+  shapings: List<(Cell, Ground)>,
+  roses: List<Singer>,
 ) {
   var card = Postcard { village: green.start, composition: Composition {} }
   for (cell, plot) in builds {
     card.village.build(cell, plot) catch _ {}
   }
 
+  for (cell, ground) in shapings {
+    card.village.shape(cell, ground) catch _ {}
+  }
+
+  card.roses = housed(card.village.plots, roses)
   for revision in revisions { card.composition.revise(revision) }
   expect unpack(card.pack()) == card
 }
@@ -28,4 +36,22 @@ test "a postcard that couldn't have been made here is refused" {
   expect forged("", "1", "歌".repeat(600)) is not none
   expect forged("", "1", "a".repeat(601)) is none
   expect unpack(each("", "!", "e30")) is none
+}
+
+fn forged_setting(land: Str, roses: List<Singer> = [], title: Str = "") -> Postcard? {
+  packed = Packed {
+    map: "a+*".pad_end(77, '.'),
+    composition: Composition { title },
+    land: land.pad_end(77, '.'),
+    roses,
+  }
+
+  unpack(codec.base64_url(json.encode(packed)))
+}
+
+test "so is one with land, roses or a title that couldn't" {
+  expect forged_setting(".~.^", roses: [:ada], title: "歌".repeat(30)) is not none
+  expect forged_setting(each("~", "^", ".^", "..~", "...?", ".".repeat(78))) is none
+  expect forged_setting("", roses: [:ada, each(Singer.ada, Singer.bram)]) is none
+  expect forged_setting("", title: each("W".repeat(31), "Two\nlines")) is none
 }

@@ -1,7 +1,9 @@
+import codec
 import test_tabs { BrowserTab, css, open_tab, role }
 
 import ./playing {
-  Ear, address_of, green_save, house, lanes, notes, offer_link, open_saved, stroke, voices,
+  Ear, address_of, brook, green_save, house, lanes, notes, offer_link, open_saved, roses, stroke,
+  trees, use_tool, voices, water,
 }
 import ./speaker { Speaker }
 
@@ -122,4 +124,25 @@ test "a link ends a spell of typing, though the player never left the field" {
 test "a damaged link says so" {
   tab = open_tab("/#green-eyJtYXAi")
   expect tab.has_text(css(".toast"), "damaged") and tab.is_visible(role(:heading, "Three Doors"))
+}
+
+test "a link brings land, roses and a title in one step, and asks before it fells one tree" {
+  tab = open_tab("/")
+  for button in ["The Green", "Set"] { tab.click(button) }
+  use_tool(tab, "Tree", "H6")
+  tab.visit("/#green-{brook().postcard().pack()}")
+  tab.click("Open it")
+  expect water(tab) == "D2 D3 D4 F4" and trees(tab) == "A1 K1 A7 K7"
+  expect roses(tab) == "Ada" and tab.value("Title") == "The Brook"
+  tab.click("Undo")
+  expect water(tab) == "F4" and trees(tab) == "A1 K1 H6 A7 K7" and tab.value("Title") == ""
+}
+
+test "a link from before there were any has the four trees and the pond, and no roses or title" {
+  tab = open_saved(brook())
+  packed = `{"map":"` + ".a+".pad_end(77, '.') + `","composition":{"melody":"1","words":"O"}}`
+  tab.visit("/#green-{codec.base64_url(packed)}")
+  for button in ["Open it", "Set"] { tab.click(button) }
+  expect water(tab) == "F4" and trees(tab) == "A1 K1 A7 K7" and address_of(tab, "Ada") == "B1"
+  expect roses(tab) == "" and tab.value("Title") == ""
 }

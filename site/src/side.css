@@ -21,7 +21,7 @@ aside > .desk { display: flex; flex: 1 0 auto; flex-direction: column; gap: 10px
 /* On a narrow screen the panel comes apart, so that what's needed for building is next to the map. */
 @media (max-width: 860px) {
   aside, aside > .desk { display: contents }
-  aside :global(:is([role="tablist"], .tools, .roster)) { order: -1 }
-  aside :global(.composer) { padding-inline: 6px }
+  aside :global(:is([role="tablist"], .tools, .roster, .setter)) { order: -1 }
+  aside :global(:is(.composer, .setter)) { padding-inline: 6px }
   hgroup, aside :global(:is(.missing, .onward)) { order: 1; padding-inline: 6px }
 }

@@ -6,7 +6,8 @@ import ./game
 import ./hand
 import ./journey { Onward }
 import ./score { Missing }
-import ./toolbox { Roster, SettingTools, Tools }
+import ./setter { Setter }
+import ./toolbox { Roster, Tools }
 
 table Desk | label: Str {
   build    | "Build"
@@ -43,7 +44,7 @@ pub view SidePanel() {
         match @desk {
           :build => { <Tools/><Roster/> }
           :compose => <Composer/>
-          :set => <SettingTools/>
+          :set => <Setter/>
         }
         <Missing/>
       </tabs.Panel>

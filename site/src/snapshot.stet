@@ -13,6 +13,7 @@ pub fn Snapshot.is_like(self, other: Snapshot) -> Bool {
     and @roses == other.roses
     and @composition?.tune() == other.composition?.tune()
     and @composition?.words == other.composition?.words
+    and @composition?.title == other.composition?.title
 }
 
 // Those of `singers` who have a cottage, once each and always in the same order.

@@ -1,0 +1,1 @@
+.setter { display: grid; gap: 10px }
