@@ -4,7 +4,7 @@ import storage
 import ./composition { Revision }
 import ./grid { Cell, Plot }
 import ./postcard { Postcard }
-import ./progress { Progress, green_index }
+import ./progress { Progress }
 import ./singers { Singer }
 import ./snapshot { Snapshot }
 import ./song { arrange }
@@ -14,31 +14,32 @@ import ./village { Ground }
 
 live saved = storage.slot("progress", Progress {}, on.outside_change: hear_other_tab())
 
-// Each verse has its own, under its title.
+// Each verse has its own, under its id.
 var trails = Map<Text, Trail>()
 
 pub live progress = @saved.value
-pub var verse_index = @saved.value.last_index()
+var opened = @saved.value.resume(@saved.value.last_opened)
 pub var is_applauding = false
 
-pub live is_on_green = @verse_index == green_index
-pub live verse = if @is_on_green { @progress.own_green() } else { verses[@verse_index] }
+pub live is_on_green = @opened == green.id
+pub live verse = if @is_on_green { @progress.own_green() } else { find(@opened) else verses[0] }
 pub live village = @progress.village(@verse)
 pub live song = arrange(@village.plots, @verse.tune)
 
-pub live can_undo = @trails.get(@verse.title) is some(trail) and trail.can_undo()
-pub live can_redo = @trails.get(@verse.title) is some(trail) and trail.can_redo()
+pub live can_undo = @trails.get(@verse.id) is some(trail) and trail.can_undo()
+pub live can_redo = @trails.get(@verse.id) is some(trail) and trail.can_redo()
 
 // Roses grow on the cottages that were there first, and on the green, on those that will be.
 pub fn has_roses(singer: Singer) -> Bool {
   if @is_on_green { @progress.roses.has(singer) } else { @village.site.is_resident(singer) }
 }
 
-pub fn open(index: Int) {
-  @verse_index = index
+fn find(id: Str) -> Verse? { verses.first_where(it => it.id == id) }
+
+pub fn open(id: Str) {
+  @opened = id
   @is_applauding = false
-  title = @verse.title
-  @saved.change(it => it.last_opened = copy title)
+  @saved.change(it => it.last_opened = id)
 }
 
 // Fails with a Refusal if the rules of building don't allow it. A change that goes on from the last
@@ -84,7 +85,7 @@ pub fn revise(revision: Revision) {
 }
 
 pub fn end_typing() {
-  if edit @trails.get(green.title) is some(trail) { trail.end_step() }
+  if edit @trails.get(green.id) is some(trail) { trail.end_step() }
 }
 
 pub fn adopt(card: Postcard) { change(green, trail => trail.go_to(card.snapshot())) }
@@ -94,8 +95,8 @@ pub fn step_forward() { change(@verse, trail => trail.redo()) }
 
 // This starts from the newest save, since another tab's may not have been heard of yet.
 fn change<E>(subject: Verse, make_change: pure fn(edit Trail) fails E) fails E {
-  known = @trails.get(subject.title) else Trail(@progress.snapshot(subject))
-  @trails[subject.title] = @saved.change(it => {
+  known = @trails.get(subject.id) else Trail(@progress.snapshot(subject))
+  @trails[subject.id] = @saved.change(it => {
     var trail = copy known
     trail.catch_up(it.snapshot(subject))
     make_change(edit trail)
@@ -107,15 +108,15 @@ fn change<E>(subject: Verse, make_change: pure fn(edit Trail) fails E) fails E {
 fn hear_other_tab() {
   for subject in verses + [green] {
     found = @progress.snapshot(subject)
-    if edit @trails.get(subject.title) is some(trail) { trail.catch_up(found) }
+    if edit @trails.get(subject.id) is some(trail) { trail.catch_up(found) }
   }
 }
 
 // The village has sung its song to the end.
 pub fn finish_song() {
   if @is_on_green or not @song.is_whole() { return }
-  (title, lanes) = (@verse.title, @village.lanes_laid())
-  @is_applauding = @saved.change(it => it.record(title, lanes))
+  (id, lanes) = (@verse.id, @village.lanes_laid())
+  @is_applauding = @saved.change(it => it.record(id, lanes))
 }
 
 pub fn end_applause() { @is_applauding = false }

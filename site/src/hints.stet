@@ -11,7 +11,7 @@ var given = 0
 live hints = hints_for(game.verse)
 
 task forget_hints {
-  restart on game.verse_index
+  restart on game.verse.id
 
   @given = 0
 }

@@ -5,13 +5,12 @@ import widgets/dialog
 import ./game
 import ./hand
 import ./portraits { Portrait }
-import ./progress { green_index }
 import ./tune { join_syllables }
-import ./verses { Verse, verses }
+import ./verses { Verse, green, verses }
 
-pub fn go_to(index: Int) {
+pub fn go_to(id: Str) {
   hand.put_down()
-  game.open(index)
+  game.open(id)
 }
 
 pub view VerseList() {
@@ -21,10 +20,10 @@ pub view VerseList() {
         class="plain lantern"
         class.sung={game.progress.is_sung(verse)}
         aria-label="Verse {index + 1}"
-        aria-current={index == game.verse_index}
+        aria-current={verse.id == game.verse.id}
         data-tip={lantern_tip(index, verse)}
         disabled={not game.progress.is_unlocked(index)}
-        on.click={go_to(index)}
+        on.click={go_to(verse.id)}
       >
         "{index + 1}"
         if game.progress.has_star(verse) { <span class="star">"★"</span> }
@@ -34,7 +33,7 @@ pub view VerseList() {
       class="plain lantern green"
       aria-current={game.is_on_green}
       data-tip="Build freely, for a tune of your own"
-      on.click={go_to(green_index)}
+      on.click={go_to(green.id)}
     >
       "The Green"
     </button>
@@ -67,10 +66,15 @@ fn thrift_text() -> Text {
 }
 
 view NextButton() {
-  next_size = verses.get(game.verse_index + 1)?.tune.size
+  index = verses.find_where(verse => verse.id == game.verse.id) else return
+  next = verses.get(index + 1)
 
-  <button class="primary" on.click={go_to(game.verse_index + 1)}>
-    if next_size is some(size) { "Next verse: {size} notes" } else { "Write your own on the green" }
+  <button class="primary" on.click={go_to(next?.id else green.id)}>
+    if next is some(verse) {
+      "Next verse: {verse.tune.size} notes"
+    } else {
+      "Write your own on the green"
+    }
     <Icon name={icons.arrow_right}/>
   </button>
 }

@@ -1,4 +1,4 @@
-// What is kept between visits. Verses go by their titles.
+// What is kept between visits. Verses go by their ids.
 import json { Json }
 
 import ./composition { Composition }
@@ -8,9 +8,6 @@ import ./singers { Singer }
 import ./snapshot { Snapshot, housed }
 import ./verses { Verse, bare_green, green, verses }
 import ./village { Site, Village }
-
-// The green comes after the last verse, and is always open.
-pub const green_index = verses.size
 
 pub data Progress {
   last_opened: Text = "",
@@ -27,7 +24,7 @@ pub Progress is Json
 
 // A verse's village before anything is built. Only the green's land can change.
 pub fn Progress.start(self, verse: Verse) -> Village {
-  if verse.title != green.title { return verse.start }
+  if verse.id != green.id { return verse.start }
   bare_green(read_land(@land) else green.start.site.ground)
 }
 
@@ -38,35 +35,35 @@ pub fn Progress.own_green(self) -> Verse {
 // A saved map that can't be read, or that breaks the rules of building, counts as none.
 pub fn Progress.village(self, verse: Verse) -> Village {
   claim result.site == @start(verse).site
-  claim if verse.title != green.title { result.site == verse.start.site }
+  claim if verse.id != green.id { result.site == verse.start.site }
 
   start = @start(verse)
-  plots = read_plots(@maps.get(verse.title) else "") else return start
+  plots = read_plots(@maps.get(verse.id) else "") else return start
   Village(start.site, plots) catch _ { start }
 }
 
-pub fn Progress.keep(edit self, title: Str, village: Village) {
+pub fn Progress.keep(edit self, id: Str, village: Village) {
   // The village comes back just as it was kept, and nothing else that's saved is touched.
   claim every verse: Verse {
-    if verse.title == title and @start(verse).site == village.site { @village(verse) == village }
+    if verse.id == id and @start(verse).site == village.site { @village(verse) == village }
   }
 
   claim every other: Text {
-    if other != title { @maps.get(other) == old @maps.get(other) }
+    if other != id { @maps.get(other) == old @maps.get(other) }
   }
 
   claim identical(self, Progress { ..old self, maps: @maps })
 
-  @maps[title] = write_plots(village.plots)
+  @maps[id] = write_plots(village.plots)
 }
 
 pub fn Progress.snapshot(self, verse: Verse) -> Snapshot {
-  if verse.title == green.title { return @postcard().snapshot() }
+  if verse.id == green.id { return @postcard().snapshot() }
   Snapshot { village: @village(verse), composition: none }
 }
 
 pub fn Progress.restore(edit self, verse: Verse, snapshot: Snapshot) {
-  spec is_green = verse.title == green.title
+  spec is_green = verse.id == green.id
   spec site = snapshot.village.site
   spec fits = if is_green {
     site == Site { ..green.start.site, ground: site.ground }
@@ -79,10 +76,10 @@ pub fn Progress.restore(edit self, verse: Verse, snapshot: Snapshot) {
   // The snapshot comes back just as it was, and no other verse's work is touched.
   claim if fits { @snapshot(verse) == snapshot }
   claim every other: Verse {
-    if fits and other.title != verse.title { @snapshot(other) == old @snapshot(other) }
+    if fits and other.id != verse.id { @snapshot(other) == old @snapshot(other) }
   }
 
-  @keep(verse.title, snapshot.village)
+  @keep(verse.id, snapshot.village)
   if snapshot.composition is some(composition) {
     @composition = composition
     @land = write_land(snapshot.village.site.ground)
@@ -99,41 +96,46 @@ pub fn Progress.has_own_green(self) -> Bool {
   @village(green) != green.start or @composition != Composition {}
 }
 
-pub fn Progress.is_sung(self, verse: Verse) -> Bool { @records.has(verse.title) }
+pub fn Progress.is_sung(self, verse: Verse) -> Bool { @records.has(verse.id) }
 
 // Whether the verse has been sung with as little lane as its plan has.
 pub fn Progress.has_star(self, verse: Verse) -> Bool {
-  @records.get(verse.title) is some(lanes) and lanes <= verse.par()
+  @records.get(verse.id) is some(lanes) and lanes <= verse.par()
 }
 
 pub fn Progress.is_unlocked(self, index: Int) -> Bool {
-  // Between the first verse and the green, each is opened by the one before it, and by no other.
-  claim if 0 < index < verses.size { result == @records.has(verses[index - 1].title) }
-  claim if index == 0 or index == verses.size { result }
+  // After the first verse, each is opened by the one before it, and by no other.
+  claim if 0 < index < verses.size { result == @records.has(verses[index - 1].id) }
+  claim if index == 0 { result }
 
-  index == 0 or index == green_index or (0 < index < verses.size and @is_sung(verses[index - 1]))
+  index == 0 or (0 < index < verses.size and @is_sung(verses[index - 1]))
 }
 
-pub fn Progress.last_index(self) -> Int {
-  claim @is_unlocked(result)
+// The id of the verse to come back to. That's the first, if the one that's wanted can't be opened.
+pub fn Progress.resume(self, wanted: Str) -> Text {
+  claim every index, verse in verses { if result == verse.id { @is_unlocked(index) } }
+  claim if wanted == green.id { result == wanted }
 
-  if @last_opened == green.title { return green_index }
-  index = verses.find_where(verse => verse.title == @last_opened) else 0
-  if @is_unlocked(index) { index } else { 0 }
+  is_open = match verses.find_where(verse => verse.id == wanted) {
+    some(index) => @is_unlocked(index)
+    none => wanted == green.id
+  }
+
+  if is_open { wanted } else { verses[0].id }
 }
 
 // Notes that a verse was sung whole. Returns true if that's the first time, or took less lane.
-pub fn Progress.record(edit self, title: Str, lanes: Int) -> Bool {
-  spec fewest_yet = old @records.get(title)
-  claim @records.get(title) == min(lanes, fewest_yet else lanes)
-  claim result == (@records.get(title) != fewest_yet)
+pub fn Progress.record(edit self, id: Str, lanes: Int) -> Bool {
+  spec fewest_yet = old @records.get(id)
+  claim @records.get(id) == min(lanes, fewest_yet else lanes)
+  claim result == (@records.get(id) != fewest_yet)
   claim every other: Text {
-    if other != title { @records.get(other) == old @records.get(other) }
+    if other != id { @records.get(other) == old @records.get(other) }
   }
 
   claim identical(self, Progress { ..old self, records: @records })
 
-  if @records.get(title) is some(fewest) and fewest <= lanes { return false }
-  @records[title] = lanes
+  if @records.get(id) is some(fewest) and fewest <= lanes { return false }
+  @records[id] = lanes
   true
 }

@@ -35,7 +35,7 @@ pub view Score() {
 
   // A new verse is shown from its start, and a tune that's being written from its end.
   task follow_tune {
-    restart on game.verse_index, game.song.tune.size
+    restart on game.verse.id, game.song.tune.size
 
     @asked_gap = none
     await next_draw()

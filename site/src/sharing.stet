@@ -8,7 +8,6 @@ import widgets/toasts
 import ./game
 import ./journey
 import ./postcard { unpack }
-import ./progress { green_index }
 import ./verses { green }
 
 const link_mark = "green-"
@@ -66,5 +65,5 @@ fn open_postcard(code: Str) {
   }
 
   game.adopt(card)
-  journey.go_to(green_index)
+  journey.go_to(green.id)
 }

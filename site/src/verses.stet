@@ -6,6 +6,8 @@ import ./tune { Syllable, parse_tune }
 import ./village { Ground, Land, Site, Village }
 
 pub data Verse {
+  // What its village, record and history go by. For the seven and the green, that's the title.
+  id: Text,
   title: Text,
   air: Text,
   advice: Text,
@@ -190,7 +192,7 @@ fn verse(
 ) -> Verse {
   tune = parse_tune(melody, words) else panic("a verse's melody is miswritten")
   plan = read_plots(map) else panic("a verse's map is miswritten")
-  Verse { title, air, advice, tune, start: unbuilt(map, plan, lanes, arches), plan }
+  Verse { id: title, title, air, advice, tune, start: unbuilt(map, plan, lanes, arches), plan }
 }
 
 // The village of a map, with nothing in it but its residents' cottages.

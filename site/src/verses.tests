@@ -24,5 +24,5 @@ test "there's water under a plan's planks, so nothing but a lane can stand there
   expect verses[4].plan[plank] == :lane and both_banks.refusal(plank, :arch) == :too_wet
 }
 
-// Villages and records are saved under the titles.
-expect Set.of(verses.map(verse => verse.title) + [green.title]).size == verses.size + 1
+// Villages and records are saved under the ids.
+expect Set.of(verses.map(verse => verse.id) + [green.id]).size == verses.size + 1
