@@ -67,7 +67,7 @@ fn thrift_text() -> Text {
 
 view NextButton() {
   index = verses.find_where(verse => verse.id == game.verse.id) else return
-  next = verses.get(index + 1)
+  next: read Verse? = verses.get(index + 1)
 
   <button class="primary" on.click={go_to(next?.id else green.id)}>
     if next is some(verse) {

@@ -113,7 +113,10 @@ pub fn Progress.is_unlocked(self, index: Int) -> Bool {
 
 // The id of the verse to come back to. That's the first, if the one that's wanted can't be opened.
 pub fn Progress.resume(self, wanted: Str) -> Text {
-  claim every index, verse in verses { if result == verse.id { @is_unlocked(index) } }
+  claim every index, verse in verses {
+    if result == verse.id { @is_unlocked(index) }
+  }
+
   claim if wanted == green.id { result == wanted }
 
   is_open = match verses.find_where(verse => verse.id == wanted) {

@@ -27,7 +27,7 @@ pub type Refusal =
 pub type Village { pub readonly site: Site, pub readonly plots: Plots }
   claim is_lawful(@site, @plots)
 
-spec fn is_lawful(site: Site, plots: [Plot]) -> Bool {
+pub spec fn is_lawful(site: Site, plots: [Plot]) -> Bool {
   require plots.size == cell_count
 
   plots.count(plot => plot == :lane) <= site.lanes

@@ -1,0 +1,109 @@
+// A green that's sent for a friend to solve, and the verse that it becomes.
+import unicode
+
+import ./grid { Cell, Plots, all_cells, bare_plots, cell_count }
+import ./postcard { Postcard, unpack }
+import ./singers { Singer }
+import ./song { Song, arrange }
+import ./tune { write_melody }
+import ./verses { Verse }
+import ./village { Site, Village, is_lawful }
+
+pub const untitled = "A Friend's Verse"
+const spare_lanes = 4
+
+// The village on the card is the plan. Whoever wrote the link, it sings the tune whole.
+pub type Puzzle { pub readonly card: Postcard }
+  claim @card.composition.tune().size >= 2
+  claim arrange(@card.village.plots, @card.composition.tune()).is_whole()
+
+pub type Lack = too_few_notes | gaps(Int)
+
+// What keeps a green that sings this song from being sent.
+pub fn lack_of(song: Song) -> Lack? {
+  claim (result is none) == (song.tune.size >= 2 and song.is_whole())
+
+  if song.tune.size < 2 { return :too_few_notes }
+  if song.is_whole() { none } else { :gaps(song.gap_count()) }
+}
+
+// The code for a link.
+pub fn send(take card: Postcard) -> Text {
+  if is_blank(card.composition.title) { card.composition.title = untitled }
+  card.pack()
+}
+
+// Takes only what could have been sent from a green.
+pub fn receive(code: Str) -> Puzzle? {
+  var card = try unpack(code)
+
+  // This will be saved, so it mustn't keep whatever padding the melody came with.
+  card.composition.melody = write_melody(card.composition.tune())
+  if is_blank(card.composition.title) { return none }
+  if lack_of(arrange(card.village.plots, card.composition.tune())) is not none { return none }
+  Puzzle { card }
+}
+
+fn is_blank(title: Str) -> Bool { unicode.trim(title).is_empty() }
+
+pub fn Puzzle.is_same(self, other: Puzzle) -> Bool {
+  @card.snapshot().is_like(other.card.snapshot())
+}
+
+// The plan keeps the rules of building with what the verse provides, and leaves no gaps.
+pub spec fn is_solvable(verse: Verse) -> Bool {
+  is_lawful(verse.start.site, verse.plan) and arrange(verse.plan, verse.tune).is_whole()
+}
+
+pub fn Puzzle.verse(self, id: Str) -> Verse {
+  claim result.id == id and result.plan == @card.village.plots
+  claim is_solvable(result)
+
+  Verse {
+    id,
+    title: @card.composition.title,
+    air: "a friend’s tune",
+    advice: "Your friend’s village sang this with no gaps. Find a way of your own.",
+    tune: @card.composition.tune(),
+    start: as_found(@card.village, @card.roses),
+    plan: @card.village.plots,
+  }
+}
+
+// What a friend finds of the setter's village.
+fn as_found(plan: Village, roses: [Singer]) -> Village {
+  claim is_lawful(result.site, plan.plots)
+  claim result.site.ground == plan.site.ground
+  claim result.site.lanes == plan.plots.count(plot => plot == :lane) + 4
+  claim result.site.arches == plan.plots.count(plot => plot == :arch)
+  claim every cell: Cell {
+    stands = plan.plots[cell] is :cottage(singer) and roses.has(singer)
+    result.plots[cell] == if stands { plan.plots[cell] } else { :empty }
+  }
+
+  claim every singer: Singer {
+    is_housed = plan.plots.has(:cottage(singer))
+    result.site.is_resident(singer) == (is_housed and roses.has(singer))
+      and result.site.newcomers.has(singer) == (is_housed and not roses.has(singer))
+  }
+
+  var residents = List<(Singer, Cell)>(), plots = bare_plots
+  for cell in 0..cell_count {
+    if plan.plots[cell] is :cottage(singer) and roses.has(singer) {
+      residents.push((singer, cell))
+      plots[cell] = :cottage(singer)
+    }
+  }
+
+  site = Site {
+    ground: plan.site.ground,
+    residents,
+    newcomers: Singer.all.filter(
+      singer => plan.plots.has(:cottage(singer)) and not roses.has(singer)
+    ),
+    lanes: plan.lanes_laid() + spare_lanes,
+    arches: plan.plots.count(plot => plot == :arch),
+  }
+
+  Village(site, plots) catch _ { panic("a part of a lawful village is lawful") }
+}
