@@ -5,6 +5,7 @@ import test_tabs { BrowserTab, css, open_blank_tab, open_tab }
 import ./composition { Composition }
 import ./drawing { write_plots }
 import ./progress { Progress }
+import ./puzzle { receive, send }
 import ./singers { Singer }
 import ./speaker { Sound, Speaker }
 import ./verses { green, verses }
@@ -88,6 +89,23 @@ pub fn brook() -> Progress {
     ...........
     ^.........^
     """.replace("\n", "")
+  save
+}
+
+// The code of The Brook, sent as a verse under any title.
+pub fn brook_code(title: Str = "The Brook") -> Text {
+  var card = brook().postcard()
+  card.composition.title = title
+  send(card)
+}
+
+// A save with "Brook 1", "Brook 2" and so on on its shelf.
+pub fn shelf_save(count: Int) -> Progress {
+  var save = Progress {}
+  for number in 1..=count {
+    _ = save.shelve(receive(brook_code("Brook {number}")) else panic("The Brook can be sent"))
+  }
+
   save
 }
 

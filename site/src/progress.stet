@@ -4,6 +4,8 @@ import json { Json }
 import ./composition { Composition }
 import ./drawing { read_land, read_plots, write_land, write_plots }
 import ./postcard { Postcard }
+import ./puzzle { Puzzle }
+import ./shelf { Shelf, is_friends }
 import ./singers { Singer }
 import ./snapshot { Snapshot, housed }
 import ./verses { Verse, bare_green, green, verses }
@@ -18,6 +20,7 @@ pub data Progress {
   // The green's land. If it can't be read, that's the four trees and the pond.
   land: Text = "",
   roses: List<Singer> = [],
+  shelf: Shelf = Shelf {},
 }
 
 pub Progress is Json
@@ -78,6 +81,8 @@ pub fn Progress.restore(edit self, verse: Verse, snapshot: Snapshot) {
   claim every other: Verse {
     if fits and other.id != verse.id { @snapshot(other) == old @snapshot(other) }
   }
+
+  claim if fits and not is_green { differs_only_in(verse.id, old self, self) }
 
   @keep(verse.id, snapshot.village)
   if snapshot.composition is some(composition) {
@@ -141,4 +146,51 @@ pub fn Progress.record(edit self, id: Str, lanes: Int) -> Bool {
   if @records.get(id) is some(fewest) and fewest <= lanes { return false }
   @records[id] = lanes
   true
+}
+
+// Adds a friend's verse unless it's there already, and returns its id. Fails if there's no room.
+pub fn Progress.shelve(edit self, sent: Puzzle) -> Text {
+  spec known = old @shelf.id_of(sent)
+  claim fails == (known is none and old @shelf.size() >= 20)
+  claim if fails or known is not none { identical(self, old self) }
+  claim if succeeds { is_friends(result) and differs_only_in(result, old self, self) }
+
+  if @shelf.id_of(sent) is some(id) { return id }
+  id = @shelf.add(sent)
+
+  // An older page saves without the shelf, which leaves villages and records that belong to nothing.
+  @forget(id)
+  id
+}
+
+pub fn Progress.remove(edit self, id: Str) {
+  require is_friends(id)
+  claim @is_removed(id) and not @maps.has(id) and not @records.has(id)
+  claim differs_only_in(id, old self, self)
+
+  @shelf.codes.retain((other, _) => other != id)
+  @forget(id)
+}
+
+pub fn Progress.is_removed(self, id: Str) -> Bool { is_friends(id) and not @shelf.codes.has(id) }
+
+fn Progress.forget(edit self, id: Str) {
+  _ = @maps.swap_remove(id)
+  _ = @records.swap_remove(id)
+}
+
+// The green and the seven are among the others that a friend's verse leaves alone.
+claim not is_friends(green.id) and every verse in verses { not is_friends(verse.id) }
+
+spec fn differs_only_in(id: Str, before: Progress, after: Progress) -> Bool {
+  after.composition == before.composition
+    and after.land == before.land
+    and after.roses == before.roses
+    and every other: Text {
+      if other != id {
+        after.maps.get(other) == before.maps.get(other)
+          and after.records.get(other) == before.records.get(other)
+          and after.shelf.codes.get(other) == before.shelf.codes.get(other)
+      }
+    }
 }
