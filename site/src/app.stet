@@ -10,7 +10,7 @@ import ./hints { HintButton }
 import ./journey { Applause, VerseList }
 import ./map { VillageMap }
 import ./score { Score }
-import ./sharing { LinkOpener, ShareButton }
+import ./sharing { LinkOpener, LinkToCopy, ShareButton }
 import ./side { SidePanel }
 import ./speaker { Speaker, WebSpeaker }
 
@@ -39,6 +39,7 @@ view Page() {
     </main>
     if game.is_applauding { <Applause/> }
     <LinkOpener/>
+    <LinkToCopy/>
     <dialog.ConfirmDialog/>
     <toasts.ToastList/>
     <tooltips.Tooltips/>

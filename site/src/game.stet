@@ -5,6 +5,7 @@ import ./composition { Revision }
 import ./grid { Cell, Plot }
 import ./postcard { Postcard }
 import ./progress { Progress }
+import ./puzzle { Puzzle }
 import ./singers { Singer }
 import ./snapshot { Snapshot }
 import ./song { arrange }
@@ -21,8 +22,12 @@ pub live progress = @saved.value
 var opened = @saved.value.resume(@saved.value.last_opened)
 pub var is_applauding = false
 
+// Reading the shelf sings every plan on it, so this keeps that from happening at each step.
+live shelf = @progress.shelf
+pub live friends_verses = @shelf.verses()
+
 pub live is_on_green = @opened == green.id
-pub live verse = if @is_on_green { @progress.own_green() } else { find(@opened) else verses[0] }
+pub live verse = find(@opened) else verses[0]
 pub live village = @progress.village(@verse)
 pub live song = arrange(@village.plots, @verse.tune)
 
@@ -34,7 +39,11 @@ pub fn has_roses(singer: Singer) -> Bool {
   if @is_on_green { @progress.roses.has(singer) } else { @village.site.is_resident(singer) }
 }
 
-fn find(id: Str) -> Verse? { verses.first_where(it => it.id == id) }
+fn find(id: Str) -> Verse? {
+  if id == green.id { return @progress.own_green() }
+  if verses.first_where(it => it.id == id) is some(found) { return found }
+  @friends_verses.first_where(it => it.id == id)
+}
 
 pub fn open(id: Str) {
   @opened = id
@@ -90,6 +99,9 @@ pub fn end_typing() {
 
 pub fn adopt(card: Postcard) { change(green, trail => trail.go_to(card.snapshot())) }
 
+// Returns the verse's id, or fails if the shelf is full.
+pub fn shelve(sent: Puzzle) -> Text { @saved.change(it => it.shelve(sent)) }
+
 pub fn step_back() { change(@verse, trail => trail.undo()) }
 pub fn step_forward() { change(@verse, trail => trail.redo()) }
 
@@ -106,9 +118,14 @@ fn change<E>(subject: Verse, make_change: pure fn(edit Trail) fails E) fails E {
 }
 
 fn hear_other_tab() {
-  for subject in verses + [green] {
+  for id in @trails.keys() {
+    subject = find(id) else {
+      _ = @trails.swap_remove(id)
+      continue
+    }
+
     found = @progress.snapshot(subject)
-    if edit @trails.get(subject.id) is some(trail) { trail.catch_up(found) }
+    if edit @trails.get(id) is some(trail) { trail.catch_up(found) }
   }
 }
 

@@ -49,9 +49,10 @@ fn fall_silent() {
   @sounding = none
 }
 
-// Half of one chain and half of another could break the rules, so any change ends the song.
+// Half of one chain and half of another could break the rules, so any change ends the song. So does
+// leaving for a verse that looks the same, which would otherwise get the record.
 task stop_at_change {
-  restart on game.village, game.song.tune
+  restart on game.verse.id, game.village, game.song.tune
 
   stop()
 }

@@ -114,6 +114,21 @@ pub fn offer_link(tab: BrowserTab, row: Str, melody: Str) {
   tab.visit("/#green-{green_save(row, melody).postcard().pack()}")
 }
 
+// The address of the link that was last copied.
+pub fn copied_address(tab: BrowserTab) -> Text {
+  link = tab.copied() else panic("nothing was copied")
+  "/#{link.cut('#').1 else ""}"
+}
+
+pub fn heading(tab: BrowserTab) -> Text { tab.texts(css("aside h2")).join(" ") }
+
+// This takes five squares of lane, where the plan has four. J6 isn't needed.
+pub fn solve_brook(tab: BrowserTab) {
+  house(tab, "Hugo", "B5")
+  stroke(tab, "B4")
+  stroke(tab, "G6 J6")
+}
+
 // The squares on which something that matches `selector` is drawn.
 pub fn squares_of(tab: BrowserTab, selector: Str) -> Text {
   var found = List<Text>()

@@ -122,11 +122,11 @@ pub fn Progress.resume(self, wanted: Str) -> Text {
     if result == verse.id { @is_unlocked(index) }
   }
 
-  claim if wanted == green.id { result == wanted }
+  claim if wanted == green.id or @shelf.puzzle(wanted) is not none { result == wanted }
 
   is_open = match verses.find_where(verse => verse.id == wanted) {
     some(index) => @is_unlocked(index)
-    none => wanted == green.id
+    none => wanted == green.id or @shelf.puzzle(wanted) is not none
   }
 
   if is_open { wanted } else { verses[0].id }

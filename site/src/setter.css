@@ -1,1 +1,3 @@
 .setter { display: grid; gap: 10px }
+p { margin: 0; color: var(--dim); font-size: 0.85rem }
+.lacking { color: var(--lamp) }

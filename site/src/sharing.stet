@@ -1,4 +1,4 @@
-// Sends the green to a friend as a link, and opens such links.
+// Sends the green to a friend as a link, whole or as a verse to solve, and opens such links.
 import browser
 import icons { Icon }
 import router
@@ -8,32 +8,53 @@ import widgets/toasts
 import ./game
 import ./journey
 import ./postcard { unpack }
+import ./puzzle { receive, send }
+import ./shelf { ShelfFull }
 import ./verses { green }
 
-const link_mark = "green-"
+const green_mark = "green-"
+const verse_mark = "verse-"
+
+// A link that the browser wouldn't put on the clipboard.
+data Uncopied { link: Text, purpose: Text }
+
+var uncopied: Uncopied? = none
+
+action copy_link(fragment: Text, subject: Text, purpose: Text) {
+  skip if running
+
+  (page_address, _) = window.location.href.cut('#')
+  link = "{page_address}#{fragment}"
+  if await Clipboard.write(link) {
+    toasts.show("A link to {subject} is on the clipboard.", kind: :success)
+  } else {
+    @uncopied = Uncopied { link, purpose }
+  }
+}
+
+fn share() {
+  copy_link(
+    "{green_mark}{game.progress.postcard().pack()}",
+    "your green and its tune",
+    "share your green",
+  )
+}
+
+pub fn send_verse() {
+  copy_link("{verse_mark}{send(game.progress.postcard())}", "your verse", "send your verse")
+}
 
 pub view ShareButton() {
-  var link_to_copy: Text? = none
-
-  action share() {
-    skip if running
-
-    (page_address, _) = window.location.href.cut('#')
-    link = "{page_address}#{link_mark}{game.progress.postcard().pack()}"
-    if await Clipboard.write(link) {
-      toasts.show("A link to your green and its tune is on the clipboard.", kind: :success)
-    } else {
-      @link_to_copy = link
-    }
-  }
-
   <button class="ghost" on.click={share()}><Icon name={icons.link}/>"Share"</button>
-  if @link_to_copy is some(link) {
-    <dialog.Dialog aria-label="Share" on.close={@link_to_copy = none}>
-      <label>"Copy this link to share your green" <input readonly value={link}/></label>
-      <footer><button on.click={@link_to_copy = none}>"Done"</button></footer>
-    </dialog.Dialog>
-  }
+}
+
+pub view LinkToCopy() {
+  offered = @uncopied else return
+
+  <dialog.Dialog aria-label="Share" on.close={@uncopied = none}>
+    <label>"Copy this link to {offered.purpose}" <input readonly value={offered.link}/></label>
+    <footer><button on.click={@uncopied = none}>"Done"</button></footer>
+  </dialog.Dialog>
 }
 
 // Draws nothing, and opens the link that the page was sent to.
@@ -42,8 +63,11 @@ pub view LinkOpener() {
     restart on router.fragment()
 
     fragment = router.fragment()
-    code = fragment.strip_prefix(link_mark) else return
-    await open_postcard(code)
+    if fragment.strip_prefix(green_mark) is some(code) {
+      await open_postcard(code)
+    } else {
+      open_verse(fragment.strip_prefix(verse_mark) else return)
+    }
 
     // Otherwise a reload would offer the same green again. Even a "?" left in the address would
     // make the browser load the next link afresh, which drops every history.
@@ -66,4 +90,21 @@ fn open_postcard(code: Str) {
 
   game.adopt(card)
   journey.go_to(green.id)
+}
+
+fn open_verse(code: Str) {
+  sent = receive(code) else {
+    toasts.show("That link is damaged, so its verse can’t be opened.", kind: :error)
+    return
+  }
+
+  id = game.shelve(sent) catch ShelfFull(_) {
+    toasts.show(
+      "The shelf is full. Remove one of your friends’ verses, and open the link again.",
+      kind: :error,
+    )
+    return
+  }
+
+  journey.go_to(id)
 }

@@ -2,8 +2,8 @@ import codec
 import test_tabs { BrowserTab, css, open_tab, role }
 
 import ./playing {
-  Ear, address_of, brook, green_save, house, lanes, notes, offer_link, open_saved, roses, stroke,
-  trees, use_tool, voices, water,
+  Ear, address_of, brook, copied_address, green_save, house, lanes, notes, offer_link, open_saved,
+  roses, stroke, trees, use_tool, voices, water,
 }
 import ./speaker { Speaker }
 
@@ -16,8 +16,7 @@ fn shared_address(tab: BrowserTab) -> Text {
   tab.click("Compose")
   tab.type("Words", "Hel-lo ♪")
   tab.click("Share")
-  link = tab.copied() else panic("nothing was copied")
-  "/#{link.cut('#').1 else ""}"
+  copied_address(tab)
 }
 
 test "a friend who opens the link gets the green and its tune" {

@@ -1,5 +1,6 @@
 // The sentences in which the page explains itself.
 import ./grid { Cell, cell_name }
+import ./puzzle { Lack }
 import ./singers { Singer }
 import ./song { Absence, Song }
 import ./village { Refusal, Village }
@@ -40,6 +41,14 @@ pub fn gap_count_text(song: Song) -> Text {
   if song.tune.is_empty() { return "No notes" }
   if song.is_whole() { return "No gaps!" }
   "{song.gap_count().with_noun("gap", "gaps")} in {song.tune.size.with_noun("note", "notes")}"
+}
+
+pub fn lack_text(lack: Lack) -> Text {
+  match lack {
+    :too_few_notes => "A verse needs at least two notes. Add some under Compose."
+    :gaps(1) => "There’s a gap in the song. Fill it before you send it."
+    :gaps(count) => "There are {count} gaps in the song. Fill them before you send it."
+  }
 }
 
 pub fn unsung_text(count: Int) -> Text {
