@@ -4,6 +4,7 @@ import widgets/toasts
 import widgets/tooltips
 
 import ./commands { HistoryButtons, commands, run }
+import ./friends { ShelfButton, ShelfDialog }
 import ./game
 import ./help { HelpButton }
 import ./hints { HintButton }
@@ -27,6 +28,7 @@ view Page() {
       <h1>"One Syllable Per Doorstep"</h1>
       <VerseList/>
       <div class="actions">
+        <ShelfButton/>
         if game.is_on_green { <ShareButton/> } else { <HintButton/> }
         <HistoryButtons/>
         <HelpButton/>
@@ -37,6 +39,7 @@ view Page() {
       <Score/>
       <SidePanel/>
     </main>
+    if journey.is_at_shelf { <ShelfDialog/> }
     if game.is_applauding { <Applause/> }
     <LinkOpener/>
     <LinkToCopy/>

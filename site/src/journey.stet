@@ -5,10 +5,21 @@ import widgets/dialog
 import ./game
 import ./hand
 import ./portraits { Portrait }
+import ./shelf { is_friends }
 import ./tune { join_syllables }
 import ./verses { Verse, green, verses }
 
+pub var is_at_shelf = false
+
+pub fn open_shelf() {
+  game.end_applause()
+  @is_at_shelf = true
+}
+
+pub fn close_shelf() { @is_at_shelf = false }
+
 pub fn go_to(id: Str) {
+  close_shelf()
   hand.put_down()
   game.open(id)
 }
@@ -66,6 +77,14 @@ fn thrift_text() -> Text {
 }
 
 view NextButton() {
+  if is_friends(game.verse.id) {
+    <button class="primary" on.click={open_shelf()}>"To the shelf"<Icon name={icons.arrow_right}/></button>
+  } else {
+    <NextVerseButton/>
+  }
+}
+
+view NextVerseButton() {
   index = verses.find_where(verse => verse.id == game.verse.id) else return
   next: read Verse? = verses.get(index + 1)
 

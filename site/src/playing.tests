@@ -67,8 +67,8 @@ pub fn green_save(row: Str, melody: Str) -> Progress {
   Progress { last_opened: green.title, maps, composition: Composition { melody, words: "" } }
 }
 
-pub fn open_saved(progress: Progress) -> BrowserTab {
-  tab = open_blank_tab()
+pub fn open_saved(progress: Progress, browser: Str = "tab") -> BrowserTab {
+  tab = open_blank_tab(browser: browser)
   tab.store(:local, "progress", json.encode(progress))
   tab.visit("/")
   tab
