@@ -7,6 +7,20 @@ import ./journey
 import ./shelf { is_friends, shelf_size }
 import ./verses { Verse }
 
+action remove(id: Text, title: Text) {
+  skip if running
+
+  detail = "Its village, record and history go with it, and Undo won’t bring them back."
+  if await dialog.confirm(
+    "Remove “{title}”?",
+    detail: detail,
+    accept: "Remove it",
+    is_destructive: true,
+  ) {
+    game.remove(id)
+  }
+}
+
 pub view ShelfButton() {
   <button
     class="ghost to-shelf"
@@ -31,7 +45,7 @@ pub view ShelfDialog() {
       </p>
     } else {
       <p>"{game.friends_verses.size} of {shelf_size} places taken, oldest first."</p>
-      <ol>
+      <ol tabindex="-1">
         for at, verse in game.friends_verses key verse.id {
           <ShelfRow number={at + 1} verse={verse}/>
         }
@@ -66,6 +80,13 @@ view ShelfRow(number: Int, verse: Verse) {
       <span class="about">
         <b>{verse.title}</b><small>"{verse.tune.size} notes, {@standing}"</small>
       </span>
+    </button>
+    <button
+      class="ghost icon"
+      aria-label="Remove {number}. {verse.title}"
+      on.click={remove(verse.id, verse.title)}
+    >
+      <Icon name={icons.trash_2}/>
     </button>
   </li>
 }

@@ -1,9 +1,11 @@
+import json
 import test_tabs { BrowserTab, css, open_tab, wait }
 
 import ./playing {
-  Ear, address_of, brook, brook_code, copied_address, heading, lanes, open_saved, solve_brook,
-  stroke, use_tool, water,
+  Ear, address_of, brook, brook_code, copied_address, heading, lanes, open_saved, point, shelf_save,
+  solve_brook, stroke, use_tool, water,
 }
+import ./progress { Progress }
 import ./speaker { Speaker }
 
 with test_tabs, Speaker = Ear {}
@@ -69,4 +71,95 @@ test "the shelf keeps each verse apart, whatever its title, and opens one again 
   expect tab.is_visible("14 gaps in 14 notes")
   for button in ["Friends' verses", "Open 1. The Brook"] { tab.click(button) }
   expect heading(tab) == "The Brook" and lanes(tab) == "B4 G6 H6 I6"
+}
+
+test "a full shelf refuses a new verse, until one is removed with all that was made of it" {
+  set_time_limit(120s)
+  tab = open_saved(shelf_save(20))
+  tab.set_frame_rate(4)
+  before = tab.stored(:local, "progress")
+  tab.visit("/#verse-{brook_code("One more")}")
+  expect tab.has_text(css(".toast"), "The shelf is full")
+    and tab.stored(:local, "progress") == before
+
+  fifth = "/#verse-{brook_code("Brook 5")}"
+  tab.visit(fifth)
+  other = open_tab(fifth)
+  solve_brook(tab)
+  sing_to_shelf(tab)
+  for button in ["Remove 5. Brook 5", "Cancel"] { tab.click(button) }
+  expect heading(tab) == "Brook 5" and heading(other) == "Brook 5"
+
+  other.click("Dov")
+  for button in ["Remove 5. Brook 5", "Remove it"] { tab.click(button) }
+  expect listing(tab).size == 19
+    and heading(tab) == "Three Doors"
+    and heading(other) == "Three Doors"
+  expect other.attribute("Lane", "aria-pressed") == "true"
+
+  tab.visit(fifth)
+  expect listing(tab)[19] == "Brook 5 4 notes, not yet sung" and heading(other) == "Three Doors"
+  expect tab.is_disabled("Start over") and tab.is_disabled("Undo")
+}
+
+test "removing the open verse ends its song, in any tab, and removing another doesn't" {
+  tab = open_saved(Progress { ..shelf_save(2), last_opened: "friend 2" })
+  remover = if each(true, false) { tab } else { open_tab("/") }
+  stroke(tab, "C3")
+  tab.click("Sing")
+  for button in ["Friends' verses", "Remove 1. Brook 1", "Remove it"] { remover.click(button) }
+  expect Speaker.hush.calls.is_empty() and heading(tab) == "Brook 2" and lanes(tab) == "C3"
+  for button in ["Remove 1. Brook 2", "Remove it"] { remover.click(button) }
+  expect Speaker.hush.calls.size == 1
+}
+
+// What this tab is in the middle of, or does next.
+type Doing = dragging | carrying | singing | undoing | starting_over
+
+test "whatever is going on as another tab removes the verse, nothing of it is saved anywhere" {
+  set_time_limit(120s)
+  doing = Doing.all[each(0..Doing.all.size)]
+  var save = Progress { ..shelf_save(1), last_opened: "friend 1" }
+  tab = open_saved(save)
+  tab.set_frame_rate(4)
+  solve_brook(tab)
+  if doing == :singing { tab.click("Sing") }
+  if doing is :dragging | :carrying {
+    point(tab, if doing == :carrying { "B5" } else { "C4" })
+    tab.pointer_down()
+    point(tab, "C5")
+  }
+
+  save.remove("friend 1")
+  tab.store(:local, "progress", json.encode(save), is_heard: each(true, false))
+  match doing {
+    :dragging | :carrying => {
+      for square in ["G5", "G3"] { point(tab, square) }
+      tab.pointer_up()
+    }
+    :singing => wait(3s)
+    :undoing => tab.press("ctrl+z")
+    :starting_over => if tab.is_enabled("Start over") { tab.click("Start over") }
+  }
+
+  expect heading(tab) == "Three Doors" and tab.count(css(".applause")) == 0
+  expect json.decode<Progress>(tab.stored(:local, "progress") else "")
+    == Progress { ..save, last_opened: "Three Doors" }
+}
+
+test "a reload returns each tab to its own verse" {
+  tab = open_tab("/#verse-{brook_code("One")}")
+  untouched = open_tab("/")
+  other = open_tab("/#verse-{brook_code("Two")}")
+  for reloaded in [tab, untouched, other] { reloaded.reload() }
+  expect heading(tab) == "One" and heading(untouched) == "One" and heading(other) == "Two"
+}
+
+test "if the verse that was open is damaged in the save, the first opens, and the green is kept" {
+  var save = Progress { ..brook(), last_opened: "friend 1" }
+  save.shelf.codes["friend 1"] = "nonsense"
+  tab = open_saved(save)
+  expect heading(tab) == "Three Doors" and listing(tab).is_empty()
+  tab.click("The Green")
+  expect lanes(tab) == "C3 D3 E3 G3"
 }

@@ -15,16 +15,23 @@ import ./village { Ground }
 
 live saved = storage.slot("progress", Progress {}, on.outside_change: hear_other_tab())
 
+// The save says which verse was opened last in any tab, and a reload wants this tab's.
+live opened_here = storage.slot("opened", "", area: :tab, shows_notice: false)
+
 // Each verse has its own, under its id.
 var trails = Map<Text, Trail>()
 
 pub live progress = @saved.value
-var opened = @saved.value.resume(@saved.value.last_opened)
+var opened = @saved.value.resume(@opened_here.found else @saved.value.last_opened)
 pub var is_applauding = false
 
 // Reading the shelf sings every plan on it, so this keeps that from happening at each step.
 live shelf = @progress.shelf
 pub live friends_verses = @shelf.verses()
+
+// The verse that was open has been removed. The first is shown, but can't be changed until it's
+// opened, so that the rest of a drag doesn't land there.
+pub live is_adrift = @verse.id != @opened
 
 pub live is_on_green = @opened == green.id
 pub live verse = find(@opened) else verses[0]
@@ -37,6 +44,12 @@ pub live can_redo = @trails.get(@verse.id) is some(trail) and trail.can_redo()
 // Roses grow on the cottages that were there first, and on the green, on those that will be.
 pub fn has_roses(singer: Singer) -> Bool {
   if @is_on_green { @progress.roses.has(singer) } else { @village.site.is_resident(singer) }
+}
+
+task remember_opened {
+  restart on @opened
+
+  @opened_here.set(@opened)
 }
 
 fn find(id: Str) -> Verse? {
@@ -102,19 +115,31 @@ pub fn adopt(card: Postcard) { change(green, trail => trail.go_to(card.snapshot(
 // Returns the verse's id, or fails if the shelf is full.
 pub fn shelve(sent: Puzzle) -> Text { @saved.change(it => it.shelve(sent)) }
 
+pub fn remove(id: Str) {
+  @saved.change(it => it.remove(id))
+  _ = @trails.swap_remove(id)
+}
+
 pub fn step_back() { change(@verse, trail => trail.undo()) }
 pub fn step_forward() { change(@verse, trail => trail.redo()) }
 
 // This starts from the newest save, since another tab's may not have been heard of yet.
 fn change<E>(subject: Verse, make_change: pure fn(edit Trail) fails E) fails E {
+  if @is_adrift and subject.id == @verse.id { return }
   known = @trails.get(subject.id) else Trail(@progress.snapshot(subject))
-  @trails[subject.id] = @saved.change(it => {
+  changed = @saved.change(it => {
+    if it.is_removed(subject.id) { return none }
     var trail = copy known
     trail.catch_up(it.snapshot(subject))
     make_change(edit trail)
     it.restore(subject, trail.now)
-    trail
+    some(trail)
   })
+
+  match take changed {
+    some(trail) => @trails[subject.id] = trail
+    none => _ = @trails.swap_remove(subject.id)
+  }
 }
 
 fn hear_other_tab() {
@@ -131,9 +156,9 @@ fn hear_other_tab() {
 
 // The village has sung its song to the end.
 pub fn finish_song() {
-  if @is_on_green or not @song.is_whole() { return }
+  if @is_on_green or @is_adrift or not @song.is_whole() { return }
   (id, lanes) = (@verse.id, @village.lanes_laid())
-  @is_applauding = @saved.change(it => it.record(id, lanes))
+  @is_applauding = @saved.change(it => not it.is_removed(id) and it.record(id, lanes))
 }
 
 pub fn end_applause() { @is_applauding = false }

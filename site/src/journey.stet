@@ -24,6 +24,13 @@ pub fn go_to(id: Str) {
   game.open(id)
 }
 
+task leave_removed_verse {
+  run while game.is_adrift
+
+  hand.put_down()
+  game.open(verses[0].id)
+}
+
 pub view VerseList() {
   <nav aria-label="Verses">
     for index, verse in verses key index {
@@ -78,7 +85,9 @@ fn thrift_text() -> Text {
 
 view NextButton() {
   if is_friends(game.verse.id) {
-    <button class="primary" on.click={open_shelf()}>"To the shelf"<Icon name={icons.arrow_right}/></button>
+    <button class="primary" on.click={open_shelf()}>
+      "To the shelf"<Icon name={icons.arrow_right}/>
+    </button>
   } else {
     <NextVerseButton/>
   }

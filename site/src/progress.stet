@@ -153,12 +153,15 @@ pub fn Progress.shelve(edit self, sent: Puzzle) -> Text {
   spec known = old @shelf.id_of(sent)
   claim fails == (known is none and old @shelf.size() >= 20)
   claim if fails or known is not none { identical(self, old self) }
-  claim if succeeds { is_friends(result) and differs_only_in(result, old self, self) }
+  claim if succeeds {
+    is_friends(result) and differs_only_in(result, old self, self)
+  }
 
   if @shelf.id_of(sent) is some(id) { return id }
   id = @shelf.add(sent)
 
-  // An older page saves without the shelf, which leaves villages and records that belong to nothing.
+  // An older page saves without the shelf, which leaves villages and records that belong to
+  // nothing.
   @forget(id)
   id
 }

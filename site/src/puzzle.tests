@@ -1,4 +1,3 @@
-import ./composition { Composition }
 import ./grid { Plot, all_cells }
 import ./playing { brook, green_save }
 import ./village { Ground }
