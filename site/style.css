@@ -71,6 +71,8 @@ main {
   text-align: center;
 }
 
+/* A friend's title or syllable may be one long word. */
+h2, h3, blockquote { overflow-wrap: anywhere }
 h2, h3 { font-family: var(--font-heading); letter-spacing: 0 }
 
 /* On a narrow screen the page scrolls, and the map stays in sight above it. */
@@ -78,7 +80,7 @@ h2, h3 { font-family: var(--font-heading); letter-spacing: 0 }
   .page { height: auto; padding: 8px }
   .masthead { gap: 8px }
   .masthead h1 { font-size: 1.3rem }
-  .masthead .actions { margin-inline: auto }
+  .masthead .actions { flex-wrap: wrap; justify-content: center; margin-inline: auto }
   .masthead > :not(.actions) { flex: 1 0 100%; justify-content: center; text-align: center }
   main { display: flex; flex-direction: column; gap: 8px }
   .stage { order: -1; background: var(--night); border-radius: 12px }

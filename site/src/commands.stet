@@ -5,8 +5,9 @@ import widgets/shortcuts { Command }
 import ./game
 import ./hand
 import ./performance
+import ./side { choose_from_set }
 
-pub type Action = sing | bells | lane | arch | clear | put_down | undo | redo
+pub type Action = sing | bells | lane | arch | clear | tree | water | roses | put_down | undo | redo
 
 pub const commands: List<Command<Action>> = [
   Command { id: Action.sing, label: "Sing, or stop", keys: "s" },
@@ -14,6 +15,9 @@ pub const commands: List<Command<Action>> = [
   Command { id: Action.lane, label: "Lane", keys: "l" },
   Command { id: Action.arch, label: "Arch", keys: "a" },
   Command { id: Action.clear, label: "Clear", keys: "c" },
+  Command { id: Action.tree, label: "Tree, on the green", keys: "e" },
+  Command { id: Action.water, label: "Water, on the green", keys: "w" },
+  Command { id: Action.roses, label: "Roses, on the green", keys: "r" },
   Command { id: Action.put_down, label: "Put down what’s in hand", keys: "escape" },
   Command { id: Action.undo, label: "Undo", keys: "mod+z" },
   Command { id: Action.redo, label: "Redo", keys: "mod+shift+z" },
@@ -28,6 +32,9 @@ pub fn run(wanted: Action) {
     :lane | :put_down => hand.put_down()
     :arch => if game.village.site.arches > 0 { hand.choose(:build(:arch)) }
     :clear => hand.choose(:build(:empty))
+    :tree => choose_from_set(:shape(:tree))
+    :water => choose_from_set(:shape(:water))
+    :roses => choose_from_set(:roses)
     // These end a song even if all that they bring back is words that have no note.
     :undo => if game.can_undo {
       performance.stop()

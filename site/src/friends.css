@@ -4,7 +4,7 @@
 h2 { font-size: 1.5rem; outline: none }
 p, small { color: var(--dim) }
 p b { color: var(--lamp) }
-ol { display: grid; gap: 4px; margin: 12px 0; padding: 0; list-style: none; outline: none }
+ol { display: grid; gap: 4px; max-height: 60dvh; margin: 12px -4px; padding: 4px; overflow-y: auto; list-style: none; outline: none }
 li { display: flex; align-items: center; gap: 4px; margin: 0 }
 
 .entry { display: flex; flex: 1; align-items: center; justify-content: start; gap: 12px; padding: 6px 8px; border-radius: 12px; text-align: start }

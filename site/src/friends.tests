@@ -163,3 +163,12 @@ test "if the verse that was open is damaged in the save, the first opens, and th
   tab.click("The Green")
   expect lanes(tab) == "C3 D3 E3 G3"
 }
+
+test "a verse can be removed and another opened by keyboard" {
+  tab = open_saved(shelf_save(2))
+  tab.focus("Friends' verses")
+  for key in ["enter", "tab", "tab", "enter"] { tab.press(key) }
+  tab.press_in("Remove it", "enter")
+  for key in ["tab", "enter"] { tab.press(key) }
+  expect heading(tab) == "Brook 2" and listing(tab).size == 1
+}

@@ -23,6 +23,13 @@ fn open_desk(wanted: Desk) {
   if wanted != :set and hand.tool is not :build(_) { hand.put_down() }
 }
 
+// For the keys that choose one of Set's tools, which only the green has.
+pub fn choose_from_set(tool: hand.Tool) {
+  if not game.is_on_green { return }
+  open_desk(:set)
+  hand.choose(tool)
+}
+
 pub view SidePanel() {
   <aside>
     <hgroup>

@@ -1,10 +1,11 @@
 import json
 import test_tabs { BrowserTab, css, open_blank_tab, wait }
 
-import ./playing { Ear, address_of, x_of, y_of }
+import ./playing { Ear, address_of, brook, copied_address, heading, roses, water, x_of, y_of }
 import ./progress { Progress }
+import ./puzzle { receive }
 import ./speaker { Speaker }
-import ./verses { verses }
+import ./verses { green, verses }
 
 with test_tabs, Speaker = Ear {}
 
@@ -54,4 +55,66 @@ test "on a phone, the map, the tools, every singer, Sing and the count of gaps f
     wait(500ms)
     expect_all_in_sight(tab, 12)
   }
+}
+
+test "on a phone, all of Set fits with the whole map, and works by finger" {
+  tab = open_on_phone(brook())
+  tab.tap("Set")
+  stage = tab.bounding_box(css(".stage"))
+  expect stage.y >= 0.0 and not tab.overflows_horizontally(css("html"))
+  for box in tab.bounding_boxes(css(".tool, .setter")) {
+    expect box.y >= stage.y + stage.height and box.y + box.height <= 700.0
+  }
+
+  tab.tap("Water")
+  tab.finger_down(css("#map"), x_of("D5"), y_of("D5"))
+  tab.finger_move(css("#map"), x_of("D7"), y_of("D7"))
+  tab.finger_up()
+  tab.tap("Roses")
+  tab.finger_down(css("#map"), x_of("H3"), y_of("H3"))
+  tab.finger_up()
+  expect water(tab) == "D2 D3 D4 F4 D5 D6 D7" and roses(tab) == "Ada Dov"
+  tab.tap("Send as a verse")
+  expect copied_address(tab).starts_with("/#verse-")
+}
+
+// Twenty verses, each with twelve singers, 64 notes, a title of 30 W's and one very long word.
+fn crowded_shelf() -> Progress {
+  var theirs = Progress {}, save = Progress {}
+  theirs.maps[green.id] =
+    (".a*b+c.d.e." + ".".repeat(11) + "f.g.h.i.j.k" + ".".repeat(11) + "l").pad_end(77, '.')
+  theirs.composition.title = "W".repeat(30)
+  theirs.composition.melody = "1 ".repeat(64)
+  for shorter in 0..20 {
+    theirs.composition.words = "W".repeat(600 - shorter)
+    _ = save.shelve(receive(theirs.postcard().pack()) else panic("Ada and Bram sing it whole"))
+  }
+
+  save
+}
+
+test "on a phone, the largest friend's verse fits as the green does, and all 20 can be reached" {
+  set_time_limit(300s)
+  tab = open_on_phone(crowded_shelf())
+  tab.set_frame_rate(4)
+  for left in reverse 1..=20 {
+    row = "{left}. {"W".repeat(30)}"
+    if left == 20 { tab.tap("Friends' verses") }
+    tab.tap("Open {row}")
+    expect heading(tab) == "W".repeat(30)
+    if left == 20 {
+      expect not tab.overflows_horizontally(css("html"))
+      tab.scroll_by(css("#map"), 0.0, 75.0)
+      wait(500ms)
+      expect_all_in_sight(tab, 12)
+    }
+
+    tab.tap("Friends' verses")
+    expect not tab.overflows_horizontally(css(".shelf"))
+    tab.tap("Remove {row}")
+    expect not tab.overflows_horizontally(css(".confirm"))
+    tab.tap("Remove it")
+  }
+
+  expect tab.has_text(css(".shelf"), "There are none yet")
 }

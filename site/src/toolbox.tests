@@ -1,6 +1,6 @@
 // Set's tools.
 import json
-import test_tabs { BrowserTab, css, open_tab }
+import test_tabs { BrowserTab, css, open_blank_tab, open_tab }
 
 import ./playing {
   Ear, address_of, green_save, house, lanes, open_saved, roses, squares_of, stroke, trees, use_tool,
@@ -76,10 +76,10 @@ test "Start over leaves land from another tab that this one hasn't heard of yet"
 }
 
 test "a save from before land could be shaped has the four trees and the pond" {
-  tab = open_tab("/")
+  tab = open_blank_tab()
   map = ".a+".pad_end(77, '.')
   tab.store(:local, "progress", `{"last_opened":"The Green","maps":{"The Green":"` + map + `"}}`)
-  tab.reload()
+  tab.visit("/")
   expect trees(tab) == "A1 K1 A7 K7" and water(tab) == "F4" and lanes(tab) == "C1"
 }
 
@@ -117,4 +117,15 @@ test "however a cottage goes, its roses go too, and only Undo brings them back" 
   expect roses(tab) == ""
   for _ in 0..2 { tab.click("Undo") }
   expect roses(tab) == "Ada" and address_of(tab, "Ada") == "A3"
+}
+
+test "Set's tools work by keyboard, and only on the green" {
+  tab = open_saved(green_save(".....a", "1"))
+  tab.focus(css("#map"))
+  for key in ["w", "up", "enter", "e", "enter", "r", "up", "enter"] { tab.press(key) }
+  expect water(tab) == "" and trees(tab) == "A1 K1 F4 A7 K7" and roses(tab) == "Ada"
+  expect tab.attribute("Roses", "aria-pressed") == "true"
+  tab.click("Verse 1")
+  for key in ["w", "e", "r"] { tab.press(key) }
+  expect tab.attribute("Lane", "aria-pressed") == "true"
 }
