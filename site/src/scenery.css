@@ -7,6 +7,7 @@
 .bank, .water, .ripple { fill: none; stroke-linecap: round }
 .bank { stroke: #24443f; stroke-width: 88 }
 .water { stroke: #2f5b86; stroke-width: 76 }
+.islet { fill: #30584c; stroke: #24443f; stroke-width: 6 }
 .ripple { stroke: #7fa9d1; stroke-width: 2; opacity: 0.45 }
 
 .shade { fill: #0b1a22; opacity: 0.35 }

@@ -1,5 +1,5 @@
 // The land: a meadow in a wood, with its water and its trees.
-import ./grid { Cell, cell_at, cell_count, cell_name, columns, rows }
+import ./grid { Cell, cell_at, cell_count, cell_name, columns, neighbors, rows }
 import ./shapes { Point, center, middle_of, scatter, square }
 import ./village { Ground, Land }
 
@@ -22,6 +22,9 @@ pub view Meadow(ground: Land) {
   <path class="bank" d={@water}/>
   <path class="water" d={@water}/>
   for cell in 0..cell_count {
+    if is_islet(ground, cell) {
+      <circle class="islet" data-square={cell_name(cell)} cx={center(cell).x} cy={center(cell).y} r="40"/>
+    }
     if ground[cell] != :water { continue }
     <path
       class="ripple"
@@ -30,6 +33,11 @@ pub view Meadow(ground: Land) {
       d="M -16 -8 q 5 -4 10 0 t 10 0 M -2 12 q 5 -4 10 0 t 10 0"
     />
   }
+}
+
+// Water rounds off its corners, and would all but cover a dry square that it has on three sides.
+fn is_islet(ground: Land, cell: Cell) -> Bool {
+  ground[cell] != :water and neighbors(cell).count(other => ground[other] == :water) >= 3
 }
 
 view Turf(cell: Cell) {

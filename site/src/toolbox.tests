@@ -129,3 +129,9 @@ test "Set's tools work by keyboard, and only on the green" {
   for key in ["w", "e", "r"] { tab.press(key) }
   expect tab.attribute("Lane", "aria-pressed") == "true"
 }
+
+test "a square of grass still shows with water all round it" {
+  tab = open_set("")
+  use_tool(tab, "Water", "B2 D2 D4 B4 B3")
+  expect squares_of(tab, ".islet") == "C3"
+}
