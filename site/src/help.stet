@@ -42,9 +42,15 @@ view Help(on.close) {
     </p>
     <h3>"Setting a verse for a friend"</h3>
     <p>
-      "On the green, build and compose until two notes or more are sung with no gaps. Under " <b>"Set"</b> ", shape the land with Tree and Water, put Roses on the cottages that your friend will find standing, and give it a title. " <b>"Send as a verse"</b> " copies a link. Your friend gets your singers, your arches and four more squares of lane than you laid, and your village sets the star and gives the hints."
+      "On the green, build and compose until two notes or more are sung with no gaps. Under "
+      <b>"Set"</b>
+      ", shape the land with Tree and Water, put Roses on the cottages that your friend will find standing, and give it a title. "
+      <b>"Send as a verse"</b>
+      " copies a link. Your friend gets your singers, your arches and four more squares of lane than you laid, and your village sets the star and gives the hints."
     </p>
-    <p>"The verses that you’re sent are kept under " <b>"Friends' verses"</b> ", which holds 20."</p>
+    <p>
+      "The verses that you’re sent are kept under " <b>"Friends' verses"</b> ", which holds 20."
+    </p>
     <details><summary>"More keys"</summary><shortcuts.Sheet commands={commands}/></details>
     <footer><button class="primary" on.click={on.close()}>"Back to the village"</button></footer>
   </dialog.Dialog>

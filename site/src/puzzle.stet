@@ -57,7 +57,7 @@ pub spec fn is_solvable(verse: Verse) -> Bool {
 
 pub fn Puzzle.verse(self, id: Str) -> Verse {
   claim result.id == id and result.plan == @card.village.plots
-  claim is_solvable(result)
+  claim is_solvable(result) and result.par() == @card.village.lanes_laid()
 
   Verse {
     id,
@@ -72,6 +72,7 @@ pub fn Puzzle.verse(self, id: Str) -> Verse {
 
 // What a friend finds of the setter's village.
 fn as_found(plan: Village, roses: [Singer]) -> Village {
+  claim never panics
   claim is_lawful(result.site, plan.plots)
   claim result.site.ground == plan.site.ground
   claim result.site.lanes == plan.plots.count(plot => plot == :lane) + 4
@@ -89,6 +90,17 @@ fn as_found(plan: Village, roses: [Singer]) -> Village {
 
   var residents = List<(Singer, Cell)>(), plots = bare_plots
   for cell in 0..cell_count {
+    invariant every other: Cell {
+      stands = other < cell and plan.plots[other] is :cottage(singer) and roses.has(singer)
+      plots[other] == if stands { plan.plots[other] } else { :empty }
+    }
+
+    invariant every singer: Singer {
+      every home: Cell {
+        residents.has((singer, home)) == (plots[home] == :cottage(singer))
+      }
+    }
+
     if plan.plots[cell] is :cottage(singer) and roses.has(singer) {
       residents.push((singer, cell))
       plots[cell] = :cottage(singer)
@@ -105,5 +117,8 @@ fn as_found(plan: Village, roses: [Singer]) -> Village {
     arches: plan.plots.count(plot => plot == :arch),
   }
 
+  prove plots.count(plot => plot == :lane) == 0
+  prove plots.count(plot => plot == :arch) == 0
+  prove is_lawful(site, plots)
   Village(site, plots) catch _ { panic("a part of a lawful village is lawful") }
 }

@@ -23,7 +23,13 @@ pub view Meadow(ground: Land) {
   <path class="water" d={@water}/>
   for cell in 0..cell_count {
     if is_islet(ground, cell) {
-      <circle class="islet" data-square={cell_name(cell)} cx={center(cell).x} cy={center(cell).y} r="40"/>
+      <circle
+        class="islet"
+        data-square={cell_name(cell)}
+        cx={center(cell).x}
+        cy={center(cell).y}
+        r="40"
+      />
     }
     if ground[cell] != :water { continue }
     <path

@@ -27,6 +27,13 @@ pub fn housed(plots: Plots, singers: [Singer]) -> List<Singer> {
 
 // Builds as a Village does. Whoever loses their cottage loses its roses.
 pub fn Snapshot.build(edit self, cell: Cell, plot: Plot) {
+  claim if fails { identical(self, old self) }
+  claim every singer: Singer {
+    if succeeds {
+      @roses.has(singer) == ((old @roses).has(singer) and @village.plots.has(:cottage(singer)))
+    }
+  }
+
   @village.build(cell, plot)
   @roses = housed(@village.plots, @roses)
 }
