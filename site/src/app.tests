@@ -1,6 +1,6 @@
 import test_tabs { css, open_tab, wait }
 
-import ./playing { Ear, house, open_planned }
+import ./playing { Ear, brook, brook_code, house, open_planned, open_saved }
 
 with test_tabs
 
@@ -58,4 +58,12 @@ test "every verse can be sung in turn, and the last leads to the green" {
 test "clicking and typing at random never breaks the page" {
   set_time_limit(120s)
   open_planned(each(1, 7)).run_random_steps(60)
+}
+
+test "nor does it under Set, or in a friend's verse" {
+  set_time_limit(120s)
+  tab = open_saved(brook())
+  tab.click("Set")
+  if each(true, false) { tab.visit("/#verse-{brook_code()}") }
+  tab.run_random_steps(60)
 }
