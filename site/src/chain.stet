@@ -3,8 +3,28 @@
 import ./singers { Singer }
 import ./tune { Note }
 
-// Those who have a cottage, and each pair of them in which the first is heard by the second.
-pub data Choir { members: List<Singer>, in_earshot: List<(Singer, Singer)> }
+// Where the tune is between two notes. Through a gap it waits with whoever sang last.
+pub type Holder = nobody | winded(Singer) | rested(Singer)
+
+pub fn Holder.singer(self) -> Singer? {
+  match self {
+    :nobody => none
+    :winded(singer) | :rested(singer) => singer
+  }
+}
+
+pub fn Holder.after(self, voice: Singer?) -> Holder {
+  if voice is some(singer) { return :winded(singer) }
+  if self is :winded(singer) { :rested(singer) } else { self }
+}
+
+// Those who have a cottage, and each pair of them in which the first is heard by the second. If the
+// song has gone round, one of them has the tune before the chain begins.
+pub data Choir {
+  members: List<Singer>,
+  in_earshot: List<(Singer, Singer)>,
+  holder: Holder = :nobody,
+}
 
 pub spec fn keeps_rules(choir: Choir, notes: [Note], chain: [Singer?]) -> Bool {
   chain.size == notes.size and every at in 0..chain.size { keeps_rules_at(choir, notes, chain, at) }
@@ -19,19 +39,25 @@ pub spec fn keeps_rules_at(choir: Choir, notes: [Note], chain: [Singer?], at: In
   singer = chain[at] else return true
   choir.members.has(singer)
     and singer.knows(notes[at])
-    and (at == 0 or chain[at - 1] != singer)
-    and match last_singer(chain, at) {
+    and not has_just_sung(choir, chain, at, singer)
+    and match last_singer(choir, chain, at) {
       some(giver) => giver == singer or choir.in_earshot.has((giver, singer))
       none => true
     }
 }
 
-// Who sang last before the note at `at`.
-pub spec fn last_singer(chain: [Singer?], at: Int) -> Singer? {
+pub spec fn has_just_sung(choir: Choir, chain: [Singer?], at: Int, singer: Singer) -> Bool {
   require 0 <= at <= chain.size
 
-  if at == 0 { return none }
-  if chain[at - 1] is none { last_singer(chain, at - 1) } else { chain[at - 1] }
+  if at == 0 { choir.holder == :winded(singer) } else { chain[at - 1] == singer }
+}
+
+// Who sang last before the note at `at`.
+pub spec fn last_singer(choir: Choir, chain: [Singer?], at: Int) -> Singer? {
+  require 0 <= at <= chain.size
+
+  if at == 0 { return choir.holder.singer() }
+  if chain[at - 1] is none { last_singer(choir, chain, at - 1) } else { chain[at - 1] }
 }
 
 pub spec fn gaps(chain: [Singer?]) -> Int { chain.count(voice => voice is none) }

@@ -3,14 +3,11 @@
 // It works backward through the tune, noting how many gaps are still to come from each place that
 // the tune might be. Then it walks forward, and only takes steps that add nothing to that number.
 import ./chain {
-  Choir, gaps, has_rested_longer, is_fair_turn, keeps_rules, keeps_rules_at, last_singer,
+  Choir, Holder, gaps, has_rested_longer, is_fair_turn, keeps_rules, keeps_rules_at, last_singer,
   takes_turns,
 }
 import ./singers { Singer }
 import ./tune { Note }
-
-// Where the tune is between two notes. Through a gap it waits with whoever sang last.
-type Holder = nobody | winded(Singer) | rested(Singer)
 
 // For each holder, the fewest gaps that the rest of the tune can have.
 type Outlook { nobody: Int = 0, winded: [Int; 12] = [0; 12], rested: [Int; 12] = [0; 12] }
@@ -24,11 +21,12 @@ pub fn best_chain(choir: Choir, notes: [Note]) -> List<Singer?> {
   claim takes_turns(choir, notes, result, gaps(result))
 
   outlooks = look_ahead(choir, notes)
-  var chain = List<Singer?>(), holder = Holder.nobody
+  spec fewest = outlooks[0].gaps_from(choir.holder)
+  var chain = List<Singer?>(), holder = choir.holder
   for at, note in notes {
-    invariant keeps_rules(choir, notes[..at], chain) and holder == holder_at(chain, at)
-    invariant gaps(chain) + outlooks[at].gaps_from(holder) == outlooks[0].nobody
-    invariant takes_turns(choir, notes, chain, outlooks[0].nobody)
+    invariant keeps_rules(choir, notes[..at], chain) and holder == holder_at(choir, chain, at)
+    invariant gaps(chain) + outlooks[at].gaps_from(holder) == fewest
+    invariant takes_turns(choir, notes, chain, fewest)
 
     voice = choose_voice(choir, note, holder, outlooks[at + 1], chain)
     proof extend_chain(choir, notes[..at + 1], chain, voice)
@@ -39,7 +37,7 @@ pub fn best_chain(choir: Choir, notes: [Note]) -> List<Singer?> {
 
   // The chain has just the gaps that the first outlook promised, and no other can have fewer.
   prove every other: List<Singer?> {
-    if keeps_rules(choir, notes, other) { outlooks[0].nobody <= gaps(other) }
+    if keeps_rules(choir, notes, other) { fewest <= gaps(other) }
   } by {
     no_chain_does_better(choir, notes, outlooks, other, 0, notes.size)
   }
@@ -116,11 +114,6 @@ fn may_sing(choir: Choir, note: Note, holder: Holder, singer: Singer) -> Bool {
   }
 }
 
-fn Holder.after(self, voice: Singer?) -> Holder {
-  if voice is some(singer) { return :winded(singer) }
-  if self is :winded(singer) { :rested(singer) } else { self }
-}
-
 fn Outlook.gaps_from(self, holder: Holder) -> Int {
   match holder {
     :nobody => @nobody
@@ -187,20 +180,24 @@ spec fn are_outlooks(choir: Choir, notes: [Note], outlooks: [Outlook], start: In
     }
 }
 
-spec fn holder_at(chain: [Singer?], at: Int) -> Holder {
+spec fn holder_at(choir: Choir, chain: [Singer?], at: Int) -> Holder {
   require 0 <= at <= chain.size
 
-  singer = last_singer(chain, at) else return :nobody
+  if at == 0 { return choir.holder }
+  singer = last_singer(choir, chain, at) else return :nobody
   if chain[at - 1] is none { :rested(singer) } else { :winded(singer) }
 }
 
 proof fn extend_chain(choir: Choir, notes: [Note], chain: [Singer?], voice: Singer?) {
   require notes.size == chain.size + 1 and keeps_rules(choir, notes[..chain.size], chain)
-  require is_allowed(choir, notes[chain.size], holder_at(chain, chain.size), voice)
+  require is_allowed(choir, notes[chain.size], holder_at(choir, chain, chain.size), voice)
   claim keeps_rules(choir, notes, chain + [voice])
-  claim holder_at(chain + [voice], notes.size) == holder_at(chain, chain.size).after(voice)
+  claim holder_at(choir, chain + [voice], notes.size)
+    == holder_at(choir, chain, chain.size).after(voice)
 
-  prove every at in 0..=chain.size { last_singer(chain + [voice], at) == last_singer(chain, at) }
+  prove every at in 0..=chain.size {
+    last_singer(choir, chain + [voice], at) == last_singer(choir, chain, at)
+  }
 }
 
 // As a chain goes on from `from` to `at`, its gaps so far and its outlook never add up to less.
@@ -214,7 +211,7 @@ proof fn no_chain_does_better(
 ) {
   require are_outlooks(choir, notes, outlooks, 0) and keeps_rules(choir, notes, chain)
   require 0 <= from <= at <= notes.size
-  claim prospect(outlooks, chain, from) <= prospect(outlooks, chain, at)
+  claim prospect(choir, outlooks, chain, from) <= prospect(choir, outlooks, chain, at)
 
   if at > from {
     no_chain_does_better(choir, notes, outlooks, chain, from, at - 1)
@@ -222,10 +219,10 @@ proof fn no_chain_does_better(
 }
 
 // The fewest gaps that a chain can end with, if it begins as this one does before `at`.
-spec fn prospect(outlooks: [Outlook], chain: [Singer?], at: Int) -> Int {
+spec fn prospect(choir: Choir, outlooks: [Outlook], chain: [Singer?], at: Int) -> Int {
   require 0 <= at <= chain.size and at < outlooks.size
 
-  gaps(chain[..at]) + outlooks[at].gaps_from(holder_at(chain, at))
+  gaps(chain[..at]) + outlooks[at].gaps_from(holder_at(choir, chain, at))
 }
 
 // A rival in a chain that's as good was one of those whom `choose_voice` had to choose from.
@@ -237,13 +234,14 @@ proof fn turn_is_fair(
   voice: Singer?,
 ) {
   spec at = so_far.size
-  spec holder = holder_at(so_far, at)
+  spec holder = holder_at(choir, so_far, at)
+  spec fewest = outlooks[0].gaps_from(choir.holder)
 
   require are_outlooks(choir, notes, outlooks, 0) and at < notes.size
   require is_most_rested(choir, notes[at], holder, outlooks[at + 1], so_far, voice)
-  require gaps(so_far) + gaps_after(holder, voice, outlooks[at + 1]) == outlooks[0].nobody
+  require gaps(so_far) + gaps_after(holder, voice, outlooks[at + 1]) == fewest
 
-  claim is_fair_turn(choir, notes, so_far, voice, outlooks[0].nobody)
+  claim is_fair_turn(choir, notes, so_far, voice, fewest)
 
   prove every other: List<Singer?> {
     if keeps_rules(choir, notes, other)

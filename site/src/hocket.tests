@@ -60,6 +60,14 @@ test "someone who can sing only one of two notes takes the first" {
   expect sung(choir_of([:ada], []), [:doh, :mi]) == "Ada -"
 }
 
+test "if someone has the tune already, the first note needs their breath or their earshot" {
+  street = choir_of([:ada, :bram, :cleo], [(:ada, :bram), (:bram, :cleo)])
+  expect sung(Choir { ..street, holder: :winded(:ada) }, [:mi, :re]) == "- Bram"
+  expect sung(Choir { ..street, holder: :rested(:ada) }, [:mi, :re]) == "Ada Bram"
+  expect sung(Choir { ..street, holder: :winded(:bram) }, [:mi, :re]) == "Ada Bram"
+  expect sung(Choir { ..street, holder: :rested(:cleo) }, [:mi, :re]) == "Cleo Bram"
+}
+
 // Tries every chain.
 fn slowly_fewest(choir: Choir, notes: [Note], giver: Singer?, was_gap: Bool) -> Int {
   note = notes.first() else return 0
@@ -84,4 +92,17 @@ test "trying every chain finds none with fewer gaps" (pairs: [(Singer, Singer)],
   choir = choir_of(members, pairs)
   found = best_chain(choir, tune).count(voice => voice is none)
   expect found == slowly_fewest(choir, tune, none, false)
+}
+
+test "nor does it when someone has the tune already" (
+  pairs: [(Singer, Singer)],
+  tune: [Note; 8],
+  was_gap: Bool,
+) {
+  members = Singer.all.filter(singer => pairs.any(((a, b)) => a == singer or b == singer))
+  giver = members.first() else return
+  holder = if was_gap { Holder.rested(giver) } else { Holder.winded(giver) }
+  found = best_chain(Choir { ..choir_of(members, pairs), holder }, tune)
+  expect found.count(voice => voice is none)
+    == slowly_fewest(choir_of(members, pairs), tune, giver, was_gap)
 }

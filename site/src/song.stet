@@ -1,5 +1,5 @@
 // A tune as a village sings it: who has each note, how it reaches them, and why any gap is there.
-import ./chain { Choir, gaps, is_fair_turn, keeps_rules, last_singer, takes_turns }
+import ./chain { Choir, gaps, has_just_sung, is_fair_turn, keeps_rules, last_singer, takes_turns }
 import ./earshot { joins, route_between }
 import ./grid { Cell, Plots, home_of }
 import ./hocket
@@ -29,7 +29,7 @@ pub fn arrange(plots: Plots, tune: [Syllable]) -> Song {
   spec notes = notes_of(tune)
   claim never panics
   claim terminates
-  claim result.tune == tune and is_choir_of(plots, result.choir)
+  claim result.tune == tune and is_choir_of(plots, result.choir) and result.choir.holder == :nobody
   claim keeps_rules(result.choir, notes, result.chain)
   claim every other: List<Singer?> {
     if keeps_rules(result.choir, notes, other) { gaps(result.chain) <= gaps(other) }
@@ -66,7 +66,7 @@ spec fn is_in_earshot(plots: Plots, giver: Singer, taker: Singer) -> Bool {
 }
 
 fn choir_of(plots: Plots) -> Choir {
-  claim is_choir_of(plots, result)
+  claim is_choir_of(plots, result) and result.holder == :nobody
 
   var in_earshot = List<(Singer, Singer)>()
   for at, giver in Singer.all {
@@ -122,9 +122,9 @@ pub fn Song.first_gap(self) -> Int? { try @chain.find_where(voice => voice is no
 // Who has the tune as the note at `at` comes up.
 pub fn Song.giver(self, at: Int) -> Singer? {
   require 0 <= at <= @chain.size
-  claim result == last_singer(@chain, at)
+  claim result == last_singer(@choir, @chain, at)
 
-  @chain[..at].filter_map(voice => voice).last()
+  @chain[..at].filter_map(voice => voice).last() else @choir.holder.singer()
 }
 
 // Who sings next after the note at `at`.
@@ -162,8 +162,8 @@ spec fn Song.is_kept_by(self, at: Int, singer: Singer, obstacle: Obstacle) -> Bo
 
   match obstacle {
     :no_cottage => not @choir.members.has(singer)
-    :just_sang => at > 0 and @chain[at - 1] == singer
-    :cannot_hear(giver) => last_singer(@chain, at) == giver
+    :just_sang => has_just_sung(@choir, @chain, at, singer)
+    :cannot_hear(giver) => last_singer(@choir, @chain, at) == giver
       and giver != singer
       and not @choir.in_earshot.has((giver, singer))
     :cannot_reach(taker) => next_singer(@chain, at) == taker
@@ -178,7 +178,8 @@ fn Song.obstacle(self, at: Int, singer: Singer) -> Obstacle {
   claim @is_kept_by(at, singer, result)
 
   if not @choir.members.has(singer) { return :no_cottage }
-  if at > 0 and @chain[at - 1] == singer { return :just_sang }
+  is_winded = if at == 0 { @choir.holder == :winded(singer) } else { @chain[at - 1] == singer }
+  if is_winded { return :just_sang }
   if @giver(at) is some(giver) and not @can_pass(giver, singer) { return :cannot_hear(giver) }
   if @taker(at) is some(taker) and not @can_pass(singer, taker) { return :cannot_reach(taker) }
 
@@ -214,8 +215,8 @@ spec fn is_free(choir: Choir, notes: [Note], chain: [Singer?], at: Int, singer: 
 
   choir.members.has(singer)
     and singer.knows(notes[at])
-    and (at == 0 or chain[at - 1] != singer)
-    and (if last_singer(chain, at) is some(giver) {
+    and not has_just_sung(choir, chain, at, singer)
+    and (if last_singer(choir, chain, at) is some(giver) {
       giver == singer or choir.in_earshot.has((giver, singer))
     })
     and if next_singer(chain, at) is some(taker) {
@@ -248,11 +249,12 @@ proof fn filling_keeps_rules(
   other = filled(chain, at, singer)
 
   // Up to the gap, the tune is in the same hands as before.
-  prove every i in 0..=at { last_singer(other, i) == last_singer(chain, i) }
+  prove every i in 0..=at { last_singer(choir, other, i) == last_singer(choir, chain, i) }
 
   // After it, the tune is with `singer` until the one who was to sing next takes it.
   prove every i in at + 1..chain.size {
-    last_singer(other, i) == last_singer(chain, i)
-      or (last_singer(other, i) == singer and next_singer(chain, i - 1) == next_singer(chain, at))
+    last_singer(choir, other, i) == last_singer(choir, chain, i)
+      or (last_singer(choir, other, i) == singer
+        and next_singer(chain, i - 1) == next_singer(chain, at))
   }
 }
