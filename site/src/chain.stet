@@ -60,7 +60,21 @@ pub spec fn last_singer(choir: Choir, chain: [Singer?], at: Int) -> Singer? {
   if chain[at - 1] is none { last_singer(choir, chain, at - 1) } else { chain[at - 1] }
 }
 
+pub spec fn holder_at(choir: Choir, chain: [Singer?], at: Int) -> Holder {
+  require 0 <= at <= chain.size
+
+  if at == 0 { return choir.holder }
+  singer = last_singer(choir, chain, at) else return :nobody
+  if chain[at - 1] is none { :rested(singer) } else { :winded(singer) }
+}
+
 pub spec fn gaps(chain: [Singer?]) -> Int { chain.count(voice => voice is none) }
+
+pub spec fn has_fewest_gaps(choir: Choir, notes: [Note], chain: [Singer?]) -> Bool {
+  every other: List<Singer?> {
+    if keeps_rules(choir, notes, other) { gaps(chain) <= gaps(other) }
+  }
+}
 
 // How a tie is broken, among the chains that have at most `fewest` gaps.
 pub spec fn takes_turns(choir: Choir, notes: [Note], chain: [Singer?], fewest: Int) -> Bool {

@@ -3,7 +3,7 @@
 // It works backward through the tune, noting how many gaps are still to come from each place that
 // the tune might be. Then it walks forward, and only takes steps that add nothing to that number.
 import ./chain {
-  Choir, Holder, gaps, has_rested_longer, is_fair_turn, keeps_rules, keeps_rules_at, last_singer,
+  Choir, Holder, gaps, has_rested_longer, holder_at, is_fair_turn, keeps_rules, keeps_rules_at, last_singer,
   takes_turns,
 }
 import ./singers { Singer }
@@ -13,6 +13,7 @@ import ./tune { Note }
 type Outlook { nobody: Int = 0, winded: [Int; 12] = [0; 12], rested: [Int; 12] = [0; 12] }
 
 pub fn best_chain(choir: Choir, notes: [Note]) -> List<Singer?> {
+  claim never panics
   claim keeps_rules(choir, notes, result)
   claim every other: List<Singer?> {
     if keeps_rules(choir, notes, other) { gaps(result) <= gaps(other) }
@@ -43,6 +44,22 @@ pub fn best_chain(choir: Choir, notes: [Note]) -> List<Singer?> {
   }
 
   chain
+}
+
+pub fn can_be_sung(choir: Choir, notes: [Note], chain: [Singer?]) -> Bool {
+  require chain.size == notes.size
+  claim result == keeps_rules(choir, notes, chain)
+
+  var holder = choir.holder
+  for at, voice in chain {
+    invariant holder == holder_at(choir, chain, at)
+    invariant every i in 0..at { keeps_rules_at(choir, notes, chain, i) }
+
+    if not is_allowed(choir, notes[at], holder, voice) { return false }
+    holder = holder.after(voice)
+  }
+
+  true
 }
 
 // Gives the outlook before each note, and then the one at the tune's end.
@@ -106,6 +123,11 @@ fn choose_voice(
     .min_by(singer => so_far.find_last_where(voice => voice == singer) else -1)
 }
 
+fn is_allowed(choir: Choir, note: Note, holder: Holder, voice: Singer?) -> Bool {
+  singer = voice else return true
+  choir.members.has(singer) and may_sing(choir, note, holder, singer)
+}
+
 fn may_sing(choir: Choir, note: Note, holder: Holder, singer: Singer) -> Bool {
   singer.knows(note) and match holder {
     :nobody => true
@@ -123,11 +145,6 @@ fn Outlook.gaps_from(self, holder: Holder) -> Int {
 }
 
 // The rest of this file is the proof.
-
-spec fn is_allowed(choir: Choir, note: Note, holder: Holder, voice: Singer?) -> Bool {
-  singer = voice else return true
-  choir.members.has(singer) and may_sing(choir, note, holder, singer)
-}
 
 // No count is larger than this, so none overflows.
 spec fn is_at_most(outlook: Outlook, most: Int) -> Bool {
@@ -178,14 +195,6 @@ spec fn are_outlooks(choir: Choir, notes: [Note], outlooks: [Outlook], start: In
         is_fewest(choir, notes[at], holder, outlooks[at + 1], outlooks[at].gaps_from(holder))
       }
     }
-}
-
-spec fn holder_at(choir: Choir, chain: [Singer?], at: Int) -> Holder {
-  require 0 <= at <= chain.size
-
-  if at == 0 { return choir.holder }
-  singer = last_singer(choir, chain, at) else return :nobody
-  if chain[at - 1] is none { :rested(singer) } else { :winded(singer) }
 }
 
 proof fn extend_chain(choir: Choir, notes: [Note], chain: [Singer?], voice: Singer?) {

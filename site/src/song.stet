@@ -1,5 +1,8 @@
 // A tune as a village sings it: who has each note, how it reaches them, and why any gap is there.
-import ./chain { Choir, gaps, has_just_sung, is_fair_turn, keeps_rules, last_singer, takes_turns }
+import ./chain {
+  Choir, Holder, holder_at, gaps, has_fewest_gaps, has_just_sung, is_fair_turn, keeps_rules,
+  keeps_rules_at, last_singer, takes_turns,
+}
 import ./earshot { joins, route_between }
 import ./grid { Cell, Plots, home_of }
 import ./hocket
@@ -12,7 +15,8 @@ pub type Song {
   pub readonly chain: List<Singer?>,
 }
   claim keeps_rules(@choir, notes_of(@tune), @chain)
-  claim takes_turns(@choir, notes_of(@tune), @chain, gaps(@chain))
+  claim has_fewest_gaps(@choir, notes_of(@tune), @chain)
+  claim leaves_nobody_free(@choir, notes_of(@tune), @chain)
 
 spec fn notes_of(tune: [Syllable]) -> [Note] { tune.map(syllable => syllable.note) }
 
@@ -49,7 +53,89 @@ pub fn arrange(plots: Plots, tune: [Syllable]) -> Song {
   }
 
   choir = choir_of(plots)
-  Song { tune, choir, chain: hocket.best_chain(choir, tune.map(syllable => syllable.note)) }
+  chain = hocket.best_chain(choir, tune.map(syllable => syllable.note))
+  proof turns_leave_nobody_free(choir, notes, chain)
+  Song { tune, choir, chain }
+}
+
+// The next time through, which goes straight on from the end of this one.
+pub fn Song.again(self) -> Song {
+  spec twice = notes_of(@tune) + notes_of(@tune)
+  claim never panics
+  claim terminates
+  claim result.tune == @tune and is_same_village(@choir, result.choir)
+  claim result.choir.holder == holder_at(@choir, @chain, @chain.size)
+
+  // Heard as one song, the two keep the rules, and the second could have had no fewer gaps.
+  claim keeps_rules(@choir, twice, @chain + result.chain)
+  claim every other: List<Singer?> {
+    if keeps_rules(@choir, twice, @chain + other) { gaps(result.chain) <= gaps(other) }
+  }
+
+  // If the first time through can follow itself then it does, and so it goes on.
+  claim if @choir.holder == :nobody and keeps_rules(@choir, twice, @chain + @chain) {
+    result.chain == @chain and result.choir.holder == holder_at(result.choir, @chain, @chain.size)
+  }
+
+  claim if result.choir.holder == @choir.holder { result.chain == @chain }
+
+  // Whatever the rules say, whoever has just ended the song never begins it again.
+  claim if @chain.last() is some(some(singer)) { result.chain[0] != singer }
+
+  notes = @tune.map(syllable => syllable.note)
+  choir = choir_after(@choir, @chain)
+  proof join_keeps_rules(@choir, choir, notes, @chain)
+  if choir.holder == @choir.holder {
+    proof holding_only_forbids(@choir, choir, notes, @chain)
+    return self
+  }
+
+  if @choir.holder == :nobody and hocket.can_be_sung(choir, notes, @chain) {
+    proof holding_only_forbids(@choir, choir, notes, @chain)
+    return Song { ..self, choir }
+  }
+
+  Song { tune: @tune, choir, chain: share_out_afresh(choir, notes) }
+}
+
+// The choir as a chain leaves it. Its members go from the most rested to the least, since of those
+// who haven't yet sung in the next chain, the earliest is chosen.
+fn choir_after(choir: Choir, chain: [Singer?]) -> Choir {
+  claim is_same_village(choir, result) and result.holder == holder_at(choir, chain, chain.size)
+
+  var holder = choir.holder
+  for at, voice in chain {
+    invariant holder == holder_at(choir, chain, at)
+
+    holder = holder.after(voice)
+  }
+
+  members = choir.members.sorted_by(singer => chain.find_last_where(it => it == singer) else -1)
+  Choir { ..choir, members, holder }
+}
+
+// A chain that's chosen for itself alone may end so as to force a gap in the next, and in every one
+// after that. So two are planned together, unless that would cost the first a gap.
+fn share_out_afresh(choir: Choir, notes: [Note]) -> List<Singer?> {
+  claim keeps_rules(choir, notes, result) and has_fewest_gaps(choir, notes, result)
+  claim leaves_nobody_free(choir, notes, result)
+
+  alone = hocket.best_chain(choir, notes)
+  twice = hocket.best_chain(choir, notes + notes)
+  half = twice[..notes.size]
+  if half.count(voice => voice is none) > alone.count(voice => voice is none) {
+    proof turns_leave_nobody_free(choir, notes, alone)
+    return alone
+  }
+
+  proof turns_leave_nobody_free(choir, notes + notes, twice)
+  proof first_half_is_sound(choir, notes, twice)
+  half
+}
+
+spec fn is_same_village(a: Choir, b: Choir) -> Bool {
+  a.in_earshot == b.in_earshot
+    and every singer: Singer { a.members.has(singer) == b.members.has(singer) }
 }
 
 spec fn is_choir_of(plots: Plots, choir: Choir) -> Bool {
@@ -185,7 +271,6 @@ fn Song.obstacle(self, at: Int, singer: Singer) -> Obstacle {
 
   // They can't be saving their breath for the next note, since hocket.stet would rather they sang
   // this one.
-  proof nobody_is_free(@choir, notes_of(@tune), @chain, at, singer)
   panic("a chain with the fewest gaps has none that someone is free to fill")
 }
 
@@ -194,6 +279,19 @@ fn Song.can_pass(self, giver: Singer, taker: Singer) -> Bool {
 }
 
 // The rest of this file is the proof.
+
+proof fn turns_leave_nobody_free(choir: Choir, notes: [Note], chain: [Singer?]) {
+  require keeps_rules(choir, notes, chain) and takes_turns(choir, notes, chain, gaps(chain))
+  claim leaves_nobody_free(choir, notes, chain)
+
+  prove every at in 0..chain.size {
+    every singer: Singer {
+      chain[at] is not none or not is_free(choir, notes, chain, at, singer)
+    }
+  } by {
+    if chain[at] is none { nobody_is_free(choir, notes, chain, at, singer) }
+  }
+}
 
 // If nothing kept `singer` from a gap, then a chain that gave them its note would be as good, and
 // this one wouldn't have taken turns.
@@ -207,6 +305,14 @@ proof fn nobody_is_free(choir: Choir, notes: [Note], chain: [Singer?], at: Int, 
     filling_keeps_rules(choir, notes, chain, at, singer)
     prove gaps(other) <= gaps(chain) and chain[..at].is_prefix_of(other) and other[at] == singer
     prove is_fair_turn(choir, notes, chain[..at], none, gaps(chain))
+  }
+}
+
+spec fn leaves_nobody_free(choir: Choir, notes: [Note], chain: [Singer?]) -> Bool {
+  chain.size == notes.size and every at in 0..chain.size {
+    every singer: Singer {
+      chain[at] is not none or not is_free(choir, notes, chain, at, singer)
+    }
   }
 }
 
@@ -256,5 +362,102 @@ proof fn filling_keeps_rules(
     last_singer(choir, other, i) == last_singer(choir, chain, i)
       or (last_singer(choir, other, i) == singer
         and next_singer(chain, i - 1) == next_singer(chain, at))
+  }
+}
+
+// A chain keeps the rules from where `chain` leaves the choir just when the two keep them as one.
+proof fn join_keeps_rules(choir: Choir, later: Choir, notes: [Note], chain: [Singer?]) {
+  require keeps_rules(choir, notes, chain) and is_same_village(choir, later)
+  require later.holder == holder_at(choir, chain, chain.size)
+  claim every next: List<Singer?> {
+    keeps_rules(choir, notes + notes, chain + next) == keeps_rules(later, notes, next)
+  }
+
+  prove every next: List<Singer?> {
+    keeps_rules(choir, notes + notes, chain + next) == keeps_rules(later, notes, next)
+  } by {
+    if next.size == chain.size { pair_keeps_rules(choir, later, notes, chain, next) }
+  }
+}
+
+proof fn pair_keeps_rules(
+  choir: Choir,
+  later: Choir,
+  notes: [Note],
+  chain: [Singer?],
+  next: [Singer?],
+) {
+  require keeps_rules(choir, notes, chain) and is_same_village(choir, later)
+  require later.holder == holder_at(choir, chain, chain.size) and next.size == chain.size
+  claim keeps_rules(choir, notes + notes, chain + next) == keeps_rules(later, notes, next)
+
+  both = chain + next
+  prove every i in 0..=chain.size { last_singer(choir, both, i) == last_singer(choir, chain, i) }
+  prove every i in 0..=next.size {
+    last_singer(choir, both, chain.size + i) == last_singer(later, next, i)
+  }
+
+  prove every i in 0..chain.size { keeps_rules_at(choir, notes + notes, both, i) }
+  prove every i in 0..next.size {
+    keeps_rules_at(choir, notes + notes, both, chain.size + i)
+      == keeps_rules_at(later, notes, next, i)
+  }
+
+  prove every i in chain.size..both.size {
+    keeps_rules_at(choir, notes + notes, both, i)
+      == keeps_rules_at(later, notes, next, i - chain.size)
+  }
+}
+
+// Someone's having the tune at the start allows no chain that wasn't allowed already.
+proof fn holding_only_forbids(choir: Choir, later: Choir, notes: [Note], chain: [Singer?]) {
+  require is_same_village(choir, later)
+    and (choir.holder == :nobody or choir.holder == later.holder)
+  require has_fewest_gaps(choir, notes, chain) and leaves_nobody_free(choir, notes, chain)
+  claim has_fewest_gaps(later, notes, chain) and leaves_nobody_free(later, notes, chain)
+
+  prove every other: List<Singer?> {
+    if keeps_rules(later, notes, other) { keeps_rules(choir, notes, other) }
+  } by {
+    same_giver(choir, later, other)
+  }
+
+  same_giver(choir, later, chain)
+}
+
+proof fn same_giver(choir: Choir, later: Choir, chain: [Singer?]) {
+  require choir.holder == :nobody or choir.holder == later.holder
+  claim every i in 0..=chain.size {
+    last_singer(choir, chain, i) is none
+      or last_singer(choir, chain, i) == last_singer(later, chain, i)
+  }
+}
+
+// If someone were free to fill a gap in the first half, it would have fewer gaps with them, unless
+// they sing the next note. Then they'd be as free in the whole.
+proof fn first_half_is_sound(choir: Choir, notes: [Note], twice: [Singer?]) {
+  spec half = twice[..notes.size]
+
+  require keeps_rules(choir, notes + notes, twice)
+    and leaves_nobody_free(choir, notes + notes, twice)
+  require has_fewest_gaps(choir, notes, twice[..notes.size])
+
+  claim keeps_rules(choir, notes, half) and leaves_nobody_free(choir, notes, half)
+
+  prove every i in 0..=half.size { last_singer(choir, half, i) == last_singer(choir, twice, i) }
+  prove keeps_rules(choir, notes, half)
+  prove every at in 0..half.size {
+    every singer: Singer {
+      half[at] is not none or not is_free(choir, notes, half, at, singer)
+    }
+  } by {
+    if half[at] is none and is_free(choir, notes, half, at, singer) {
+      if half.get(at + 1) is some(next) and next == singer {
+        prove is_free(choir, notes + notes, twice, at, singer)
+      } else {
+        filling_keeps_rules(choir, notes, half, at, singer)
+        prove gaps(filled(half, at, singer)) < gaps(half)
+      }
+    }
   }
 }

@@ -52,3 +52,100 @@ test "so does everyone in a branching village" (cleared: [Cell; 12], tune: [Syll
     }
   }
 }
+
+// Who sings each of the first few times through.
+fn rounds(first: Song, count: Int) -> Text {
+  var song = copy first, sung = List<Text>()
+  for _ in 0..count {
+    sung.push(song.chain.map(voice => voice?.title else "-").join(" "))
+    song = song.again()
+  }
+
+  sung.join(" | ")
+}
+
+test "a song that can follow itself is sung again by the same people" {
+  expect rounds(song_on("a+++h+d", "1 1 5 3"), 2) == "Hugo Ada Hugo Dov | Hugo Ada Hugo Dov"
+  expect rounds(song_on("a+b", "3 5 2"), 2) == "Ada - Bram | Ada - Bram"
+
+  // A gap on either side of the join is a breath.
+  expect rounds(song_on("a", "3 5"), 3) == "Ada - | Ada - | Ada -"
+  expect rounds(song_on("a", "5 3"), 3) == "- Ada | - Ada | - Ada"
+  expect rounds(song_on("", "1 2"), 2) == "- - | - -" and rounds(song_on("a", ""), 2) == " | "
+
+  // Hugo has rested longer, but doesn't take over Ada's note.
+  expect rounds(song_on("a+b+h", "1 2"), 3) == "Ada Bram | Ada Bram | Ada Bram"
+}
+
+test "whoever ends the song doesn't begin it again" {
+  expect rounds(arrange(verses[0].plan, verses[0].tune), 3)
+    == "Ada Bram Ada Cleo Bram Ada | Cleo Bram Ada Cleo Bram Ada | Cleo Bram Ada Cleo Bram Ada"
+  expect rounds(song_on("a", "3"), 4) == "Ada | - | Ada | -"
+
+  song = song_on("a+b", "3 2 3")
+  expect rounds(song, 3) == "Ada Bram Ada | - Bram Ada | - Bram Ada"
+  expect obstacle_in(song.again(), 0, :ada) == :just_sang
+}
+
+test "the tune doesn't jump back to a first singer who is out of earshot, even after a gap" {
+  song = song_on("a+b+g", "3 1 4")
+  expect rounds(song, 3) == "Ada Bram Greta | - Bram Greta | - Bram Greta"
+  expect obstacle_in(song.again(), 0, :ada) == :cannot_hear(:greta)
+  expect rounds(song_on("a+b+g", "3 1 4 7"), 2) == "Ada Bram Greta - | - Bram Greta -"
+}
+
+test "a song that's shared out afresh goes to whoever has rested longest, however long ago" {
+  // All three live on one lane.
+  row = "a+b".pad_end(11, '.') + ".+".pad_end(11, '.') + ".h"
+  expect rounds(song_on(row, "1"), 7) == "Ada | Bram | Hugo | Ada | Bram | Hugo | Ada"
+}
+
+test "the village looks ahead, so that a gap which it can avoid doesn't come round for ever" {
+  row = "a+c".pad_end(11, '.') + ".+".pad_end(11, '.') + ".h"
+  expect rounds(song_on(row, "5 1 2 1"), 4)
+    == "Hugo Ada Cleo Hugo | - Ada Cleo Ada | Hugo Ada Cleo Ada | Hugo Ada Cleo Ada"
+}
+
+// Rules 1 to 3 for a whole performance, as a listener would check them.
+fn is_lawful_by_ear(first: Song, heard: [Singer?]) -> Bool {
+  var giver: Singer? = none
+  for at, voice in heard {
+    singer = voice else continue
+    if not singer.knows(first.tune[at % first.tune.size].note) { return false }
+    if not first.choir.members.has(singer) or (at > 0 and heard[at - 1] == singer) { return false }
+    if giver is some(other)
+        and other != singer
+        and not first.choir.in_earshot.has((other, singer)) {
+      return false
+    }
+
+    giver = singer
+  }
+
+  true
+}
+
+test "five times through keep the rules as one song, and change only if they must" (
+  cleared: [Cell; 4],
+  tune: [Syllable; 7],
+) {
+  for verse in verses {
+    var plots = copy verse.plan
+    for cell in cleared { plots[cell] = :empty }
+    for notes in [verse.tune[..], tune[..], tune[..2], tune[..1]] {
+      first = arrange(plots, notes)
+      can_repeat = is_lawful_by_ear(first, first.chain + first.chain)
+      var song = copy first, heard = copy first.chain
+      for _ in 0..4 {
+        song = song.again()
+        heard.extend(song.chain)
+        if can_repeat { expect song.chain == first.chain }
+        for at, voice in song.chain {
+          if voice is none { expect song.absences(at, Singer.all).size >= 2 }
+        }
+      }
+
+      expect is_lawful_by_ear(first, heard)
+    }
+  }
+}
