@@ -1,7 +1,7 @@
 // A tune as a village sings it: who has each note, how it reaches them, and why any gap is there.
 import ./chain {
   Choir, Holder, holder_at, gaps, has_fewest_gaps, has_just_sung, is_fair_turn, keeps_rules,
-  keeps_rules_at, last_singer, takes_turns,
+  last_singer, takes_turns,
 }
 import ./earshot { joins, route_between }
 import ./grid { Cell, Plots, home_of }
@@ -104,11 +104,7 @@ fn choir_after(choir: Choir, chain: [Singer?]) -> Choir {
   claim is_same_village(choir, result) and result.holder == holder_at(choir, chain, chain.size)
 
   var holder = choir.holder
-  for at, voice in chain {
-    invariant holder == holder_at(choir, chain, at)
-
-    holder = holder.after(voice)
-  }
+  for voice in chain { holder = holder.after(voice) }
 
   members = choir.members.sorted_by(singer => chain.find_last_where(it => it == singer) else -1)
   Choir { ..choir, members, holder }
@@ -128,6 +124,7 @@ fn share_out_afresh(choir: Choir, notes: [Note]) -> List<Singer?> {
     return alone
   }
 
+  // Nobody is free to fill a gap in the whole, and so nor are they in its first half.
   proof turns_leave_nobody_free(choir, notes + notes, twice)
   proof first_half_is_sound(choir, notes, twice)
   half
@@ -304,6 +301,8 @@ proof fn nobody_is_free(choir: Choir, notes: [Note], chain: [Singer?], at: Int, 
     other = filled(chain, at, singer)
     filling_keeps_rules(choir, notes, chain, at, singer)
     prove gaps(other) <= gaps(chain) and chain[..at].is_prefix_of(other) and other[at] == singer
+
+    // This is the turn that `other` shows to be unfair.
     prove is_fair_turn(choir, notes, chain[..at], none, gaps(chain))
   }
 }
@@ -396,17 +395,6 @@ proof fn pair_keeps_rules(
   prove every i in 0..=next.size {
     last_singer(choir, both, chain.size + i) == last_singer(later, next, i)
   }
-
-  prove every i in 0..chain.size { keeps_rules_at(choir, notes + notes, both, i) }
-  prove every i in 0..next.size {
-    keeps_rules_at(choir, notes + notes, both, chain.size + i)
-      == keeps_rules_at(later, notes, next, i)
-  }
-
-  prove every i in chain.size..both.size {
-    keeps_rules_at(choir, notes + notes, both, i)
-      == keeps_rules_at(later, notes, next, i - chain.size)
-  }
 }
 
 // Someone's having the tune at the start allows no chain that wasn't allowed already.
@@ -444,20 +432,13 @@ proof fn first_half_is_sound(choir: Choir, notes: [Note], twice: [Singer?]) {
 
   claim keeps_rules(choir, notes, half) and leaves_nobody_free(choir, notes, half)
 
-  prove every i in 0..=half.size { last_singer(choir, half, i) == last_singer(choir, twice, i) }
-  prove keeps_rules(choir, notes, half)
   prove every at in 0..half.size {
     every singer: Singer {
       half[at] is not none or not is_free(choir, notes, half, at, singer)
     }
   } by {
     if half[at] is none and is_free(choir, notes, half, at, singer) {
-      if half.get(at + 1) is some(next) and next == singer {
-        prove is_free(choir, notes + notes, twice, at, singer)
-      } else {
-        filling_keeps_rules(choir, notes, half, at, singer)
-        prove gaps(filled(half, at, singer)) < gaps(half)
-      }
+      filling_keeps_rules(choir, notes, half, at, singer)
     }
   }
 }
