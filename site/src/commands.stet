@@ -7,10 +7,11 @@ import ./hand
 import ./performance
 import ./side { choose_from_set }
 
-pub type Action = sing | bells | lane | arch | clear | tree | water | roses | put_down | undo | redo
+pub type Action = sing | repeat | bells | lane | arch | clear | tree | water | roses | put_down | undo | redo
 
 pub const commands: List<Command<Action>> = [
   Command { id: Action.sing, label: "Sing, or stop", keys: "s" },
+  Command { id: Action.repeat, label: "Repeat, on or off", keys: "p" },
   Command { id: Action.bells, label: "Hear the tune", keys: "t" },
   Command { id: Action.lane, label: "Lane", keys: "l" },
   Command { id: Action.arch, label: "Arch", keys: "a" },
@@ -28,6 +29,7 @@ pub fn run(wanted: Action) {
   hand.end_gesture()
   match wanted {
     :sing => performance.toggle(:village)
+    :repeat => performance.set_repeat(not performance.is_repeating)
     :bells => performance.toggle(:bells)
     :lane | :put_down => hand.put_down()
     :arch => if game.village.site.arches > 0 { hand.choose(:build(:arch)) }

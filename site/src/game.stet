@@ -154,11 +154,18 @@ fn hear_other_tab() {
   }
 }
 
-// The village has sung its song to the end.
-pub fn finish_song() {
-  if @is_on_green or @is_adrift or not @song.is_whole() { return }
+fn can_finish() -> Bool { not @is_on_green and not @is_adrift and @song.is_whole() }
+
+pub fn would_applaud() -> Bool {
+  can_finish() and @progress.is_new_record(@verse.id, @village.lanes_laid())
+}
+
+// The village has sung its song to the end. Returns true if that brings applause.
+pub fn finish_song() -> Bool {
+  if not can_finish() { return false }
   (id, lanes) = (@verse.id, @village.lanes_laid())
   @is_applauding = @saved.change(it => not it.is_removed(id) and it.record(id, lanes))
+  @is_applauding
 }
 
 pub fn end_applause() { @is_applauding = false }

@@ -1,7 +1,7 @@
 // What shows on the map while the village sings.
 import ./game
 import ./grid { Cell, home_of, row_of }
-import ./performance
+import ./performance { Arrival }
 import ./shapes { Point, center, route_path, scatter }
 import ./tune { Note }
 
@@ -9,11 +9,10 @@ import ./tune { Note }
 pub view Handoff() {
   if performance.performers != :village { return }
 
-  at = performance.arriving else return
-  route = performance.route_to(at)
+  Arrival { note, route, due } = performance.arriving else return
 
   if route.is_empty() { return }
-  <g class="handoff note-{game.song.tune[at].note.name}" key={at}>
+  <g class="handoff note-{note.name}" key={due}>
     <path class="trail" pathLength="1" d={route_path(route)}/>
     <path class="spark" pathLength="1" d={route_path(route)}/>
   </g>

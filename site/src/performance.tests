@@ -3,8 +3,8 @@ import test_tabs { BrowserTab, css, open_tab, wait }
 
 import ./grid { home_of }
 import ./playing {
-  Ear, green_save, house, open_planned, open_saved, point, solve_first_verse, squares_of, stroke,
-  use_tool, voices,
+  Ear, brook, green_save, house, open_planned, open_saved, point, solve_first_verse, squares_of,
+  stroke, use_tool, voices,
 }
 import ./progress { Progress }
 import ./song { arrange }
@@ -255,4 +255,165 @@ test "a note of the score rings its bell when it's clicked" {
   tab = open_tab("/")
   tab.click("2. lives on re, a gap")
   expect heard() == "re"
+}
+
+// Who has been asked to sing.
+fn singers_heard() -> Text {
+  Speaker.play.calls
+    .filter_map(call => if call.args.sound is :voice(it) { "{it.singer.title}" } else { none })
+    .join(" ")
+}
+
+// Presses Sing, and waits until the first note sounds.
+fn start_singing(tab: BrowserTab) {
+  tab.set_frame_rate(4)
+  tab.click("Sing")
+  wait(190ms)
+}
+
+// Follows a song of 440 ms notes from the note that's due now, looking just after each one begins
+// and just before it ends. A gap is "-".
+fn follow(tab: BrowserTab, count: Int) -> Text {
+  var seen = List<Text>()
+  for _ in 0..count {
+    wait(10ms)
+    (lit, marked) = (tab.texts(css(".lit .name")), tab.texts(css(".now .voice")))
+    expect lit == marked or (lit.is_empty() and marked == ["gap"])
+    wait(420ms)
+    expect tab.texts(css(".lit .name")) == lit and tab.is_visible("Stop")
+    seen.push(lit.first() else "-")
+    wait(10ms)
+  }
+
+  seen.join(" ")
+}
+
+test "with Repeat on, The Brook goes round on the beat until it's stopped" {
+  tab = open_saved(brook())
+  save = tab.stored(:local, "progress")
+  expect not tab.is_checked("Repeat")
+  tab.click("Repeat")
+  wait(1s)
+  expect Speaker.play.calls.is_empty() and tab.is_visible("Sing") and tab.is_disabled("Undo")
+  expect tab.stored(:local, "progress") == save
+
+  start_singing(tab)
+  expect follow(tab, 8) == "Hugo Ada Hugo Dov Hugo Ada Hugo Dov"
+  wait(10ms)
+  expect squares_of(tab, ".lit") == "F3" and tab.count(css(".now:first-child")) == 1
+  wait(1470ms)
+  tab.click("Stop")
+  wait(3s)
+  expect singers_heard() == "Hugo Ada Hugo Dov Hugo Ada Hugo Dov Hugo Ada Hugo Dov"
+  expect Speaker.play.calls.all(call => call.args.delay == 190ms)
+  expect Speaker.wake.calls.size == 1 and Speaker.hush.calls.size == 1
+  expect tab.count(css(".lit")) == 0 and tab.is_checked("Repeat")
+}
+
+test "P sends a song round, and P again lets it finish the time through that it's on" {
+  tab = open_saved(brook())
+  start_singing(tab)
+  wait(600ms)
+  tab.press("p")
+  wait(1800ms)
+  tab.press("p")
+  wait(1110ms)
+  expect tab.is_visible("Stop")
+  wait(20ms)
+  expect tab.is_visible("Sing")
+  wait(2s)
+  expect singers_heard() == "Hugo Ada Hugo Dov Hugo Ada Hugo Dov" and Speaker.hush.calls.is_empty()
+}
+
+test "Repeat counts as it stands when the last note ends, however late it's switched" {
+  (was_on, presses) = (each(true, false), each(1, 2, 3))
+  tab = open_saved(brook())
+  if was_on { tab.click("Repeat") }
+  start_singing(tab)
+  wait(1760ms - 40ms * (presses + 1))
+  for _ in 0..presses {
+    wait(40ms)
+    tab.press("p")
+  }
+
+  wait(30ms)
+  expect squares_of(tab, ".lit") == "H3"
+  wait(20ms)
+  is_on = was_on == (presses == 2)
+  expect tab.is_checked("Repeat") == is_on and tab.is_visible(if is_on { "Stop" } else { "Sing" })
+  expect squares_of(tab, ".lit") == (if is_on { "F3" } else { "" })
+    and Speaker.hush.calls.is_empty()
+  expect Speaker.play.calls.size - Speaker.take_back_voice.calls.size == (if is_on { 5 } else { 4 })
+}
+
+test "if the next time would begin with a gap, switching off late takes no voice back" {
+  tab = open_saved(green_save(".a", "5 3"))
+  tab.click("Repeat")
+  start_singing(tab)
+  wait(800ms)
+  tab.click("Repeat")
+  wait(90ms)
+  expect tab.is_visible("Sing") and Speaker.take_back_voice.calls.is_empty()
+}
+
+test "a gap comes round with the song" {
+  tab = open_saved(green_save(".a+b", "3 5 2"))
+  tab.click("Repeat")
+  start_singing(tab)
+  always(
+    () => tab.texts(css(".tally")) == ["1 gap in 3 notes"],
+    () => { expect follow(tab, 6) == "Ada - Bram Ada - Bram" },
+  )
+
+  expect singers_heard() == "Ada Bram Ada Bram Ada"
+}
+
+test "whatever ends a song ends a repeating one, even at the join, and leaves Repeat on" {
+  set_time_limit(180s)
+  change = Change.all[each(0..Change.all.size)]
+  tab = open_saved(green_save(street, street_melody))
+  if change is :undo | :redo { stroke(tab, "E3 E2") }
+  if change == :redo { tab.click("Undo") }
+
+  tab.click("Repeat")
+  start_singing(tab)
+  wait(3400ms)
+  expect tab.is_visible("Stop")
+  so_far = singers_heard()
+  make(tab, change)
+  expect tab.is_visible("Sing") and tab.count(css(".lit")) == 0 and Speaker.hush.calls.size == 1
+  wait(1s)
+  expect singers_heard() == so_far and tab.is_checked("Repeat")
+}
+
+test "Repeat is only this tab's, lasts from verse to verse, and leaves the bells alone" {
+  tab = open_saved(brook())
+  tab.click("Repeat")
+  start_singing(tab)
+  wait(2s)
+  stroke(tab, "J6")
+  expect tab.is_visible("Sing") and tab.is_checked("Repeat")
+  tab.click("Hear the tune")
+  wait(4s)
+  expect heard().ends_with("Hugo:do:440 do do sol mi") and tab.count(css(".now")) == 0
+
+  for (desk, field) in [("Compose", "Words"), ("Set", "Title")] {
+    tab.click(desk)
+    tab.press_in(field, "p")
+    expect tab.value(field).contains("p") and tab.is_checked("Repeat")
+  }
+
+  tab.click("Verse 1")
+  expect tab.is_checked("Repeat") and not open_tab("/").is_checked("Repeat")
+  tab.reload()
+  expect not tab.is_checked("Repeat")
+}
+
+test "the keys still work while the switch has the focus" {
+  tab = open_saved(brook())
+  tab.click("Repeat")
+  expect tab.is_focused("Repeat")
+  tab.press("p")
+  tab.press("s")
+  expect not tab.is_checked("Repeat") and tab.is_visible("Stop")
 }

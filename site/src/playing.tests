@@ -16,6 +16,7 @@ pub data Ear {}
 pub Ear is Speaker {
   fn wake(self) -> Speaker.wake { :ok }
   fn play(self, _sound: Sound, _delay: Duration) {}
+  fn take_back_voice(self) {}
   fn hush(self) {}
 }
 

@@ -132,6 +132,11 @@ pub fn Progress.resume(self, wanted: Str) -> Text {
   if is_open { wanted } else { verses[0].id }
 }
 
+pub fn Progress.is_new_record(self, id: Str, lanes: Int) -> Bool {
+  fewest = @records.get(id) else return true
+  lanes < fewest
+}
+
 // Notes that a verse was sung whole. Returns true if that's the first time, or took less lane.
 pub fn Progress.record(edit self, id: Str, lanes: Int) -> Bool {
   spec fewest_yet = old @records.get(id)
@@ -143,7 +148,7 @@ pub fn Progress.record(edit self, id: Str, lanes: Int) -> Bool {
 
   claim identical(self, Progress { ..old self, records: @records })
 
-  if @records.get(id) is some(fewest) and fewest <= lanes { return false }
+  if not @is_new_record(id, lanes) { return false }
   @records[id] = lanes
   true
 }

@@ -7,8 +7,11 @@
   background: var(--panel);
 }
 
-.controls { display: grid; flex: none; align-content: center; gap: 6px; width: 138px }
-.sing { min-height: 48px; font-size: 1.1rem; font-weight: 700 }
+.controls { display: grid; grid-template-columns: 1fr auto; flex: none; align-content: center; gap: 6px; width: 138px }
+.controls .small, .tally { grid-column: span 2 }
+.sing { min-height: 48px; padding-inline: 8px; font-size: 1.1rem; font-weight: 700 }
+.repeat { display: grid; grid-template-columns: auto; place-content: center; justify-items: center; gap: 3px; min-height: 40px; font-size: 0.75rem; line-height: 1; cursor: pointer }
+.repeat input { margin: 0 }
 .tally { margin: 0; color: var(--dim); font-size: 0.85rem; text-align: center }
 .tally.whole { color: var(--lamp); font-weight: 700 }
 
@@ -64,7 +67,7 @@
   .song { flex-direction: column; gap: 4px; padding: 8px }
   .controls { display: flex; align-items: center; width: auto }
   .controls .sing { min-width: 96px; min-height: 40px }
-  .tally { margin-inline-start: auto; font-size: 0.8rem }
+  .tally { margin-inline-start: auto; font-size: 0.8rem; line-height: 1.2 }
 }
 
 @media (prefers-reduced-motion: no-preference) {

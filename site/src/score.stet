@@ -13,24 +13,27 @@ import ./wording { absence_text, gap_count_text }
 // The gap that the player asked about. It may have been filled since.
 var asked_gap: Int? = none
 
-live shown_gap = if @asked_gap is some(at) and game.song.is_gap(at) {
+live shown_gap = if @asked_gap is some(at) and performance.song.is_gap(at) {
   at
 } else {
-  game.song.first_gap()
+  performance.song.first_gap()
 }
 
 // A long tune is wider than the page, so the score slides along to keep this note in sight.
-fn slide_to(at: Int) {
+fn slide_to(at: Int, behavior: ScrollBehavior = :auto) {
   score = document.element("ol.score")
   note = score.children.get(at)?.as<HTMLElement>() else return
-  score.scroll_left = F64(note.offset_left) - F64(score.client_width) / 3.0
+  score.scroll_to(left: F64(note.offset_left) - F64(score.client_width) / 3.0, behavior: behavior)
 }
 
 pub view Score() {
   task follow_song {
     restart on performance.sounding
 
-    if performance.sounding is some(at) { slide_to(at) }
+    at = performance.sounding else return
+
+    // Gliding all the way back would take longer than the first note does.
+    slide_to(at, behavior: if at == 0 and performance.has_gone_round { :instant } else { :auto })
   }
 
   // A new verse is shown from its start, and a tune that's being written from its end.
@@ -55,6 +58,15 @@ pub view Score() {
           <Icon name={icons.play}/>"Sing"
         }
       </button>
+      <label class="repeat">
+        <input
+          type="checkbox"
+          role="switch"
+          checked={performance.is_repeating}
+          on.change={performance.set_repeat(checked)}
+        />
+        "Repeat"
+      </label>
       <button
         class="small"
         disabled={game.song.tune.is_empty()}
@@ -63,16 +75,16 @@ pub view Score() {
       >
         <Icon name={icons.bell}/>"Hear the tune"
       </button>
-      <p class="tally" class.whole={game.song.is_whole()} role="status">
-        {gap_count_text(game.song)}
+      <p class="tally" class.whole={performance.song.is_whole()} role="status">
+        {gap_count_text(performance.song)}
       </p>
     </div>
     if game.song.tune.is_empty() {
       <p class="no-tune">"There’s no tune yet. Add some notes under Compose."</p>
     }
     <ol class="score">
-      for at, syllable in game.song.tune key at {
-        <ScoreNote at={at} syllable={syllable} voice={game.song.chain[at]}/>
+      for at, syllable in performance.song.tune key at {
+        <ScoreNote at={at} syllable={syllable} voice={performance.song.chain[at]}/>
       }
     </ol>
   </section>
@@ -111,7 +123,7 @@ view ScoreNote(at: Int, syllable: Syllable, voice: Singer?) {
 
 pub view Missing() {
   at = @shown_gap else return
-  syllable = game.song.tune[at]
+  syllable = performance.song.tune[at]
 
   <section id="missing" class="missing" aria-label="Who is missing">
     <h3>
@@ -120,7 +132,7 @@ pub view Missing() {
       "?"
     </h3>
     <ul>
-      for absence in game.song.absences(at, game.village.site.singers()) key absence.singer {
+      for absence in performance.song.absences(at, game.village.site.singers()) key absence.singer {
         <li><Portrait singer={absence.singer}/>{absence_text(absence)}</li>
       }
     </ul>

@@ -59,7 +59,8 @@ pub view SidePanel() {
       <div class="desk">
         <Tools/>
         <Roster/>
-        if game.song.is_whole() { <Onward/> } else { <Missing/> }
+        if game.song.is_whole() { <Onward/> }
+        <Missing/>
       </div>
     }
   </aside>

@@ -17,6 +17,9 @@ pub port Speaker {
 
   play(sound: Sound, delay: Duration)
 
+  // Cancels the last voice that was played, before it's due, and lets the one before it finish.
+  take_back_voice()
+
   // Cuts off whatever is sounding, or is about to.
   hush()
 }
@@ -32,6 +35,7 @@ pub WebSpeaker is Speaker {
   }
 
   fn play(self, sound: Sound, delay: Duration) { start(sound, delay) }
+  fn take_back_voice(self) { cancel_voice() }
   fn hush(self) { fade_out() }
 }
 
@@ -48,6 +52,8 @@ const least_spacing = 0.15
 // A browser allows sound only after a click or a key press, so this is made for the first sound.
 var rig: Rig? = none
 
+var last_voice: AudioBufferSourceNode? = none
+
 fn switch_on() {
   if @rig is none and window.supports("AudioContext") { @rig = new_rig() }
   if @rig is some(rig) and rig.context.state != :running { resume(rig.context) }
@@ -60,6 +66,7 @@ fn is_asleep() -> Bool {
 
 fn start(sound: Sound, delay: Duration) {
   switch_on()
+  if sound is :voice(_) { @last_voice = none }
 
   // Whatever a sleeping device is given comes late, and all at once. So it's given no voices, and
   // holds only the newest of the other sounds.
@@ -78,6 +85,7 @@ fn start(sound: Sound, delay: Duration) {
 
   source = AudioBufferSourceNode(context, buffer: buffer_of(samples_of(sound)))
   if sound is :voice(utterance) {
+    @last_voice = source
     panner = StereoPannerNode(context, pan: utterance.pan)
     source.connect(panner)
     panner.connect(channel)
@@ -87,6 +95,13 @@ fn start(sound: Sound, delay: Duration) {
   }
 
   source.start(when)
+}
+
+fn cancel_voice() {
+  @last_voice.take()?.stop()
+
+  // If it's played again, that's no copy of a sound in the channel.
+  if edit @rig is some(rig) { rig.latest = none }
 }
 
 action resume(context: AudioContext) {
