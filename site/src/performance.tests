@@ -3,10 +3,11 @@ import test_tabs { BrowserTab, css, open_tab, wait }
 
 import ./grid { home_of }
 import ./playing {
-  Ear, brook, green_save, house, open_planned, open_saved, point, solve_first_verse, squares_of,
-  stroke, use_tool, voices,
+  Ear, brook, brook_code, green_save, house, open_planned, open_saved, point, solve_first_verse,
+  squares_of, stroke, use_tool, voices,
 }
 import ./progress { Progress }
+import ./puzzle
 import ./song { arrange }
 import ./verses { verses }
 
@@ -416,4 +417,111 @@ test "the keys still work while the switch has the focus" {
   tab.press("p")
   tab.press("s")
   expect not tab.is_checked("Repeat") and tab.is_visible("Stop")
+}
+
+test "the first time through finishes a verse, and its applause ends the song" {
+  tab = open_tab("/#verse-{brook_code()}")
+  house(tab, "Hugo", "B5")
+  stroke(tab, "B4")
+  tab.click("Repeat")
+  start_singing(tab)
+  wait(1750ms)
+  expect tab.count(css(".applause")) == 0
+  wait(2s)
+  expect tab.has_text(css(".applause"), "This verse has its star")
+  expect singers_heard() == "Hugo Ada Hugo Ada"
+
+  tab.click("Stay here")
+  start_singing(tab)
+  expect follow(tab, 9) == "Hugo Ada Hugo Ada Hugo Ada Hugo Ada Hugo"
+  expect tab.count(css(".applause")) == 0
+}
+
+test "if another tab wins the applause during the last note, the song goes round" {
+  tab = open_planned(1)
+  tab.click("Repeat")
+  start_singing(tab)
+  wait(3450ms)
+  var elsewhere = json.decode<Progress>(tab.stored(:local, "progress") else "")
+  elsewhere.records["Three Doors"] = 2
+  tab.store(:local, "progress", json.encode(elsewhere))
+  wait(80ms)
+  expect singers_heard() == "Ada Bram Ada Cleo Bram Ada Cleo" and tab.count(css(".applause")) == 0
+}
+
+test "where Ada ends the song, Cleo begins it again, and the score and the lanes show that" {
+  tab = open_planned(1)
+  tab.click("Sing")
+  wait(4s)
+  tab.click("Stay here")
+  tab.click("Repeat")
+  start_singing(tab)
+
+  // The tune is on its way from Ada, at E4, while her note is still marked.
+  wait(3450ms)
+  expect (tab.attribute(css(".trail"), "d") else "").starts_with("M 360 280 ")
+  expect tab.texts(css(".now .word")) == ["sing."] and voices(tab) == "Ada Bram Ada Cleo Bram Ada"
+  wait(70ms)
+  expect follow(tab, 2) == "Cleo Bram" and voices(tab) == "Cleo Bram Ada Cleo Bram Ada"
+  expect singers_heard().ends_with("Bram Ada Cleo Bram Ada Cleo Bram Ada")
+  tab.click("Stop")
+  expect voices(tab) == "Ada Bram Ada Cleo Bram Ada"
+}
+
+test "a gap that comes of going round is counted and explained until the song ends" {
+  (row, melody, chain, reason) = each(
+    (".a+b", "3 2 3", "Bram Ada", "Ada has just sung, and needs a breath."),
+    (".a+b+g", "3 1 4", "Bram Greta", "Ada can’t hear Greta, who has the tune."),
+  )
+
+  // It's a verse that has been sung already, whose panel has no gap to explain at first.
+  code = puzzle.send(green_save(row, melody).postcard())
+  var save = Progress {}
+  id = save.shelve(puzzle.receive(code) else panic("it's sung whole"))
+  save.maps[id] = green_save(row, melody).maps.values()[0]
+  save.records[id] = 1
+  save.last_opened = id
+
+  tab = open_saved(save)
+  tab.click("Repeat")
+  start_singing(tab)
+  expect follow(tab, 8) == "Ada {chain} - {chain} - Bram"
+  expect tab.texts(css(".tally")) == ["1 gap in 3 notes"]
+    and tab.texts(css(".missing li"))[0] == reason
+  expect tab.is_visible("To the shelf")
+  tab.press("p")
+  wait(1s)
+  expect tab.texts(css(".tally")) == ["No gaps!"] and tab.count(css(".missing")) == 0
+}
+
+test "an arch that brings the tune back to the first singer rings, and echoes" {
+  tab = open_saved(green_save(".a*b", "3 2"))
+  tab.click("Repeat")
+  start_singing(tab)
+  wait(10ms)
+  expect squares_of(tab, ".ringing") == ""
+  wait(880ms)
+  expect squares_of(tab, ".ringing") == "C3" and squares_of(tab, ".lit") == "B3"
+  expect Speaker.play.calls.map(call => call.args.sound is :voice(it) and it.echoes)
+    == [false, true, true]
+}
+
+test "a full tune slides back to its first note, and is still on the beat ten times later" {
+  set_time_limit(300s)
+  tab = open_saved(green_save(".a+b", "3 2 ".repeat(32)))
+  tab.resize(390, 700)
+  tab.click("Repeat")
+  start_singing(tab)
+  tab.set_frame_rate(1)
+  wait(28150ms)
+  for (count, time) in [(65, 253420ms), (641, 0s)] {
+    expect tab.texts(css(".lit .name")) == ["Bram"] and tab.count(css(".now:last-child")) == 1
+    expect tab.bounding_box(css(".score li:first-child")).x < 0.0
+    wait(20ms)
+    expect tab.texts(css(".lit .name")) == ["Ada"] and Speaker.play.calls.size == count
+    expect tab.bounding_box(css(".now:first-child")).x >= 0.0
+    wait(time)
+  }
+
+  expect Speaker.play.calls.all(call => call.args.delay == 190ms)
 }
