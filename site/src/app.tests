@@ -19,7 +19,7 @@ test "whoever lives there already has a cottage, which shows their notes" {
 test "the help opens and closes" {
   tab = open_tab("/")
   tab.click("How to play")
-  expect tab.is_visible("How the village sings")
+  expect tab.is_visible("How the village sings") and tab.is_visible("Going round again")
   tab.press("escape")
   expect not tab.is_visible("How the village sings")
 }

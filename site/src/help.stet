@@ -40,6 +40,14 @@ view Help(on.close) {
     <p>
       "Point at a cottage to see who hears it, and click a gap in the song to learn who is missing. On the map, the arrow keys move, Enter builds and Delete clears."
     </p>
+    <h3>"Going round again"</h3>
+    <p>
+      "While " <b>"Repeat"</b>
+      " is on, the village goes from its last note straight to its first, until you stop it or it earns applause. Switch it off, and the song finishes the time through that it’s on. The key P switches it too."
+    </p>
+    <p>
+      "The rules hold all the way round. If the first singer has only just sung, or can’t hear the last, the village shares the tune out afresh, and that may leave a gap. Only the first time through counts toward finishing a verse."
+    </p>
     <h3>"Setting a verse for a friend"</h3>
     <p>
       "On the green, build and compose until two notes or more are sung with no gaps. Under "

@@ -65,9 +65,9 @@
 
 @media (max-width: 860px) {
   .song { flex-direction: column; gap: 4px; padding: 8px }
-  .controls { display: flex; align-items: center; width: auto }
-  .controls .sing { min-width: 96px; min-height: 40px }
-  .tally { margin-inline-start: auto; font-size: 0.8rem; line-height: 1.2 }
+  .controls { display: flex; flex-wrap: wrap; align-items: center; width: auto }
+  .controls .sing { min-width: 92px; min-height: 40px }
+  .tally { flex: 1 1 4.5rem; font-size: 0.8rem; line-height: 1.2; text-align: end; text-wrap: balance }
 }
 
 @media (prefers-reduced-motion: no-preference) {

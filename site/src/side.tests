@@ -1,7 +1,9 @@
 import json
 import test_tabs { BrowserTab, css, open_blank_tab, wait }
 
-import ./playing { Ear, address_of, brook, copied_address, heading, roses, water, x_of, y_of }
+import ./playing {
+  Ear, address_of, brook, copied_address, green_save, heading, roses, water, x_of, y_of,
+}
 import ./progress { Progress }
 import ./puzzle { receive }
 import ./speaker { Speaker }
@@ -24,8 +26,9 @@ fn expect_all_in_sight(tab: BrowserTab, singers: Int) {
   map = tab.bounding_box(css("#map"))
   expect map.y >= 0.0 and map.width >= 374.0 and map.height >= 245.0
   stage = tab.bounding_box(css(".stage"))
+  expect tab.is_visible("Repeat") and not tab.overflows_horizontally(css("html"))
   expect tab.count(css(".singer")) == singers and tab.count(css(".tool")) >= 2
-  for box in tab.bounding_boxes(css(".tool, .singer, .sing, .tally")) {
+  for box in tab.bounding_boxes(css(".tool, .singer, .sing, .repeat, .controls .small, .tally")) {
     expect box.height > 0.0 and box.y >= stage.y + stage.height and box.y + box.height <= 700.0
     expect box.x >= 0.0 and box.x + box.width <= 390.0
   }
@@ -40,7 +43,7 @@ test "on a phone, Bram is housed with no scrolling as the first verse opens" {
   expect address_of(tab, "Bram") == "G3" and tab.bounding_box(css("h1")).y >= 0.0
 }
 
-test "on a phone, the map, the tools, every singer, Sing and the count of gaps fit together" {
+test "on a phone, the map, the tools, every singer, Sing, Repeat and the count fit together" {
   set_time_limit(120s)
   tab = open_on_phone(Progress { records: Map.of(verses, verse => (verse.title, verse.par())) })
   for index, singers in [3, 5, 6, 5, 5, 7, 7] {
@@ -54,6 +57,20 @@ test "on a phone, the map, the tools, every singer, Sing and the count of gaps f
     tab.scroll_by(css("#map"), 0.0, 75.0)
     wait(500ms)
     expect_all_in_sight(tab, 12)
+  }
+}
+
+test "on a phone, Repeat works by finger, and the longest count still fits in Sing's row" {
+  tab = open_on_phone(green_save("", "1 ".repeat(64)))
+  tab.tap("Repeat")
+  tab.tap("Sing")
+  expect tab.is_checked("Repeat") and tab.texts(css(".tally")) == ["64 gaps in 64 notes"]
+  expect tab.bounding_box(css(".controls")).height == 40.0
+
+  // On a narrower one, the count goes below, and nothing is squeezed.
+  for width in [390, 320] {
+    tab.resize(width, 700)
+    for part in [".controls", ".repeat"] { expect not tab.overflows_horizontally(css(part)) }
   }
 }
 
