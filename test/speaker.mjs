@@ -242,6 +242,19 @@ const tests = {
     assert(arched.peak() < 0.8, `the sound peaked at ${arched.peak()}`);
   },
 
+  async "an echo isn't cut short when the browser collects garbage"(open) {
+    const singWith = (work) =>
+      record(open, { map: "a*b", melody: "3:1 2:1 ".repeat(4) }, async ({ click, wait, evaluate }) => {
+        await click(sing);
+        for (let count = 0; count < 36; count++) {
+          await wait(60);
+          await evaluate(work);
+        }
+      });
+    const busy = await singWith("for (let count = 0; count < 6; count++) void new ArrayBuffer(5e7)");
+    assert.equal(busy.minus(await singWith("")).onset(0, 0.001), Infinity);
+  },
+
   async "no note is heard in the shortest gap after an echo"(open) {
     const recording = await singThrough(open, { map: "a*d", melody: "1 5 5:1 1" });
     assert.equal(transcribe(recording, lead, 7), "do do sol sol - do do");

@@ -89,7 +89,9 @@ fn start(sound: Sound, delay: Duration) {
     panner = StereoPannerNode(context, pan: utterance.pan)
     source.connect(panner)
     panner.connect(channel)
-    if utterance.echoes { add_echo(context, source, channel, -utterance.pan) }
+    if utterance.echoes {
+      keep_echo(add_echo(context, source, channel, -utterance.pan), delay + utterance.time + 1s)
+    }
   } else {
     source.connect(channel)
   }
@@ -126,7 +128,7 @@ fn buffer_of(samples: [F32]) -> AudioBuffer {
 }
 
 // The echo is quiet and quick, so that it can't be taken for the next note.
-fn add_echo(context: AudioContext, source: AudioNode, channel: GainNode, pan: F64) {
+fn add_echo(context: AudioContext, source: AudioNode, channel: GainNode, pan: F64) -> DelayNode {
   delay = DelayNode(context, delay_time: 0.14)
   softer = GainNode(context, gain: 0.25)
   panner = StereoPannerNode(context, pan: pan)
@@ -134,6 +136,15 @@ fn add_echo(context: AudioContext, source: AudioNode, channel: GainNode, pan: F6
   delay.connect(softer)
   softer.connect(panner)
   panner.connect(channel)
+  delay
+}
+
+// Once a voice has ended, Chromium may collect an echo that nothing refers to, and so cut it short.
+action keep_echo(echo: DelayNode, time: Duration) {
+  overlap if running
+
+  await sleep(time)
+  echo.disconnect()
 }
 
 fn new_rig() -> Rig {
