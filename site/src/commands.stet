@@ -7,7 +7,19 @@ import ./hand
 import ./performance
 import ./side { choose_from_set }
 
-pub type Action = sing | repeat | bells | lane | arch | clear | tree | water | roses | put_down | undo | redo
+pub type Action =
+  | sing
+  | repeat
+  | bells
+  | lane
+  | arch
+  | clear
+  | tree
+  | water
+  | roses
+  | put_down
+  | undo
+  | redo
 
 pub const commands: List<Command<Action>> = [
   Command { id: Action.sing, label: "Sing, or stop", keys: "s" },

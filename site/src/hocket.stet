@@ -3,8 +3,8 @@
 // It works backward through the tune, noting how many gaps are still to come from each place that
 // the tune might be. Then it walks forward, and only takes steps that add nothing to that number.
 import ./chain {
-  Choir, Holder, gaps, has_rested_longer, holder_at, is_fair_turn, keeps_rules, keeps_rules_at, last_singer,
-  takes_turns,
+  Choir, Holder, gaps, has_rested_longer, holder_at, is_fair_turn, keeps_rules, keeps_rules_at,
+  last_singer, takes_turns,
 }
 import ./singers { Singer }
 import ./tune { Note }

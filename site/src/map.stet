@@ -138,7 +138,11 @@ view Cursor(cell: Cell) {
 }
 
 view Buildings(village: Village) {
-  live route = if performance.sung is some(at) { performance.route_to(performance.song, at) } else { [] }
+  live route = if performance.sung is some(at) {
+    performance.route_to(performance.song, at)
+  } else {
+    []
+  }
 
   // Cottages come last, so that an arch never hides their notes.
   for cell in all_cells.filter(cell => village.plots[cell] == :arch) {
