@@ -55,7 +55,12 @@ pub fn can_be_sung(choir: Choir, notes: [Note], chain: [Singer?]) -> Bool {
     invariant holder == holder_at(choir, chain, at)
     invariant every i in 0..at { keeps_rules_at(choir, notes, chain, i) }
 
-    if not is_allowed(choir, notes[at], holder, voice) { return false }
+    if voice is some(singer) {
+      if not choir.members.has(singer) or not may_sing(choir, notes[at], holder, singer) {
+        return false
+      }
+    }
+
     holder = holder.after(voice)
   }
 
@@ -123,11 +128,6 @@ fn choose_voice(
     .min_by(singer => so_far.find_last_where(voice => voice == singer) else -1)
 }
 
-fn is_allowed(choir: Choir, note: Note, holder: Holder, voice: Singer?) -> Bool {
-  singer = voice else return true
-  choir.members.has(singer) and may_sing(choir, note, holder, singer)
-}
-
 fn may_sing(choir: Choir, note: Note, holder: Holder, singer: Singer) -> Bool {
   singer.knows(note) and match holder {
     :nobody => true
@@ -145,6 +145,11 @@ fn Outlook.gaps_from(self, holder: Holder) -> Int {
 }
 
 // The rest of this file is the proof.
+
+spec fn is_allowed(choir: Choir, note: Note, holder: Holder, voice: Singer?) -> Bool {
+  singer = voice else return true
+  choir.members.has(singer) and may_sing(choir, note, holder, singer)
+}
 
 // No count is larger than this, so none overflows.
 spec fn is_at_most(outlook: Outlook, most: Int) -> Bool {
