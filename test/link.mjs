@@ -7,8 +7,6 @@ import { withChromium } from "./support/chromium.mjs";
 const map = ["...........", "a+b+c+d+e+f", "++*+*+*+*+*", "g+h+i+j+k+l", "+".repeat(14)].join("").padEnd(77, ".");
 const composed = (title) => ({ melody: "1 ".repeat(64), words: "歌 ".repeat(300), title });
 const saving = (progress) => `localStorage.progress = ${JSON.stringify(JSON.stringify(progress))};`;
-const texts = (page, selector) =>
-  page.evaluate(`[...document.querySelectorAll("${selector}")].map((element) => element.textContent)`);
 
 await withChromium(async (open) => {
   const title = "歌".repeat(30);
@@ -28,9 +26,9 @@ await withChromium(async (open) => {
   const friend = await open(saving({ shelf: { codes, last_number: 19 } }));
   await friend.evaluate(`location.href = ${JSON.stringify(link)}`);
   await friend.waitFor(`document.querySelector("aside h2").textContent === "${title}"`);
-  assert.deepEqual(await texts(friend, ".tally, .tool small"), ["64 gaps in 64 notes", "34 left", "5 left"]);
+  assert.deepEqual(await friend.texts(".tally, .tool small"), ["64 gaps in 64 notes", "34 left", "5 left"]);
   await friend.click(".to-shelf");
   await friend.waitFor(`document.querySelector(".shelf")`);
-  assert.deepEqual((await texts(friend, ".shelf b")).slice(18), ["Verse 19", title]);
+  assert.deepEqual((await friend.texts(".shelf b")).slice(18), ["Verse 19", title]);
   console.log(`ok: the largest verse travels in a link of ${link.length} letters`);
 });

@@ -10,9 +10,14 @@ import { setTimeout as sleep } from "node:timers/promises";
 const timeLimit = 300_000;
 const contentTypes = { ".html": "text/html", ".js": "text/javascript", ".svg": "image/svg+xml" };
 
-// Calls `work` with a function that opens the page in a fresh browser profile, and then tidies up.
+// Calls `work`, and then tidies up. It's given a function that opens the page in a fresh browser
+// profile, and one that makes such a profile for several tabs to share.
 export async function withChromium(work) {
-  const server = createServer(serveFile).listen(0, "127.0.0.1");
+  let download = Promise.resolve();
+  const server = createServer(async (request, response) => {
+    if (request.url.endsWith(".js")) await download;
+    serveFile(request, response);
+  }).listen(0, "127.0.0.1");
   await once(server, "listening");
   const profile = mkdtempSync(join(tmpdir(), "doorstep-"));
   const flags = ["--headless", "--mute-audio", "--remote-debugging-pipe", `--user-data-dir=${profile}`];
@@ -24,9 +29,30 @@ export async function withChromium(work) {
   const closed = once(browser, "close");
   const send = connect(browser);
   const address = `http://127.0.0.1:${server.address().port}/`;
+
+  async function newProfile() {
+    const { browserContextId } = await send("Target.createBrowserContext");
+    return {
+      newTab: (prelude = "") => newTab(send, browserContextId, address, prelude),
+      close: () => send("Target.disposeBrowserContext", { browserContextId }),
+
+      // Tabs share a download, so all that ask for the page's script meanwhile get it at once.
+      slowDownload(time) {
+        download = sleep(time);
+      },
+    };
+  }
+
+  async function open(prelude) {
+    const own = await newProfile();
+    const page = await own.newTab(prelude);
+    await page.visit("");
+    return { ...page, close: own.close };
+  }
+
   try {
     await Promise.race([
-      work((prelude) => openPage(send, address, prelude)),
+      work(open, newProfile),
       closed.then(() => Promise.reject(new Error("Chromium quit"))),
       sleep(timeLimit, null, { ref: false }).then(() => Promise.reject(new Error("out of time"))),
     ]);
@@ -77,13 +103,23 @@ function connect(browser) {
 }
 
 // `prelude` is a script that runs in the page before the page's own.
-async function openPage(send, address, prelude) {
-  const { browserContextId } = await send("Target.createBrowserContext");
+async function newTab(send, browserContextId, address, prelude) {
   const { targetId } = await send("Target.createTarget", { url: "about:blank", browserContextId });
   const { sessionId } = await send("Target.attachToTarget", { targetId, flatten: true });
   const ask = (method, params) => send(method, params, sessionId);
 
   const page = {
+    async visit(fragment) {
+      await ask("Page.navigate", { url: address + fragment });
+      await page.waitFor(`document.querySelector(".sing")`);
+    },
+
+    async reload() {
+      const here = await page.evaluate("location.hash");
+      await ask("Page.navigate", { url: "about:blank" });
+      await page.visit(here);
+    },
+
     async evaluate(expression) {
       const answer = await ask("Runtime.evaluate", { expression, awaitPromise: true, returnByValue: true });
       if (answer.exceptionDetails) throw new Error(answer.exceptionDetails.exception.description);
@@ -113,13 +149,12 @@ async function openPage(send, address, prelude) {
       await ask("Input.dispatchMouseEvent", { type, ...point, button: "left", clickCount: 1 });
     },
 
-    close: () => send("Target.disposeBrowserContext", { browserContextId }),
+    texts: (selector) =>
+      page.evaluate(`[...document.querySelectorAll(${JSON.stringify(selector)})].map((element) => element.textContent)`),
   };
 
   await ask("Page.enable");
   await ask("Emulation.setDeviceMetricsOverride", { width: 1280, height: 800, deviceScaleFactor: 1, mobile: false });
   await ask("Page.addScriptToEvaluateOnNewDocument", { source: prelude });
-  await ask("Page.navigate", { url: address });
-  await page.waitFor(`document.querySelector(".sing")`);
   return page;
 }

@@ -1,0 +1,97 @@
+#!/usr/bin/env node
+// Friends' links open at once, in real tabs, each of which has its own copy of the browser's storage.
+import assert from "node:assert/strict";
+import { setTimeout as sleep } from "node:timers/promises";
+import { withChromium } from "./support/chromium.mjs";
+
+// The Brook, sent as a verse under any title.
+function codeOf(title) {
+  const map = (".".repeat(23) + "a+++h+d").padEnd(77, ".");
+  const card = { map, composition: { melody: "1 1 5 3", words: "", title } };
+  return Buffer.from(JSON.stringify(card)).toString("base64url");
+}
+
+const fullMessage = "The shelf is full. Remove one of your friends’ verses, and open the link again.";
+
+// Toasts fade, so they're noted as they come.
+const notingToasts = `
+  window.told = new Set();
+  new MutationObserver(() => {
+    for (const toast of document.querySelectorAll(".toast")) told.add(toast.textContent.trim());
+  }).observe(document, { childList: true, subtree: true });`;
+
+// Opens a link for each title in a fresh profile that has `kept` verses on its shelf.
+async function openTogether(newProfile, { titles, kept = 0, download = 0, apart = 0 }) {
+  const profile = await newProfile();
+  const earlier = Array.from({ length: kept }, (_, at) => `Earlier ${at + 1}`);
+  if (kept > 0) {
+    const codes = Object.fromEntries(earlier.map((title, at) => [`friend ${at + 1}`, codeOf(title)]));
+    const save = JSON.stringify({ shelf: { codes, last_number: kept } });
+    await (await profile.newTab(`localStorage.progress = ${JSON.stringify(save)};`)).visit("");
+  }
+
+  const tabs = await Promise.all(titles.map(() => profile.newTab(notingToasts)));
+  profile.slowDownload(download);
+  await Promise.all(
+    tabs.map(async (tab, at) => {
+      await sleep(at * apart);
+      await tab.visit(`#verse-${codeOf(titles[at])}`);
+      await tab.waitFor(`location.hash === ""`);
+    }),
+  );
+
+  await eventually(() => checkOutcome(tabs, titles, earlier));
+  for (const tab of tabs) {
+    const shown = await headingOf(tab);
+    await tab.reload();
+    assert.equal(await headingOf(tab), shown, "a reload shows the same verse");
+  }
+
+  await profile.close();
+}
+
+// As many verses are added as there's room for, once each. A tab shows its own, or else says why not.
+async function checkOutcome(tabs, titles, earlier) {
+  const shelf = await shelfOf(tabs[0]);
+  const added = shelf.slice(earlier.length);
+  assert.deepEqual(shelf.slice(0, earlier.length), earlier);
+  assert.equal(added.length, Math.min(new Set(titles).size, 20 - earlier.length), `${titles} added ${added}`);
+  assert.equal(new Set(added).size, added.length, `${titles} added ${added}`);
+  for (const [at, tab] of tabs.entries()) {
+    const told = await tab.evaluate("[...told]");
+    if (added.includes(titles[at])) {
+      assert.deepEqual([await headingOf(tab), told], [titles[at], []]);
+    } else {
+      assert.deepEqual(told, [fullMessage]);
+    }
+  }
+}
+
+const headingOf = async (tab) => (await tab.texts("aside h2"))[0];
+
+async function shelfOf(tab) {
+  await tab.evaluate(`document.querySelector(".to-shelf").click()`);
+  await tab.waitFor(`document.querySelector(".shelf")`);
+  return tab.texts(".shelf li b");
+}
+
+// Tabs hear of one another's saves a moment late.
+async function eventually(check) {
+  for (let tries = 0; tries < 50; tries++) {
+    try {
+      return await check();
+    } catch {
+      await sleep(200);
+    }
+  }
+
+  await check();
+}
+
+await withChromium(async (_, newProfile) => {
+  await openTogether(newProfile, { titles: ["A", "B"], download: 2000, apart: 700 });
+  await openTogether(newProfile, { titles: ["A", "B", "C", "D", "E"] });
+  await openTogether(newProfile, { titles: ["A", "A"] });
+  await openTogether(newProfile, { titles: ["A", "B"], kept: 19 });
+  console.log("ok: links that open at once each add their verse, or say that the shelf is full");
+});
