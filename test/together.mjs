@@ -20,17 +20,28 @@ const notingToasts = `
     for (const toast of document.querySelectorAll(".toast")) told.add(toast.textContent.trim());
   }).observe(document, { childList: true, subtree: true });`;
 
+// A page that isn't served by https has no locks.
+const withoutLocks = "delete Navigator.prototype.locks;";
+
+// Each click saves which verse is open, along with all else that the tab believes is saved.
+const savingAllTheWhile = `window.clicking = setInterval(() => {
+  document.querySelector("nav button:enabled[aria-current=false]").click();
+}, 20);`;
+
 // Opens a link for each title in a fresh profile that has `kept` verses on its shelf.
-async function openTogether(newProfile, { titles, kept = 0, download = 0, apart = 0 }) {
+async function openTogether(newProfile, { titles, kept = 0, download = 0, apart = 0, hasLocks = true, isBusy = false }) {
   const profile = await newProfile();
   const earlier = Array.from({ length: kept }, (_, at) => `Earlier ${at + 1}`);
-  if (kept > 0) {
+  let player;
+  if (kept > 0 || isBusy) {
     const codes = Object.fromEntries(earlier.map((title, at) => [`friend ${at + 1}`, codeOf(title)]));
     const save = JSON.stringify({ shelf: { codes, last_number: kept } });
-    await (await profile.newTab(`localStorage.progress = ${JSON.stringify(save)};`)).visit("");
+    player = await profile.newTab(`localStorage.progress = ${JSON.stringify(save)};`);
+    await player.visit("");
   }
 
-  const tabs = await Promise.all(titles.map(() => profile.newTab(notingToasts)));
+  const tabs = await Promise.all(titles.map(() => profile.newTab(notingToasts + (hasLocks ? "" : withoutLocks))));
+  if (isBusy) await player.evaluate(savingAllTheWhile);
   profile.slowDownload(download);
   await Promise.all(
     tabs.map(async (tab, at) => {
@@ -40,6 +51,7 @@ async function openTogether(newProfile, { titles, kept = 0, download = 0, apart 
     }),
   );
 
+  if (isBusy) await player.evaluate("clearInterval(clicking)");
   await eventually(() => checkOutcome(tabs, titles, earlier));
   for (const tab of tabs) {
     const shown = await headingOf(tab);
@@ -93,5 +105,14 @@ await withChromium(async (_, newProfile) => {
   await openTogether(newProfile, { titles: ["A", "B", "C", "D", "E"] });
   await openTogether(newProfile, { titles: ["A", "A"] });
   await openTogether(newProfile, { titles: ["A", "B"], kept: 19 });
+
+  for (const hasLocks of [true, false]) {
+    for (const isBusy of [true, false]) {
+      await openTogether(newProfile, { titles: ["A", "B", "A", "C"], download: 300, hasLocks, isBusy });
+    }
+
+    await openTogether(newProfile, { titles: ["A", "B", "C", "D"], kept: 18, download: 300, hasLocks });
+  }
+
   console.log("ok: links that open at once each add their verse, or say that the shelf is full");
 });

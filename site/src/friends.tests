@@ -6,6 +6,7 @@ import ./playing {
   solve_brook, stroke, use_tool, water,
 }
 import ./progress { Progress }
+import ./puzzle { receive }
 import ./speaker { Speaker }
 
 with test_tabs, Speaker = Ear {}
@@ -145,6 +146,78 @@ test "whatever is going on as another tab removes the verse, nothing of it is sa
   expect heading(tab) == "Three Doors" and tab.count(css(".applause")) == 0
   expect json.decode<Progress>(tab.stored(:local, "progress") else "")
     == Progress { ..save, last_opened: "Three Doors" }
+}
+
+// What another tab saves, in the moment before it hears that this one has opened a link.
+type Rival = another_link | the_same_link | both_links | a_step | a_removal
+
+fn saved_by(rival: Rival, take save: Progress) -> Progress {
+  titles: List<Text> = match rival {
+    :another_link => ["Theirs"]
+    :the_same_link => ["Mine"]
+    :both_links => ["Theirs", "Mine"]
+    :a_step | :a_removal => []
+  }
+
+  for title in titles {
+    sent = receive(brook_code(title)) else panic("The Brook can be sent")
+    save.last_opened = save.shelve(sent) catch _ { break }
+  }
+
+  if rival == :a_step { save.composition.words = "Changed" }
+  if rival == :a_removal { save.remove("friend 1") }
+  save
+}
+
+fn titles_in(save: Progress) -> List<Text> { save.shelf.verses().map(verse => verse.title) }
+
+fn save_in(tab: BrowserTab) -> Progress {
+  json.decode<Progress>(tab.stored(:local, "progress") else "")
+}
+
+test "whatever is saved over a link's verse, it's kept or refused aloud, and costs nothing else" {
+  set_time_limit(180s)
+  before = Progress { ..shelf_save(each(1, 19)), last_opened: "The Green" }
+  theirs = saved_by(Rival.all[each(0..Rival.all.size)], before)
+  tab = open_saved(before)
+  tab.visit("/#verse-{brook_code("Mine")}")
+  expect heading(tab) == "Mine"
+  tab.store(:local, "progress", json.encode(theirs))
+
+  var wanted = titles_in(theirs)
+  if wanted.size < 20 and not wanted.has("Mine") { wanted.push("Mine") }
+  expect titles_in(save_in(tab)) == wanted and save_in(tab).composition == theirs.composition
+  expect tab.count(css(".toast"), showing: "The shelf is full")
+    == if wanted.has("Mine") { 0 } else { 1 }
+  for _ in 0..2 {
+    expect heading(tab) == if wanted.has("Mine") { "Mine" } else { "The Green" }
+    tab.reload()
+  }
+}
+
+test "so is every link that a tab has opened, again and again, though it has moved on from them" {
+  tab = open_tab("/#verse-{brook_code("One")}")
+  tab.visit("/#verse-{brook_code("Two")}")
+  tab.click("The Green")
+  for kept in 0..3 {
+    tab.store(:local, "progress", json.encode(shelf_save(kept)))
+    expect titles_in(save_in(tab)) == titles_in(shelf_save(kept)) + ["One", "Two"]
+    expect heading(tab) == "The Green"
+  }
+}
+
+test "but a link's verse stays gone if another tab removes it, or the site's data is cleared" {
+  tab = open_tab("/#verse-{brook_code("Mine")}")
+  var save = save_in(tab)
+  save.remove("friend 1")
+  if each(true, false) {
+    tab.store(:local, "progress", json.encode(save))
+  } else {
+    tab.store(:local, "progress", none)
+  }
+
+  tab.store(:local, "progress", json.encode(shelf_save(1)))
+  expect listing(tab) == ["Brook 1 4 notes, not yet sung"]
 }
 
 test "a reload returns each tab to its own verse" {
