@@ -17,7 +17,7 @@ const fullMessage = "The shelf is full. Remove one of your friends’ verses, an
 const notingToasts = `
   window.told = new Set();
   new MutationObserver(() => {
-    for (const toast of document.querySelectorAll(".toast")) told.add(toast.textContent.trim());
+    for (const toast of document.querySelectorAll(".toast")) told.add(toast.textContent.replace("×", ""));
   }).observe(document, { childList: true, subtree: true });`;
 
 // A page that isn't served by https has no locks.
@@ -29,7 +29,8 @@ const savingAllTheWhile = `window.clicking = setInterval(() => {
 }, 20);`;
 
 // Opens a link for each title in a fresh profile that has `kept` verses on its shelf.
-async function openTogether(newProfile, { titles, kept = 0, download = 0, apart = 0, hasLocks = true, isBusy = false }) {
+async function openTogether(newProfile, options) {
+  const { titles, kept = 0, download = 0, apart = 0, hasLocks = true, isBusy = false } = options;
   const profile = await newProfile();
   const earlier = Array.from({ length: kept }, (_, at) => `Earlier ${at + 1}`);
   let player;
@@ -52,7 +53,7 @@ async function openTogether(newProfile, { titles, kept = 0, download = 0, apart 
   );
 
   if (isBusy) await player.evaluate("clearInterval(clicking)");
-  await eventually(() => checkOutcome(tabs, titles, earlier));
+  await eventually(() => checkOutcome(tabs, titles, earlier, hasLocks));
   for (const tab of tabs) {
     const shown = await headingOf(tab);
     await tab.reload();
@@ -63,7 +64,7 @@ async function openTogether(newProfile, { titles, kept = 0, download = 0, apart 
 }
 
 // As many verses are added as there's room for, once each. A tab shows its own, or else says why not.
-async function checkOutcome(tabs, titles, earlier) {
+async function checkOutcome(tabs, titles, earlier, hasLocks) {
   const shelf = await shelfOf(tabs[0]);
   const added = shelf.slice(earlier.length);
   assert.deepEqual(shelf.slice(0, earlier.length), earlier);
@@ -71,7 +72,9 @@ async function checkOutcome(tabs, titles, earlier) {
   assert.equal(new Set(added).size, added.length, `${titles} added ${added}`);
   for (const [at, tab] of tabs.entries()) {
     const told = await tab.evaluate("[...told]");
-    if (added.includes(titles[at])) {
+
+    // Without locks, a verse that was refused may come back in another tab's save, and take a place.
+    if (added.includes(titles[at]) && (hasLocks || shelf.length < 20 || told.length === 0)) {
       assert.deepEqual([await headingOf(tab), told], [titles[at], []]);
     } else {
       assert.deepEqual(told, [fullMessage]);
@@ -100,6 +103,35 @@ async function eventually(check) {
   await check();
 }
 
+async function shareAmongVerses(newProfile) {
+  const profile = await newProfile();
+  const links = [`#verse-${codeOf("A")}`, `#green-${codeOf("Ours")}`, `#verse-${codeOf("B")}`];
+  const tabs = await Promise.all(links.map(() => profile.newTab()));
+  profile.slowDownload(300);
+  await Promise.all(tabs.map((tab, at) => tab.visit(links[at])));
+  await eventually(async () => {
+    assert.deepEqual(await Promise.all(tabs.map(headingOf)), ["A", "The Green", "B"]);
+    assert.deepEqual((await shelfOf(tabs[1])).sort(), ["A", "B"]);
+    assert.deepEqual(await tabs[1].texts(".score .voice"), ["Hugo", "Ada", "Hugo", "Dov"]);
+  });
+  await profile.close();
+}
+
+// One tab never ends its turn, and another is sent a second link while its first is waiting.
+async function waitBehindStuckTab(newProfile) {
+  const profile = await newProfile();
+  const [stuck, tab] = [await profile.newTab(), await profile.newTab()];
+  await stuck.visit("");
+  await stuck.evaluate(`new Promise((held) => navigator.locks.request("links", () => new Promise(() => held())))`);
+  await tab.visit(`#verse-${codeOf("A")}`);
+  await tab.waitFor(`navigator.locks.query().then(({ pending }) => pending.length === 1)`);
+  assert.equal(await tab.evaluate("location.hash"), `#verse-${codeOf("A")}`);
+  await tab.visit(`#verse-${codeOf("B")}`);
+  await tab.waitFor(`location.hash === ""`);
+  assert.deepEqual([await headingOf(tab), await shelfOf(tab)], ["B", ["A", "B"]]);
+  await profile.close();
+}
+
 await withChromium(async (_, newProfile) => {
   await openTogether(newProfile, { titles: ["A", "B"], download: 2000, apart: 700 });
   await openTogether(newProfile, { titles: ["A", "B", "C", "D", "E"] });
@@ -114,5 +146,7 @@ await withChromium(async (_, newProfile) => {
     await openTogether(newProfile, { titles: ["A", "B", "C", "D"], kept: 18, download: 300, hasLocks });
   }
 
+  await shareAmongVerses(newProfile);
+  await waitBehindStuckTab(newProfile);
   console.log("ok: links that open at once each add their verse, or say that the shelf is full");
 });

@@ -1,11 +1,13 @@
 // The verse that's open, what has been made of it, and the steps that led there.
 import storage
+import widgets/toasts
 
 import ./composition { Revision }
 import ./grid { Cell, Plot }
 import ./postcard { Postcard }
 import ./progress { Progress }
 import ./puzzle { Puzzle }
+import ./shelf { ShelfFull }
 import ./singers { Singer }
 import ./snapshot { Snapshot }
 import ./song { arrange }
@@ -20,6 +22,11 @@ live opened_here = storage.slot("opened", "", area: :tab, shows_notice: false)
 
 // Each verse has its own, under its id.
 var trails = Map<Text, Trail>()
+
+// A verse that a link has brought to this tab, and where the player was until then.
+data Arrival { sent: Puzzle, id: Text, code: Text, came_from: Text }
+
+var arrivals: List<Arrival> = []
 
 pub live progress = @saved.value
 var opened = @saved.value.resume(@opened_here.found else @saved.value.last_opened)
@@ -112,11 +119,38 @@ pub fn end_typing() {
 
 pub fn adopt(card: Postcard) { change(green, trail => trail.go_to(card.snapshot())) }
 
-// Returns the verse's id, or fails if the shelf is full.
-pub fn shelve(sent: Puzzle) -> Text { @saved.change(it => it.shelve(sent)) }
+// Returns the verse's id, or tells the player that there's no room.
+pub fn shelve(sent: Puzzle, came_from: Str) -> Text? {
+  id = @saved.change(it => it.shelve(sent)) catch ShelfFull(_) {
+    toasts.show(
+      "The shelf is full. Remove one of your friends’ verses, and open the link again.",
+      kind: :error,
+    )
+    return none
+  }
+
+  @arrivals.retain(it => it.id != id)
+  @arrivals.push(Arrival { sent, id, code: @shelf.codes[id], came_from })
+  id
+}
+
+// Every save holds the whole shelf, and a tab hears of another's a moment late. So a verse that has
+// just arrived may be saved over, and its id given to another. Then it's shelved again.
+fn shelve_lost_arrivals() {
+  if @saved.found is none { @arrivals.clear() }
+  @arrivals.retain(it => not @shelf.has_retired(it.id))
+  lost = @arrivals.filter(it => @shelf.codes.get(it.id) != it.code)
+  @arrivals.retain(it => not lost.has(it))
+  was_open = copy @opened
+  for arrival in lost {
+    id = shelve(arrival.sent, arrival.came_from)
+    if arrival.id == was_open { @opened = id else arrival.came_from }
+  }
+}
 
 pub fn remove(id: Str) {
   @saved.change(it => it.remove(id))
+  @arrivals.retain(it => it.id != id)
   _ = @trails.swap_remove(id)
 }
 
@@ -143,6 +177,7 @@ fn change<E>(subject: Verse, make_change: pure fn(edit Trail) fails E) fails E {
 }
 
 fn hear_other_tab() {
+  shelve_lost_arrivals()
   for id in @trails.keys() {
     subject = find(id) else {
       _ = @trails.swap_remove(id)

@@ -7,9 +7,9 @@ import widgets/toasts
 
 import ./game
 import ./journey
-import ./postcard { unpack }
-import ./puzzle { receive, send }
-import ./shelf { ShelfFull }
+import ./postcard { Postcard, unpack }
+import ./puzzle { Puzzle, receive, send }
+import ./turns { in_turn }
 import ./verses { green }
 
 const green_mark = "green-"
@@ -69,6 +69,8 @@ pub view LinkOpener() {
       open_verse(fragment.strip_prefix(verse_mark) else return)
     }
 
+    await until not deliver.running
+
     // Otherwise a reload would offer the same green again. Even a "?" left in the address would
     // make the browser load the next link afresh, which drops every history.
     router.replace(Href.on_this_site(window.location.pathname) else "/")
@@ -88,8 +90,7 @@ fn open_postcard(code: Str) {
     }
   }
 
-  game.adopt(card)
-  journey.go_to(green.id)
+  deliver(:green(card))
 }
 
 fn open_verse(code: Str) {
@@ -98,13 +99,20 @@ fn open_verse(code: Str) {
     return
   }
 
-  id = game.shelve(sent) catch ShelfFull(_) {
-    toasts.show(
-      "The shelf is full. Remove one of your friends’ verses, and open the link again.",
-      kind: :error,
-    )
-    return
-  }
+  deliver(:verse(sent))
+}
 
-  journey.go_to(id)
+type Delivery = green(Postcard) | verse(Puzzle)
+
+// This is an action so that a link which is waiting for its turn isn't stopped by the next one.
+action deliver(delivery: Delivery) {
+  overlap if running
+
+  await in_turn(() => match delivery {
+    :green(card) => {
+      game.adopt(card)
+      journey.go_to(green.id)
+    }
+    :verse(sent) => if game.shelve(sent, game.verse.id) is some(id) { journey.go_to(id) }
+  })
 }

@@ -37,6 +37,13 @@ pub fn Shelf.id_of(self, wanted: Puzzle) -> Text? {
   @codes.keys().first_where(id => @puzzle(id) is some(kept) and kept.is_same(wanted))
 }
 
+// A verse that's removed leaves its id counted and unused. If it's gone in any other way, then it
+// was saved over by a tab that hadn't heard of it yet.
+pub fn Shelf.has_retired(self, id: Str) -> Bool {
+  number = id.strip_prefix("friend ")?.to_int() else return false
+  number <= @last_number and not @codes.has(id)
+}
+
 // Puts a verse last, and returns its id.
 pub fn Shelf.add(edit self, sent: Puzzle) -> Text {
   claim fails == (old @size() >= 20)

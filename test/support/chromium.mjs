@@ -115,9 +115,9 @@ async function newTab(send, browserContextId, address, prelude) {
     },
 
     async reload() {
-      const here = await page.evaluate("location.hash");
-      await ask("Page.navigate", { url: "about:blank" });
-      await page.visit(here);
+      await page.evaluate("window.isOld = true");
+      await ask("Page.reload");
+      await page.waitFor(`!window.isOld && document.querySelector(".sing")`);
     },
 
     async evaluate(expression) {
@@ -128,7 +128,7 @@ async function newTab(send, browserContextId, address, prelude) {
 
     async waitFor(expression) {
       for (let tries = 0; tries < 600; tries++) {
-        if (await page.evaluate(`Boolean(${expression})`)) return;
+        if (await page.evaluate(`Promise.resolve(${expression}).then(Boolean)`)) return;
         await sleep(50);
       }
       throw new Error(`this never came true: ${expression}`);
