@@ -2,7 +2,7 @@
 import json
 import test_tabs { BoundingBox, BrowserTab, css, open_blank_tab, wait }
 
-import ./playing { Ear, house, lanes, x_of, y_of }
+import ./playing { Ear, address_of, green_save, house, lanes, trees, water, x_of, y_of }
 import ./progress { Progress }
 import ./speaker { Speaker }
 
@@ -49,6 +49,10 @@ fn move_hand(tab: BrowserTab, screen: Screen, spot: (F64, F64)) {
 
 // Draws across the squares where they were at the press, which is where the map has to stay.
 fn draw(tab: BrowserTab, screen: Screen, squares: Str) {
+  draw_and_hold(tab, screen, squares, () => wait(500ms))
+}
+
+fn draw_and_hold(tab: BrowserTab, screen: Screen, squares: Str, meanwhile: fn()) {
   path = squares.words().list()
   map = tab.bounding_box(css("#map"))
   if screen.is_touched {
@@ -58,7 +62,13 @@ fn draw(tab: BrowserTab, screen: Screen, squares: Str) {
     tab.pointer_down()
   }
 
-  for square in path[1..] { move_hand(tab, screen, spot_of(map, square)) }
+  for square in path[1..] {
+    move_hand(tab, screen, spot_of(map, square))
+    expect tab.bounding_box(css("#map")) == map
+  }
+
+  meanwhile()
+  expect tab.bounding_box(css("#map")) == map
   if screen.is_touched { tab.finger_up() } else { tab.pointer_up() }
 }
 
@@ -96,4 +106,78 @@ test "a longer one stays in its row" {
   ask_who_is_missing(tab)
   draw(tab, screen, "F4 G4 H4 I4")
   expect lanes(tab) == "F4 G4 H4 I4"
+}
+
+// Besides those, a short phone, a narrow window that just fits the page, and a wide one.
+const screens: List<Screen> = tall_screens + [
+  Screen { width: 390, height: 700 },
+  Screen { width: 500, height: 940, is_touched: false },
+  Screen { width: 900, height: 700, is_touched: false },
+]
+
+fn choose_at_end_of_page(tab: BrowserTab, button: Str) {
+  tab.fire_event(button, "click")
+  tab.scroll_by(css("#map"), 0.0, 2000.0)
+  wait(1s)
+}
+
+test "with any tool, on any screen, the map stays where it is while gaps come and go" {
+  set_time_limit(300s)
+  screen = screens[each(0..screens.size)]
+  tab = open_on(screen, green_save(".a...h", "1 ".repeat(24)))
+  tab.set_frame_rate(4)
+  for (tool, squares, laid, tally) in [
+    ("Lane", "C3 D3 E3 E4", "C3 D3 E3 E4", "No gaps!"),
+    ("Clear", "D2 D3 D4 E4", "C3 E3", "12 gaps in 24 notes"),
+    ("Arch", "D2 D3 D4", "D2 C3 D3 E3 D4", "No gaps!"),
+    ("Lane", "F3 G3 H5", "D2 C3 D3 E3 D4", "12 gaps in 24 notes"),
+  ] {
+    choose_at_end_of_page(tab, tool)
+    draw(tab, screen, squares)
+    expect lanes(tab) == laid and tab.texts(css(".tally")) == [tally]
+  }
+
+  tab.fire_event("Set", "click")
+  for (tool, squares) in [("Tree", "B6 C6"), ("Water", "E6 F6")] {
+    choose_at_end_of_page(tab, tool)
+    draw(tab, screen, squares)
+  }
+
+  expect address_of(tab, "Hugo") == "H5" and trees(tab) == "A1 K1 B6 C6 A7 K7"
+  expect water(tab) == "F4 E6 F6"
+}
+
+test "nor is it moved by a hint's button, a song that goes round, another tab or a key that scrolls" {
+  set_time_limit(300s)
+  screen = Screen { width: each(360, 800, 900), height: 900, is_touched: false }
+  tab = open_on(screen, Progress {})
+  tab.set_frame_rate(4)
+  house(tab, "Bram", "G3")
+  house(tab, "Cleo", "G5")
+  tab.click("Hint")
+  choose_at_end_of_page(tab, "Lane")
+  draw(tab, screen, "F4 G4")
+
+  // This song has a gap in every second time through.
+  tab.store(:local, "progress", json.encode(green_save(".a", "1")))
+  for button in ["The Green", "Repeat", "Sing"] { tab.click(button) }
+  choose_at_end_of_page(tab, "Lane")
+  draw_and_hold(tab, screen, "B3", () => {
+    map = tab.bounding_box(css("#map"))
+    always(() => tab.bounding_box(css("#map")) == map, () => wait(2s))
+    tab.store(:local, "progress", json.encode(green_save(".a+h", "1 ".repeat(64))))
+  })
+
+  tab.resize(screen.width, 620)
+  tab.scroll_by(css("#map"), 0.0, -2000.0)
+  wait(1s)
+  draw_and_hold(tab, screen, "B5 C5", () => {
+    tab.press("pagedown")
+    wait(1s)
+  })
+
+  expect lanes(tab) == "C3 B5 C5"
+  tab.scroll_by(css("#map"), 0.0, -2000.0)
+  wait(1s)
+  expect tab.bounding_box(css("#map")).y == tab.bounding_box(css(".stage")).y
 }
