@@ -22,6 +22,7 @@ view Page() {
 
   <div
     class="page dark"
+    style.min-height={if map.pinned is some(pin) { "{pin.page_height}px" } else { none }}
     on.keydown={if @keys.press(event, commands) is some(wanted) { run(wanted) }}
   >
     <header class="masthead">

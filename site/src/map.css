@@ -1,5 +1,9 @@
+/* The frame keeps the map's place while it's pinned. */
+.frame { height: 100%; border-radius: inherit }
+
 #map { display: block; width: 100%; height: 100%; max-width: none; border-radius: inherit; outline-offset: -3px; touch-action: none; user-select: none }
 
+#map.pinned { position: fixed }
 #map:focus:not(:focus-visible) { outline: none }
 
 .cursor { fill: #fff1; stroke: var(--cream); stroke-width: 2; opacity: 0.7; cursor: pointer }
@@ -23,6 +27,6 @@
 }
 
 @media (max-width: 860px) {
-  #map { height: auto; max-height: max(45dvh, 300px); aspect-ratio: 928 / 608 }
+  .frame { width: 100%; height: auto; max-height: max(45dvh, 300px); aspect-ratio: 928 / 608 }
   .caption { position: static; height: 1.6rem; overflow: hidden; padding: 3px 0; background: none; font-size: 0.78rem; text-overflow: ellipsis; white-space: nowrap }
 }

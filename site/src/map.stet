@@ -14,50 +14,73 @@ import ./shapes { Point, cell_under, center }
 import ./village { Village }
 import ./wording { square_text }
 
+// Building can rearrange the page round the map, or shorten it so that it scrolls. So while the map
+// is pressed, it's pinned to its place in the window, and the page keeps at least its height.
+pub data Pinning { map: page.Rect, page_height: F64 }
+
+pub var pinned: Pinning? = none
+
+fn measure() -> Pinning? {
+  Pinning { map: try page.rect("#map"), page_height: (try page.rect(".page")).height }
+}
+
 pub view VillageMap() {
   // While one pointer is down, the others are ignored.
   var pointer: Int? = none
 
   fn is_other(event: PointerEvent) -> Bool { @pointer is some(id) and id != event.id }
 
-  <svg
-    id="map"
-    viewBox={shapes.view_box}
-    role="application"
-    aria-label="Village map"
-    aria-description="The arrow keys move, Enter builds and Delete clears."
-    tabindex="0"
-    on.pointerdown={
-      if event.button != 0 or is_other(event) { return }
-      @pointer = event.id
-      hand.press(cell_of(event))
-    }
-    on.pointermove={if not is_other(event) { hand.move_to(cell_of(event)) }}
-    on.pointerup={
-      if @pointer != event.id { return }
-      @pointer = none
-      hand.release()
-    }
-    on.pointercancel={
-      if is_other(event) { return }
-      @pointer = none
-      hand.interrupt()
-    }
-    on.pointerleave={if @pointer is none and not event.touch { hand.interrupt() }}
-    on.keydown={handle_key(event)}
-  >
-    <Paints/>
-    <Meadow ground={game.verse.start.site.ground}/>
-    <Lanes village={game.village}/>
-    <Gardens/>
-    if performance.performers != :village { <Reach/> }
-    <Handoff/>
-    <Trees ground={game.verse.start.site.ground}/>
-    <Buildings village={game.village}/>
-    <Chalk/>
-    if hand.cursor is some(cell) { <Cursor cell={cell}/> }
-    <Bubbles/>
-  </svg>
+  fn let_go() {
+    @pointer = none
+    @pinned = none
+  }
+
+  <div class="frame">
+    <svg
+      id="map"
+      class.pinned={@pinned is not none}
+      style.left={if @pinned is some(pin) { "{pin.map.x}px" } else { none }}
+      style.top={if @pinned is some(pin) { "{pin.map.y}px" } else { none }}
+      style.width={if @pinned is some(pin) { "{pin.map.width}px" } else { none }}
+      style.height={if @pinned is some(pin) { "{pin.map.height}px" } else { none }}
+      viewBox={shapes.view_box}
+      role="application"
+      aria-label="Village map"
+      aria-description="The arrow keys move, Enter builds and Delete clears."
+      tabindex="0"
+      on.pointerdown={
+        if event.button != 0 or is_other(event) { return }
+        @pointer = event.id
+        @pinned = measure()
+        hand.press(cell_of(event))
+      }
+      on.pointermove={if not is_other(event) { hand.move_to(cell_of(event)) }}
+      on.pointerup={
+        if @pointer != event.id { return }
+        let_go()
+        hand.release()
+      }
+      on.pointercancel={
+        if is_other(event) { return }
+        let_go()
+        hand.interrupt()
+      }
+      on.pointerleave={if @pointer is none and not event.touch { hand.interrupt() }}
+      on.keydown={handle_key(event)}
+    >
+      <Paints/>
+      <Meadow ground={game.verse.start.site.ground}/>
+      <Lanes village={game.village}/>
+      <Gardens/>
+      if performance.performers != :village { <Reach/> }
+      <Handoff/>
+      <Trees ground={game.verse.start.site.ground}/>
+      <Buildings village={game.village}/>
+      <Chalk/>
+      if hand.cursor is some(cell) { <Cursor cell={cell}/> }
+      <Bubbles/>
+    </svg>
+  </div>
   <Fireflies/>
   <p class="caption" aria-live="polite">{caption()}</p>
 }

@@ -2,7 +2,9 @@
 import json
 import test_tabs { BoundingBox, BrowserTab, css, open_blank_tab, wait }
 
-import ./playing { Ear, address_of, green_save, house, lanes, trees, water, x_of, y_of }
+import ./playing {
+  Ear, address_of, green_save, house, lanes, solve_first_verse, trees, water, x_of, y_of,
+}
 import ./progress { Progress }
 import ./speaker { Speaker }
 
@@ -177,7 +179,30 @@ test "nor is it moved by a hint's button, a song that goes round, another tab or
   })
 
   expect lanes(tab) == "C3 B5 C5"
-  tab.scroll_by(css("#map"), 0.0, -2000.0)
-  wait(1s)
-  expect tab.bounding_box(css("#map")).y == tab.bounding_box(css(".stage")).y
+}
+
+test "the map goes with the page again, however the press ends" {
+  set_time_limit(120s)
+  screen = Screen { width: 800, height: 500, is_touched: each(true, false) }
+  tab = open_on(screen, Progress {})
+  tab.set_frame_rate(4)
+  solve_first_verse(tab)
+  tab.press("s")
+  draw_and_hold(tab, screen, "E4", () => wait(5s))
+  tab.click("Stay here")
+  if screen.is_touched {
+    expect_map_to_scroll(tab)
+    tab.finger_down(css("#map"), x_of("E4"), y_of("E4"))
+    tab.cancel_touch()
+  }
+
+  expect_map_to_scroll(tab)
+}
+
+fn expect_map_to_scroll(tab: BrowserTab) {
+  for distance in [-40.0, 40.0] {
+    tab.scroll_by(css("#map"), 0.0, distance)
+    wait(1s)
+    expect tab.bounding_box(css("#map")).y == tab.bounding_box(css(".stage")).y
+  }
 }
