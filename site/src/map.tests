@@ -206,3 +206,41 @@ fn expect_map_to_scroll(tab: BrowserTab) {
     expect tab.bounding_box(css("#map")).y == tab.bounding_box(css(".stage")).y
   }
 }
+
+const sideways: List<Screen> = [
+  Screen { width: 800, height: 280 },
+  Screen { width: 667, height: 300 },
+]
+
+fn top_of_page(tab: BrowserTab) -> F64 { tab.bounding_box(css("body")).y }
+
+// From a point of the window, straight up or down.
+fn swipe(tab: BrowserTab, spot: (F64, F64), down: F64) {
+  tab.finger_down(css("body"), spot.0, spot.1 - top_of_page(tab))
+  tab.finger_move(css("body"), spot.0, spot.1 + down - top_of_page(tab))
+  tab.finger_up()
+  wait(1s)
+}
+
+fn scroll_to_map(tab: BrowserTab) {
+  tab.scroll_by(css("body"), 0.0, tab.bounding_box(css("#map")).y)
+  wait(1s)
+}
+
+test "on a phone that's held sideways, a drag on the grass builds, and the woods scroll to Sing" {
+  set_time_limit(120s)
+  screen = sideways[each(0..sideways.size)]
+  tab = open_on(screen, Progress {})
+  tab.set_frame_rate(4)
+  scroll_to_map(tab)
+  top = top_of_page(tab)
+  draw(tab, screen, "F5 F2")
+  expect lanes(tab) == "F2 F3 F4 F5" and top_of_page(tab) == top
+
+  swipe(tab, (60.0, 200.0), -100.0)
+  expect top_of_page(tab) < top - 50.0
+  for _ in 0..2 { swipe(tab, (60.0, 150.0), -100.0) }
+  sing = tab.bounding_box("Sing")
+  expect sing.y >= 0.0 and sing.y + sing.height <= F64(screen.height)
+  expect lanes(tab) == "F2 F3 F4 F5"
+}
