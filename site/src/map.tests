@@ -244,3 +244,51 @@ test "on a phone that's held sideways, a drag on the grass builds, and the woods
   expect sing.y >= 0.0 and sing.y + sing.height <= F64(screen.height)
   expect lanes(tab) == "F2 F3 F4 F5"
 }
+
+// Slides a finger upward from a point of the picture, and returns how far the page scrolled.
+fn scrolled_from(tab: BrowserTab, x: F64, y: F64) -> F64 {
+  tab.scroll_by(css("body"), 0.0, -2000.0)
+  wait(1s)
+  tab.finger_down(css(".frame"), x, y)
+  tab.finger_move(css(".frame"), x, y - 60.0)
+  tab.finger_up()
+  wait(1s)
+  -top_of_page(tab)
+}
+
+test "all round the edge of the squares, a swipe from outside scrolls, and one from inside builds" {
+  set_time_limit(300s)
+  (width, height) = each((667, 500), (390, 700), (915, 600))
+  tab = open_on(Screen { width, height }, green_save("", "1"))
+  tab.set_frame_rate(4)
+  map = BoundingBox { ..tab.bounding_box(css("#map")), x: 0.0, y: 0.0 }
+  scale = min(map.width / 928.0, map.height / 608.0)
+  for (square, across, down) in [
+    ("A4", -1.0, 0.0),
+    ("K4", 1.0, 0.0),
+    ("F1", 0.0, -1.0),
+    ("F7", 0.0, 1.0),
+  ] {
+    // A square's edge is 40 from its middle. These are three pixels to either side of that.
+    (x, y) = spot_of(map, square)
+    (outside, inside) = (40.0 * scale + 3.0, 40.0 * scale - 3.0)
+    before = tab.stored(:local, "progress")
+    for tool in ["Ada", "Lane"] {
+      tab.fire_event(css("button[aria-label={tool}]"), "click")
+      expect scrolled_from(tab, x + across * outside, y + down * outside) > 20.0
+      expect tab.stored(:local, "progress") == before
+    }
+
+    expect scrolled_from(tab, x + across * inside, y + down * inside) == 0.0
+    expect lanes(tab).contains(square)
+  }
+}
+
+test "a tap on the woods still puts the cursor away" {
+  tab = open_on(sideways[0], Progress {})
+  scroll_to_map(tab)
+  draw(tab, sideways[0], "E4")
+  expect tab.count(css(".cursor")) == 1
+  swipe(tab, (60.0, 150.0), 0.0)
+  expect tab.count(css(".cursor")) == 0
+}
