@@ -1,10 +1,15 @@
 /* The frame keeps the map's place while it's pinned. */
-.frame { height: 100%; border-radius: inherit }
+.frame { position: relative; height: 100%; border-radius: inherit }
 
 #map { display: block; width: 100%; height: 100%; max-width: none; border-radius: inherit; outline-offset: -3px; touch-action: none; user-select: none }
-
 #map.pinned { position: fixed }
 #map:focus:not(:focus-visible) { outline: none }
+
+/* Only the squares take the pointer, so that a swipe on the woods scrolls the page. */
+.woods { position: absolute; inset: 0; user-select: none }
+.frame { pointer-events: none }
+.squares, .cursor { pointer-events: fill }
+.squares { fill: none }
 
 .cursor { fill: #fff1; stroke: var(--cream); stroke-width: 2; opacity: 0.7; cursor: pointer }
 .cursor.movable { cursor: grab }

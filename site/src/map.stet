@@ -3,7 +3,7 @@ import page
 
 import ./buildings { Arch, Cottage, Lanes }
 import ./game
-import ./grid { Cell, all_cells, home_of }
+import ./grid { Cell, all_cells, columns, home_of, rows }
 import ./hand
 import ./hints { Chalk }
 import ./lights { Bubbles, Fireflies, Handoff }
@@ -35,6 +35,9 @@ pub view VillageMap() {
     @pinned = none
   }
 
+  // A press outside the squares goes through the picture to this. It has to take clicks, or the
+  // browser would hand a finger that's near the squares to them.
+  <div class="woods" role="presentation" on.click={if @pointer is none { hand.interrupt() }}></div>
   <div class="frame">
     <svg
       id="map"
@@ -77,6 +80,11 @@ pub view VillageMap() {
       <Trees ground={game.verse.start.site.ground}/>
       <Buildings village={game.village}/>
       <Chalk/>
+      <rect
+        class="squares"
+        width={F64(columns) * shapes.square}
+        height={F64(rows) * shapes.square}
+      />
       if hand.cursor is some(cell) { <Cursor cell={cell}/> }
       <Bubbles/>
     </svg>

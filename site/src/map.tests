@@ -249,8 +249,8 @@ test "on a phone that's held sideways, a drag on the grass builds, and the woods
 fn scrolled_from(tab: BrowserTab, x: F64, y: F64) -> F64 {
   tab.scroll_by(css("body"), 0.0, -2000.0)
   wait(1s)
-  tab.finger_down(css(".frame"), x, y)
-  tab.finger_move(css(".frame"), x, y - 60.0)
+  tab.finger_down(css(".stage"), x, y)
+  tab.finger_move(css(".stage"), x, y - 60.0)
   tab.finger_up()
   wait(1s)
   -top_of_page(tab)
