@@ -106,6 +106,33 @@ test "the village looks ahead, so that a gap which it can avoid doesn't come rou
     == "Hugo Ada Cleo Hugo | - Ada Cleo Ada | Hugo Ada Cleo Ada | Hugo Ada Cleo Ada"
 }
 
+// A map that's drawn from its top left corner, with a space after each row.
+fn drawn(rows: Str) -> Text {
+  rows.words().list().map(row => row.pad_end(11, '.')).join("")
+}
+
+test "it does so even where a gap now would have spared more later" {
+  expect rounds(song_on(drawn(". ..d+f ...+ .l++e"), "5 3 5 5 5 6 6"), 6).split_text(" | ").list()
+    == [
+      "Finn Dov Finn Dov Finn Edie Lark", "- - - - - Lark Edie",
+      "Finn Dov Finn Dov Finn Edie Finn", "Dov - Dov Finn Dov Finn Edie",
+      "Finn Dov Finn Dov Finn Edie Finn", "Dov - Dov Finn Dov Finn Edie",
+    ]
+
+  expect rounds(song_on(drawn("...e .l.+ .+++i .k.+ ...g"), "2 3 7 4 4"), 4)
+      .split_text(" | ")
+      .list()
+    == [
+      "Lark Kit Ivy Edie Greta", "- - Ivy Greta Edie",
+      "Greta - Ivy Greta Edie", "Greta - Ivy Greta Edie",
+    ]
+}
+
+test "the first time doesn't look ahead, and no time takes an extra gap to spare a later one" {
+  expect rounds(song_on(drawn("....+d ...a+ ...+++h ...f"), "6 1 3"), 4)
+    == "Finn Ada Dov | - Ada Dov | - Ada Dov | - Ada Dov"
+}
+
 // Rules 1 to 3 for a whole performance, as a listener would check them.
 fn is_lawful_by_ear(first: Song, heard: [Singer?]) -> Bool {
   var giver: Singer? = none
