@@ -76,6 +76,31 @@ pub spec fn has_fewest_gaps(choir: Choir, notes: [Note], chain: [Singer?]) -> Bo
   }
 }
 
+// The choir as it is when the next time through begins.
+pub spec fn left_by(choir: Choir, chain: [Singer?]) -> Choir {
+  Choir { ..choir, holder: holder_at(choir, chain, chain.size) }
+}
+
+// After this chain, the next time through can be sung with at most `most` gaps.
+pub spec fn lets_next_have(choir: Choir, notes: [Note], chain: [Singer?], most: Int) -> Bool {
+  any next: List<Singer?> { keeps_rules(left_by(choir, chain), notes, next) and gaps(next) <= most }
+}
+
+pub spec fn spares_as_much(choir: Choir, notes: [Note], chain: [Singer?], other: [Singer?]) -> Bool {
+  every most: Int {
+    if lets_next_have(choir, notes, other, most) { lets_next_have(choir, notes, chain, most) }
+  }
+}
+
+// No chain that's as good lets the next time through have fewer gaps.
+pub spec fn looks_ahead(choir: Choir, notes: [Note], chain: [Singer?]) -> Bool {
+  every other: List<Singer?> {
+    if keeps_rules(choir, notes, other) and gaps(other) <= gaps(chain) {
+      spares_as_much(choir, notes, chain, other)
+    }
+  }
+}
+
 // How a tie is broken, among the chains that have at most `fewest` gaps.
 pub spec fn takes_turns(choir: Choir, notes: [Note], chain: [Singer?], fewest: Int) -> Bool {
   every at in 0..chain.size { is_fair_turn(choir, notes, chain[..at], chain[at], fewest) }

@@ -1,7 +1,7 @@
 // A tune as a village sings it: who has each note, how it reaches them, and why any gap is there.
 import ./chain {
   Choir, Holder, holder_at, gaps, has_fewest_gaps, has_just_sung, is_fair_turn, keeps_rules,
-  last_singer, takes_turns,
+  last_singer, looks_ahead, takes_turns,
 }
 import ./earshot { joins, route_between }
 import ./grid { Cell, Plots, home_of }
@@ -17,6 +17,8 @@ pub type Song {
   claim keeps_rules(@choir, notes_of(@tune), @chain)
   claim has_fewest_gaps(@choir, notes_of(@tune), @chain)
   claim leaves_nobody_free(@choir, notes_of(@tune), @chain)
+  // Someone has the tune as any later time begins, unless nobody can sing a note of it.
+  claim @choir.holder == :nobody or looks_ahead(@choir, notes_of(@tune), @chain)
 
 spec fn notes_of(tune: [Syllable]) -> [Note] { tune.map(syllable => syllable.note) }
 
@@ -70,6 +72,16 @@ pub fn Song.again(self) -> Song {
   claim keeps_rules(@choir, twice, @chain + result.chain)
   claim every other: List<Singer?> {
     if keeps_rules(@choir, twice, @chain + other) { gaps(result.chain) <= gaps(other) }
+  }
+
+  // If this was a later time through, no chain as good would have left the next fewer gaps.
+  claim every other: List<Singer?> {
+    every next: List<Singer?> {
+      is_as_good = keeps_rules(@choir, notes_of(@tune), other) and gaps(other) <= gaps(@chain)
+      if @choir.holder != :nobody and is_as_good and keeps_rules(@choir, twice, other + next) {
+        gaps(result.chain) <= gaps(next)
+      }
+    }
   }
 
   // If the first time through can follow itself then it does, and so it goes on.

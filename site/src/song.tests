@@ -176,3 +176,56 @@ test "five times through keep the rules as one song, and change only if they mus
     }
   }
 }
+
+// Every chain that could follow what has been heard, of those with the fewest gaps.
+fn best_after(first: Song, heard: [Singer?]) -> List<List<Singer?>> {
+  voices = first.choir.members.map(singer => some(singer)) + [none]
+  var chains: List<List<Singer?>> = [[]]
+  for _ in first.tune {
+    chains = chains
+      .flat_map(chain => voices.map(voice => chain + [voice]))
+      .filter(chain => is_lawful_by_ear(first, heard + chain))
+  }
+
+  fewest = chains.map(gaps_in).min()
+  chains.filter(chain => gaps_in(chain) == fewest)
+}
+
+fn gaps_in(chain: [Singer?]) -> Int { chain.count(voice => voice is none) }
+
+// The README's rule for sharing out afresh, by trying every chain.
+fn slowly_shared_out(first: Song, heard: [Singer?]) -> List<Singer?> {
+  best_after(first, heard).min_by(chain => {
+    var last_sang = List<Int>()
+    for at, voice in chain {
+      // A gap comes after every singer, and those who haven't sung yet go by their names.
+      last_sang.push(match voice {
+        some(singer) =>
+          (heard + chain[..at]).find_last_where(it => it == singer) else (Int(singer) - 12)
+        none => Int.max_value()
+      })
+    }
+
+    (gaps_in(best_after(first, heard + chain)[0]), last_sang)
+  }) else panic("a chain of gaps can always be sung")
+}
+
+test "each time that's shared out afresh is the one that trying every chain finds" (
+  street: [Singer; 5],
+  picks: [u8; 5],
+) {
+  set_time_limit(120s)
+  known = street.flat_map(singer => singer.notes())
+  melody = picks.map(pick => "{Int(known[Int(pick) % known.size]) + 1}").join(" ")
+  first = song_on(street.map(singer => singer.name.first_bytes(1)).join("+"), melody)
+  var song = copy first, heard = copy first.chain
+  for _ in 0..3 {
+    next = song.again()
+    if next.chain != song.chain or not is_lawful_by_ear(first, heard + song.chain) {
+      expect next.chain == slowly_shared_out(first, heard)
+    }
+
+    heard.extend(next.chain)
+    song = next
+  }
+}
