@@ -83,10 +83,17 @@ pub spec fn left_by(choir: Choir, chain: [Singer?]) -> Choir {
 
 // After this chain, the next time through can be sung with at most `most` gaps.
 pub spec fn lets_next_have(choir: Choir, notes: [Note], chain: [Singer?], most: Int) -> Bool {
-  any next: List<Singer?> { keeps_rules(left_by(choir, chain), notes, next) and gaps(next) <= most }
+  any next: List<Singer?> {
+    keeps_rules(left_by(choir, chain), notes, next) and gaps(next) <= most
+  }
 }
 
-pub spec fn spares_as_much(choir: Choir, notes: [Note], chain: [Singer?], other: [Singer?]) -> Bool {
+pub spec fn spares_as_much(
+  choir: Choir,
+  notes: [Note],
+  chain: [Singer?],
+  other: [Singer?],
+) -> Bool {
   every most: Int {
     if lets_next_have(choir, notes, other, most) { lets_next_have(choir, notes, chain, most) }
   }
@@ -119,6 +126,20 @@ pub spec fn is_fair_turn(
     is_as_good = keeps_rules(choir, notes, other) and gaps(other) <= fewest
     if is_as_good and so_far.is_prefix_of(other) and other.get(so_far.size) is some(some(rival)) {
       voice is some(singer) and not has_rested_longer(so_far, rival, singer)
+    }
+  }
+}
+
+// The same for a later time through, where a chain is only as good if it spares the next as much.
+pub spec fn takes_turns_looking_ahead(choir: Choir, notes: [Note], chain: [Singer?]) -> Bool {
+  every other: List<Singer?> {
+    is_as_good = keeps_rules(choir, notes, other)
+      and gaps(other) <= gaps(chain)
+      and spares_as_much(choir, notes, other, chain)
+    every at in 0..chain.size {
+      if is_as_good and chain[..at].is_prefix_of(other) and other.get(at) is some(some(rival)) {
+        chain[at] is some(singer) and not has_rested_longer(chain[..at], rival, singer)
+      }
     }
   }
 }

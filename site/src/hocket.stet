@@ -1,16 +1,24 @@
 // Chooses who sings each note of a tune, so as to leave the fewest gaps.
 //
 // It works backward through the tune, noting how many gaps are still to come from each place that
-// the tune might be. Then it walks forward, and only takes steps that add nothing to that number.
+// the tune might be. Then it walks forward, and only takes steps that add nothing to that cost.
 import ./chain {
-  Choir, Holder, gaps, has_rested_longer, holder_at, is_fair_turn, keeps_rules, keeps_rules_at,
-  last_singer, takes_turns,
+  Choir, Holder, gaps, has_fewest_gaps, has_rested_longer, holder_at, keeps_rules, keeps_rules_at,
+  last_singer, left_by, lets_next_have, looks_ahead, spares_as_much, takes_turns,
+  takes_turns_looking_ahead,
 }
 import ./singers { Singer }
 import ./tune { Note }
 
-// For each holder, the fewest gaps that the rest of the tune can have.
-type Outlook { nobody: Int = 0, winded: [Int; 12] = [0; 12], rested: [Int; 12] = [0; 12] }
+// The gaps in this time through, and then those in the next, which only break a tie.
+type Cost = (Int, Int)
+
+// For each holder, the least that the rest of the tune can cost.
+type Outlook {
+  nobody: Cost = (0, 0),
+  winded: [Cost; 12] = [(0, 0); 12],
+  rested: [Cost; 12] = [(0, 0); 12],
+}
 
 pub fn best_chain(choir: Choir, notes: [Note]) -> List<Singer?> {
   claim never panics
@@ -21,13 +29,56 @@ pub fn best_chain(choir: Choir, notes: [Note]) -> List<Singer?> {
 
   claim takes_turns(choir, notes, result, gaps(result))
 
-  outlooks = look_ahead(choir, notes)
-  spec fewest = outlooks[0].gaps_from(choir.holder)
+  walk(choir, notes, outlooks_of(choir, notes, Outlook {}))
+}
+
+// The same for a tune that will go round again, where it matters who is left holding it.
+pub fn best_chain_looking_ahead(choir: Choir, notes: [Note]) -> List<Singer?> {
+  claim never panics
+  claim keeps_rules(choir, notes, result) and has_fewest_gaps(choir, notes, result)
+  claim looks_ahead(choir, notes, result)
+  claim takes_turns_looking_ahead(choir, notes, result)
+
+  next_time = outlooks_of(choir, notes, Outlook {})
+  proof outlook_foresees_next(choir, notes, next_time)
+  outlooks = outlooks_of(choir, notes, next_time[0].put_off())
+  chain = walk(choir, notes, outlooks)
+
+  // A chain that's as good, and spares the next time as much, costs no more.
+  prove every other: List<Singer?> {
+    if keeps_rules(choir, notes, other)
+        and gaps(other) <= gaps(chain)
+        and spares_as_much(choir, notes, other, chain) {
+      prospect(choir, outlooks, other, notes.size) <= outlooks[0].cost_from(choir.holder)
+    }
+  } by {
+    prove lets_next_have(choir, notes, chain, outlooks[0].cost_from(choir.holder).1)
+  }
+
+  chain
+}
+
+fn walk(choir: Choir, notes: [Note], outlooks: [Outlook]) -> List<Singer?> {
+  spec least = outlooks[0].cost_from(choir.holder)
+
+  proved require are_outlooks(choir, notes, outlooks, 0)
+  proved require every outlook in outlooks { is_at_most(outlook, notes.size) }
+
+  claim never panics
+  claim keeps_rules(choir, notes, result) and prospect(choir, outlooks, result, notes.size) == least
+  claim every other: List<Singer?> {
+    if keeps_rules(choir, notes, other) { least <= prospect(choir, outlooks, other, notes.size) }
+  }
+
+  claim every at in 0..result.size {
+    is_fair_step(choir, notes, outlooks, result[..at], result[at])
+  }
+
   var chain = List<Singer?>(), holder = choir.holder
   for at, note in notes {
     invariant keeps_rules(choir, notes[..at], chain) and holder == holder_at(choir, chain, at)
-    invariant gaps(chain) + outlooks[at].gaps_from(holder) == fewest
-    invariant takes_turns(choir, notes, chain, fewest)
+    invariant plus(gaps(chain), outlooks[at].cost_from(holder)) == least
+    invariant every i in 0..at { is_fair_step(choir, notes, outlooks, chain[..i], chain[i]) }
 
     voice = choose_voice(choir, note, holder, outlooks[at + 1], chain)
     proof extend_chain(choir, notes[..at + 1], chain, voice)
@@ -36,9 +87,9 @@ pub fn best_chain(choir: Choir, notes: [Note]) -> List<Singer?> {
     holder = holder.after(voice)
   }
 
-  // The chain has just the gaps that the first outlook promised, and no other can have fewer.
+  // The chain costs just what the first outlook promised, and no other can cost less.
   prove every other: List<Singer?> {
-    if keeps_rules(choir, notes, other) { fewest <= gaps(other) }
+    if keeps_rules(choir, notes, other) { least <= prospect(choir, outlooks, other, notes.size) }
   } by {
     no_chain_does_better(choir, notes, outlooks, other, 0, notes.size)
   }
@@ -68,11 +119,13 @@ pub fn can_be_sung(choir: Choir, notes: [Note], chain: [Singer?]) -> Bool {
 }
 
 // Gives the outlook before each note, and then the one at the tune's end.
-fn look_ahead(choir: Choir, notes: [Note]) -> List<Outlook> {
-  claim are_outlooks(choir, notes, result, 0)
+fn outlooks_of(choir: Choir, notes: [Note], ending: Outlook) -> List<Outlook> {
+  proved require is_at_most(ending, 0)
+  claim never panics
+  claim are_outlooks(choir, notes, result, 0) and result[notes.size] == ending
   claim every outlook in result { is_at_most(outlook, notes.size) }
 
-  var outlooks = List.filled(notes.size + 1, Outlook {})
+  var outlooks = List.filled(notes.size + 1, ending)
   for at in reverse 0..notes.size {
     invariant every outlook in outlooks { is_at_most(outlook, notes.size - at) }
 
@@ -84,32 +137,33 @@ fn look_ahead(choir: Choir, notes: [Note]) -> List<Outlook> {
 
 fn outlook_before(choir: Choir, note: Note, later: Outlook) -> Outlook {
   claim every holder: Holder {
-    is_fewest(choir, note, holder, later, result.gaps_from(holder))
+    is_least(choir, note, holder, later, result.cost_from(holder))
   }
 
-  var outlook = Outlook { nobody: fewest_gaps(choir, note, :nobody, later) }
+  var outlook = Outlook { nobody: least_cost(choir, note, :nobody, later) }
   for singer in Singer.all {
-    outlook.winded[Int(singer)] = fewest_gaps(choir, note, :winded(singer), later)
-    outlook.rested[Int(singer)] = fewest_gaps(choir, note, :rested(singer), later)
+    outlook.winded[Int(singer)] = least_cost(choir, note, :winded(singer), later)
+    outlook.rested[Int(singer)] = least_cost(choir, note, :rested(singer), later)
   }
 
   outlook
 }
 
-fn fewest_gaps(choir: Choir, note: Note, holder: Holder, later: Outlook) -> Int {
-  claim is_fewest(choir, note, holder, later, result)
+fn least_cost(choir: Choir, note: Note, holder: Holder, later: Outlook) -> Cost {
+  claim is_least(choir, note, holder, later, result)
 
-  var fewest = 1 + later.gaps_from(holder.after(none))
+  (now, next) = later.cost_from(holder.after(none))
+  var least = (now + 1, next)
   for singer in choir.members {
     if may_sing(choir, note, holder, singer) {
-      fewest = min(fewest, later.gaps_from(:winded(singer)))
+      least = min(least, later.cost_from(:winded(singer)))
     }
   }
 
-  fewest
+  least
 }
 
-// Of those who can sing this note without costing a gap, it goes to whoever has rested longest.
+// Of those who can sing this note at no cost, it goes to whoever has rested longest.
 fn choose_voice(
   choir: Choir,
   note: Note,
@@ -118,13 +172,13 @@ fn choose_voice(
   so_far: [Singer?],
 ) -> Singer? {
   claim is_allowed(choir, note, holder, result)
-  claim is_fewest(choir, note, holder, later, gaps_after(holder, result, later))
+  claim is_least(choir, note, holder, later, cost_after(holder, result, later))
   claim is_most_rested(choir, note, holder, later, so_far, result)
 
-  fewest = fewest_gaps(choir, note, holder, later)
+  least = least_cost(choir, note, holder, later)
   choir.members
     .filter(singer => may_sing(choir, note, holder, singer))
-    .filter(singer => later.gaps_from(:winded(singer)) == fewest)
+    .filter(singer => later.cost_from(:winded(singer)) == least)
     .min_by(singer => so_far.find_last_where(voice => voice == singer) else -1)
 }
 
@@ -136,7 +190,7 @@ fn may_sing(choir: Choir, note: Note, holder: Holder, singer: Singer) -> Bool {
   }
 }
 
-fn Outlook.gaps_from(self, holder: Holder) -> Int {
+fn Outlook.cost_from(self, holder: Holder) -> Cost {
   match holder {
     :nobody => @nobody
     :winded(singer) => @winded[Int(singer)]
@@ -144,7 +198,22 @@ fn Outlook.gaps_from(self, holder: Holder) -> Int {
   }
 }
 
+// The outlook at the end of one time through, if this is the one at the start of the next.
+fn Outlook.put_off(self) -> Outlook {
+  claim every holder: Holder { result.cost_from(holder) == (0, @cost_from(holder).0) }
+
+  var ending = Outlook { nobody: (0, @nobody.0) }
+  for singer in Singer.all {
+    ending.winded[Int(singer)] = (0, @winded[Int(singer)].0)
+    ending.rested[Int(singer)] = (0, @rested[Int(singer)].0)
+  }
+
+  ending
+}
+
 // The rest of this file is the proof.
+
+spec fn plus(gap_count: Int, cost: (Int, Int)) -> (Int, Int) { (gap_count + cost.0, cost.1) }
 
 spec fn is_allowed(choir: Choir, note: Note, holder: Holder, voice: Singer?) -> Bool {
   singer = voice else return true
@@ -153,22 +222,28 @@ spec fn is_allowed(choir: Choir, note: Note, holder: Holder, voice: Singer?) -> 
 
 // No count is larger than this, so none overflows.
 spec fn is_at_most(outlook: Outlook, most: Int) -> Bool {
-  every holder: Holder { outlook.gaps_from(holder) <= most }
+  every holder: Holder { outlook.cost_from(holder).0 <= most }
 }
 
-// The fewest gaps from this note on, if it's given to `voice`.
-spec fn gaps_after(holder: Holder, voice: Singer?, later: Outlook) -> Int {
-  (if voice is none { 1 } else { 0 }) + later.gaps_from(holder.after(voice))
+// The least cost from this note on, if it's given to `voice`.
+spec fn cost_after(holder: Holder, voice: Singer?, later: Outlook) -> (Int, Int) {
+  plus(if voice is none { 1 } else { 0 }, later.cost_from(holder.after(voice)))
 }
 
-// Some choice for this note leads to `count` gaps, and none leads to fewer.
-spec fn is_fewest(choir: Choir, note: Note, holder: Holder, later: Outlook, count: Int) -> Bool {
-  is_reached = count == gaps_after(holder, none, later) or any singer in choir.members {
-    may_sing(choir, note, holder, singer) and count == gaps_after(holder, singer, later)
+// Some choice for this note leads to `cost`, and none leads to less.
+spec fn is_least(
+  choir: Choir,
+  note: Note,
+  holder: Holder,
+  later: Outlook,
+  cost: (Int, Int),
+) -> Bool {
+  is_reached = cost == cost_after(holder, none, later) or any singer in choir.members {
+    may_sing(choir, note, holder, singer) and cost == cost_after(holder, singer, later)
   }
 
   is_reached and every voice: Singer? {
-    if is_allowed(choir, note, holder, voice) { count <= gaps_after(holder, voice, later) }
+    if is_allowed(choir, note, holder, voice) { cost <= cost_after(holder, voice, later) }
   }
 }
 
@@ -183,7 +258,7 @@ spec fn is_most_rested(
 ) -> Bool {
   every rival: Singer {
     if is_allowed(choir, note, holder, rival)
-        and gaps_after(holder, rival, later) <= gaps_after(holder, voice, later) {
+        and cost_after(holder, rival, later) <= cost_after(holder, voice, later) {
       voice is some(singer) and not has_rested_longer(so_far, rival, singer)
     }
   }
@@ -193,13 +268,11 @@ spec fn is_most_rested(
 spec fn are_outlooks(choir: Choir, notes: [Note], outlooks: [Outlook], start: Int) -> Bool {
   require start >= 0
 
-  outlooks.size == notes.size + 1
-    and outlooks[notes.size] == Outlook {}
-    and every at in start..notes.size {
-      every holder: Holder {
-        is_fewest(choir, notes[at], holder, outlooks[at + 1], outlooks[at].gaps_from(holder))
-      }
+  outlooks.size == notes.size + 1 and every at in start..notes.size {
+    every holder: Holder {
+      is_least(choir, notes[at], holder, outlooks[at + 1], outlooks[at].cost_from(holder))
     }
+  }
 }
 
 proof fn extend_chain(choir: Choir, notes: [Note], chain: [Singer?], voice: Singer?) {
@@ -232,11 +305,30 @@ proof fn no_chain_does_better(
   }
 }
 
-// The fewest gaps that a chain can end with, if it begins as this one does before `at`.
-spec fn prospect(choir: Choir, outlooks: [Outlook], chain: [Singer?], at: Int) -> Int {
+// The least that a chain can cost, if it begins as this one does before `at`.
+spec fn prospect(choir: Choir, outlooks: [Outlook], chain: [Singer?], at: Int) -> (Int, Int) {
   require 0 <= at <= chain.size and at < outlooks.size
 
-  gaps(chain[..at]) + outlooks[at].gaps_from(holder_at(choir, chain, at))
+  plus(gaps(chain[..at]), outlooks[at].cost_from(holder_at(choir, chain, at)))
+}
+
+// This is `is_fair_turn`, among the chains that cost the least.
+spec fn is_fair_step(
+  choir: Choir,
+  notes: [Note],
+  outlooks: [Outlook],
+  so_far: [Singer?],
+  voice: Singer?,
+) -> Bool {
+  require outlooks.size == notes.size + 1
+
+  every other: List<Singer?> {
+    is_as_good = keeps_rules(choir, notes, other)
+      and prospect(choir, outlooks, other, notes.size) <= outlooks[0].cost_from(choir.holder)
+    if is_as_good and so_far.is_prefix_of(other) and other.get(so_far.size) is some(some(rival)) {
+      voice is some(singer) and not has_rested_longer(so_far, rival, singer)
+    }
+  }
 }
 
 // A rival in a chain that's as good was one of those whom `choose_voice` had to choose from.
@@ -249,22 +341,47 @@ proof fn turn_is_fair(
 ) {
   spec at = so_far.size
   spec holder = holder_at(choir, so_far, at)
-  spec fewest = outlooks[0].gaps_from(choir.holder)
+  spec least = outlooks[0].cost_from(choir.holder)
 
   require are_outlooks(choir, notes, outlooks, 0) and at < notes.size
   require is_most_rested(choir, notes[at], holder, outlooks[at + 1], so_far, voice)
-  require gaps(so_far) + gaps_after(holder, voice, outlooks[at + 1]) == fewest
+  require plus(gaps(so_far), cost_after(holder, voice, outlooks[at + 1])) == least
 
-  claim is_fair_turn(choir, notes, so_far, voice, fewest)
+  claim is_fair_step(choir, notes, outlooks, so_far, voice)
 
   prove every other: List<Singer?> {
     if keeps_rules(choir, notes, other)
         and so_far.is_prefix_of(other)
         and other[at] is some(rival) {
       is_allowed(choir, notes[at], holder, rival)
-        and gaps(so_far) + gaps_after(holder, rival, outlooks[at + 1]) <= gaps(other)
+        and plus(gaps(so_far), cost_after(holder, rival, outlooks[at + 1]))
+          <= prospect(choir, outlooks, other, notes.size)
     }
   } by {
     no_chain_does_better(choir, notes, outlooks, other, at + 1, notes.size)
+  }
+}
+
+// The outlooks don't depend on who has the tune, so the first gives the fewest gaps after any
+// chain.
+proof fn outlook_foresees_next(choir: Choir, notes: [Note], outlooks: [Outlook]) {
+  require are_outlooks(choir, notes, outlooks, 0) and outlooks[notes.size] == Outlook {}
+  require every outlook in outlooks { is_at_most(outlook, notes.size) }
+
+  claim every chain: List<Singer?> {
+    every most: Int {
+      lets_next_have(choir, notes, chain, most)
+        == (outlooks[0].cost_from(holder_at(choir, chain, chain.size)).0 <= most)
+    }
+  }
+
+  prove every chain: List<Singer?> {
+    every most: Int {
+      lets_next_have(choir, notes, chain, most)
+        == (outlooks[0].cost_from(holder_at(choir, chain, chain.size)).0 <= most)
+    }
+  } by {
+    next = walk(left_by(choir, chain), notes, outlooks)
+    prove gaps(next) == outlooks[0].cost_from(holder_at(choir, chain, chain.size)).0
   }
 }

@@ -494,6 +494,20 @@ test "a gap that comes of going round is counted and explained until the song en
   expect tab.texts(css(".tally")) == ["No gaps!"] and tab.count(css(".missing")) == 0
 }
 
+test "a later time through is sung so as to spare the next its gaps" {
+  set_time_limit(120s)
+  tab = open_saved(green_save("", "5 3 5 5 5 6 6"))
+  for (name, square) in [("Dov", "C2"), ("Finn", "E2"), ("Lark", "B4"), ("Edie", "E4")] {
+    house(tab, name, square)
+  }
+
+  stroke(tab, "D2 D4 C4")
+  tab.click("Repeat")
+  start_singing(tab)
+  expect follow(tab, 14) == "Finn Dov Finn Dov Finn Edie Lark - - - - - Lark Edie"
+  expect follow(tab, 14) == "Finn Dov Finn Dov Finn Edie Finn Dov - Dov Finn Dov Finn Edie"
+}
+
 test "an arch that brings the tune back to the first singer rings, and echoes" {
   tab = open_saved(green_save(".a*b", "3 2"))
   tab.click("Repeat")

@@ -1,7 +1,8 @@
 // A tune as a village sings it: who has each note, how it reaches them, and why any gap is there.
 import ./chain {
   Choir, Holder, holder_at, gaps, has_fewest_gaps, has_just_sung, is_fair_turn, keeps_rules,
-  last_singer, looks_ahead, takes_turns,
+  last_singer, left_by, lets_next_have, looks_ahead, spares_as_much, takes_turns,
+  takes_turns_looking_ahead,
 }
 import ./earshot { joins, route_between }
 import ./grid { Cell, Plots, home_of }
@@ -56,6 +57,7 @@ pub fn arrange(plots: Plots, tune: [Syllable]) -> Song {
 
   choir = choir_of(plots)
   chain = hocket.best_chain(choir, tune.map(syllable => syllable.note))
+  proof first_turns_are_fair_later(choir, notes, chain)
   proof turns_leave_nobody_free(choir, notes, chain)
   Song { tune, choir, chain }
 }
@@ -97,6 +99,7 @@ pub fn Song.again(self) -> Song {
   notes = @tune.map(syllable => syllable.note)
   choir = choir_after(@choir, @chain)
   proof join_keeps_rules(@choir, choir, notes, @chain)
+  proof if @choir.holder != :nobody { nothing_is_spared_by_another(@choir, notes, @chain) }
   if choir.holder == @choir.holder {
     proof holding_only_forbids(@choir, choir, notes, @chain)
     return self
@@ -104,10 +107,13 @@ pub fn Song.again(self) -> Song {
 
   if @choir.holder == :nobody and hocket.can_be_sung(choir, notes, @chain) {
     proof holding_only_forbids(@choir, choir, notes, @chain)
+    proof repeating_looks_ahead(@choir, choir, notes, @chain)
     return Song { ..self, choir }
   }
 
-  Song { tune: @tune, choir, chain: share_out_afresh(choir, notes) }
+  chain = hocket.best_chain_looking_ahead(choir, notes)
+  proof turns_leave_nobody_free(choir, notes, chain)
+  Song { tune: @tune, choir, chain }
 }
 
 // The choir as a chain leaves it. Its members go from the most rested to the least, since of those
@@ -120,26 +126,6 @@ fn choir_after(choir: Choir, chain: [Singer?]) -> Choir {
 
   members = choir.members.sorted_by(singer => chain.find_last_where(it => it == singer) else -1)
   Choir { ..choir, members, holder }
-}
-
-// A chain that's chosen for itself alone may end so as to force a gap in the next, and in every one
-// after that. So two are planned together, unless that would cost the first a gap.
-fn share_out_afresh(choir: Choir, notes: [Note]) -> List<Singer?> {
-  claim keeps_rules(choir, notes, result) and has_fewest_gaps(choir, notes, result)
-  claim leaves_nobody_free(choir, notes, result)
-
-  alone = hocket.best_chain(choir, notes)
-  twice = hocket.best_chain(choir, notes + notes)
-  half = twice[..notes.size]
-  if half.count(voice => voice is none) > alone.count(voice => voice is none) {
-    proof turns_leave_nobody_free(choir, notes, alone)
-    return alone
-  }
-
-  // Nobody is free to fill a gap in the whole, and so nor are they in its first half.
-  proof turns_leave_nobody_free(choir, notes + notes, twice)
-  proof first_half_is_sound(choir, notes, twice)
-  half
 }
 
 spec fn is_same_village(a: Choir, b: Choir) -> Bool {
@@ -289,8 +275,19 @@ fn Song.can_pass(self, giver: Singer, taker: Singer) -> Bool {
 
 // The rest of this file is the proof.
 
+// The first time through is fair to every rival that a later one has to be fair to, and more.
+proof fn first_turns_are_fair_later(choir: Choir, notes: [Note], chain: [Singer?]) {
+  require takes_turns(choir, notes, chain, gaps(chain))
+  claim takes_turns_looking_ahead(choir, notes, chain)
+
+  prove every at in 0..chain.size {
+    is_fair_turn(choir, notes, chain[..at], chain[at], gaps(chain))
+  }
+}
+
 proof fn turns_leave_nobody_free(choir: Choir, notes: [Note], chain: [Singer?]) {
-  require keeps_rules(choir, notes, chain) and takes_turns(choir, notes, chain, gaps(chain))
+  require keeps_rules(choir, notes, chain) and has_fewest_gaps(choir, notes, chain)
+  require takes_turns_looking_ahead(choir, notes, chain)
   claim leaves_nobody_free(choir, notes, chain)
 
   prove every at in 0..chain.size {
@@ -305,7 +302,8 @@ proof fn turns_leave_nobody_free(choir: Choir, notes: [Note], chain: [Singer?]) 
 // If nothing kept `singer` from a gap, then a chain that gave them its note would be as good, and
 // this one wouldn't have taken turns.
 proof fn nobody_is_free(choir: Choir, notes: [Note], chain: [Singer?], at: Int, singer: Singer) {
-  require keeps_rules(choir, notes, chain) and takes_turns(choir, notes, chain, gaps(chain))
+  require keeps_rules(choir, notes, chain) and has_fewest_gaps(choir, notes, chain)
+  require takes_turns_looking_ahead(choir, notes, chain)
   require 0 <= at < chain.size and chain[at] is none
   claim not is_free(choir, notes, chain, at, singer)
 
@@ -314,8 +312,7 @@ proof fn nobody_is_free(choir: Choir, notes: [Note], chain: [Singer?], at: Int, 
     filling_keeps_rules(choir, notes, chain, at, singer)
     prove gaps(other) <= gaps(chain) and chain[..at].is_prefix_of(other) and other[at] == singer
 
-    // This is the turn that `other` shows to be unfair.
-    prove is_fair_turn(choir, notes, chain[..at], none, gaps(chain))
+    filling_spares_as_much(choir, notes, chain, at, singer)
   }
 }
 
@@ -376,6 +373,45 @@ proof fn filling_keeps_rules(
   }
 }
 
+// If filling a gap only moves it, the tune ends with the same person, who is at worst more rested.
+proof fn filling_spares_as_much(
+  choir: Choir,
+  notes: [Note],
+  chain: [Singer?],
+  at: Int,
+  singer: Singer,
+) {
+  spec other = filled(chain, at, singer)
+
+  require 0 <= at < chain.size and chain[at] is none
+
+  claim gaps(other) < gaps(chain) or spares_as_much(choir, notes, other, chain)
+
+  if chain.get(at + 1) is some(next) and next == singer {
+    prove every i in at + 2..=chain.size {
+      last_singer(choir, other, i) == last_singer(choir, chain, i)
+    }
+
+    rest_only_allows(left_by(choir, chain), left_by(choir, other), notes)
+  }
+}
+
+proof fn rest_only_allows(choir: Choir, rested: Choir, notes: [Note]) {
+  require is_same_village(choir, rested)
+  require rested.holder == choir.holder or rested.holder == choir.holder.after(none)
+  claim every chain: List<Singer?> {
+    if keeps_rules(choir, notes, chain) { keeps_rules(rested, notes, chain) }
+  }
+
+  prove every chain: List<Singer?> {
+    if keeps_rules(choir, notes, chain) { keeps_rules(rested, notes, chain) }
+  } by {
+    prove every i in 0..=chain.size {
+      last_singer(choir, chain, i) == last_singer(rested, chain, i)
+    }
+  }
+}
+
 // A chain keeps the rules from where `chain` leaves the choir just when the two keep them as one.
 proof fn join_keeps_rules(choir: Choir, later: Choir, notes: [Note], chain: [Singer?]) {
   require keeps_rules(choir, notes, chain) and is_same_village(choir, later)
@@ -433,24 +469,49 @@ proof fn same_giver(choir: Choir, later: Choir, chain: [Singer?]) {
   }
 }
 
-// If someone were free to fill a gap in the first half, it would have fewer gaps with them, unless
-// they sing the next note. Then they'd be as free in the whole.
-proof fn first_half_is_sound(choir: Choir, notes: [Note], twice: [Singer?]) {
-  spec half = twice[..notes.size]
+// No time through can have fewer gaps than the first, so if that follows itself, none does better.
+proof fn repeating_looks_ahead(choir: Choir, later: Choir, notes: [Note], chain: [Singer?]) {
+  require is_same_village(choir, later) and choir.holder == :nobody
+  require later.holder == holder_at(choir, chain, chain.size)
+  require keeps_rules(later, notes, chain) and has_fewest_gaps(choir, notes, chain)
+  require leaves_nobody_free(choir, notes, chain)
+  claim looks_ahead(later, notes, chain) and left_by(later, chain) == later
 
-  require keeps_rules(choir, notes + notes, twice)
-    and leaves_nobody_free(choir, notes + notes, twice)
-  require has_fewest_gaps(choir, notes, twice[..notes.size])
+  same_giver(choir, later, chain)
+  prove left_by(later, chain) == later
+  prove every other: List<Singer?> { spares_as_much(later, notes, chain, other) } by {
+    holding_only_forbids(choir, left_by(later, other), notes, chain)
+  }
+}
 
-  claim keeps_rules(choir, notes, half) and leaves_nobody_free(choir, notes, half)
+// This is `looks_ahead`, with each two times through heard as one song.
+proof fn nothing_is_spared_by_another(choir: Choir, notes: [Note], chain: [Singer?]) {
+  require keeps_rules(choir, notes, chain) and looks_ahead(choir, notes, chain)
+  claim every other: List<Singer?> {
+    every next: List<Singer?> {
+      is_as_good = keeps_rules(choir, notes, other) and gaps(other) <= gaps(chain)
+      if is_as_good and keeps_rules(choir, notes + notes, other + next) {
+        any ours: List<Singer?> {
+          keeps_rules(choir, notes + notes, chain + ours) and gaps(ours) <= gaps(next)
+        }
+      }
+    }
+  }
 
-  prove every at in 0..half.size {
-    every singer: Singer {
-      half[at] is not none or not is_free(choir, notes, half, at, singer)
+  join_keeps_rules(choir, left_by(choir, chain), notes, chain)
+  prove every other: List<Singer?> {
+    every next: List<Singer?> {
+      is_as_good = keeps_rules(choir, notes, other) and gaps(other) <= gaps(chain)
+      if is_as_good and keeps_rules(choir, notes + notes, other + next) {
+        lets_next_have(choir, notes, chain, gaps(next))
+      }
     }
   } by {
-    if half[at] is none and is_free(choir, notes, half, at, singer) {
-      filling_keeps_rules(choir, notes, half, at, singer)
+    if keeps_rules(choir, notes, other) {
+      join_keeps_rules(choir, left_by(choir, other), notes, other)
+      prove if keeps_rules(choir, notes + notes, other + next) {
+        lets_next_have(choir, notes, other, gaps(next))
+      }
     }
   }
 }
