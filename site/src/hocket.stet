@@ -78,6 +78,8 @@ fn walk(choir: Choir, notes: [Note], outlooks: [Outlook]) -> List<Singer?> {
   for at, note in notes {
     invariant keeps_rules(choir, notes[..at], chain) and holder == holder_at(choir, chain, at)
     invariant plus(gaps(chain), outlooks[at].cost_from(holder)) == least
+
+    // No step so far has passed over anyone more rested.
     invariant every i in 0..at { is_fair_step(choir, notes, outlooks, chain[..i], chain[i]) }
 
     voice = choose_voice(choir, note, holder, outlooks[at + 1], chain)

@@ -1,8 +1,7 @@
 // A tune as a village sings it: who has each note, how it reaches them, and why any gap is there.
 import ./chain {
-  Choir, Holder, holder_at, gaps, has_fewest_gaps, has_just_sung, is_fair_turn, keeps_rules,
-  last_singer, left_by, lets_next_have, looks_ahead, spares_as_much, takes_turns,
-  takes_turns_looking_ahead,
+  Choir, Holder, holder_at, gaps, has_fewest_gaps, has_just_sung, keeps_rules, last_singer, left_by,
+  lets_next_have, looks_ahead, spares_as_much, takes_turns, takes_turns_looking_ahead,
 }
 import ./earshot { joins, route_between }
 import ./grid { Cell, Plots, home_of }
@@ -57,7 +56,6 @@ pub fn arrange(plots: Plots, tune: [Syllable]) -> Song {
 
   choir = choir_of(plots)
   chain = hocket.best_chain(choir, tune.map(syllable => syllable.note))
-  proof first_turns_are_fair_later(choir, notes, chain)
   proof turns_leave_nobody_free(choir, notes, chain)
   Song { tune, choir, chain }
 }
@@ -100,10 +98,7 @@ pub fn Song.again(self) -> Song {
   choir = choir_after(@choir, @chain)
   proof join_keeps_rules(@choir, choir, notes, @chain)
   proof if @choir.holder != :nobody { nothing_is_spared_by_another(@choir, notes, @chain) }
-  if choir.holder == @choir.holder {
-    proof holding_only_forbids(@choir, choir, notes, @chain)
-    return self
-  }
+  if choir.holder == @choir.holder { return self }
 
   if @choir.holder == :nobody and hocket.can_be_sung(choir, notes, @chain) {
     proof holding_only_forbids(@choir, choir, notes, @chain)
@@ -275,16 +270,6 @@ fn Song.can_pass(self, giver: Singer, taker: Singer) -> Bool {
 
 // The rest of this file is the proof.
 
-// The first time through is fair to every rival that a later one has to be fair to, and more.
-proof fn first_turns_are_fair_later(choir: Choir, notes: [Note], chain: [Singer?]) {
-  require takes_turns(choir, notes, chain, gaps(chain))
-  claim takes_turns_looking_ahead(choir, notes, chain)
-
-  prove every at in 0..chain.size {
-    is_fair_turn(choir, notes, chain[..at], chain[at], gaps(chain))
-  }
-}
-
 proof fn turns_leave_nobody_free(choir: Choir, notes: [Note], chain: [Singer?]) {
   require keeps_rules(choir, notes, chain) and has_fewest_gaps(choir, notes, chain)
   require takes_turns_looking_ahead(choir, notes, chain)
@@ -308,11 +293,12 @@ proof fn nobody_is_free(choir: Choir, notes: [Note], chain: [Singer?], at: Int, 
   claim not is_free(choir, notes, chain, at, singer)
 
   if is_free(choir, notes, chain, at, singer) {
-    other = filled(chain, at, singer)
     filling_keeps_rules(choir, notes, chain, at, singer)
-    prove gaps(other) <= gaps(chain) and chain[..at].is_prefix_of(other) and other[at] == singer
-
     filling_spares_as_much(choir, notes, chain, at, singer)
+
+    // This is the rival to whom the gap would be unfair.
+    other = filled(chain, at, singer)
+    prove gaps(other) <= gaps(chain) and chain[..at].is_prefix_of(other) and other[at] == singer
   }
 }
 
@@ -402,14 +388,6 @@ proof fn rest_only_allows(choir: Choir, rested: Choir, notes: [Note]) {
   claim every chain: List<Singer?> {
     if keeps_rules(choir, notes, chain) { keeps_rules(rested, notes, chain) }
   }
-
-  prove every chain: List<Singer?> {
-    if keeps_rules(choir, notes, chain) { keeps_rules(rested, notes, chain) }
-  } by {
-    prove every i in 0..=chain.size {
-      last_singer(choir, chain, i) == last_singer(rested, chain, i)
-    }
-  }
 }
 
 // A chain keeps the rules from where `chain` leaves the choir just when the two keep them as one.
@@ -447,8 +425,7 @@ proof fn pair_keeps_rules(
 
 // Someone's having the tune at the start allows no chain that wasn't allowed already.
 proof fn holding_only_forbids(choir: Choir, later: Choir, notes: [Note], chain: [Singer?]) {
-  require is_same_village(choir, later)
-    and (choir.holder == :nobody or choir.holder == later.holder)
+  require is_same_village(choir, later) and choir.holder == :nobody
   require has_fewest_gaps(choir, notes, chain) and leaves_nobody_free(choir, notes, chain)
   claim has_fewest_gaps(later, notes, chain) and leaves_nobody_free(later, notes, chain)
 
@@ -462,7 +439,7 @@ proof fn holding_only_forbids(choir: Choir, later: Choir, notes: [Note], chain: 
 }
 
 proof fn same_giver(choir: Choir, later: Choir, chain: [Singer?]) {
-  require choir.holder == :nobody or choir.holder == later.holder
+  require choir.holder == :nobody
   claim every i in 0..=chain.size {
     last_singer(choir, chain, i) is none
       or last_singer(choir, chain, i) == last_singer(later, chain, i)
@@ -478,7 +455,6 @@ proof fn repeating_looks_ahead(choir: Choir, later: Choir, notes: [Note], chain:
   claim looks_ahead(later, notes, chain) and left_by(later, chain) == later
 
   same_giver(choir, later, chain)
-  prove left_by(later, chain) == later
   prove every other: List<Singer?> { spares_as_much(later, notes, chain, other) } by {
     holding_only_forbids(choir, left_by(later, other), notes, chain)
   }
