@@ -1,7 +1,7 @@
 import test_tabs { BrowserTab, css, open_tab }
 
 import ./playing {
-  Ear, address_of, green_save, house, lanes, offer_link, open_saved, point, stroke,
+  Ear, address_of, brook, green_save, house, lanes, offer_link, open_saved, point, stroke,
 }
 import ./speaker { Speaker }
 
@@ -18,6 +18,33 @@ test "a whole drag is one step to undo, and a refusal is none" {
   expect lanes(tab) == "" and tab.is_disabled("Undo")
   tab.click("Redo")
   expect lanes(tab) == "F4 G4 H4"
+}
+
+// The browser still has " oops" to redo in Words, and the page has the lane at C5.
+fn undo_typing_and_lane() -> BrowserTab {
+  var save = brook()
+  save.composition.words = "la la"
+  tab = open_saved(save)
+  tab.click("Compose")
+  tab.focus("Words")
+  for key in ["ctrl+end", "space", "o", "o", "p", "s"] { tab.press(key) }
+  expect tab.value("Words") == "la la oops"
+  for _ in 0..5 {
+    if tab.value("Words") != "la la" { tab.press("ctrl+z") }
+  }
+
+  stroke(tab, "C5")
+  tab.press("ctrl+z")
+  expect tab.value("Words") == "la la" and lanes(tab) == "C3 D3 E3 G3"
+  tab
+}
+
+test "Ctrl+Y redoes a lane, and not typing that was taken back earlier" {
+  tab = undo_typing_and_lane()
+  for _ in 0..2 {
+    tab.press("ctrl+y")
+    expect lanes(tab) == "C3 D3 E3 G3 C5" and tab.value("Words") == "la la"
+  }
 }
 
 test "starting over can be undone" {
