@@ -47,6 +47,47 @@ test "Ctrl+Y redoes a lane, and not typing that was taken back earlier" {
   }
 }
 
+test "wherever the focus is outside a field, no key for Undo or Redo reaches the words" {
+  set_time_limit(180s)
+  place = each("Village map", "Add re", "Repeat", "Compose", "How to play")
+  tab = undo_typing_and_lane()
+  tab.focus(place)
+  is_in_dialog = place == "How to play"
+  if is_in_dialog { tab.press("enter") }
+  for redo in ["ctrl+shift+z", "ctrl+y", "meta+shift+z", "meta+y"] {
+    for (keys, has_lane) in [(redo, true), ("ctrl+z", false)] {
+      // The second press has nothing to undo or redo but for the typing, which came to nothing.
+      for _ in 0..2 { tab.press(keys) }
+      expect tab.texts(css(".word")) == ["la", "la", "sol", "mi"]
+      expect tab.count(css(".lane[data-square=C5]"))
+        == if has_lane and not is_in_dialog { 1 } else { 0 }
+    }
+  }
+}
+
+test "inside a field, Ctrl+Y is the field's own" {
+  (desk, field) = each(("Compose", "Words"), ("Set", "Title"))
+  tab = open_saved(brook())
+  tab.click(desk)
+  stroke(tab, "C5")
+  tab.press("ctrl+z")
+  tab.press_in(field, "ctrl+y")
+  expect lanes(tab) == "C3 D3 E3 G3" and tab.is_enabled("Redo")
+  tab.press("o")
+  typed = tab.value(field)
+  tab.press("ctrl+z")
+  expect tab.value(field) != typed
+  tab.press("ctrl+y")
+  expect tab.value(field) == typed
+}
+
+test "the help lists both keys for Redo" {
+  tab = open_tab("/")
+  for button in ["How to play", "More keys"] { tab.click(button) }
+  listed = tab.texts(css(".help dl"))[0]
+  expect listed.contains("Redo Ctrl Shift Z") and listed.contains("Redo Ctrl Y")
+}
+
 test "starting over can be undone" {
   tab = open_tab("/")
   stroke(tab, "F4 G4")
