@@ -34,6 +34,7 @@ pub const commands: List<Command<Action>> = [
   Command { id: Action.put_down, label: "Put down what’s in hand", keys: "escape" },
   Command { id: Action.undo, label: "Undo", keys: "mod+z" },
   Command { id: Action.redo, label: "Redo", keys: "mod+shift+z" },
+  Command { id: Action.redo, label: "Redo", keys: "mod+y" },
 ]
 
 pub fn run(wanted: Action) {

@@ -59,6 +59,7 @@ test "wherever the focus is outside a field, no key for Undo or Redo reaches the
       // The second press has nothing to undo or redo but for the typing, which came to nothing.
       for _ in 0..2 { tab.press(keys) }
       expect tab.texts(css(".word")) == ["la", "la", "sol", "mi"]
+      expect tab.value(css("textarea")) == "la la"
       expect tab.count(css(".lane[data-square=C5]"))
         == if has_lane and not is_in_dialog { 1 } else { 0 }
     }
