@@ -1,5 +1,8 @@
 # Reviews
 
+Each is of the page as it was then. The bugs in both have since been fixed, and README.md has the
+owner's answers to their questions.
+
 ## 2027-01-09, of ec9258d, after Repeat
 
 One bug was found. Everything here was seen in the built page, in Chromium.
