@@ -1,6 +1,6 @@
 // Serves the built site on the loopback address, and opens it in a headless Chromium.
 import { spawn } from "node:child_process";
-import { once } from "node:events";
+import { EventEmitter, once } from "node:events";
 import { existsSync, mkdtempSync, readFileSync, rmSync } from "node:fs";
 import { createServer } from "node:http";
 import { tmpdir } from "node:os";
@@ -27,13 +27,14 @@ export async function withChromium(work) {
   // Its helpers outlive it, and still write to the profile. They share its stderr, so "close" waits for them.
   browser.stderr.resume();
   const closed = once(browser, "close");
-  const send = connect(browser);
+  const events = new EventEmitter();
+  const send = connect(browser, events);
   const address = `http://127.0.0.1:${server.address().port}/`;
 
   async function newProfile() {
     const { browserContextId } = await send("Target.createBrowserContext");
     return {
-      newTab: (prelude = "") => newTab(send, browserContextId, address, prelude),
+      newTab: (prelude = "") => newTab(send, events, browserContextId, address, prelude),
       close: () => send("Target.disposeBrowserContext", { browserContextId }),
 
       // Tabs share a download, so all that ask for the page's script meanwhile get it at once.
@@ -82,15 +83,19 @@ function serveFile(request, response) {
   response.end(readFileSync(file));
 }
 
-// The DevTools protocol, whose messages are JSON with a zero byte after each.
-function connect(browser) {
+// The DevTools protocol, whose messages are JSON with a zero byte after each. Those that answer
+// nothing go to `events`, under their session and method.
+function connect(browser, events) {
   const waiting = new Map();
   let lastId = 0;
   let unread = "";
   browser.stdio[4].setEncoding("utf8").on("data", (chunk) => {
     const messages = (unread + chunk).split("\0");
     unread = messages.pop();
-    for (const message of messages.map((text) => JSON.parse(text))) waiting.get(message.id)?.(message);
+    for (const message of messages.map((text) => JSON.parse(text))) {
+      if (message.method) events.emit(`${message.sessionId} ${message.method}`);
+      else waiting.get(message.id)?.(message);
+    }
   });
 
   return async (method, params, sessionId) => {
@@ -103,7 +108,7 @@ function connect(browser) {
 }
 
 // `prelude` is a script that runs in the page before the page's own.
-async function newTab(send, browserContextId, address, prelude) {
+async function newTab(send, events, browserContextId, address, prelude) {
   const { targetId } = await send("Target.createTarget", { url: "about:blank", browserContextId });
   const { sessionId } = await send("Target.attachToTarget", { targetId, flatten: true });
   const ask = (method, params) => send(method, params, sessionId);
@@ -115,9 +120,8 @@ async function newTab(send, browserContextId, address, prelude) {
     },
 
     async reload() {
-      await page.evaluate("window.isOld = true");
-      await ask("Page.reload");
-      await page.waitFor(`!window.isOld && document.querySelector(".sing")`);
+      await Promise.all([once(events, `${sessionId} Page.loadEventFired`), ask("Page.reload")]);
+      await page.waitFor(`document.querySelector(".sing")`);
     },
 
     async evaluate(expression) {
