@@ -214,12 +214,20 @@ const sideways: List<Screen> = [
 
 fn top_of_page(tab: BrowserTab) -> F64 { tab.bounding_box(css("body")).y }
 
-// From a point of the window, straight up or down.
-fn swipe(tab: BrowserTab, spot: (F64, F64), down: F64) {
-  tab.finger_down(css("body"), spot.0, spot.1 - top_of_page(tab))
-  tab.finger_move(css("body"), spot.0, spot.1 + down - top_of_page(tab))
+// Slides a finger straight up from a point of the window, and returns how far the page scrolled.
+// That's 15 pixels less than the finger went, give or take a few of its moves on a busy machine. So
+// the finger goes 20 pixels at a time, which keeps each move small.
+fn swipe_up(tab: BrowserTab, spot: (F64, F64), length: Int) -> F64 {
+  top = top_of_page(tab)
+  tab.finger_down(css("body"), spot.0, spot.1 - top)
+  for gone in 20..=length by 20 {
+    tab.finger_move(css("body"), spot.0, spot.1 - F64(gone) - top_of_page(tab))
+    wait(250ms)
+  }
+
   tab.finger_up()
   wait(1s)
+  top - top_of_page(tab)
 }
 
 fn scroll_to_map(tab: BrowserTab) {
@@ -237,23 +245,22 @@ test "on a phone that's held sideways, a drag on the grass builds, and the woods
   draw(tab, screen, "F5 F2")
   expect lanes(tab) == "F2 F3 F4 F5" and top_of_page(tab) == top
 
-  swipe(tab, (60.0, 200.0), -100.0)
-  expect top_of_page(tab) < top - 50.0
-  for _ in 0..2 { swipe(tab, (60.0, 150.0), -100.0) }
+  // Sing is no more than three short swipes away.
+  unseen = tab.bounding_box("Sing")
+  expect unseen.y + unseen.height - F64(screen.height) <= 270.0
+  expect swipe_up(tab, (60.0, 200.0), 100) > 50.0
+  for _ in 0..2 { expect swipe_up(tab, (60.0, 150.0), 120) > 70.0 }
   sing = tab.bounding_box("Sing")
   expect sing.y >= 0.0 and sing.y + sing.height <= F64(screen.height)
   expect lanes(tab) == "F2 F3 F4 F5"
 }
 
-// Slides a finger upward from a point of the picture, and returns how far the page scrolled.
+// How far a swipe from a point of the picture scrolls the page from its top.
 fn scrolled_from(tab: BrowserTab, x: F64, y: F64) -> F64 {
   tab.scroll_by(css("body"), 0.0, -2000.0)
   wait(1s)
-  tab.finger_down(css(".stage"), x, y)
-  tab.finger_move(css(".stage"), x, y - 60.0)
-  tab.finger_up()
-  wait(1s)
-  -top_of_page(tab)
+  stage = tab.bounding_box(css(".stage"))
+  swipe_up(tab, (stage.x + x, stage.y + y), 60)
 }
 
 test "all round the edge of the squares, a swipe from outside scrolls, and one from inside builds" {
@@ -289,6 +296,6 @@ test "a tap on the woods still puts the cursor away" {
   scroll_to_map(tab)
   draw(tab, sideways[0], "E4")
   expect tab.count(css(".cursor")) == 1
-  swipe(tab, (60.0, 150.0), 0.0)
+  _ = swipe_up(tab, (60.0, 150.0), 0)
   expect tab.count(css(".cursor")) == 0
 }
