@@ -1,6 +1,9 @@
 import test_tabs { BrowserTab, css, role, wait }
 
-import ./playing { Ear, green_save, house, open_composer, open_saved, stroke, voices }
+import ./playing {
+  Ear, address_of, plain_brook, lanes, notes, green_save, house, open_composer, open_saved, stroke,
+  voices,
+}
 
 with test_tabs, Speaker = Ear {}
 
@@ -92,4 +95,13 @@ test "a tune says that it's full at 64 notes, and not before" {
   expect tab.is_disabled("Add re")
   tab.click("Remove")
   expect remarks(tab) == "3 syllables have no note." and tab.is_enabled("Add re")
+}
+
+test "New tune asks first, and erases the tune but not the village" {
+  tab = open_saved(plain_brook())
+  for button in ["Compose", "New tune", "Cancel"] { tab.click(button) }
+  expect notes(tab) == "do do sol mi" and tab.is_disabled("Undo")
+  for button in ["New tune", "Erase"] { tab.click(button) }
+  expect tab.texts(css(".tally")) == ["No notes"] and lanes(tab) == "C3 D3 E3 G3"
+  expect ["Ada", "Hugo", "Dov"].map(name => address_of(tab, name)) == ["B3", "F3", "H3"]
 }

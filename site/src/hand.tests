@@ -242,3 +242,43 @@ test "on a phone, a finger on a singer's name still scrolls the page" {
   slide_to(tab, "G6")
   expect tab.bounding_box("Bram").y < top - 50.0 and address_of(tab, "Bram") == ""
 }
+
+test "a click on the card of someone who lives there already leaves Lane in hand" {
+  tab = open_tab("/")
+  tab.click("Ada")
+  expect tab.is_visible("Ada has always lived here, and won’t move.")
+  expect tab.attribute("Lane", "aria-pressed") == "true"
+}
+
+test "Space builds and Backspace clears, and the arrow keys stop at the map's edge" {
+  tab = open_tab("/")
+  tab.click("The Green")
+  tab.focus("Village map")
+  for (key, presses, wanted) in [
+    ("left", 1, "F4: water."),
+    ("space", 1, "F4: lane, on planks over water."),
+    ("backspace", 1, "F4: water."),
+    ("left", 5, "A4: grass."),
+    ("left", 1, "A4: grass."),
+  ] {
+    for _ in 0..presses { tab.press(key) }
+    expect tab.texts(css(".caption")) == [wanted]
+  }
+}
+
+test "with the pointer off the map, the caption says what to do with what's in hand" {
+  tab = open_tab("/")
+  for (button, wanted) in [
+    ("The Green", "Choose a singer to house, or drag to lay a lane."),
+    ("Arch", "Choose a square for the arch. It can stand on a lane."),
+    ("Clear", "Choose what to take away."),
+    ("Bram", "Choose a square for Bram’s cottage."),
+    ("Tree", "Click or drag to plant trees. Click one to fell it."),
+    ("Water", "Click or drag to let in water. Click it to drain it."),
+    ("Roses", "Choose a cottage that your friend will find standing."),
+  ] {
+    if button == "Tree" { tab.click("Set") }
+    tab.click(button)
+    expect tab.texts(css(".caption")) == [wanted]
+  }
+}

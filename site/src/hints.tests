@@ -1,7 +1,7 @@
 import test_tabs { css, open_tab }
 
 import ./drawing { write_plots }
-import ./playing { Ear, house, open_saved, squares_of }
+import ./playing { Ear, house, open_planned, open_saved, squares_of }
 import ./progress { Progress }
 import ./speaker { Speaker }
 import ./verses { verses }
@@ -52,4 +52,24 @@ test "whatever part of the plan is built, each hint chalks more, until the rest 
 
   expect squares_of(tab, ".chalk") == unbuilt.join(" ")
   expect unbuilt.is_empty() or tab.is_visible("Hide hints")
+}
+
+test "hints chalk each cottage, then each arch, and last of all the lanes together" {
+  tab = open_planned(3)
+  tab.click("Start over")
+  for (squares, names) in [
+    ("G3", "Bram"),
+    ("G3 G5", "Bram Hugo"),
+    ("G3 G5 I5", "Bram Hugo Ada"),
+    ("G3 H4 G5 I5", "Bram Hugo Ada"),
+    ("C2 D2 D3 F3 G3 I3 F4 G4 H4 I4 G5 I5", "Bram Hugo Ada"),
+  ] {
+    tab.click("Hint")
+    expect squares_of(tab, ".chalk") == squares and tab.texts(css(".chalk text")).join(" ") == names
+  }
+
+  // A lane is chalked as a circle, and an arch isn't.
+  expect tab.count(css(".chalk circle")) == 8 and tab.count(css("[data-square=H4] circle")) == 0
+  tab.click("Hide hints")
+  expect tab.count(css(".chalk")) == 0
 }

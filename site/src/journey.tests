@@ -1,6 +1,9 @@
 import test_tabs { css, open_blank_tab, open_tab, role, wait }
 
-import ./playing { Ear, address_of, house, lanes, open_planned, solve_first_verse, stroke }
+import ./playing {
+  Ear, address_of, house, lanes, open_planned, solve_first_verse, stroke, plain_brook, voices,
+}
+import ./puzzle { send }
 import ./speaker { Speaker }
 
 with test_tabs, Speaker = Ear {}
@@ -106,4 +109,24 @@ test "a verse's hints, undo steps and singer in hand don't follow to another" {
   expect tab.is_disabled("Undo") and tab.attribute("Lane", "aria-pressed") == "true"
   tab.click("Verse 2")
   expect tab.count(css(".chalk")) == 0
+}
+
+test "a verse's tip gives its title and length, or says how to open it" {
+  tab = open_tab("/")
+  expect tab.attribute("Verse 1", "data-tip") == "Three Doors, 6 notes"
+  expect tab.attribute("Verse 2", "data-tip") == "Sing verse 1 whole to open this one"
+}
+
+test "the applause shows only those who sang, and after a friend's verse it leads to the shelf" {
+  tab = open_tab("/#verse-{send(plain_brook().postcard())}")
+  for (name, square) in [("Ada", "B3"), ("Hugo", "D3"), ("Dov", "H6")] { house(tab, name, square) }
+  stroke(tab, "C3")
+  expect voices(tab) == "Hugo Ada Hugo Ada" and address_of(tab, "Dov") == "H6"
+  tab.click("Sing")
+  wait(3s)
+  expect tab.count(css(".applause .portrait")) == 2
+  expect tab.texts(css(".applause p"))
+    == ["You’ve laid 1 square of lane. This verse has its star for thrift."]
+  tab.click(css(".applause button", text: "To the shelf"))
+  expect tab.is_visible("1 of 20 places taken, oldest first.")
 }

@@ -76,9 +76,15 @@ pub fn open_saved(progress: Progress, browser: Str = "tab") -> BrowserTab {
 }
 
 // A save that's open on a green which Hugo, Ada, Hugo and Dov sing whole.
-pub fn brook() -> Progress {
+pub fn plain_brook() -> Progress {
   var save = green_save(".a+++h+d", "1 1 5 3")
   save.composition.title = "The Brook"
+  save
+}
+
+// The same with words, roses on Ada's cottage, and water down column D.
+pub fn brook() -> Progress {
+  var save = plain_brook()
   save.composition.words = "Come o-ver here"
   save.roses = [:ada]
   save.land = """
