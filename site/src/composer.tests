@@ -1,7 +1,7 @@
 import test_tabs { BrowserTab, css, role, wait }
 
 import ./playing {
-  Ear, address_of, plain_brook, lanes, notes, green_save, house, open_composer, open_saved, stroke,
+  Ear, address_of, green_save, house, lanes, notes, open_composer, open_saved, plain_brook, stroke,
   voices,
 }
 

@@ -1,9 +1,8 @@
-import json
 import test_tabs { BrowserTab, css, open_tab, wait }
 
 import ./playing {
-  Ear, address_of, brook, brook_code, copied_address, heading, lanes, open_saved, point, shelf_save,
-  solve_brook, stroke, use_tool, water,
+  Ear, address_of, brook, brook_code, copied_address, erase_save, heading, lanes, open_saved, point,
+  read_save, saved_text, shelf_save, solve_brook, stroke, use_tool, water, write_save,
 }
 import ./progress { Progress }
 import ./puzzle { receive }
@@ -78,10 +77,9 @@ test "a full shelf refuses a new verse, until one is removed with all that was m
   set_time_limit(120s)
   tab = open_saved(shelf_save(20))
   tab.set_frame_rate(4)
-  before = tab.stored(:local, "progress")
+  before = saved_text(tab)
   tab.visit("/#verse-{brook_code("One more")}")
-  expect tab.has_text(css(".toast"), "The shelf is full")
-    and tab.stored(:local, "progress") == before
+  expect tab.has_text(css(".toast"), "The shelf is full") and saved_text(tab) == before
 
   fifth = "/#verse-{brook_code("Brook 5")}"
   tab.visit(fifth)
@@ -132,7 +130,7 @@ test "whatever is going on as another tab removes the verse, nothing of it is sa
   }
 
   save.remove("friend 1")
-  tab.store(:local, "progress", json.encode(save), is_heard: each(true, false))
+  write_save(tab, save, is_heard: each(true, false))
   match doing {
     :dragging | :carrying => {
       for square in ["G5", "G3"] { point(tab, square) }
@@ -144,8 +142,7 @@ test "whatever is going on as another tab removes the verse, nothing of it is sa
   }
 
   expect heading(tab) == "Three Doors" and tab.count(css(".applause")) == 0
-  expect json.decode<Progress>(tab.stored(:local, "progress") else "")
-    == Progress { ..save, last_opened: "Three Doors" }
+  expect read_save(tab) == Progress { ..save, last_opened: "Three Doors" }
 }
 
 // What another tab saves, in the moment before it hears that this one has opened a link.
@@ -171,10 +168,6 @@ fn saved_by(rival: Rival, take save: Progress) -> Progress {
 
 fn titles_in(save: Progress) -> List<Text> { save.shelf.verses().map(verse => verse.title) }
 
-fn save_in(tab: BrowserTab) -> Progress {
-  json.decode<Progress>(tab.stored(:local, "progress") else "")
-}
-
 test "whatever is saved over a link's verse, it's kept or refused aloud, and costs nothing else" {
   set_time_limit(180s)
   before = Progress { ..shelf_save(each(1, 19)), last_opened: "The Green" }
@@ -182,11 +175,11 @@ test "whatever is saved over a link's verse, it's kept or refused aloud, and cos
   tab = open_saved(before)
   tab.visit("/#verse-{brook_code("Mine")}")
   expect heading(tab) == "Mine"
-  tab.store(:local, "progress", json.encode(theirs))
+  write_save(tab, theirs)
 
   var wanted = titles_in(theirs)
   if wanted.size < 20 and not wanted.has("Mine") { wanted.push("Mine") }
-  expect titles_in(save_in(tab)) == wanted and save_in(tab).composition == theirs.composition
+  expect titles_in(read_save(tab)) == wanted and read_save(tab).composition == theirs.composition
   expect tab.count(css(".toast"), showing: "The shelf is full")
     == if wanted.has("Mine") { 0 } else { 1 }
   for _ in 0..2 {
@@ -200,23 +193,19 @@ test "so is every link that a tab has opened, again and again, though it has mov
   tab.visit("/#verse-{brook_code("Two")}")
   tab.click("The Green")
   for kept in 0..3 {
-    tab.store(:local, "progress", json.encode(shelf_save(kept)))
-    expect titles_in(save_in(tab)) == titles_in(shelf_save(kept)) + ["One", "Two"]
+    write_save(tab, shelf_save(kept))
+    expect titles_in(read_save(tab)) == titles_in(shelf_save(kept)) + ["One", "Two"]
     expect heading(tab) == "The Green"
   }
 }
 
 test "but a link's verse stays gone if another tab removes it, or the site's data is cleared" {
   tab = open_tab("/#verse-{brook_code("Mine")}")
-  var save = save_in(tab)
+  var save = read_save(tab)
   save.remove("friend 1")
-  if each(true, false) {
-    tab.store(:local, "progress", json.encode(save))
-  } else {
-    tab.store(:local, "progress", none)
-  }
+  if each(true, false) { write_save(tab, save) } else { erase_save(tab) }
 
-  tab.store(:local, "progress", json.encode(shelf_save(1)))
+  write_save(tab, shelf_save(1))
   expect listing(tab) == ["Brook 1 4 notes, not yet sung"]
 }
 

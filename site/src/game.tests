@@ -1,10 +1,10 @@
 // Undo and Redo on the green, where building and composing share one history.
-import json
 import random
 import test_tabs { BrowserTab, css, open_tab }
 
 import ./playing {
-  Ear, green_save, lanes, lengths, notes, open_composer, open_saved, point, stroke, use_tool, house,
+  Ear, green_save, house, lanes, lengths, notes, open_composer, open_saved, point, read_save,
+  stroke, use_tool, write_save,
 }
 import ./singers { Singer }
 import ./speaker { Speaker }
@@ -163,7 +163,7 @@ fn seen_in(save: Progress) -> Seen {
 
 // The green as it's saved, which has to be as it's shown.
 fn look_at(tab: BrowserTab) -> Seen {
-  save = json.decode<Progress>(tab.stored(:local, "progress") else "\{}")
+  save = read_save(tab)
   (built, tune) = (save.village(green), save.composition.tune())
   expect tab.count(css(".lane")) == built.lanes_laid()
   expect notes(tab) == tune.map(syllable => syllable.note.label).join(" ")
@@ -228,7 +228,7 @@ test "Undo doesn't take back a note that another tab removed and added again" {
 test "Undo doesn't erase a lane from another tab that this one hasn't heard of yet" {
   tab = open_saved(green_save("", "1"))
   stroke(tab, "A3")
-  tab.store(:local, "progress", json.encode(green_save("++", "1")), is_heard: false)
+  write_save(tab, green_save("++", "1"), is_heard: false)
   tab.press("ctrl+z")
   tab.reload()
   expect lanes(tab) == "A3 B3"
@@ -245,15 +245,15 @@ test "whatever another tab changes, and whatever is done next, Undo stops at tha
   for (row, melody, words) in [("+", "1 7", ""), ("", "1 6", ""), ("", "1 7", "O")] {
     for next in [none, some(Deed.click_square), some(Deed.add_note), some(Deed.type_words)] {
       // This leaves the tune do, ti, with a step to undo and a step to redo.
-      tab.store(:local, "progress", json.encode(green_save("", "1")))
+      write_save(tab, green_save("", "1"))
       for button in ["Add ti", "Add ti", "Undo"] { tab.click(button) }
 
       var theirs = green_save(row, melody)
       theirs.composition.words = words
-      tab.store(:local, "progress", json.encode(theirs), is_heard: news != :unheard)
+      write_save(tab, theirs, is_heard: news != :unheard)
       if news == :heard_and_changed_back {
         theirs = green_save("", "1 7")
-        tab.store(:local, "progress", json.encode(theirs))
+        write_save(tab, theirs)
       }
 
       if next is some(deed) { perform(tab, deed) }
@@ -269,7 +269,7 @@ test "if another tab changes the green in the middle of a drag, Undo takes back 
   point(tab, "A3")
   tab.pointer_down()
   point(tab, "B3")
-  tab.store(:local, "progress", json.encode(green_save("++", "5")))
+  write_save(tab, green_save("++", "5"))
   point(tab, "D3")
   tab.pointer_up()
   expect lanes(tab) == "A3 B3 C3 D3"

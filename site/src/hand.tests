@@ -1,14 +1,12 @@
-import json
 import random
 import test_tabs { BrowserTab, css, open_tab }
 
 import ./drawing { read_plots, write_plots }
 import ./grid { Plot, bare_plots, cell_at, cell_count, cell_name, columns, rows }
 import ./playing {
-  address_of, green_save, house, lanes, open_planned, open_saved, point, squares_of, stroke, x_of,
-  y_of,
+  address_of, green_save, house, lanes, open_planned, open_saved, point, read_save, squares_of,
+  stroke, write_save, x_of, y_of,
 }
-import ./progress { Progress }
 import ./verses { green }
 import ./village { Village }
 
@@ -141,10 +139,6 @@ const busy_green = """
   ^h.+.i.+++^
   """
 
-fn saved_green(tab: BrowserTab) -> Text? {
-  (try json.try_decode<Progress>(try tab.stored(:local, "progress"))).maps.get(green.title)
-}
-
 // Village.build is proved, so this is about the handlers and the saving that come around it.
 test "a click on any square makes just the change that the rules allow" {
   set_time_limit(300s)
@@ -160,7 +154,7 @@ test "a click on any square makes just the change that the rules allow" {
     for before in Set.of([start.plots, cleared.plots]) {
       var village = Village(green.start.site, before)
       save.keep(green.title, village)
-      tab.store(:local, "progress", json.encode(save))
+      write_save(tab, save)
       if tab.attribute(button, "aria-pressed") != "true" { tab.click(button) }
       stroke(tab, cell_name(cell))
       match (plot, before[cell]) {
@@ -169,7 +163,7 @@ test "a click on any square makes just the change that the rules allow" {
         else => village.build(cell, plot) catch _ {}
       }
 
-      expect saved_green(tab) == write_plots(village.plots)
+      expect read_save(tab).maps.get(green.id) == write_plots(village.plots)
     }
   }
 }
@@ -197,7 +191,7 @@ test "a drag that wanders on and off the map lays lane just where the pointer we
 
   tab = open_saved(green_save("", ""))
   stroke(tab, path[1..].join(" "))
-  expect saved_green(tab) == write_plots(wanted)
+  expect read_save(tab).maps.get(green.id) == write_plots(wanted)
 
   // It's still one step to undo.
   tab.click("Undo")

@@ -1,7 +1,8 @@
-import test_tabs { css, open_blank_tab, open_tab, role, wait }
+import test_tabs { css, open_tab, role, wait }
 
 import ./playing {
-  Ear, address_of, house, lanes, open_planned, solve_first_verse, stroke, plain_brook, voices,
+  Ear, address_of, house, lanes, open_planned, open_saved_text, plain_brook, solve_first_verse,
+  stroke, voices,
 }
 import ./puzzle { send }
 import ./speaker { Speaker }
@@ -83,11 +84,9 @@ test "each verse's village is kept, through a reload and in another tab" {
 }
 
 test "a save that's damaged, or breaks the rules, gives a fresh village" {
-  tab = open_blank_tab()
   all_lanes = "+".repeat(77)
   save = each("nonsense", `{"last_opened":"Echo Hill","maps":{"Three Doors":"` + all_lanes + `"}}`)
-  tab.store(:local, "progress", save)
-  tab.visit("/")
+  tab = open_saved_text(save)
   expect lanes(tab) == "" and address_of(tab, "Ada") == "E4"
 }
 

@@ -1,16 +1,14 @@
 // The map under a finger or a mouse, on screens where the page scrolls.
-import json
-import test_tabs { BoundingBox, BrowserTab, css, open_blank_tab, wait }
+import test_tabs { BoundingBox, BrowserTab, css, wait }
 
 import ./playing {
-  Ear, address_of, green_save, house, lanes, solve_first_verse, trees, water, x_of, y_of,
+  Ear, Screen, address_of, green_save, house, lanes, open_saved, saved_text, solve_first_verse,
+  trees, water, write_save, x_of, y_of,
 }
 import ./progress { Progress }
 import ./speaker { Speaker }
 
 with test_tabs, Speaker = Ear {}
-
-data Screen { width: Int, height: Int, is_touched: Bool = true }
 
 const tall_screens: List<Screen> = [
   Screen { width: 390, height: 844 },
@@ -19,15 +17,6 @@ const tall_screens: List<Screen> = [
   Screen { width: 820, height: 1100 },
   Screen { width: 800, height: 1000, is_touched: false },
 ]
-
-fn open_on(screen: Screen, save: Progress) -> BrowserTab {
-  tab = open_blank_tab()
-  if screen.is_touched { tab.add_touch_screen() }
-  tab.resize(screen.width, screen.height)
-  tab.store(:local, "progress", json.encode(save))
-  tab.visit("/")
-  tab
-}
 
 // Where a square's middle is in the window. The picture is 928 by 608, and centered in its box.
 fn spot_of(map: BoundingBox, square: Str) -> (F64, F64) {
@@ -86,7 +75,7 @@ fn ask_who_is_missing(tab: BrowserTab) {
 test "a drag that fills the last gap lays only what was drawn, and earns the star" {
   set_time_limit(120s)
   screen = tall_screens[each(0..tall_screens.size)]
-  tab = open_on(screen, Progress {})
+  tab = open_saved(Progress {}, screen: screen)
   tab.set_frame_rate(4)
   house(tab, "Bram", "E2")
   house(tab, "Cleo", "G3")
@@ -101,7 +90,7 @@ test "a drag that fills the last gap lays only what was drawn, and earns the sta
 test "a longer one stays in its row" {
   set_time_limit(120s)
   screen = tall_screens[each(0..tall_screens.size)]
-  tab = open_on(screen, Progress {})
+  tab = open_saved(Progress {}, screen: screen)
   tab.set_frame_rate(4)
   house(tab, "Bram", "G3")
   house(tab, "Cleo", "G5")
@@ -126,7 +115,7 @@ fn choose_at_end_of_page(tab: BrowserTab, button: Str) {
 test "with any tool, on any screen, the map stays where it is while gaps come and go" {
   set_time_limit(300s)
   screen = screens[each(0..screens.size)]
-  tab = open_on(screen, green_save(".a...h", "1 ".repeat(24)))
+  tab = open_saved(green_save(".a...h", "1 ".repeat(24)), screen: screen)
   tab.set_frame_rate(4)
   for (tool, squares, laid, tally) in [
     ("Lane", "C3 D3 E3 E4", "C3 D3 E3 E4", "No gaps!"),
@@ -152,7 +141,7 @@ test "with any tool, on any screen, the map stays where it is while gaps come an
 test "nor is it moved by a hint's button, a song that goes round, another tab or a key that scrolls" {
   set_time_limit(300s)
   screen = Screen { width: each(360, 800, 900), height: 900, is_touched: false }
-  tab = open_on(screen, Progress {})
+  tab = open_saved(Progress {}, screen: screen)
   tab.set_frame_rate(4)
   house(tab, "Bram", "G3")
   house(tab, "Cleo", "G5")
@@ -161,13 +150,13 @@ test "nor is it moved by a hint's button, a song that goes round, another tab or
   draw(tab, screen, "F4 G4")
 
   // This song has a gap in every second time through.
-  tab.store(:local, "progress", json.encode(green_save(".a", "1")))
+  write_save(tab, green_save(".a", "1"))
   for button in ["The Green", "Repeat", "Sing"] { tab.click(button) }
   choose_at_end_of_page(tab, "Lane")
   draw_and_hold(tab, screen, "B3", () => {
     map = tab.bounding_box(css("#map"))
     always(() => tab.bounding_box(css("#map")) == map, () => wait(2s))
-    tab.store(:local, "progress", json.encode(green_save(".a+h", "1 ".repeat(64))))
+    write_save(tab, green_save(".a+h", "1 ".repeat(64)))
   })
 
   tab.resize(screen.width, 620)
@@ -184,7 +173,7 @@ test "nor is it moved by a hint's button, a song that goes round, another tab or
 test "the map goes with the page again, however the press ends" {
   set_time_limit(120s)
   screen = Screen { width: 800, height: 500, is_touched: each(true, false) }
-  tab = open_on(screen, Progress {})
+  tab = open_saved(Progress {}, screen: screen)
   tab.set_frame_rate(4)
   solve_first_verse(tab)
   tab.press("s")
@@ -238,7 +227,7 @@ fn scroll_to_map(tab: BrowserTab) {
 test "on a phone that's held sideways, a drag on the grass builds, and the woods scroll to Sing" {
   set_time_limit(120s)
   screen = sideways[each(0..sideways.size)]
-  tab = open_on(screen, Progress {})
+  tab = open_saved(Progress {}, screen: screen)
   tab.set_frame_rate(4)
   scroll_to_map(tab)
   top = top_of_page(tab)
@@ -266,7 +255,7 @@ fn scrolled_from(tab: BrowserTab, x: F64, y: F64) -> F64 {
 test "all round the edge of the squares, a swipe from outside scrolls, and one from inside builds" {
   set_time_limit(300s)
   (width, height) = each((667, 500), (390, 700), (915, 600))
-  tab = open_on(Screen { width, height }, green_save("", "1"))
+  tab = open_saved(green_save("", "1"), screen: Screen { width, height })
   tab.set_frame_rate(4)
   map = BoundingBox { ..tab.bounding_box(css("#map")), x: 0.0, y: 0.0 }
   scale = min(map.width / 928.0, map.height / 608.0)
@@ -279,11 +268,11 @@ test "all round the edge of the squares, a swipe from outside scrolls, and one f
     // A square's edge is 40 from its middle. These are three pixels to either side of that.
     (x, y) = spot_of(map, square)
     (outside, inside) = (40.0 * scale + 3.0, 40.0 * scale - 3.0)
-    before = tab.stored(:local, "progress")
+    before = saved_text(tab)
     for tool in ["Ada", "Lane"] {
       tab.fire_event(css("button[aria-label={tool}]"), "click")
       expect scrolled_from(tab, x + across * outside, y + down * outside) > 20.0
-      expect tab.stored(:local, "progress") == before
+      expect saved_text(tab) == before
     }
 
     expect scrolled_from(tab, x + across * inside, y + down * inside) == 0.0
@@ -292,7 +281,7 @@ test "all round the edge of the squares, a swipe from outside scrolls, and one f
 }
 
 test "a tap on the woods still puts the cursor away" {
-  tab = open_on(sideways[0], Progress {})
+  tab = open_saved(Progress {}, screen: sideways[0])
   scroll_to_map(tab)
   draw(tab, sideways[0], "E4")
   expect tab.count(css(".cursor")) == 1

@@ -1,10 +1,9 @@
-import json
 import test_tabs { BrowserTab, css, open_tab, wait }
 
 import ./grid { home_of }
 import ./playing {
-  Ear, brook, brook_code, green_save, house, open_planned, open_saved, point, solve_first_verse,
-  squares_of, stroke, use_tool, voices,
+  Ear, brook, brook_code, green_save, house, open_planned, open_saved, point, read_save, saved_text,
+  solve_first_verse, squares_of, stroke, use_tool, voices, write_save,
 }
 import ./progress { Progress }
 import ./puzzle
@@ -151,8 +150,8 @@ fn make(tab: BrowserTab, change: Change) {
       tab.type("Words", "O")
     }
     :open_verse => tab.click("Verse 1")
-    :move_lane_in_other_tab => save_elsewhere(tab, "a.b*c+", street_melody)
-    :change_note_in_other_tab => save_elsewhere(tab, street, "3 2 1 2")
+    :move_lane_in_other_tab => write_save(tab, green_save("a.b*c+", street_melody))
+    :change_note_in_other_tab => write_save(tab, green_save(street, "3 2 1 2"))
     :plant_tree => {
       tab.click("Set")
       use_tool(tab, "Tree", "H6")
@@ -163,13 +162,9 @@ fn make(tab: BrowserTab, change: Change) {
     }
     :change_land_in_other_tab => {
       save = Progress { ..green_save(street, street_melody), land: ".".repeat(77) }
-      tab.store(:local, "progress", json.encode(save))
+      write_save(tab, save)
     }
   }
-}
-
-fn save_elsewhere(tab: BrowserTab, row: Str, melody: Str) {
-  tab.store(:local, "progress", json.encode(green_save(row, melody)))
 }
 
 test "every kind of change ends the song, so that two chains are never spliced" {
@@ -203,7 +198,7 @@ test "whatever leaves the village and its tune as they are lets the song go on" 
 
   var elsewhere = green_save(street, street_melody)
   elsewhere.records["Three Doors"] = 2
-  tab.store(:local, "progress", json.encode(elsewhere))
+  write_save(tab, elsewhere)
   wait(3s)
   expect heard() == "Ada:mi:440 Bram:re:440 Ada:do:440" and Speaker.hush.calls.is_empty()
 }
@@ -291,12 +286,12 @@ fn follow(tab: BrowserTab, count: Int) -> Text {
 
 test "with Repeat on, The Brook goes round on the beat until it's stopped" {
   tab = open_saved(brook())
-  save = tab.stored(:local, "progress")
+  save = saved_text(tab)
   expect not tab.is_checked("Repeat")
   tab.click("Repeat")
   wait(1s)
   expect Speaker.play.calls.is_empty() and tab.is_visible("Sing") and tab.is_disabled("Undo")
-  expect tab.stored(:local, "progress") == save
+  expect saved_text(tab) == save
 
   start_singing(tab)
   expect follow(tab, 8) == "Hugo Ada Hugo Dov Hugo Ada Hugo Dov"
@@ -442,9 +437,9 @@ test "if another tab wins the applause during the last note, the song goes round
   tab.click("Repeat")
   start_singing(tab)
   wait(3450ms)
-  var elsewhere = json.decode<Progress>(tab.stored(:local, "progress") else "")
+  var elsewhere = read_save(tab)
   elsewhere.records["Three Doors"] = 2
-  tab.store(:local, "progress", json.encode(elsewhere))
+  write_save(tab, elsewhere)
   wait(80ms)
   expect singers_heard() == "Ada Bram Ada Cleo Bram Ada Cleo" and tab.count(css(".applause")) == 0
 }

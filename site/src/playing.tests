@@ -20,6 +20,41 @@ pub Ear is Speaker {
   fn hush(self) {}
 }
 
+const save_key = "progress"
+
+pub data Screen { width: Int, height: Int, is_touched: Bool = true }
+
+// Opens the page on a save. Tabs that name the same browser share their storage.
+pub fn open_saved(save: Progress, screen: Screen? = none, browser: Str = "tab") -> BrowserTab {
+  open_saved_text(json.encode(save), screen: screen, browser: browser)
+}
+
+// The same, for a save that today's page wouldn't write.
+pub fn open_saved_text(text: Str, screen: Screen? = none, browser: Str = "tab") -> BrowserTab {
+  tab = open_blank_tab(browser: browser)
+  if screen is some(it) {
+    if it.is_touched { tab.add_touch_screen() }
+    tab.resize(it.width, it.height)
+  }
+
+  tab.store(:local, save_key, text)
+  tab.visit("/")
+  tab
+}
+
+// Saves as another tab would. A tab that's frozen doesn't hear of it.
+pub fn write_save(tab: BrowserTab, save: Progress, is_heard: Bool = true) {
+  tab.store(:local, save_key, json.encode(save), is_heard: is_heard)
+}
+
+pub fn erase_save(tab: BrowserTab) { tab.store(:local, save_key, none) }
+
+// The test fails if nothing that can be read is saved.
+pub fn read_save(tab: BrowserTab) -> Progress { json.decode<Progress>(saved_text(tab) else "") }
+
+// For a test that the save hasn't changed by a single letter.
+pub fn saved_text(tab: BrowserTab) -> Text? { tab.stored(:local, save_key) }
+
 // The squares just outside the map are in columns @ and L, and in rows 0 and 8.
 pub fn x_of(square: Str) -> F64 { F64(Int(square[0]) - Int('A')) * 80.0 + 40.0 }
 pub fn y_of(square: Str) -> F64 { F64(Int(square[1]) - Int('1')) * 80.0 + 40.0 }
@@ -66,13 +101,6 @@ pub fn green_save(row: Str, melody: Str) -> Progress {
   var maps = Map<Text, Text>()
   maps[green.title] = (".".repeat(22) + row).pad_end(77, '.')
   Progress { last_opened: green.title, maps, composition: Composition { melody, words: "" } }
-}
-
-pub fn open_saved(progress: Progress, browser: Str = "tab") -> BrowserTab {
-  tab = open_blank_tab(browser: browser)
-  tab.store(:local, "progress", json.encode(progress))
-  tab.visit("/")
-  tab
 }
 
 // A save that's open on a green which Hugo, Ada, Hugo and Dov sing whole.

@@ -2,7 +2,7 @@ import test_tabs { BrowserTab, css, open_tab, wait }
 
 import ./playing {
   Ear, address_of, brook, brook_code, copied_address, green_save, heading, lanes, open_saved, roses,
-  shelf_save, solve_brook, squares_of, stroke, voices, water,
+  saved_text, shelf_save, solve_brook, squares_of, stroke, voices, water,
 }
 import ./progress { Progress }
 import ./speaker { Speaker }
@@ -82,11 +82,11 @@ test "Send is dim while there's a gap or only one note, and says which" {
 
 test "a link that's written by hand with a gap in its plan is refused, and changes nothing" {
   tab = open_saved(shelf_save(1))
-  before = tab.stored(:local, "progress")
+  before = saved_text(tab)
   forged = Progress { ..brook(), maps: green_save(".a++.h+d", "").maps }
   tab.visit("/#verse-{forged.postcard().pack()}")
   expect tab.has_text(css(".toast"), "damaged") and heading(tab) == "Three Doors"
-  expect tab.stored(:local, "progress") == before
+  expect saved_text(tab) == before
 }
 
 test "leaving for a verse that differs only in its title ends the song, and finishes neither" {

@@ -1,8 +1,8 @@
-import json
-import test_tabs { BrowserTab, css, open_blank_tab, wait }
+import test_tabs { BrowserTab, css, wait }
 
 import ./playing {
-  Ear, address_of, brook, copied_address, green_save, heading, roses, water, x_of, y_of,
+  Ear, Screen, address_of, brook, copied_address, green_save, heading, open_saved, roses, water,
+  x_of, y_of,
 }
 import ./progress { Progress }
 import ./puzzle { receive }
@@ -11,14 +11,7 @@ import ./verses { green, verses }
 
 with test_tabs, Speaker = Ear {}
 
-fn open_on_phone(save: Progress) -> BrowserTab {
-  tab = open_blank_tab()
-  tab.add_touch_screen()
-  tab.resize(390, 700)
-  tab.store(:local, "progress", json.encode(save))
-  tab.visit("/")
-  tab
-}
+const phone = Screen { width: 390, height: 700 }
 
 // The map is whole and as large as the screen's width allows. The rest is clear of it, and of the
 // caption that stays under it.
@@ -35,7 +28,7 @@ fn expect_all_in_sight(tab: BrowserTab, singers: Int) {
 }
 
 test "on a phone, Bram is housed with no scrolling as the first verse opens" {
-  tab = open_on_phone(Progress {})
+  tab = open_saved(Progress {}, screen: phone)
   expect_all_in_sight(tab, 3)
   tab.tap("Bram")
   tab.finger_down(css("#map"), x_of("G3"), y_of("G3"))
@@ -45,7 +38,10 @@ test "on a phone, Bram is housed with no scrolling as the first verse opens" {
 
 test "on a phone, the map, the tools, every singer, Sing, Repeat and the count fit together" {
   set_time_limit(120s)
-  tab = open_on_phone(Progress { records: Map.of(verses, verse => (verse.title, verse.par())) })
+  tab = open_saved(
+    Progress { records: Map.of(verses, verse => (verse.title, verse.par())) },
+    screen: phone,
+  )
   for index, singers in [3, 5, 6, 5, 5, 7, 7] {
     tab.click("Verse {index + 1}")
     expect_all_in_sight(tab, singers)
@@ -61,7 +57,7 @@ test "on a phone, the map, the tools, every singer, Sing, Repeat and the count f
 }
 
 test "on a phone, Repeat works by finger, and the longest count still fits in Sing's row" {
-  tab = open_on_phone(green_save("", "1 ".repeat(64)))
+  tab = open_saved(green_save("", "1 ".repeat(64)), screen: phone)
   tab.tap("Repeat")
   tab.tap("Sing")
   expect tab.is_checked("Repeat") and tab.texts(css(".tally")) == ["64 gaps in 64 notes"]
@@ -75,7 +71,7 @@ test "on a phone, Repeat works by finger, and the longest count still fits in Si
 }
 
 test "on a phone, all of Set fits with the whole map, and works by finger" {
-  tab = open_on_phone(brook())
+  tab = open_saved(brook(), screen: phone)
   tab.tap("Set")
   stage = tab.bounding_box(css(".stage"))
   expect stage.y >= 0.0 and not tab.overflows_horizontally(css("html"))
@@ -112,7 +108,7 @@ fn crowded_shelf() -> Progress {
 
 test "on a phone, the largest friend's verse fits as the green does, and all 20 can be reached" {
   set_time_limit(300s)
-  tab = open_on_phone(crowded_shelf())
+  tab = open_saved(crowded_shelf(), screen: phone)
   tab.set_frame_rate(4)
   for left in reverse 1..=20 {
     row = "{left}. {"W".repeat(30)}"
