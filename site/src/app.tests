@@ -1,6 +1,7 @@
 import test_tabs { css, open_tab, wait }
 
-import ./playing { Ear, brook, brook_code, house, open_planned, open_saved }
+import ./playing { Ear, house, open_saved }
+import ./samples { brook, brook_code, planned_save }
 
 with test_tabs
 
@@ -43,7 +44,7 @@ test "the page fits a phone, where the score follows the song" with Speaker = Ea
 // This uses the real speaker, so it would also catch a mistake in setting up the browser's sound.
 test "every verse can be sung in turn, and the last leads to the green" {
   set_time_limit(180s)
-  tab = open_planned(1)
+  tab = open_saved(planned_save(1))
   tab.set_frame_rate(2)
   for notes in [6, 11, 14, 22, 24, 27, 30] {
     expect tab.count(css(".score li")) == notes
@@ -57,7 +58,7 @@ test "every verse can be sung in turn, and the last leads to the green" {
 
 test "clicking and typing at random never breaks the page" {
   set_time_limit(120s)
-  open_planned(each(1, 7)).run_random_steps(60)
+  open_saved(planned_save(each(1, 7))).run_random_steps(60)
 }
 
 test "nor does it under Set, or in a friend's verse" {

@@ -1,8 +1,7 @@
 import test_tabs { BrowserTab, css, open_tab }
 
-import ./playing {
-  Ear, address_of, brook, green_save, house, lanes, offer_link, open_saved, point, stroke,
-}
+import ./playing { Ear, address_of, house, lanes, offer_link, open_saved, point, stroke }
+import ./samples { brook, green_save }
 import ./speaker { Speaker }
 
 with test_tabs, Speaker = Ear {}

@@ -1,9 +1,7 @@
 import test_tabs { BrowserTab, css, role, wait }
 
-import ./playing {
-  Ear, address_of, green_save, house, lanes, notes, open_composer, open_saved, plain_brook, stroke,
-  voices,
-}
+import ./playing { Ear, address_of, house, lanes, notes, open_composer, open_saved, stroke, voices }
+import ./samples { green_save, plain_brook }
 
 with test_tabs, Speaker = Ear {}
 

@@ -1,12 +1,13 @@
 import test_tabs { BrowserTab, css, open_tab, wait }
 
 import ./playing {
-  Ear, address_of, brook, brook_code, copied_address, erase_save, heading, lanes, open_saved, point,
-  read_save, saved_text, shelf_save, solve_brook, stroke, use_tool, water, write_save,
+  Ear, address_of, copied_address, erase_save, heading, lanes, open_saved, point, read_save,
+  saved_text, solve_brook, stroke, use_tool, water, write_save,
 }
 import ./progress { Progress }
-import ./puzzle { receive }
+import ./samples { brook, brook_code, brook_received, shelf_save, shelf_titles }
 import ./speaker { Speaker }
+import ./verses { green, verses }
 
 with test_tabs, Speaker = Ear {}
 
@@ -142,7 +143,7 @@ test "whatever is going on as another tab removes the verse, nothing of it is sa
   }
 
   expect heading(tab) == "Three Doors" and tab.count(css(".applause")) == 0
-  expect read_save(tab) == Progress { ..save, last_opened: "Three Doors" }
+  expect read_save(tab) == Progress { ..save, last_opened: verses[0].id }
 }
 
 // What another tab saves, in the moment before it hears that this one has opened a link.
@@ -157,8 +158,7 @@ fn saved_by(rival: Rival, take save: Progress) -> Progress {
   }
 
   for title in titles {
-    sent = receive(brook_code(title)) else panic("The Brook can be sent")
-    save.last_opened = save.shelve(sent) catch _ { break }
+    save.last_opened = save.shelve(brook_received(title)) catch _ { break }
   }
 
   if rival == :a_step { save.composition.words = "Changed" }
@@ -166,20 +166,18 @@ fn saved_by(rival: Rival, take save: Progress) -> Progress {
   save
 }
 
-fn titles_in(save: Progress) -> List<Text> { save.shelf.verses().map(verse => verse.title) }
-
 test "whatever is saved over a link's verse, it's kept or refused aloud, and costs nothing else" {
   set_time_limit(180s)
-  before = Progress { ..shelf_save(each(1, 19)), last_opened: "The Green" }
+  before = Progress { ..shelf_save(each(1, 19)), last_opened: green.id }
   theirs = saved_by(Rival.all[each(0..Rival.all.size)], before)
   tab = open_saved(before)
   tab.visit("/#verse-{brook_code("Mine")}")
   expect heading(tab) == "Mine"
   write_save(tab, theirs)
 
-  var wanted = titles_in(theirs)
+  var wanted = shelf_titles(theirs)
   if wanted.size < 20 and not wanted.has("Mine") { wanted.push("Mine") }
-  expect titles_in(read_save(tab)) == wanted and read_save(tab).composition == theirs.composition
+  expect shelf_titles(read_save(tab)) == wanted and read_save(tab).composition == theirs.composition
   expect tab.count(css(".toast"), showing: "The shelf is full")
     == if wanted.has("Mine") { 0 } else { 1 }
   for _ in 0..2 {
@@ -194,7 +192,7 @@ test "so is every link that a tab has opened, again and again, though it has mov
   tab.click("The Green")
   for kept in 0..3 {
     write_save(tab, shelf_save(kept))
-    expect titles_in(read_save(tab)) == titles_in(shelf_save(kept)) + ["One", "Two"]
+    expect shelf_titles(read_save(tab)) == shelf_titles(shelf_save(kept)) + ["One", "Two"]
     expect heading(tab) == "The Green"
   }
 }

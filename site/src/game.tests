@@ -3,9 +3,10 @@ import random
 import test_tabs { BrowserTab, css, open_tab }
 
 import ./playing {
-  Ear, green_save, house, lanes, lengths, notes, open_composer, open_saved, point, read_save,
-  stroke, use_tool, write_save,
+  Ear, house, lanes, lengths, notes, open_composer, open_saved, point, read_save, stroke, use_tool,
+  write_save,
 }
+import ./samples { green_save }
 import ./singers { Singer }
 import ./speaker { Speaker }
 import ./tune { Syllable }

@@ -1,12 +1,13 @@
 import random
 import test_tabs { BrowserTab, css, open_tab }
 
-import ./drawing { read_plots, write_plots }
+import ./drawing { write_plots }
 import ./grid { Plot, bare_plots, cell_at, cell_count, cell_name, columns, rows }
 import ./playing {
-  address_of, green_save, house, lanes, open_planned, open_saved, point, read_save, squares_of,
-  stroke, write_save, x_of, y_of,
+  address_of, house, lanes, open_saved, point, read_save, squares_of, stroke, write_save, x_of,
+  y_of,
 }
+import ./samples { green_save, planned_save, plots_of }
 import ./verses { green }
 import ./village { Village }
 
@@ -112,7 +113,7 @@ test "a finger can clear the cottage under it, and go on to build" {
 }
 
 test "an arch is taken down, and built again on a lane, which gives that lane back" {
-  tab = open_planned(7)
+  tab = open_saved(planned_save(7))
   expect tab.texts(css(".tool small")) == ["4 left", "0 left"]
   tab.click("Arch")
   stroke(tab, "D4")
@@ -143,7 +144,7 @@ const busy_green = """
 test "a click on any square makes just the change that the rules allow" {
   set_time_limit(300s)
   (label, plot) = each(("Lane", Plot.lane), ("Arch", Plot.arch), ("Ada", Plot.cottage(:ada)))
-  start = Village(green.start.site, read_plots(busy_green) else panic("the map is miswritten"))
+  start = Village(green.start.site, plots_of(busy_green))
   var save = green_save("", "")
   tab = open_saved(save)
   button = css("button[aria-label={label}]")
@@ -153,7 +154,7 @@ test "a click on any square makes just the change that the rules allow" {
     cleared.build(cell, :empty)
     for before in Set.of([start.plots, cleared.plots]) {
       var village = Village(green.start.site, before)
-      save.keep(green.title, village)
+      save.keep(green.id, village)
       write_save(tab, save)
       if tab.attribute(button, "aria-pressed") != "true" { tab.click(button) }
       stroke(tab, cell_name(cell))

@@ -1,8 +1,9 @@
 import test_tabs { css, open_tab }
 
 import ./drawing { write_plots }
-import ./playing { Ear, house, open_planned, open_saved, squares_of }
+import ./playing { Ear, house, open_saved, squares_of }
 import ./progress { Progress }
+import ./samples { planned_save }
 import ./speaker { Speaker }
 import ./verses { verses }
 
@@ -42,7 +43,7 @@ test "whatever part of the plan is built, each hint chalks more, until the rest 
     }
   }
 
-  tab = open_saved(Progress { maps: Map.of([verse], it => (it.title, write_plots(plots))) })
+  tab = open_saved(Progress { maps: Map.of([verse], it => (it.id, write_plots(plots))) })
   expect tab.is_disabled("Hint") == unbuilt.is_empty()
   while tab.count(css(".chalk")) < unbuilt.size {
     before = tab.count(css(".chalk"))
@@ -55,7 +56,7 @@ test "whatever part of the plan is built, each hint chalks more, until the rest 
 }
 
 test "hints chalk each cottage, then each arch, and last of all the lanes together" {
-  tab = open_planned(3)
+  tab = open_saved(planned_save(3))
   tab.click("Start over")
   for (squares, names) in [
     ("G3", "Bram"),

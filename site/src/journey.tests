@@ -1,10 +1,9 @@
 import test_tabs { css, open_tab, role, wait }
 
 import ./playing {
-  Ear, address_of, house, lanes, open_planned, open_saved_text, plain_brook, solve_first_verse,
-  stroke, voices,
+  Ear, address_of, house, lanes, open_saved, open_saved_text, solve_first_verse, stroke, voices,
 }
-import ./puzzle { send }
+import ./samples { plain_brook, planned_save, verse_code }
 import ./speaker { Speaker }
 
 with test_tabs, Speaker = Ear {}
@@ -100,7 +99,7 @@ test "the game can be played when nothing can be saved" {
 }
 
 test "a verse's hints, undo steps and singer in hand don't follow to another" {
-  tab = open_planned(2)
+  tab = open_saved(planned_save(2))
   tab.click("Start over")
   tab.click("Hint")
   tab.click("Hugo")
@@ -117,7 +116,7 @@ test "a verse's tip gives its title and length, or says how to open it" {
 }
 
 test "the applause shows only those who sang, and after a friend's verse it leads to the shelf" {
-  tab = open_tab("/#verse-{send(plain_brook().postcard())}")
+  tab = open_tab("/#verse-{verse_code(plain_brook())}")
   for (name, square) in [("Ada", "B3"), ("Hugo", "D3"), ("Dov", "H6")] { house(tab, name, square) }
   stroke(tab, "C3")
   expect voices(tab) == "Hugo Ada Hugo Ada" and address_of(tab, "Dov") == "H6"

@@ -1,6 +1,7 @@
 import test_tabs { css, wait }
 
-import ./playing { Ear, green_save, house, open_saved, stroke }
+import ./playing { Ear, house, open_saved, stroke }
+import ./samples { green_save }
 import ./speaker { Speaker }
 
 with test_tabs, Speaker = Ear {}

@@ -2,10 +2,11 @@
 import test_tabs { BoundingBox, BrowserTab, css, wait }
 
 import ./playing {
-  Ear, Screen, address_of, green_save, house, lanes, open_saved, saved_text, solve_first_verse,
-  trees, water, write_save, x_of, y_of,
+  Ear, Screen, address_of, house, lanes, open_saved, saved_text, solve_first_verse, trees, water,
+  write_save, x_of, y_of,
 }
 import ./progress { Progress }
+import ./samples { green_save }
 import ./speaker { Speaker }
 
 with test_tabs, Speaker = Ear {}

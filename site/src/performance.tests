@@ -2,13 +2,13 @@ import test_tabs { BrowserTab, css, open_tab, wait }
 
 import ./grid { home_of }
 import ./playing {
-  Ear, brook, brook_code, green_save, house, open_planned, open_saved, point, read_save, saved_text,
-  solve_first_verse, squares_of, stroke, use_tool, voices, write_save,
+  Ear, house, open_saved, point, read_save, saved_text, solve_first_verse, squares_of, stroke,
+  use_tool, voices, write_save,
 }
 import ./progress { Progress }
-import ./puzzle
+import ./samples { brook, brook_code, green_save, map_of, planned_save, received }
 import ./song { arrange }
-import ./verses { verses }
+import ./verses { green, verses }
 
 with test_tabs, Speaker = Ear {}
 
@@ -61,7 +61,7 @@ test "a long song is shown, lit and played as it was arranged, each note on its 
   chain = arrange(plots, verse.tune).chain
   expect chain[..10].has(none) and chain[20..].has(none)
 
-  tab = open_planned(7)
+  tab = open_saved(planned_save(7))
   tab.set_frame_rate(4)
   use_tool(tab, "Clear", "I4")
   expect voices(tab) == chain.map(voice => voice?.title else "gap").join(" ")
@@ -161,7 +161,7 @@ fn make(tab: BrowserTab, change: Change) {
       use_tool(tab, "Water", "F4")
     }
     :change_land_in_other_tab => {
-      save = Progress { ..green_save(street, street_melody), land: ".".repeat(77) }
+      save = Progress { ..green_save(street, street_melody), land: map_of("") }
       write_save(tab, save)
     }
   }
@@ -197,7 +197,7 @@ test "whatever leaves the village and its tune as they are lets the song go on" 
   for keys in ["ctrl+z", "ctrl+shift+z"] { tab.press(keys) }
 
   var elsewhere = green_save(street, street_melody)
-  elsewhere.records["Three Doors"] = 2
+  elsewhere.records[verses[0].id] = 2
   write_save(tab, elsewhere)
   wait(3s)
   expect heard() == "Ada:mi:440 Bram:re:440 Ada:do:440" and Speaker.hush.calls.is_empty()
@@ -230,7 +230,7 @@ test "the village takes over from the bells, and they don't play together" {
 }
 
 test "a note that comes through an arch rings it, and echoes" {
-  tab = open_planned(7)
+  tab = open_saved(planned_save(7))
   expect voices(tab).starts_with("Ada Kit Edie Finn Jun Edie")
   tab.click("Sing")
   wait(1600ms)
@@ -433,19 +433,19 @@ test "the first time through finishes a verse, and its applause ends the song" {
 }
 
 test "if another tab wins the applause during the last note, the song goes round" {
-  tab = open_planned(1)
+  tab = open_saved(planned_save(1))
   tab.click("Repeat")
   start_singing(tab)
   wait(3450ms)
   var elsewhere = read_save(tab)
-  elsewhere.records["Three Doors"] = 2
+  elsewhere.records[verses[0].id] = 2
   write_save(tab, elsewhere)
   wait(80ms)
   expect singers_heard() == "Ada Bram Ada Cleo Bram Ada Cleo" and tab.count(css(".applause")) == 0
 }
 
 test "where Ada ends the song, Cleo begins it again, and the score and the lanes show that" {
-  tab = open_planned(1)
+  tab = open_saved(planned_save(1))
   tab.click("Sing")
   wait(4s)
   tab.click("Stay here")
@@ -470,10 +470,10 @@ test "a gap that comes of going round is counted and explained until the song en
   )
 
   // It's a verse that has been sung already, whose panel has no gap to explain at first.
-  code = puzzle.send(green_save(row, melody).postcard())
+  theirs = green_save(row, melody)
   var save = Progress {}
-  id = save.shelve(puzzle.receive(code) else panic("it's sung whole"))
-  save.maps[id] = green_save(row, melody).maps.values()[0]
+  id = save.shelve(received(theirs))
+  save.maps[id] = theirs.maps[green.id]
   save.records[id] = 1
   save.last_opened = id
 

@@ -1,14 +1,12 @@
-// Steps and questions that the page tests share. Squares go by their names, such as "E4".
+// Steps and questions that the page tests share. Squares go by their names, such as "E4". The saves
+// to open a page on are in samples.tests.
 import json
 import test_tabs { BrowserTab, css, open_blank_tab, open_tab }
 
-import ./composition { Composition }
-import ./drawing { write_plots }
 import ./progress { Progress }
-import ./puzzle { receive, send }
+import ./samples { green_save }
 import ./singers { Singer }
 import ./speaker { Sound, Speaker }
-import ./verses { green, verses }
 
 // A speaker that makes no sound. A test reads back the calls that were made to it.
 pub data Ear {}
@@ -39,6 +37,14 @@ pub fn open_saved_text(text: Str, screen: Screen? = none, browser: Str = "tab") 
 
   tab.store(:local, save_key, text)
   tab.visit("/")
+  tab
+}
+
+// Opens a green that nobody has changed, with Compose open.
+pub fn open_composer() -> BrowserTab {
+  tab = open_tab("/")
+  tab.click("The Green")
+  tab.click("Compose")
   tab
 }
 
@@ -87,61 +93,11 @@ pub fn solve_first_verse(tab: BrowserTab) {
   stroke(tab, "F4 G4")
 }
 
-// Opens a verse that hasn't been sung yet, with every verse's village built to its plan.
-pub fn open_planned(number: Int) -> BrowserTab {
-  open_saved(Progress {
-    last_opened: verses[number - 1].title,
-    maps: Map.of(verses, verse => (verse.title, write_plots(verse.plan))),
-    records: Map.of(verses[..number - 1], verse => (verse.title, verse.par())),
-  })
-}
-
-// A save that's open on the green, with `row` as the map's third row.
-pub fn green_save(row: Str, melody: Str) -> Progress {
-  var maps = Map<Text, Text>()
-  maps[green.title] = (".".repeat(22) + row).pad_end(77, '.')
-  Progress { last_opened: green.title, maps, composition: Composition { melody, words: "" } }
-}
-
-// A save that's open on a green which Hugo, Ada, Hugo and Dov sing whole.
-pub fn plain_brook() -> Progress {
-  var save = green_save(".a+++h+d", "1 1 5 3")
-  save.composition.title = "The Brook"
-  save
-}
-
-// The same with words, roses on Ada's cottage, and water down column D.
-pub fn brook() -> Progress {
-  var save = plain_brook()
-  save.composition.words = "Come o-ver here"
-  save.roses = [:ada]
-  save.land = """
-    ^.........^
-    ...~.......
-    ...~.......
-    ...~.~.....
-    ...........
-    ...........
-    ^.........^
-    """.replace("\n", "")
-  save
-}
-
-// The code of The Brook, sent as a verse under any title.
-pub fn brook_code(title: Str = "The Brook") -> Text {
-  var card = brook().postcard()
-  card.composition.title = title
-  send(card)
-}
-
-// A save with "Brook 1", "Brook 2" and so on on its shelf.
-pub fn shelf_save(count: Int) -> Progress {
-  var save = Progress {}
-  for number in 1..=count {
-    _ = save.shelve(receive(brook_code("Brook {number}")) else panic("The Brook can be sent"))
-  }
-
-  save
+// This takes five squares of lane, where the plan has four. J6 isn't needed.
+pub fn solve_brook(tab: BrowserTab) {
+  house(tab, "Hugo", "B5")
+  stroke(tab, "B4")
+  stroke(tab, "G6 J6")
 }
 
 // Follows a link to the green that `green_save` makes.
@@ -156,13 +112,6 @@ pub fn copied_address(tab: BrowserTab) -> Text {
 }
 
 pub fn heading(tab: BrowserTab) -> Text { tab.texts(css("aside h2")).join(" ") }
-
-// This takes five squares of lane, where the plan has four. J6 isn't needed.
-pub fn solve_brook(tab: BrowserTab) {
-  house(tab, "Hugo", "B5")
-  stroke(tab, "B4")
-  stroke(tab, "G6 J6")
-}
 
 // The squares on which something that matches `selector` is drawn.
 pub fn squares_of(tab: BrowserTab, selector: Str) -> Text {
@@ -195,14 +144,6 @@ pub fn address_of(tab: BrowserTab, name: Str) -> Text {
 
 // Who sings each note, as the score has it.
 pub fn voices(tab: BrowserTab) -> Text { tab.texts(css(".score .voice")).join(" ") }
-
-// Opens a green that nobody has changed, with Compose open.
-pub fn open_composer() -> BrowserTab {
-  tab = open_tab("/")
-  tab.click("The Green")
-  tab.click("Compose")
-  tab
-}
 
 pub fn notes(tab: BrowserTab) -> Text { tab.texts(css(".score .pip")).join(" ") }
 

@@ -1,5 +1,6 @@
 import ./composition { Revision }
 import ./grid { Cell, Plot }
+import ./samples { map_of }
 import ./village { Ground }
 
 test "a postcard unpacks to what was packed" (
@@ -23,7 +24,7 @@ test "a postcard unpacks to what was packed" (
 }
 
 fn forged(map: Str, melody: Str, words: Str) -> Postcard? {
-  packed = Packed { map: map.pad_end(77, '.'), composition: Composition { melody, words } }
+  packed = Packed { map: map_of(map), composition: Composition { melody, words } }
   unpack(codec.base64_url(json.encode(packed)))
 }
 
@@ -40,9 +41,9 @@ test "a postcard that couldn't have been made here is refused" {
 
 fn forged_setting(land: Str, roses: List<Singer> = [], title: Str = "") -> Postcard? {
   packed = Packed {
-    map: "a+*".pad_end(77, '.'),
+    map: map_of("a+*"),
     composition: Composition { title },
-    land: land.pad_end(77, '.'),
+    land: map_of(land),
     roses,
   }
 

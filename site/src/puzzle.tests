@@ -1,8 +1,8 @@
 import ./grid { Plot, all_cells }
-import ./playing { brook, green_save }
+import ./samples { brook, green_save, received, verse_code }
+import ./snapshot { Snapshot }
+import ./verses { green }
 import ./village { Ground }
-
-fn received(card: Postcard) -> Puzzle { receive(send(card)) else panic("it can be sent") }
 
 test "whatever green is sent, its plan can be built a square at a time, and sings whole" (
   builds: List<(Cell, Plot)>,
@@ -35,16 +35,16 @@ test "whatever green is sent, its plan can be built a square at a time, and sing
 }
 
 test "a blank title is sent as A Friend's Verse, so a link that has one is forged" {
-  var card = brook().postcard()
-  card.composition.title = each("", "  ", "\u{a0}\u{3000}")
-  expect received(card).verse("any").title == "A Friend's Verse"
-  expect receive(card.pack()) is none
+  var save = brook()
+  save.composition.title = each("", "  ", "\u{a0}\u{3000}")
+  expect received(save).verse("any").title == "A Friend's Verse"
+  expect receive(save.postcard().pack()) is none
 }
 
 test "a link needs two notes and no gaps" {
-  expect receive(send(green_save("a+b", "1 1").postcard())) is not none
-  expect receive(send(green_save("a+b", each("", "1", "1 1 5")).postcard())) is none
-  expect receive(send(green_save("a.b", "1 1").postcard())) is none
+  expect receive(verse_code(green_save("a+b", "1 1"))) is not none
+  expect receive(verse_code(green_save("a+b", each("", "1", "1 1 5")))) is none
+  expect receive(verse_code(green_save("a.b", "1 1"))) is none
 }
 
 test "a link can't have more lane or arches than a green" {
@@ -58,20 +58,22 @@ test "a link can't have more lane or arches than a green" {
 }
 
 test "two verses are the same only if title, land, tune, words, roses and plan all are" {
-  var card = brook().postcard()
-  first = received(card)
-  card.composition.melody = "1:2   1 5:2 3"
-  expect received(card).is_same(first) and received(card).card == first.card
+  var save = brook()
+  first = received(save)
+  save.composition.melody = "1:2   1 5:2 3"
+  expect received(save).is_same(first) and received(save).card == first.card
+  var village = save.village(green)
   match each(0..8) {
-    0 => card.composition.title = "The brook"
-    1 => card.village.shape(60, :tree)
-    2 => card.composition.melody = "1 1 5 3:3"
-    3 => card.composition.melody = "1 1 5 5"
-    4 => card.composition.words += " unsung"
-    5 => card.roses = [:hugo]
-    6 => card.village.build(60, :lane)
-    else => card.village.build(60, :cottage(:kit))
+    0 => save.composition.title = "The brook"
+    1 => village.shape(60, :tree)
+    2 => save.composition.melody = "1 1 5 3:3"
+    3 => save.composition.melody = "1 1 5 5"
+    4 => save.composition.words += " unsung"
+    5 => save.roses = [:hugo]
+    6 => village.build(60, :lane)
+    else => village.build(60, :cottage(:kit))
   }
 
-  expect not received(card).is_same(first)
+  save.restore(green, Snapshot { ..save.snapshot(green), village })
+  expect not received(save).is_same(first)
 }

@@ -1,8 +1,7 @@
 import test_tabs { css, open_tab }
 
-import ./playing { house, open_planned, open_saved, stroke, voices }
-import ./progress { Progress }
-import ./verses { verses }
+import ./playing { house, open_saved, stroke, voices }
+import ./samples { planned_save, unlocked_save }
 
 with test_tabs
 
@@ -41,7 +40,7 @@ test "the gaps close as neighbors come within earshot" {
 }
 
 test "a gap before the tune has begun says who couldn't hand it on" {
-  tab = open_planned(2)
+  tab = open_saved(planned_save(2))
   tab.click("Start over")
   house(tab, "Lark", "J6")
   house(tab, "Greta", "H4")
@@ -62,7 +61,7 @@ test "a gap is explained while its tune is being written" {
 test "on any screen, a click on a gap brings its whole explanation into sight" {
   set_time_limit(120s)
   (width, height) = each((1280, 800), (1024, 700), (390, 800), (390, 700), (360, 600), (800, 360))
-  tab = open_saved(Progress { records: Map.of(verses, verse => (verse.title, verse.par())) })
+  tab = open_saved(unlocked_save())
   tab.resize(width, height)
   for screen in ["Verse 1", "Verse 7", "The Green", "Compose"] {
     tab.click(screen)

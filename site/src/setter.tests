@@ -1,10 +1,11 @@
 import test_tabs { BrowserTab, css, open_tab, wait }
 
 import ./playing {
-  Ear, address_of, brook, brook_code, copied_address, green_save, heading, lanes, open_saved, roses,
-  saved_text, shelf_save, solve_brook, squares_of, stroke, voices, water,
+  Ear, address_of, copied_address, heading, lanes, open_saved, roses, saved_text, solve_brook,
+  squares_of, stroke, voices, water,
 }
 import ./progress { Progress }
+import ./samples { brook, brook_code, green_save, shelf_save }
 import ./speaker { Speaker }
 
 with test_tabs, Speaker = Ear {}

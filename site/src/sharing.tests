@@ -2,9 +2,10 @@ import codec
 import test_tabs { BrowserTab, css, open_tab, role }
 
 import ./playing {
-  Ear, address_of, brook, copied_address, green_save, house, lanes, notes, offer_link, open_saved,
-  roses, stroke, trees, use_tool, voices, water,
+  Ear, address_of, copied_address, house, lanes, notes, offer_link, open_saved, roses, stroke,
+  trees, use_tool, voices, water,
 }
+import ./samples { brook, green_save, map_of }
 import ./speaker { Speaker }
 
 with test_tabs, Speaker = Ear {}
@@ -139,7 +140,7 @@ test "a link brings land, roses and a title in one step, and asks before it fell
 
 test "a link from before there were any has the four trees and the pond, and no roses or title" {
   tab = open_saved(brook())
-  packed = `{"map":"` + ".a+".pad_end(77, '.') + `","composition":{"melody":"1","words":"O"}}`
+  packed = `{"map":"` + map_of(".a+") + `","composition":{"melody":"1","words":"O"}}`
   tab.visit("/#green-{codec.base64_url(packed)}")
   for button in ["Open it", "Set"] { tab.click(button) }
   expect water(tab) == "F4" and trees(tab) == "A1 K1 A7 K7" and address_of(tab, "Ada") == "B1"

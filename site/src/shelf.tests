@@ -1,12 +1,8 @@
-import ./playing { brook, brook_code, green_save, shelf_save }
 import ./progress { Progress }
-import ./puzzle { send }
-
-fn titled(title: Str) -> Puzzle {
-  receive(brook_code(title)) else panic("The Brook can be sent")
+import ./samples {
+  brook, brook_code, brook_received, green_save, shelf_save, shelf_titles, verse_code,
 }
-
-fn titles(save: Progress) -> List<Text> { save.shelf.verses().map(verse => verse.title) }
+import ./verses { green, verses }
 
 type Number = Int where 1 <= it <= 24
 type Errand = follow_link(Number) | remove(Number)
@@ -16,17 +12,17 @@ const nearly_full = 18
 test "a shelf agrees with a plain list of titles, and never uses an id twice" (
   errands: [Errand; 8],
 ) {
-  var save = shelf_save(nearly_full), model = titles(save), used = save.shelf.codes.keys()
+  var save = shelf_save(nearly_full), model = shelf_titles(save), used = save.shelf.codes.keys()
   for errand in errands {
     match errand {
       :follow_link(number) => {
         title = "Brook {25 - number}"
         if model.find(title) is some(at) {
-          expect save.shelve(titled(title)) == save.shelf.codes.keys()[at]
+          expect save.shelve(brook_received(title)) == save.shelf.codes.keys()[at]
         } else if model.size == 20 {
-          expect save.shelve(titled(title)) fails ShelfFull {}
+          expect save.shelve(brook_received(title)) fails ShelfFull {}
         } else {
-          id = save.shelve(titled(title))
+          id = save.shelve(brook_received(title))
           expect not used.has(id)
           used.push(id)
           model.push(title)
@@ -39,21 +35,21 @@ test "a shelf agrees with a plain list of titles, and never uses an id twice" (
     }
   }
 
-  expect titles(save) == model
+  expect shelf_titles(save) == model
 }
 
 test "a saved verse that couldn't have been sent counts as none, and takes no room" {
   var save = shelf_save(20)
-  save.shelf.codes["friend 1"] = each("nonsense", send(green_save("a.b", "1 1").postcard()))
-  expect titles(save).size == 19
-  _ = save.shelve(titled("New"))
-  expect titles(save).first() == "Brook 2" and titles(save).last() == "New"
+  save.shelf.codes["friend 1"] = each("nonsense", verse_code(green_save("a.b", "1 1")))
+  expect shelf_titles(save).size == 19
+  _ = save.shelve(brook_received("New"))
+  expect shelf_titles(save).first() == "Brook 2" and shelf_titles(save).last() == "New"
 }
 
 test "a saved verse can't take the place of the green or of one of the seven" {
   var save = Progress {}
-  save.shelf.codes[each("The Green", "Three Doors")] = brook_code()
-  expect titles(save).is_empty()
+  save.shelf.codes[each(green.id, verses[0].id)] = brook_code()
+  expect shelf_titles(save).is_empty()
 }
 
 test "a new verse gets nothing of another's, though the save has lost count" {
@@ -61,8 +57,8 @@ test "a new verse gets nothing of another's, though the save has lost count" {
   save.shelf.last_number = 0
   save.keep("friend 2", brook().postcard().village)
   _ = save.record("friend 2", 4)
-  _ = save.shelve(titled("New"))
+  _ = save.shelve(brook_received("New"))
   verse = save.shelf.verses()[1]
-  expect titles(save) == ["Brook 1", "New"]
+  expect shelf_titles(save) == ["Brook 1", "New"]
   expect save.village(verse) == verse.start and not save.is_sung(verse)
 }

@@ -1,11 +1,10 @@
 import test_tabs { BrowserTab, css, wait }
 
 import ./playing {
-  Ear, Screen, address_of, brook, copied_address, green_save, heading, open_saved, roses, water,
-  x_of, y_of,
+  Ear, Screen, address_of, copied_address, heading, open_saved, roses, water, x_of, y_of,
 }
 import ./progress { Progress }
-import ./puzzle { receive }
+import ./samples { brook, green_save, map_of, received, unlocked_save }
 import ./speaker { Speaker }
 import ./verses { green, verses }
 
@@ -38,10 +37,7 @@ test "on a phone, Bram is housed with no scrolling as the first verse opens" {
 
 test "on a phone, the map, the tools, every singer, Sing, Repeat and the count fit together" {
   set_time_limit(120s)
-  tab = open_saved(
-    Progress { records: Map.of(verses, verse => (verse.title, verse.par())) },
-    screen: phone,
-  )
+  tab = open_saved(unlocked_save(), screen: phone)
   for index, singers in [3, 5, 6, 5, 5, 7, 7] {
     tab.click("Verse {index + 1}")
     expect_all_in_sight(tab, singers)
@@ -94,13 +90,12 @@ test "on a phone, all of Set fits with the whole map, and works by finger" {
 // Twenty verses, each with twelve singers, 64 notes, a title of 30 W's and one very long word.
 fn crowded_shelf() -> Progress {
   var theirs = Progress {}, save = Progress {}
-  theirs.maps[green.id] =
-    (".a*b+c.d.e." + ".".repeat(11) + "f.g.h.i.j.k" + ".".repeat(11) + "l").pad_end(77, '.')
+  theirs.maps[green.id] = map_of(".a*b+c.d.e. . f.g.h.i.j.k . l")
   theirs.composition.title = "W".repeat(30)
   theirs.composition.melody = "1 ".repeat(64)
   for shorter in 0..20 {
     theirs.composition.words = "W".repeat(600 - shorter)
-    _ = save.shelve(receive(theirs.postcard().pack()) else panic("Ada and Bram sing it whole"))
+    _ = save.shelve(received(theirs))
   }
 
   save

@@ -1,13 +1,5 @@
-import ./drawing { read_plots }
-import ./grid { cell_count }
-import ./tune { parse_tune }
+import ./samples { plots_of, song_on }
 import ./verses { verses }
-
-// How a melody is sung on a map whose first row is this.
-fn song_on(row: Str, melody: Str) -> Song {
-  plots = read_plots(row.pad_end(cell_count, '.')) else panic("the map is miswritten")
-  arrange(plots, parse_tune(melody, "") else panic("the melody is miswritten"))
-}
 
 fn obstacle_in(song: Song, at: Int, singer: Singer) -> Obstacle? {
   song.absences(at, [singer]).first()?.obstacle
@@ -34,7 +26,7 @@ test "everyone who could fill a gap has a reason not to" (
   tune: [Syllable; 12],
 ) {
   row = street.map(singer => singer.name.first_bytes(1)).join("+")
-  song = arrange(read_plots(row.pad_end(cell_count, '.')) else panic("it's miswritten"), tune)
+  song = arrange(plots_of(row), tune)
   for at, voice in song.chain {
     if voice is none { expect song.absences(at, Singer.all).size >= 2 }
   }
@@ -96,40 +88,29 @@ test "the tune doesn't jump back to a first singer who is out of earshot, even a
 
 test "a song that's shared out afresh goes to whoever has rested longest, however long ago" {
   // All three live on one lane.
-  row = "a+b".pad_end(11, '.') + ".+".pad_end(11, '.') + ".h"
-  expect rounds(song_on(row, "1"), 7) == "Ada | Bram | Hugo | Ada | Bram | Hugo | Ada"
+  expect rounds(song_on("a+b .+ .h", "1"), 7) == "Ada | Bram | Hugo | Ada | Bram | Hugo | Ada"
 }
 
 test "the village looks ahead, so that a gap which it can avoid doesn't come round for ever" {
-  row = "a+c".pad_end(11, '.') + ".+".pad_end(11, '.') + ".h"
-  expect rounds(song_on(row, "5 1 2 1"), 4)
+  expect rounds(song_on("a+c .+ .h", "5 1 2 1"), 4)
     == "Hugo Ada Cleo Hugo | - Ada Cleo Ada | Hugo Ada Cleo Ada | Hugo Ada Cleo Ada"
 }
 
-// A map that's drawn from its top left corner, with a space after each row.
-fn drawn(rows: Str) -> Text {
-  rows.words().list().map(row => row.pad_end(11, '.')).join("")
-}
-
 test "it does so even where a gap now would have spared more later" {
-  expect rounds(song_on(drawn(". ..d+f ...+ .l++e"), "5 3 5 5 5 6 6"), 6).split_text(" | ").list()
-    == [
-      "Finn Dov Finn Dov Finn Edie Lark", "- - - - - Lark Edie",
-      "Finn Dov Finn Dov Finn Edie Finn", "Dov - Dov Finn Dov Finn Edie",
-      "Finn Dov Finn Dov Finn Edie Finn", "Dov - Dov Finn Dov Finn Edie",
-    ]
+  expect rounds(song_on(". ..d+f ...+ .l++e", "5 3 5 5 5 6 6"), 6).split_text(" | ").list() == [
+    "Finn Dov Finn Dov Finn Edie Lark", "- - - - - Lark Edie",
+    "Finn Dov Finn Dov Finn Edie Finn", "Dov - Dov Finn Dov Finn Edie",
+    "Finn Dov Finn Dov Finn Edie Finn", "Dov - Dov Finn Dov Finn Edie",
+  ]
 
-  expect rounds(song_on(drawn("...e .l.+ .+++i .k.+ ...g"), "2 3 7 4 4"), 4)
-      .split_text(" | ")
-      .list()
-    == [
-      "Lark Kit Ivy Edie Greta", "- - Ivy Greta Edie",
-      "Greta - Ivy Greta Edie", "Greta - Ivy Greta Edie",
-    ]
+  expect rounds(song_on("...e .l.+ .+++i .k.+ ...g", "2 3 7 4 4"), 4).split_text(" | ").list() == [
+    "Lark Kit Ivy Edie Greta", "- - Ivy Greta Edie",
+    "Greta - Ivy Greta Edie", "Greta - Ivy Greta Edie",
+  ]
 }
 
 test "the first time doesn't look ahead, and no time takes an extra gap to spare a later one" {
-  expect rounds(song_on(drawn("....+d ...a+ ...+++h ...f"), "6 1 3"), 4)
+  expect rounds(song_on("....+d ...a+ ...+++h ...f", "6 1 3"), 4)
     == "Finn Ada Dov | - Ada Dov | - Ada Dov | - Ada Dov"
 }
 

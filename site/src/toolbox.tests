@@ -2,10 +2,11 @@
 import test_tabs { BrowserTab, css, open_tab }
 
 import ./playing {
-  Ear, address_of, green_save, house, lanes, open_saved, open_saved_text, roses, squares_of, stroke,
-  trees, use_tool, water, write_save,
+  Ear, address_of, house, lanes, open_saved, open_saved_text, roses, squares_of, stroke, trees,
+  use_tool, water, write_save,
 }
 import ./progress { Progress }
+import ./samples { green_save, map_of }
 import ./speaker { Speaker }
 
 with test_tabs, Speaker = Ear {}
@@ -68,14 +69,14 @@ test "Set's tools are put down on leaving it" {
 
 test "Start over leaves land from another tab that this one hasn't heard of yet" {
   tab = open_set("+")
-  theirs = Progress { ..green_save("+", "1"), land: "~".pad_end(77, '.') }
+  theirs = Progress { ..green_save("+", "1"), land: map_of("~") }
   write_save(tab, theirs, is_heard: false)
   tab.click("Start over")
   expect water(tab) == "A1" and trees(tab) == "" and lanes(tab) == ""
 }
 
 test "a save from before land could be shaped has the four trees and the pond" {
-  map = ".a+".pad_end(77, '.')
+  map = map_of(".a+")
   tab = open_saved_text(`{"last_opened":"The Green","maps":{"The Green":"` + map + `"}}`)
   expect trees(tab) == "A1 K1 A7 K7" and water(tab) == "F4" and lanes(tab) == "C1"
 }
