@@ -1,34 +1,61 @@
 #!/usr/bin/env node
-// The largest verse is sent from a browser that won't copy it, and takes the last place on a shelf.
+// Links are sent from a browser that refuses the clipboard, which a page test can't do.
 import assert from "node:assert/strict";
-import { withChromium } from "./support/chromium.mjs";
 
-// Twelve singers, 30 squares of lane and five arches.
-const map = ["...........", "a+b+c+d+e+f", "++*+*+*+*+*", "g+h+i+j+k+l", "+".repeat(14)].join("").padEnd(77, ".");
-const composed = (title) => ({ melody: "1 ".repeat(64), words: "歌 ".repeat(300), title });
-const saving = (progress) => `localStorage.progress = ${JSON.stringify(JSON.stringify(progress))};`;
+import { runTests } from "./support/chromium.mjs";
+import { brook, greenSave, mapOf, shelfSave, storing } from "./support/saves.mjs";
 
-await withChromium(async (open) => {
-  const title = "歌".repeat(30);
-  const green = { last_opened: "The Green", maps: { "The Green": map }, composition: composed(title) };
-  const setter = await open(`${saving(green)} navigator.clipboard.writeText = () => Promise.reject(new Error("no"));`);
-  await setter.click("[role=tab]:last-child");
-  await setter.click(".setter button");
-  await setter.waitFor(`document.querySelector("dialog input")`);
-  const link = await setter.evaluate(`document.querySelector("dialog input").value`);
+// Twelve singers, 30 squares of lane, five arches, and as many notes and words as there can be.
+const largest = (title) => ({
+  map: mapOf(". a+b+c+d+e+f ++*+*+*+*+* g+h+i+j+k+l +++++++++++ +++"),
+  melody: "1 ".repeat(64),
+  words: "歌 ".repeat(300),
+  title,
+});
 
-  const codes = {};
-  for (let number = 1; number <= 19; number++) {
-    const card = JSON.stringify({ map, composition: composed(`Verse ${number}`) });
-    codes[`friend ${number}`] = Buffer.from(card).toString("base64url");
-  }
+const refusingClipboard = `navigator.clipboard.writeText = () => Promise.reject(new Error("no"));`;
 
-  const friend = await open(saving({ shelf: { codes, last_number: 19 } }));
-  await friend.evaluate(`location.href = ${JSON.stringify(link)}`);
-  await friend.waitFor(`document.querySelector("aside h2").textContent === "${title}"`);
-  assert.deepEqual(await friend.texts(".tally, .tool small"), ["64 gaps in 64 notes", "34 left", "5 left"]);
-  await friend.click(".to-shelf");
-  await friend.waitFor(`document.querySelector(".shelf")`);
-  assert.deepEqual((await friend.texts(".shelf b")).slice(18), ["Verse 19", title]);
-  console.log(`ok: the largest verse travels in a link of ${link.length} letters`);
+async function openSet(open, green) {
+  const page = await open(storing(greenSave(green)) + refusingClipboard);
+  await page.click("[role=tab]:last-child");
+  return page;
+}
+
+// The link that a button offers to be copied by hand.
+async function linkFrom(page, button) {
+  await page.click(button);
+  await page.waitFor(`document.querySelector("dialog input")`);
+  return page.evaluate(`document.querySelector("dialog input").value`);
+}
+
+const share = ".actions > :nth-child(2)";
+const send = ".setter button";
+
+await runTests({
+  async "Share and Send as a verse show their links, and don't say that they were copied"(open) {
+    const page = await openSet(open, brook());
+    for (const [button, label, mark] of [
+      [share, "Copy this link to share your green", "#green-"],
+      [send, "Copy this link to send your verse", "#verse-"],
+    ]) {
+      assert(new URL(await linkFrom(page, button)).hash.startsWith(mark));
+      assert.deepEqual(await page.texts("dialog label, dialog footer button, .toast"), [label, "Done"]);
+      await page.click("dialog footer button");
+      await page.waitFor(`!document.querySelector("dialog input")`);
+    }
+  },
+
+  async "the largest verse travels in a link, and takes the last place on a shelf"(open) {
+    const title = "歌".repeat(30);
+    const link = await linkFrom(await openSet(open, largest(title)), send);
+
+    const earlier = Array.from({ length: 19 }, (_, at) => largest(`Verse ${at + 1}`));
+    const friend = await open(storing(shelfSave(earlier)));
+    await friend.evaluate(`location.href = ${JSON.stringify(link)}`);
+    await friend.waitFor(`document.querySelector("aside h2").textContent === "${title}"`);
+    assert.deepEqual(await friend.texts(".tally, .tool small"), ["64 gaps in 64 notes", "34 left", "5 left"]);
+    await friend.click(".to-shelf");
+    await friend.waitFor(`document.querySelector(".shelf")`);
+    assert.deepEqual((await friend.texts(".shelf b")).slice(18), ["Verse 19", title]);
+  },
 });

@@ -3,7 +3,7 @@
 // tune does when it's written out that many times and sung with Repeat off.
 import assert from "node:assert/strict";
 
-import { withChromium } from "./support/chromium.mjs";
+import { runTests } from "./support/chromium.mjs";
 import { halfBeat, lead, record } from "./support/recording.mjs";
 
 const sing = ".sing";
@@ -64,14 +64,4 @@ const tests = {
   },
 };
 
-await withChromium(async (open) => {
-  for (const [title, test] of Object.entries(tests)) {
-    try {
-      await test(open);
-      console.log(`ok: ${title}`);
-    } catch (error) {
-      console.log(`FAILED: ${title}\n${error.stack}`);
-      process.exitCode = 1;
-    }
-  }
-});
+await runTests(tests);

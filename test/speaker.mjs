@@ -2,7 +2,7 @@
 // Records the built page through its real speaker, and checks what a player would hear.
 import assert from "node:assert/strict";
 
-import { withChromium } from "./support/chromium.mjs";
+import { runTests } from "./support/chromium.mjs";
 import { halfBeat, lead, record } from "./support/recording.mjs";
 
 // The first note waits for a sleeping device until this many milliseconds after the click.
@@ -288,14 +288,4 @@ const tests = {
   },
 };
 
-await withChromium(async (open) => {
-  for (const [title, test] of Object.entries(tests)) {
-    try {
-      await test(open);
-      console.log(`ok: ${title}`);
-    } catch (error) {
-      console.log(`FAILED: ${title}\n${error.stack}`);
-      process.exitCode = 1;
-    }
-  }
-});
+await runTests(tests);

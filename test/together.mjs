@@ -3,13 +3,9 @@
 import assert from "node:assert/strict";
 import { setTimeout as sleep } from "node:timers/promises";
 import { withChromium } from "./support/chromium.mjs";
+import { brook, codeOf, shelfSave, storing } from "./support/saves.mjs";
 
-// The Brook, sent as a verse under any title.
-function codeOf(title) {
-  const map = (".".repeat(23) + "a+++h+d").padEnd(77, ".");
-  const card = { map, composition: { melody: "1 1 5 3", words: "", title } };
-  return Buffer.from(JSON.stringify(card)).toString("base64url");
-}
+const verseLink = (title) => `#verse-${codeOf(brook(title))}`;
 
 const fullMessage = "The shelf is full. Remove one of your friends’ verses, and open the link again.";
 
@@ -35,9 +31,7 @@ async function openTogether(newProfile, options) {
   const earlier = Array.from({ length: kept }, (_, at) => `Earlier ${at + 1}`);
   let player;
   if (kept > 0 || isBusy) {
-    const codes = Object.fromEntries(earlier.map((title, at) => [`friend ${at + 1}`, codeOf(title)]));
-    const save = JSON.stringify({ shelf: { codes, last_number: kept } });
-    player = await profile.newTab(`localStorage.progress = ${JSON.stringify(save)};`);
+    player = await profile.newTab(storing(shelfSave(earlier.map((title) => brook(title)))));
     await player.visit("");
   }
 
@@ -47,7 +41,7 @@ async function openTogether(newProfile, options) {
   await Promise.all(
     tabs.map(async (tab, at) => {
       await sleep(at * apart);
-      await tab.visit(`#verse-${codeOf(titles[at])}`);
+      await tab.visit(verseLink(titles[at]));
       await tab.waitFor(`location.hash === ""`);
     }),
   );
@@ -105,7 +99,7 @@ async function eventually(check) {
 
 async function shareAmongVerses(newProfile) {
   const profile = await newProfile();
-  const links = [`#verse-${codeOf("A")}`, `#green-${codeOf("Ours")}`, `#verse-${codeOf("B")}`];
+  const links = [verseLink("A"), `#green-${codeOf(brook("Ours"))}`, verseLink("B")];
   const tabs = await Promise.all(links.map(() => profile.newTab()));
   profile.slowDownload(300);
   await Promise.all(tabs.map((tab, at) => tab.visit(links[at])));
@@ -123,10 +117,10 @@ async function waitBehindStuckTab(newProfile) {
   const [stuck, tab] = [await profile.newTab(), await profile.newTab()];
   await stuck.visit("");
   await stuck.evaluate(`new Promise((held) => navigator.locks.request("links", () => new Promise(() => held())))`);
-  await tab.visit(`#verse-${codeOf("A")}`);
+  await tab.visit(verseLink("A"));
   await tab.waitFor(`navigator.locks.query().then(({ pending }) => pending.length === 1)`);
-  assert.equal(await tab.evaluate("location.hash"), `#verse-${codeOf("A")}`);
-  await tab.visit(`#verse-${codeOf("B")}`);
+  assert.equal(await tab.evaluate("location.hash"), verseLink("A"));
+  await tab.visit(verseLink("B"));
   await tab.waitFor(`location.hash === ""`);
   assert.deepEqual([await headingOf(tab), await shelfOf(tab)], ["B", ["A", "B"]]);
   await profile.close();

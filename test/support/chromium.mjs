@@ -66,6 +66,21 @@ export async function withChromium(work) {
   }
 }
 
+// Runs each method of `tests` in turn, with the function that opens the page, and reports it by name.
+export function runTests(tests) {
+  return withChromium(async (open) => {
+    for (const [title, test] of Object.entries(tests)) {
+      try {
+        await test(open);
+        console.log(`ok: ${title}`);
+      } catch (error) {
+        console.log(`FAILED: ${title}\n${error.stack}`);
+        process.exitCode = 1;
+      }
+    }
+  });
+}
+
 function findChromium() {
   const onPath = process.env.PATH.split(delimiter).flatMap((folder) =>
     ["chromium", "chromium-browser", "google-chrome"].map((name) => join(folder, name)),

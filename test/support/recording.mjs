@@ -1,6 +1,8 @@
 // Records the page in studio.js, and measures what was recorded. Times are in milliseconds.
 import { readFileSync } from "node:fs";
 
+import { greenSave, mapOf, storing } from "./saves.mjs";
+
 const studio = readFileSync(new URL("studio.js", import.meta.url), "utf8");
 
 // The first note is due `lead` after the click.
@@ -10,14 +12,10 @@ export const lead = 190;
 // A major scale on A, from any table of pitches. High do is left out, since it's in every low one.
 const scale = { do: 220, re: 246.94, mi: 277.18, fa: 293.66, sol: 329.63, la: 369.99, ti: 415.3 };
 
-// Opens the green with `map` as its third row, and records while `play` uses the page.
-export async function record(open, { map, melody, words = "" }, play) {
-  const progress = {
-    last_opened: "The Green",
-    maps: { "The Green": (".".repeat(22) + map).padEnd(77, ".") },
-    composition: { melody, words },
-  };
-  const page = await open(`localStorage.progress = ${JSON.stringify(JSON.stringify(progress))};\n${studio}`);
+// Opens a green whose `map` is only its third row, and records while `play` uses the page.
+export async function record(open, green, play) {
+  const save = greenSave({ ...green, map: mapOf(`. . ${green.map}`) });
+  const page = await open(`${storing(save)}\n${studio}`);
   await play({
     ...page,
     wait: (time) => page.evaluate(`studio.pass(${time})`),
