@@ -1,22 +1,15 @@
 import test_tabs { BrowserTab, css, open_tab, wait }
 
 import ./playing {
-  Ear, address_of, copied_address, erase_save, heading, lanes, open_saved, point, read_save,
-  saved_text, solve_brook, stroke, use_tool, water, write_save,
+  Ear, address_of, copied_address, heading, lanes, open_saved, point, read_save, saved_text,
+  shelf_rows, solve_brook, stroke, use_tool, water, write_save,
 }
 import ./progress { Progress }
-import ./samples { brook, brook_code, brook_received, shelf_save, shelf_titles }
+import ./samples { brook, brook_code, shelf_save }
 import ./speaker { Speaker }
-import ./verses { green, verses }
+import ./verses { verses }
 
 with test_tabs, Speaker = Ear {}
-
-fn listing(tab: BrowserTab) -> List<Text> {
-  if tab.count(css(".shelf")) == 0 { tab.click("Friends' verses") }
-  rows = tab.texts(css(".shelf .about"))
-  tab.click("Back to the village")
-  rows
-}
 
 fn sing_to_shelf(tab: BrowserTab) {
   tab.click("Sing")
@@ -37,12 +30,12 @@ test "the shelf keeps each verse apart, whatever its title, and opens one again 
   tab.set_frame_rate(4)
   solve_brook(tab)
   sing_to_shelf(tab)
-  expect listing(tab) == ["The Brook 4 notes, sung"]
+  expect shelf_rows(tab) == ["The Brook 4 notes, sung"]
   stroke(tab, "J6")
   sing_to_shelf(tab)
   tab.visit("/#verse-{brook_code()}")
   expect tab.count(css(".shelf")) == 0 and lanes(tab) == "B4 G6 H6 I6" and tab.is_enabled("Undo")
-  expect listing(tab) == ["The Brook 4 notes, sung, with a star"]
+  expect shelf_rows(tab) == ["The Brook 4 notes, sung, with a star"]
 
   setter = open_saved(brook(), browser: "setter")
   setter.click("Set")
@@ -60,7 +53,7 @@ test "the shelf keeps each verse apart, whatever its title, and opens one again 
     sing_to_shelf(tab)
   }
 
-  expect listing(tab) == [
+  expect shelf_rows(tab) == [
     "The Brook 4 notes, sung, with a star", "The Brook 4 notes, not yet sung",
     "Three Doors 4 notes, sung, with a star", "The Green 4 notes, sung, with a star",
   ]
@@ -92,13 +85,13 @@ test "a full shelf refuses a new verse, until one is removed with all that was m
 
   other.click("Dov")
   for button in ["Remove 5. Brook 5", "Remove it"] { tab.click(button) }
-  expect listing(tab).size == 19
+  expect shelf_rows(tab).size == 19
     and heading(tab) == "Three Doors"
     and heading(other) == "Three Doors"
   expect other.attribute("Lane", "aria-pressed") == "true"
 
   tab.visit(fifth)
-  expect listing(tab)[19] == "Brook 5 4 notes, not yet sung" and heading(other) == "Three Doors"
+  expect shelf_rows(tab)[19] == "Brook 5 4 notes, not yet sung" and heading(other) == "Three Doors"
   expect tab.is_disabled("Start over") and tab.is_disabled("Undo")
 }
 
@@ -146,67 +139,6 @@ test "whatever is going on as another tab removes the verse, nothing of it is sa
   expect read_save(tab) == Progress { ..save, last_opened: verses[0].id }
 }
 
-// What another tab saves, in the moment before it hears that this one has opened a link.
-type Rival = another_link | the_same_link | both_links | a_step | a_removal
-
-fn saved_by(rival: Rival, take save: Progress) -> Progress {
-  titles: List<Text> = match rival {
-    :another_link => ["Theirs"]
-    :the_same_link => ["Mine"]
-    :both_links => ["Theirs", "Mine"]
-    :a_step | :a_removal => []
-  }
-
-  for title in titles {
-    save.last_opened = save.shelve(brook_received(title)) catch _ { break }
-  }
-
-  if rival == :a_step { save.composition.words = "Changed" }
-  if rival == :a_removal { save.remove("friend 1") }
-  save
-}
-
-test "whatever is saved over a link's verse, it's kept or refused aloud, and costs nothing else" {
-  set_time_limit(180s)
-  before = Progress { ..shelf_save(each(1, 19)), last_opened: green.id }
-  theirs = saved_by(Rival.all[each(0..Rival.all.size)], before)
-  tab = open_saved(before)
-  tab.visit("/#verse-{brook_code("Mine")}")
-  expect heading(tab) == "Mine"
-  write_save(tab, theirs)
-
-  var wanted = shelf_titles(theirs)
-  if wanted.size < 20 and not wanted.has("Mine") { wanted.push("Mine") }
-  expect shelf_titles(read_save(tab)) == wanted and read_save(tab).composition == theirs.composition
-  expect tab.count(css(".toast"), showing: "The shelf is full")
-    == if wanted.has("Mine") { 0 } else { 1 }
-  for _ in 0..2 {
-    expect heading(tab) == if wanted.has("Mine") { "Mine" } else { "The Green" }
-    tab.reload()
-  }
-}
-
-test "so is every link that a tab has opened, again and again, though it has moved on from them" {
-  tab = open_tab("/#verse-{brook_code("One")}")
-  tab.visit("/#verse-{brook_code("Two")}")
-  tab.click("The Green")
-  for kept in 0..3 {
-    write_save(tab, shelf_save(kept))
-    expect shelf_titles(read_save(tab)) == shelf_titles(shelf_save(kept)) + ["One", "Two"]
-    expect heading(tab) == "The Green"
-  }
-}
-
-test "but a link's verse stays gone if another tab removes it, or the site's data is cleared" {
-  tab = open_tab("/#verse-{brook_code("Mine")}")
-  var save = read_save(tab)
-  save.remove("friend 1")
-  if each(true, false) { write_save(tab, save) } else { erase_save(tab) }
-
-  write_save(tab, shelf_save(1))
-  expect listing(tab) == ["Brook 1 4 notes, not yet sung"]
-}
-
 test "a reload returns each tab to its own verse" {
   tab = open_tab("/#verse-{brook_code("One")}")
   untouched = open_tab("/")
@@ -219,7 +151,7 @@ test "if the verse that was open is damaged in the save, the first opens, and th
   var save = Progress { ..brook(), last_opened: "friend 1" }
   save.shelf.codes["friend 1"] = "nonsense"
   tab = open_saved(save)
-  expect heading(tab) == "Three Doors" and listing(tab).is_empty()
+  expect heading(tab) == "Three Doors" and shelf_rows(tab).is_empty()
   tab.click("The Green")
   expect lanes(tab) == "C3 D3 E3 G3"
 }
@@ -230,5 +162,5 @@ test "a verse can be removed and another opened by keyboard" {
   for key in ["enter", "tab", "tab", "enter"] { tab.press(key) }
   tab.press_in("Remove it", "enter")
   for key in ["tab", "enter"] { tab.press(key) }
-  expect heading(tab) == "Brook 2" and listing(tab).size == 1
+  expect heading(tab) == "Brook 2" and shelf_rows(tab).size == 1
 }

@@ -1,13 +1,12 @@
 // The verse that's open, what has been made of it, and the steps that led there.
 import storage
-import widgets/toasts
 
 import ./composition { Revision }
 import ./grid { Cell, Plot }
 import ./postcard { Postcard }
 import ./progress { Progress }
 import ./puzzle { Puzzle }
-import ./shelf { ShelfFull }
+import ./rescue
 import ./singers { Singer }
 import ./snapshot { Snapshot }
 import ./song { arrange }
@@ -23,13 +22,8 @@ live opened_here = storage.slot("opened", "", area: :tab, shows_notice: false)
 // Each verse has its own, under its id.
 var trails = Map<Text, Trail>()
 
-// A verse that a link has brought to this tab, and where the player was until then.
-data Arrival { sent: Puzzle, id: Text, code: Text, came_from: Text }
-
-var arrivals: List<Arrival> = []
-
 pub live progress = @saved.value
-var opened = @saved.value.resume(@opened_here.found else @saved.value.last_opened)
+pub var opened = @saved.value.resume(@opened_here.found else @saved.value.last_opened)
 pub var is_applauding = false
 
 // Reading the shelf sings every plan on it, so this keeps that from happening at each step.
@@ -70,6 +64,11 @@ pub fn open(id: Str) {
   @is_applauding = false
   @saved.change(it => it.last_opened = id)
 }
+
+// Changes which verse this tab has open, though the player didn't ask, and so saves nothing.
+pub fn redirect(id: Str) { @opened = id }
+
+pub fn has_save() -> Bool { @saved.found is not none }
 
 // Fails with a Refusal if the rules of building don't allow it. A change that goes on from the last
 // one, as in a drag, is undone along with it.
@@ -119,38 +118,12 @@ pub fn end_typing() {
 
 pub fn adopt(card: Postcard) { change(green, trail => trail.go_to(card.snapshot())) }
 
-// Returns the verse's id, or tells the player that there's no room.
-pub fn shelve(sent: Puzzle, came_from: Str) -> Text? {
-  id = @saved.change(it => it.shelve(sent)) catch ShelfFull(_) {
-    toasts.show(
-      "The shelf is full. Remove one of your friends’ verses, and open the link again.",
-      kind: :error,
-    )
-    return none
-  }
-
-  @arrivals.retain(it => it.id != id)
-  @arrivals.push(Arrival { sent, id, code: @shelf.codes[id], came_from })
-  id
-}
-
-// Every save holds the whole shelf, and a tab hears of another's a moment late. So a verse that has
-// just arrived may be saved over, and its id given to another. Then it's shelved again.
-fn shelve_lost_arrivals() {
-  if @saved.found is none { @arrivals.clear() }
-  @arrivals.retain(it => not @shelf.has_retired(it.id))
-  lost = @arrivals.filter(it => @shelf.codes.get(it.id) != it.code)
-  @arrivals.retain(it => not lost.has(it))
-  was_open = copy @opened
-  for arrival in lost {
-    id = shelve(arrival.sent, arrival.came_from)
-    if arrival.id == was_open { @opened = id else arrival.came_from }
-  }
-}
+// Returns the verse's id, or fails with ShelfFull. A link's verse comes by way of rescue.stet.
+pub fn shelve(sent: Puzzle) -> Text { @saved.change(it => it.shelve(sent)) }
 
 pub fn remove(id: Str) {
   @saved.change(it => it.remove(id))
-  @arrivals.retain(it => it.id != id)
+  rescue.stop_watching(id)
   _ = @trails.swap_remove(id)
 }
 
@@ -177,7 +150,7 @@ fn change<E>(subject: Verse, make_change: pure fn(edit Trail) fails E) fails E {
 }
 
 fn hear_other_tab() {
-  shelve_lost_arrivals()
+  rescue.shelve_lost_verses()
   for id in @trails.keys() {
     subject = find(id) else {
       _ = @trails.swap_remove(id)

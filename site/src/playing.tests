@@ -157,3 +157,11 @@ pub fn lengths(tab: BrowserTab) -> Text {
 
   found.join(" ")
 }
+
+// The shelf's rows, as the player sees them.
+pub fn shelf_rows(tab: BrowserTab) -> List<Text> {
+  if tab.count(css(".shelf")) == 0 { tab.click("Friends' verses") }
+  rows = tab.texts(css(".shelf .about"))
+  tab.click("Back to the village")
+  rows
+}

@@ -9,6 +9,7 @@ import ./game
 import ./journey
 import ./postcard { Postcard, unpack }
 import ./puzzle { Puzzle, receive, send }
+import ./rescue { shelve_and_watch }
 import ./turns { in_turn }
 import ./verses { green }
 
@@ -113,6 +114,6 @@ action deliver(delivery: Delivery) {
       game.adopt(card)
       journey.go_to(green.id)
     }
-    :verse(sent) => if game.shelve(sent, game.verse.id) is some(id) { journey.go_to(id) }
+    :verse(sent) => if shelve_and_watch(sent, game.verse.id) is some(id) { journey.go_to(id) }
   })
 }

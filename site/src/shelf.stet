@@ -18,8 +18,13 @@ pub Shelf is Json
 
 pub data ShelfFull {}
 
-// No title goes into a friend's id, so it's never that of the green or of one of the seven.
-pub fn is_friends(id: Str) -> Bool { id.starts_with("friend ") }
+// A friend's id is this and a number. No title goes into it, so it's never that of the green or of
+// one of the seven.
+const id_prefix = "friend "
+
+pub fn is_friends(id: Str) -> Bool { id.starts_with(id_prefix) }
+fn id_for(number: Int) -> Text { "{id_prefix}{number}" }
+fn number_of(id: Str) -> Int? { id.strip_prefix(id_prefix)?.to_int() }
 
 pub fn Shelf.puzzle(self, id: Str) -> Puzzle? {
   if is_friends(id) { receive(try @codes.get(id)) } else { none }
@@ -40,7 +45,7 @@ pub fn Shelf.id_of(self, wanted: Puzzle) -> Text? {
 // A verse that's removed leaves its id counted and unused. If it's gone in any other way, then it
 // was saved over by a tab that hadn't heard of it yet.
 pub fn Shelf.has_retired(self, id: Str) -> Bool {
-  number = id.strip_prefix("friend ")?.to_int() else return false
+  number = number_of(id) else return false
   number <= @last_number and not @codes.has(id)
 }
 
@@ -58,7 +63,7 @@ pub fn Shelf.add(edit self, sent: Puzzle) -> Text {
   if @size() >= shelf_size { fail ShelfFull {} }
   loop {
     @last_number += 1
-    id = "friend {@last_number}"
+    id = id_for(@last_number)
     if not @codes.has(id) {
       @codes[id] = sent.card.pack()
       return id
