@@ -37,6 +37,8 @@ pub live is_adrift = @verse.id != @opened
 pub live is_on_green = @opened == green.id
 pub live verse = find(@opened) else verses[0]
 pub live village = @progress.village(@verse)
+
+// The first time through, by which the village is judged. performance.stet has any later one.
 pub live song = arrange(@village.plots, @verse.tune)
 
 pub live can_undo = @trails.get(@verse.id) is some(trail) and trail.can_undo()

@@ -21,10 +21,10 @@ pub view Handoff() {
 // The syllable over its singer's roof. In a gap, there's a question over each who knows the note.
 pub view Bubbles() {
   at = performance.sung else return
-  syllable = game.song.tune.get(at) else return
+  syllable = game.verse.tune.get(at) else return
 
   <g key={at}>
-    for singer in game.song.choir.members {
+    for singer in game.village.site.singers() {
       home = home_of(game.village.plots, singer) else continue
       if performance.singer == singer {
         <Bubble home={home} text={syllable.text} note={syllable.note} is_gap={false}/>
@@ -35,7 +35,7 @@ pub view Bubbles() {
   </g>
 }
 
-// More fireflies come out as the gaps close.
+// More fireflies come out as the gaps close, and a gap that comes of going round costs none.
 pub view Fireflies() {
   live sung_notes = game.song.tune.size - game.song.gap_count()
   live count = 30 * @sung_notes / max(game.song.tune.size, 1)

@@ -170,7 +170,7 @@ view Cursor(cell: Cell) {
 
 view Buildings(village: Village) {
   live route = if performance.sung is some(at) {
-    performance.route_to(performance.song, at)
+    performance.route_to(performance.current_song, at)
   } else {
     []
   }

@@ -19,17 +19,28 @@ pub var performers: Performers? = none
 
 pub var is_repeating = false
 
-// The time through that's being sung. Once the song has gone round, its singers may be others.
-var later_song: Song? = none
-pub live has_gone_round = @later_song is not none
-pub live song = @later_song else game.song
+// Where the song has got to. The bells play only a first time through, whose sequel stays far off.
+data Place { time: Time = :first, sequel: Sequel = :far_off }
 
-// The end of a time through. A final one ends the song even if Repeat is on.
-data Join { due: MonotonicTime, is_final: Bool }
+// The first time through is `game.song`. In a later one, the singers may be others.
+type Time = first | later(Song)
 
-// The join that's no more than `lead` away, and what follows it, once its first note has been sent.
-var join: Join? = none
-var next_song: Song? = none
+// What follows this time through. That's chosen `lead` before it ends, since the next note has to
+// be sent then, but Repeat may still be switched until the end is due.
+type Sequel =
+  | far_off
+  | applause
+  | silence(due: MonotonicTime)
+  // Its first note has been sent.
+  | another_time(due: MonotonicTime, next: Song)
+
+var place = Place {}
+
+pub live has_gone_round = @place.time is :later(_)
+
+// The time through that's being sung, or the first if none is. Read this to show who sings a note,
+// or where the gaps are. To judge the village, as for finishing a verse, read `game.song`.
+pub live current_song = if @place.time is :later(song) { song } else { game.song }
 
 pub data Arrival { note: Note, route: List<Cell>, due: MonotonicTime }
 
@@ -40,7 +51,7 @@ pub var sounding: Int? = none
 // The same as `sounding`, unless it's the bells that are playing.
 pub live sung: Int? = if @performers == :village { @sounding } else { none }
 
-pub live singer: Singer? = if @sung is some(at) and @song.chain.get(at) is some(voice) {
+pub live singer: Singer? = if @sung is some(at) and @current_song.chain.get(at) is some(voice) {
   voice
 } else {
   none
@@ -49,12 +60,16 @@ pub live singer: Singer? = if @sung is some(at) and @song.chain.get(at) is some(
 pub fn toggle(wanted: Performers) {
   was_playing = @performers == wanted
   stop()
-  if not was_playing and not game.song.tune.is_empty() { perform(wanted) }
+  if not was_playing and not game.verse.tune.is_empty() { perform(wanted) }
 }
 
 pub fn set_repeat(is_on: Bool) {
   @is_repeating = is_on
-  prepare_join()
+  if not is_on {
+    take_back_first_note()
+  } else if @place.sequel is :silence(due) {
+    follow_repeat(due)
+  }
 }
 
 pub fn stop() {
@@ -66,9 +81,7 @@ pub fn stop() {
 
 fn fall_silent() {
   @performers = none
-  @later_song = none
-  @join = none
-  @next_song = none
+  @place = Place {}
   @arriving = none
   @sounding = none
 }
@@ -76,7 +89,7 @@ fn fall_silent() {
 // Half of one chain and half of another could break the rules, so any change ends the song. So does
 // leaving for a verse that looks the same, which would otherwise get the record.
 task stop_at_change {
-  restart on game.verse.id, game.village, game.song.tune
+  restart on game.verse.id, game.village, game.verse.tune
 
   stop()
 }
@@ -89,34 +102,35 @@ action perform(who: Performers) {
 
   // If the speaker doesn't wake in time, the doorways are lit without it.
   _ = await Speaker.wake()
+  due = await lead_up_to(who, 0, due)
   loop {
-    for at, syllable in copy @song.tune {
-      // A later time's first note is sent from the join before it.
-      if at > 0 or not @has_gone_round {
-        due = await wait_to_send(due)
-        send(who, @song, at, due)
-        await sleep(due - Clock.monotonic())
-      }
-
-      @sounding = at
-      due += half_beat * syllable.length
-    }
-
-    can_finish = who == :village and not @has_gone_round
-    due = await wait_to_send(due)
-    @join = Join { due, is_final: who == :bells or (can_finish and game.would_applaud()) }
-    prepare_join()
-    await sleep(due - Clock.monotonic())
-
-    // Another tab may have changed the record since the applause was foreseen.
-    if can_finish { @join = Join { due, is_final: game.finish_song() } }
-    prepare_join()
-    @join = none
-    @later_song = @next_song.take()
-    if not @has_gone_round { break }
+    due = await play_through(who, due)
+    next = await wait_for_sequel(who, due) else break
+    @place = Place { time: :later(next) }
   }
 
   fall_silent()
+}
+
+// Begins as the first note sounds, and stops `lead` before the end. Returns the time of that end.
+fn play_through(who: Performers, start: MonotonicTime) -> MonotonicTime {
+  tune = copy @current_song.tune
+  var due = start
+  for at, syllable in tune {
+    @sounding = at
+    due += half_beat * syllable.length
+    if at + 1 < tune.size { due = await lead_up_to(who, at + 1, due) }
+  }
+
+  await wait_to_send(due)
+}
+
+// Sends a note, and waits until it sounds. Returns the time at which it did.
+fn lead_up_to(who: Performers, at: Int, planned: MonotonicTime) -> MonotonicTime {
+  due = await wait_to_send(planned)
+  send(who, @current_song, at, due)
+  await sleep(due - Clock.monotonic())
+  due
 }
 
 // Returns when the note is due after all. If the page was held up, the rest of the song comes late
@@ -126,19 +140,43 @@ fn wait_to_send(due: MonotonicTime) -> MonotonicTime {
   max(due, Clock.monotonic())
 }
 
-// Sends the next time's first note, or takes it back, since Repeat may be switched at any moment
-// until that note is due.
-fn prepare_join() {
-  Join { due, is_final } = @join else return
-  if @is_repeating and not is_final {
-    if @next_song is not none { return }
-    next = @song.again()
-    send(:village, next, 0, due)
-    @next_song = next
-  } else if @next_song.take() is some(next) {
-    if not next.is_gap(0) { Speaker.take_back_voice() }
-    @arriving = none
+// Waits for the end of a time through, and returns the next if the song goes round.
+fn wait_for_sequel(who: Performers, due: MonotonicTime) -> Song? {
+  can_finish = who == :village and not @has_gone_round
+  if can_finish and game.would_applaud() {
+    @place.sequel = :applause
+  } else if who == :village {
+    follow_repeat(due)
   }
+
+  await sleep(due - Clock.monotonic())
+
+  // Another tab may have changed the record meanwhile, and so brought applause or taken it away.
+  if can_finish and game.finish_song() {
+    take_back_first_note()
+    return none
+  }
+
+  if @place.sequel is :applause { follow_repeat(due) }
+  if @place.sequel is :another_time(_, next) { next } else { none }
+}
+
+// Chooses the sequel by the switch as it stands. Another time through has its first note sent.
+fn follow_repeat(due: MonotonicTime) {
+  if @is_repeating {
+    next = @current_song.again()
+    send(:village, next, 0, due)
+    @place.sequel = :another_time(due, next)
+  } else {
+    @place.sequel = :silence(due)
+  }
+}
+
+fn take_back_first_note() {
+  :another_time(due, next) = copy @place.sequel else return
+  if not next.is_gap(0) { Speaker.take_back_voice() }
+  @arriving = none
+  @place.sequel = :silence(due)
 }
 
 fn send(who: Performers, song: Song, at: Int, due: MonotonicTime) {

@@ -444,6 +444,20 @@ test "if another tab wins the applause during the last note, the song goes round
   expect singers_heard() == "Ada Bram Ada Cleo Bram Ada Cleo" and tab.count(css(".applause")) == 0
 }
 
+test "if another tab loses the record during the last note, applause ends the song after all" {
+  var save = planned_save(1)
+  save.records[verses[0].id] = 2
+  tab = open_saved(save)
+  tab.click("Repeat")
+  start_singing(tab)
+  wait(3450ms)
+  write_save(tab, planned_save(1))
+  wait(80ms)
+  expect tab.count(css(".applause")) == 1 and tab.count(css(".lit")) == 0
+  expect singers_heard() == "Ada Bram Ada Cleo Bram Ada Cleo"
+    and Speaker.take_back_voice.calls.size == 1
+}
+
 test "where Ada ends the song, Cleo begins it again, and the score and the lanes show that" {
   tab = open_saved(planned_save(1))
   tab.click("Sing")

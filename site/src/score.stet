@@ -13,10 +13,10 @@ import ./wording { absence_text, gap_count_text }
 // The gap that the player asked about. It may have been filled since.
 var asked_gap: Int? = none
 
-live shown_gap = if @asked_gap is some(at) and performance.song.is_gap(at) {
+live shown_gap = if @asked_gap is some(at) and performance.current_song.is_gap(at) {
   at
 } else {
-  performance.song.first_gap()
+  performance.current_song.first_gap()
 }
 
 // A long tune is wider than the page, so the score slides along to keep this note in sight.
@@ -38,18 +38,18 @@ pub view Score() {
 
   // A new verse is shown from its start, and a tune that's being written from its end.
   task follow_tune {
-    restart on game.verse.id, game.song.tune.size
+    restart on game.verse.id, game.verse.tune.size
 
     @asked_gap = none
     await next_draw()
-    slide_to(if game.is_on_green { max(game.song.tune.size - 1, 0) } else { 0 })
+    slide_to(if game.is_on_green { max(game.verse.tune.size - 1, 0) } else { 0 })
   }
 
   <section class="song" aria-label="The song">
     <div class="controls">
       <button
         class="primary sing"
-        disabled={game.song.tune.is_empty()}
+        disabled={game.verse.tune.is_empty()}
         on.click={performance.toggle(:village)}
       >
         if performance.performers == :village {
@@ -69,22 +69,22 @@ pub view Score() {
       </label>
       <button
         class="small"
-        disabled={game.song.tune.is_empty()}
+        disabled={game.verse.tune.is_empty()}
         aria-pressed={performance.performers == :bells}
         on.click={performance.toggle(:bells)}
       >
         <Icon name={icons.bell}/>"Hear the tune"
       </button>
-      <p class="tally" class.whole={performance.song.is_whole()} role="status">
-        {gap_count_text(performance.song)}
+      <p class="tally" class.whole={performance.current_song.is_whole()} role="status">
+        {gap_count_text(performance.current_song)}
       </p>
     </div>
-    if game.song.tune.is_empty() {
+    if game.verse.tune.is_empty() {
       <p class="no-tune">"There’s no tune yet. Add some notes under Compose."</p>
     }
     <ol class="score">
-      for at, syllable in performance.song.tune key at {
-        <ScoreNote at={at} syllable={syllable} voice={performance.song.chain[at]}/>
+      for at, syllable in performance.current_song.tune key at {
+        <ScoreNote at={at} syllable={syllable} voice={performance.current_song.chain[at]}/>
       }
     </ol>
   </section>
@@ -123,7 +123,7 @@ view ScoreNote(at: Int, syllable: Syllable, voice: Singer?) {
 
 pub view Missing() {
   at = @shown_gap else return
-  syllable = performance.song.tune[at]
+  syllable = performance.current_song.tune[at]
 
   <section id="missing" class="missing" aria-label="Who is missing">
     <h3>
@@ -132,7 +132,8 @@ pub view Missing() {
       "?"
     </h3>
     <ul>
-      for absence in performance.song.absences(at, game.village.site.singers()) key absence.singer {
+      for absence in performance.current_song.absences(at, game.village.site.singers())
+          key absence.singer {
         <li><Portrait singer={absence.singer}/>{absence_text(absence)}</li>
       }
     </ul>
