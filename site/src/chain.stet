@@ -26,6 +26,11 @@ pub data Choir {
   holder: Holder = :nobody,
 }
 
+pub spec fn is_same_village(a: Choir, b: Choir) -> Bool {
+  a.in_earshot == b.in_earshot
+    and every singer: Singer { a.members.has(singer) == b.members.has(singer) }
+}
+
 pub spec fn keeps_rules(choir: Choir, notes: [Note], chain: [Singer?]) -> Bool {
   chain.size == notes.size and every at in 0..chain.size { keeps_rules_at(choir, notes, chain, at) }
 }
@@ -58,6 +63,15 @@ pub spec fn last_singer(choir: Choir, chain: [Singer?], at: Int) -> Singer? {
 
   if at == 0 { return choir.holder.singer() }
   if chain[at - 1] is none { last_singer(choir, chain, at - 1) } else { chain[at - 1] }
+}
+
+// Who sings next after the note at `at`.
+pub spec fn next_singer(chain: [Singer?], at: Int) -> Singer? {
+  require 0 <= at < chain.size
+  decreases chain.size - at
+
+  if at + 1 == chain.size { return none }
+  if chain[at + 1] is none { next_singer(chain, at + 1) } else { chain[at + 1] }
 }
 
 pub spec fn holder_at(choir: Choir, chain: [Singer?], at: Int) -> Holder {
@@ -149,4 +163,33 @@ pub spec fn has_rested_longer(so_far: [Singer?], a: Singer, b: Singer) -> Bool {
   any at in 0..so_far.size {
     so_far[at] == b and every later in at..so_far.size { so_far[later] != a }
   }
+}
+
+// No gap has someone whom nothing keeps from filling it.
+pub spec fn leaves_nobody_free(choir: Choir, notes: [Note], chain: [Singer?]) -> Bool {
+  chain.size == notes.size and every at in 0..chain.size {
+    every singer: Singer {
+      chain[at] is not none or not is_free(choir, notes, chain, at, singer)
+    }
+  }
+}
+
+pub spec fn is_free(
+  choir: Choir,
+  notes: [Note],
+  chain: [Singer?],
+  at: Int,
+  singer: Singer,
+) -> Bool {
+  require 0 <= at < chain.size and at < notes.size
+
+  choir.members.has(singer)
+    and singer.knows(notes[at])
+    and not has_just_sung(choir, chain, at, singer)
+    and (if last_singer(choir, chain, at) is some(giver) {
+      giver == singer or choir.in_earshot.has((giver, singer))
+    })
+    and if next_singer(chain, at) is some(taker) {
+      taker == singer or choir.in_earshot.has((singer, taker))
+    }
 }

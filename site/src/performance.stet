@@ -1,8 +1,9 @@
 // Plays the tune through, a note at a time, and round again while Repeat is on.
+import ./choir { handoff }
 import ./game
 import ./grid { Cell, column_of, columns, home_of }
 import ./singers { Singer }
-import ./song { Song, handoff }
+import ./song { Song }
 import ./speaker { Sound, Speaker, Utterance }
 import ./tune { Note }
 

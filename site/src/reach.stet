@@ -1,12 +1,12 @@
 // Shows how far one singer's voice carries, and where a cottage could go.
 import ./buildings { lane_path }
+import ./choir { handoff }
 import ./earshot { spread }
 import ./game
 import ./grid { Cell, Plots, cell_count, cell_name, home_of }
 import ./hand
 import ./shapes { center }
 import ./singers { Singer }
-import ./song { handoff }
 import ./wording { listed }
 
 // A cottage to ask about, in the village as it is or as it's about to be.

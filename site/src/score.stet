@@ -2,6 +2,7 @@
 import browser
 import icons { Icon }
 
+import ./absence { absences }
 import ./game
 import ./performance
 import ./portraits { Portrait }
@@ -124,6 +125,7 @@ view ScoreNote(at: Int, syllable: Syllable, voice: Singer?) {
 pub view Missing() {
   at = @shown_gap else return
   syllable = performance.current_song.tune[at]
+  missing = absences(performance.current_song, at, game.village.site.singers())
 
   <section id="missing" class="missing" aria-label="Who is missing">
     <h3>
@@ -132,8 +134,7 @@ pub view Missing() {
       "?"
     </h3>
     <ul>
-      for absence in performance.current_song.absences(at, game.village.site.singers())
-          key absence.singer {
+      for absence in missing key absence.singer {
         <li><Portrait singer={absence.singer}/>{absence_text(absence)}</li>
       }
     </ul>

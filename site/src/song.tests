@@ -1,9 +1,7 @@
-import ./samples { plots_of, song_on }
+import ./absence { absences }
+import ./grid { Cell }
+import ./samples { song_on }
 import ./verses { verses }
-
-fn obstacle_in(song: Song, at: Int, singer: Singer) -> Obstacle? {
-  song.absences(at, [singer]).first()?.obstacle
-}
 
 test "a tune goes down a lane and back" {
   song = song_on("a+b+++g", "3 1 4 2 3")
@@ -12,38 +10,6 @@ test "a tune goes down a lane and back" {
 }
 
 expect not song_on("a", "").is_whole()
-
-test "a gap says who is missing, and why" {
-  expect obstacle_in(song_on("a", "3 2"), 1, :bram) == :no_cottage
-  expect obstacle_in(song_on("a", "3 2"), 1, :ada) is none
-  expect obstacle_in(song_on("a", "3 1"), 1, :ada) == :just_sang
-  expect obstacle_in(song_on("a++++b", "3 2 3"), 1, :bram) == :cannot_hear(:ada)
-  expect obstacle_in(song_on("g..f+j", "4 6 7"), 0, :greta) == :cannot_reach(:finn)
-}
-
-test "everyone who could fill a gap has a reason not to" (
-  street: [Singer; 6],
-  tune: [Syllable; 12],
-) {
-  row = street.map(singer => singer.name.first_bytes(1)).join("+")
-  song = arrange(plots_of(row), tune)
-  for at, voice in song.chain {
-    if voice is none { expect song.absences(at, Singer.all).size >= 2 }
-  }
-}
-
-// The plans have forks, loops and arches, and clearing squares cuts them into separate hamlets.
-test "so does everyone in a branching village" (cleared: [Cell; 12], tune: [Syllable; 16]) {
-  for verse in verses {
-    var plots = copy verse.plan
-    for cell in cleared { plots[cell] = :empty }
-    for song in [arrange(plots, verse.tune), arrange(plots, tune)] {
-      for at, voice in song.chain {
-        if voice is none { expect song.absences(at, Singer.all).size >= 2 }
-      }
-    }
-  }
-}
 
 // Who sings each of the first few times through.
 fn rounds(first: Song, count: Int) -> Text {
@@ -73,16 +39,11 @@ test "whoever ends the song doesn't begin it again" {
   expect rounds(arrange(verses[0].plan, verses[0].tune), 3)
     == "Ada Bram Ada Cleo Bram Ada | Cleo Bram Ada Cleo Bram Ada | Cleo Bram Ada Cleo Bram Ada"
   expect rounds(song_on("a", "3"), 4) == "Ada | - | Ada | -"
-
-  song = song_on("a+b", "3 2 3")
-  expect rounds(song, 3) == "Ada Bram Ada | - Bram Ada | - Bram Ada"
-  expect obstacle_in(song.again(), 0, :ada) == :just_sang
+  expect rounds(song_on("a+b", "3 2 3"), 3) == "Ada Bram Ada | - Bram Ada | - Bram Ada"
 }
 
 test "the tune doesn't jump back to a first singer who is out of earshot, even after a gap" {
-  song = song_on("a+b+g", "3 1 4")
-  expect rounds(song, 3) == "Ada Bram Greta | - Bram Greta | - Bram Greta"
-  expect obstacle_in(song.again(), 0, :ada) == :cannot_hear(:greta)
+  expect rounds(song_on("a+b+g", "3 1 4"), 3) == "Ada Bram Greta | - Bram Greta | - Bram Greta"
   expect rounds(song_on("a+b+g", "3 1 4 7"), 2) == "Ada Bram Greta - | - Bram Greta -"
 }
 
@@ -149,7 +110,7 @@ test "five times through keep the rules as one song, and change only if they mus
         heard.extend(song.chain)
         if can_repeat { expect song.chain == first.chain }
         for at, voice in song.chain {
-          if voice is none { expect song.absences(at, Singer.all).size >= 2 }
+          if voice is none { expect absences(song, at, Singer.all).size >= 2 }
         }
       }
 

@@ -1,8 +1,9 @@
 // The sentences in which the page explains itself.
+import ./absence { Absence }
 import ./grid { Cell, cell_name }
 import ./puzzle { Lack }
 import ./singers { Singer }
-import ./song { Absence, Song }
+import ./song { Song }
 import ./village { Refusal, Village }
 
 pub fn refusal_text(refusal: Refusal) -> Text {
