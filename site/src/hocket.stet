@@ -1,7 +1,11 @@
 // Chooses who sings each note of a tune, so as to leave the fewest gaps.
 //
 // It works backward through the tune, noting how many gaps are still to come from each place that
-// the tune might be. Then it walks forward, and only takes steps that add nothing to that cost.
+// the tune might be. Then it goes forward, and only takes steps that add nothing to that cost.
+//
+// To look ahead, it works backward twice. The first pass finds how many gaps the next time through
+// must have, for each person who might be left with the tune. The second starts from those counts,
+// and uses them to break ties.
 import ./chain {
   Choir, Holder, gaps, has_fewest_gaps, has_rested_longer, holder_at, keeps_rules, keeps_rules_at,
   last_singer, left_by, lets_next_have, looks_ahead, spares_as_much, takes_turns,
@@ -10,14 +14,16 @@ import ./chain {
 import ./singers { Singer }
 import ./tune { Note }
 
-// The gaps in this time through, and then those in the next, which only break a tie.
-type Cost = (Int, Int)
+// A count of gaps. Costs compare by this time through, so the next only breaks a tie.
+data Cost { this_time: Int = 0, next_time: Int = 0 }
+
+Cost is Ordered
 
 // For each holder, the least that the rest of the tune can cost.
 type Outlook {
-  nobody: Cost = (0, 0),
-  winded: [Cost; 12] = [(0, 0); 12],
-  rested: [Cost; 12] = [(0, 0); 12],
+  nobody: Cost = Cost {},
+  winded: [Cost; 12] = [Cost {}; 12],
+  rested: [Cost; 12] = [Cost {}; 12],
 }
 
 pub fn best_chain(choir: Choir, notes: [Note]) -> List<Singer?> {
@@ -29,7 +35,7 @@ pub fn best_chain(choir: Choir, notes: [Note]) -> List<Singer?> {
 
   claim takes_turns(choir, notes, result, gaps(result))
 
-  walk(choir, notes, outlooks_of(choir, notes, Outlook {}))
+  cheapest_chain(choir, notes, outlooks_of(choir, notes, Outlook {}))
 }
 
 // The same for a tune that will go round again, where it matters who is left holding it.
@@ -41,25 +47,26 @@ pub fn best_chain_looking_ahead(choir: Choir, notes: [Note]) -> List<Singer?> {
 
   next_time = outlooks_of(choir, notes, Outlook {})
   proof outlook_foresees_next(choir, notes, next_time)
-  outlooks = outlooks_of(choir, notes, next_time[0].put_off())
-  chain = walk(choir, notes, outlooks)
+  outlooks = outlooks_of(choir, notes, next_time[0].as_next_time())
+  chain = cheapest_chain(choir, notes, outlooks)
 
   // A chain that's as good, and spares the next time as much, costs no more.
   prove every other: List<Singer?> {
     if keeps_rules(choir, notes, other)
         and gaps(other) <= gaps(chain)
         and spares_as_much(choir, notes, other, chain) {
-      prospect(choir, outlooks, other, notes.size) <= outlooks[0].cost_from(choir.holder)
+      prospect(choir, outlooks, other, notes.size) <= least_total(choir, outlooks)
     }
   } by {
-    prove lets_next_have(choir, notes, chain, outlooks[0].cost_from(choir.holder).1)
+    prove lets_next_have(choir, notes, chain, least_total(choir, outlooks).next_time)
   }
 
   chain
 }
 
-fn walk(choir: Choir, notes: [Note], outlooks: [Outlook]) -> List<Singer?> {
-  spec least = outlooks[0].cost_from(choir.holder)
+// Goes forward through the tune, and gives each note to someone who keeps the cost at its least.
+fn cheapest_chain(choir: Choir, notes: [Note], outlooks: [Outlook]) -> List<Singer?> {
+  spec least = least_total(choir, outlooks)
 
   proved require are_outlooks(choir, notes, outlooks, 0)
   proved require every outlook in outlooks { is_at_most(outlook, notes.size) }
@@ -77,7 +84,7 @@ fn walk(choir: Choir, notes: [Note], outlooks: [Outlook]) -> List<Singer?> {
   var chain = List<Singer?>(), holder = choir.holder
   for at, note in notes {
     invariant keeps_rules(choir, notes[..at], chain) and holder == holder_at(choir, chain, at)
-    invariant plus(gaps(chain), outlooks[at].cost_from(holder)) == least
+    invariant outlooks[at].cost_from(holder).total().plus_gaps(gaps(chain)) == least
 
     // No step so far has passed over anyone more rested.
     invariant every i in 0..at { is_fair_step(choir, notes, outlooks, chain[..i], chain[i]) }
@@ -139,7 +146,7 @@ fn outlooks_of(choir: Choir, notes: [Note], ending: Outlook) -> List<Outlook> {
 
 fn outlook_before(choir: Choir, note: Note, later: Outlook) -> Outlook {
   claim every holder: Holder {
-    is_least(choir, note, holder, later, result.cost_from(holder))
+    is_least(choir, note, holder, later, result.cost_from(holder).total())
   }
 
   var outlook = Outlook { nobody: least_cost(choir, note, :nobody, later) }
@@ -152,10 +159,10 @@ fn outlook_before(choir: Choir, note: Note, later: Outlook) -> Outlook {
 }
 
 fn least_cost(choir: Choir, note: Note, holder: Holder, later: Outlook) -> Cost {
-  claim is_least(choir, note, holder, later, result)
+  claim is_least(choir, note, holder, later, result.total())
 
-  (now, next) = later.cost_from(holder.after(none))
-  var least = (now + 1, next)
+  after_gap = later.cost_from(holder.after(none))
+  var least = Cost { ..after_gap, this_time: after_gap.this_time + 1 }
   for singer in choir.members {
     if may_sing(choir, note, holder, singer) {
       least = min(least, later.cost_from(:winded(singer)))
@@ -201,13 +208,15 @@ fn Outlook.cost_from(self, holder: Holder) -> Cost {
 }
 
 // The outlook at the end of one time through, if this is the one at the start of the next.
-fn Outlook.put_off(self) -> Outlook {
-  claim every holder: Holder { result.cost_from(holder) == (0, @cost_from(holder).0) }
+fn Outlook.as_next_time(self) -> Outlook {
+  claim every holder: Holder {
+    result.cost_from(holder) == Cost { next_time: @cost_from(holder).this_time }
+  }
 
-  var ending = Outlook { nobody: (0, @nobody.0) }
+  var ending = Outlook { nobody: Cost { next_time: @nobody.this_time } }
   for singer in Singer.all {
-    ending.winded[Int(singer)] = (0, @winded[Int(singer)].0)
-    ending.rested[Int(singer)] = (0, @rested[Int(singer)].0)
+    ending.winded[Int(singer)] = Cost { next_time: @winded[Int(singer)].this_time }
+    ending.rested[Int(singer)] = Cost { next_time: @rested[Int(singer)].this_time }
   }
 
   ending
@@ -215,7 +224,23 @@ fn Outlook.put_off(self) -> Outlook {
 
 // The rest of this file is the proof.
 
-spec fn plus(gap_count: Int, cost: (Int, Int)) -> (Int, Int) { (gap_count + cost.0, cost.1) }
+// A Cost whose counts have no limit, so that the proof can add to it freely.
+spec data Total { this_time: Int, next_time: Int }
+
+Total is Ordered
+
+spec fn Cost.total(self) -> Total { Total { this_time: @this_time, next_time: @next_time } }
+
+spec fn Total.plus_gaps(self, count: Int) -> Total {
+  Total { ..self, this_time: @this_time + count }
+}
+
+// What the first outlook promises for the whole tune.
+spec fn least_total(choir: Choir, outlooks: [Outlook]) -> Total {
+  require outlooks.size > 0
+
+  outlooks[0].cost_from(choir.holder).total()
+}
 
 spec fn is_allowed(choir: Choir, note: Note, holder: Holder, voice: Singer?) -> Bool {
   singer = voice else return true
@@ -224,22 +249,16 @@ spec fn is_allowed(choir: Choir, note: Note, holder: Holder, voice: Singer?) -> 
 
 // No count is larger than this, so none overflows.
 spec fn is_at_most(outlook: Outlook, most: Int) -> Bool {
-  every holder: Holder { outlook.cost_from(holder).0 <= most }
+  every holder: Holder { outlook.cost_from(holder).this_time <= most }
 }
 
 // The least cost from this note on, if it's given to `voice`.
-spec fn cost_after(holder: Holder, voice: Singer?, later: Outlook) -> (Int, Int) {
-  plus(if voice is none { 1 } else { 0 }, later.cost_from(holder.after(voice)))
+spec fn cost_after(holder: Holder, voice: Singer?, later: Outlook) -> Total {
+  later.cost_from(holder.after(voice)).total().plus_gaps(if voice is none { 1 } else { 0 })
 }
 
 // Some choice for this note leads to `cost`, and none leads to less.
-spec fn is_least(
-  choir: Choir,
-  note: Note,
-  holder: Holder,
-  later: Outlook,
-  cost: (Int, Int),
-) -> Bool {
+spec fn is_least(choir: Choir, note: Note, holder: Holder, later: Outlook, cost: Total) -> Bool {
   is_reached = cost == cost_after(holder, none, later) or any singer in choir.members {
     may_sing(choir, note, holder, singer) and cost == cost_after(holder, singer, later)
   }
@@ -272,7 +291,7 @@ spec fn are_outlooks(choir: Choir, notes: [Note], outlooks: [Outlook], start: In
 
   outlooks.size == notes.size + 1 and every at in start..notes.size {
     every holder: Holder {
-      is_least(choir, notes[at], holder, outlooks[at + 1], outlooks[at].cost_from(holder))
+      is_least(choir, notes[at], holder, outlooks[at + 1], outlooks[at].cost_from(holder).total())
     }
   }
 }
@@ -308,10 +327,10 @@ proof fn no_chain_does_better(
 }
 
 // The least that a chain can cost, if it begins as this one does before `at`.
-spec fn prospect(choir: Choir, outlooks: [Outlook], chain: [Singer?], at: Int) -> (Int, Int) {
+spec fn prospect(choir: Choir, outlooks: [Outlook], chain: [Singer?], at: Int) -> Total {
   require 0 <= at <= chain.size and at < outlooks.size
 
-  plus(gaps(chain[..at]), outlooks[at].cost_from(holder_at(choir, chain, at)))
+  outlooks[at].cost_from(holder_at(choir, chain, at)).total().plus_gaps(gaps(chain[..at]))
 }
 
 // This is `is_fair_turn`, among the chains that cost the least.
@@ -326,7 +345,7 @@ spec fn is_fair_step(
 
   every other: List<Singer?> {
     is_as_good = keeps_rules(choir, notes, other)
-      and prospect(choir, outlooks, other, notes.size) <= outlooks[0].cost_from(choir.holder)
+      and prospect(choir, outlooks, other, notes.size) <= least_total(choir, outlooks)
     if is_as_good and so_far.is_prefix_of(other) and other.get(so_far.size) is some(some(rival)) {
       voice is some(singer) and not has_rested_longer(so_far, rival, singer)
     }
@@ -343,11 +362,11 @@ proof fn turn_is_fair(
 ) {
   spec at = so_far.size
   spec holder = holder_at(choir, so_far, at)
-  spec least = outlooks[0].cost_from(choir.holder)
+  spec least = least_total(choir, outlooks)
 
   require are_outlooks(choir, notes, outlooks, 0) and at < notes.size
   require is_most_rested(choir, notes[at], holder, outlooks[at + 1], so_far, voice)
-  require plus(gaps(so_far), cost_after(holder, voice, outlooks[at + 1])) == least
+  require cost_after(holder, voice, outlooks[at + 1]).plus_gaps(gaps(so_far)) == least
 
   claim is_fair_step(choir, notes, outlooks, so_far, voice)
 
@@ -356,7 +375,7 @@ proof fn turn_is_fair(
         and so_far.is_prefix_of(other)
         and other[at] is some(rival) {
       is_allowed(choir, notes[at], holder, rival)
-        and plus(gaps(so_far), cost_after(holder, rival, outlooks[at + 1]))
+        and cost_after(holder, rival, outlooks[at + 1]).plus_gaps(gaps(so_far))
           <= prospect(choir, outlooks, other, notes.size)
     }
   } by {
@@ -373,17 +392,17 @@ proof fn outlook_foresees_next(choir: Choir, notes: [Note], outlooks: [Outlook])
   claim every chain: List<Singer?> {
     every most: Int {
       lets_next_have(choir, notes, chain, most)
-        == (outlooks[0].cost_from(holder_at(choir, chain, chain.size)).0 <= most)
+        == (outlooks[0].cost_from(holder_at(choir, chain, chain.size)).this_time <= most)
     }
   }
 
   prove every chain: List<Singer?> {
     every most: Int {
       lets_next_have(choir, notes, chain, most)
-        == (outlooks[0].cost_from(holder_at(choir, chain, chain.size)).0 <= most)
+        == (outlooks[0].cost_from(holder_at(choir, chain, chain.size)).this_time <= most)
     }
   } by {
-    next = walk(left_by(choir, chain), notes, outlooks)
-    prove gaps(next) == outlooks[0].cost_from(holder_at(choir, chain, chain.size)).0
+    next = cheapest_chain(left_by(choir, chain), notes, outlooks)
+    prove gaps(next) == outlooks[0].cost_from(holder_at(choir, chain, chain.size)).this_time
   }
 }
