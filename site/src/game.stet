@@ -3,7 +3,6 @@ import storage
 
 import ./composition { Revision }
 import ./grid { Cell, Plot }
-import ./postcard { Postcard }
 import ./progress { Progress }
 import ./puzzle { Puzzle }
 import ./rescue
@@ -109,7 +108,7 @@ pub fn start_over() {
 pub fn revise(revision: Revision) {
   change(green, trail => {
     var after = copy trail.now
-    if edit after.composition is some(composition) { composition.revise(revision) }
+    after.composition.revise(revision)
     trail.go_to(after, spell: if revision is :reword(_) | :retitle(_) { :typing } else { none })
   })
 }
@@ -118,7 +117,7 @@ pub fn end_typing() {
   if edit @trails.get(green.id) is some(trail) { trail.end_step() }
 }
 
-pub fn adopt(card: Postcard) { change(green, trail => trail.go_to(card.snapshot())) }
+pub fn adopt(shared: Snapshot) { change(green, trail => trail.go_to(shared)) }
 
 // Returns the verse's id, or fails with ShelfFull. A link's verse comes by way of rescue.stet.
 pub fn shelve(sent: Puzzle) -> Text { @saved.change(it => it.shelve(sent)) }

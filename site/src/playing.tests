@@ -4,7 +4,7 @@ import json
 import test_tabs { BrowserTab, css, open_blank_tab, open_tab }
 
 import ./progress { Progress }
-import ./samples { green_save }
+import ./samples { green_code, green_save }
 import ./singers { Singer }
 import ./speaker { Sound, Speaker }
 
@@ -102,7 +102,7 @@ pub fn solve_brook(tab: BrowserTab) {
 
 // Follows a link to the green that `green_save` makes.
 pub fn offer_link(tab: BrowserTab, row: Str, melody: Str) {
-  tab.visit("/#green-{green_save(row, melody).postcard().pack()}")
+  tab.visit("/#green-{green_code(green_save(row, melody))}")
 }
 
 // The address of the link that was last copied.

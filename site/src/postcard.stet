@@ -1,4 +1,4 @@
-// A green and its tune, packed into a few hundred letters that fit in a link.
+// A snapshot of the green, packed into a few hundred letters that fit in a link.
 import codec
 import json { Json }
 
@@ -10,32 +10,26 @@ import ./tune { parse_tune }
 import ./verses { green }
 import ./village { Site, Village }
 
-pub data Postcard { village: Village, composition: Composition, roses: List<Singer> = [] }
-
 // A link from before land could be shaped has none.
 data Packed { map: Text, composition: Composition, land: Text? = none, roses: List<Singer> = [] }
 
 Packed is Json
 
-pub fn Postcard.snapshot(self) -> Snapshot {
-  Snapshot { village: @village, composition: @composition, roses: @roses }
-}
-
-pub fn Postcard.pack(self) -> Text {
+pub fn pack(made: Snapshot) -> Text {
   packed = Packed {
-    map: write_plots(@village.plots),
-    composition: @composition,
-    land: write_land(@village.site.ground),
-    roses: @roses,
+    map: write_plots(made.village.plots),
+    composition: made.composition,
+    land: write_land(made.village.site.ground),
+    roses: made.roses,
   }
 
   codec.base64_url(json.encode(packed))
 }
 
 // Anyone can write a link, so this takes only what could have been built and composed here.
-pub fn unpack(code: Str) -> Postcard? {
-  claim if result is some(card) {
-    card.village.site == Site { ..green.start.site, ground: card.village.site.ground }
+pub fn unpack(code: Str) -> Snapshot? {
+  claim if result is some(made) {
+    made.village.site == Site { ..green.start.site, ground: made.village.site.ground }
   }
 
   bytes = try codec.from_base64_exact(code, codec.base64_url_safe)
@@ -48,5 +42,5 @@ pub fn unpack(code: Str) -> Postcard? {
   village = Village(site, try read_plots(map)) catch _ { return none }
   marked = housed(village.plots, roses)
   if marked.size != roses.size { return none }
-  Postcard { village, composition, roses: marked }
+  Snapshot { village, composition, roses: marked }
 }

@@ -9,21 +9,21 @@ test "a postcard unpacks to what was packed" (
   shapings: List<(Cell, Ground)>,
   roses: List<Singer>,
 ) {
-  var card = Postcard { village: green.start, composition: Composition {} }
+  var made = Snapshot { village: green.start, composition: Composition {} }
   for (cell, plot) in builds {
-    card.village.build(cell, plot) catch _ {}
+    made.village.build(cell, plot) catch _ {}
   }
 
   for (cell, ground) in shapings {
-    card.village.shape(cell, ground) catch _ {}
+    made.village.shape(cell, ground) catch _ {}
   }
 
-  card.roses = housed(card.village.plots, roses)
-  for revision in revisions { card.composition.revise(revision) }
-  expect unpack(card.pack()) == card
+  made.roses = housed(made.village.plots, roses)
+  for revision in revisions { made.composition.revise(revision) }
+  expect unpack(pack(made)) == made
 }
 
-fn forged(map: Str, melody: Str, words: Str) -> Postcard? {
+fn forged(map: Str, melody: Str, words: Str) -> Snapshot? {
   packed = Packed { map: map_of(map), composition: Composition { melody, words } }
   unpack(codec.base64_url(json.encode(packed)))
 }
@@ -39,7 +39,7 @@ test "a postcard that couldn't have been made here is refused" {
   expect unpack(each("", "!", "e30")) is none
 }
 
-fn forged_setting(land: Str, roses: List<Singer> = [], title: Str = "") -> Postcard? {
+fn forged_setting(land: Str, roses: List<Singer> = [], title: Str = "") -> Snapshot? {
   packed = Packed {
     map: map_of("a+*"),
     composition: Composition { title },

@@ -3,7 +3,6 @@ import json { Json }
 
 import ./composition { Composition }
 import ./drawing { read_land, read_plots, write_land, write_plots }
-import ./postcard { Postcard }
 import ./puzzle { Puzzle }
 import ./shelf { Shelf, is_friends }
 import ./singers { Singer }
@@ -61,8 +60,9 @@ pub fn Progress.keep(edit self, id: Str, village: Village) {
 }
 
 pub fn Progress.snapshot(self, verse: Verse) -> Snapshot {
-  if verse.id == green.id { return @postcard().snapshot() }
-  Snapshot { village: @village(verse), composition: none }
+  built = @village(verse)
+  if verse.id != green.id { return Snapshot { village: built } }
+  Snapshot { village: built, composition: @composition, roses: housed(built.plots, @roses) }
 }
 
 pub fn Progress.restore(edit self, verse: Verse, snapshot: Snapshot) {
@@ -70,10 +70,9 @@ pub fn Progress.restore(edit self, verse: Verse, snapshot: Snapshot) {
   spec site = snapshot.village.site
   spec fits = if is_green {
     site == Site { ..green.start.site, ground: site.ground }
-      and snapshot.composition is not none
       and snapshot.roses == housed(snapshot.village.plots, snapshot.roses)
   } else {
-    site == verse.start.site and snapshot.composition is none and snapshot.roses.is_empty()
+    site == verse.start.site and snapshot == Snapshot { village: snapshot.village }
   }
 
   // The snapshot comes back just as it was, and no other verse's work is touched.
@@ -85,16 +84,11 @@ pub fn Progress.restore(edit self, verse: Verse, snapshot: Snapshot) {
   claim if fits and not is_green { differs_only_in(verse.id, old self, self) }
 
   @keep(verse.id, snapshot.village)
-  if snapshot.composition is some(composition) {
-    @composition = composition
+  if verse.id == green.id {
+    @composition = snapshot.composition
     @land = write_land(snapshot.village.site.ground)
     @roses = snapshot.roses
   }
-}
-
-pub fn Progress.postcard(self) -> Postcard {
-  built = @village(green)
-  Postcard { village: built, composition: @composition, roses: housed(built.plots, @roses) }
 }
 
 pub fn Progress.has_own_green(self) -> Bool {

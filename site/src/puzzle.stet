@@ -2,8 +2,9 @@
 import unicode
 
 import ./grid { Cell, Plots, all_cells, bare_plots, cell_count }
-import ./postcard { Postcard, unpack }
+import ./postcard { pack, unpack }
 import ./singers { Singer }
+import ./snapshot { Snapshot }
 import ./song { Song, arrange }
 import ./tune { write_melody }
 import ./verses { Verse }
@@ -12,10 +13,10 @@ import ./village { Site, Village, is_lawful }
 pub const untitled = "A Friend's Verse"
 const spare_lanes = 4
 
-// The village on the card is the plan. Whoever wrote the link, it sings the tune whole.
-pub type Puzzle { pub readonly card: Postcard }
-  claim @card.composition.tune().size >= 2
-  claim arrange(@card.village.plots, @card.composition.tune()).is_whole()
+// The setter's green, whose village is the plan. Whoever wrote the link, it sings the tune whole.
+pub type Puzzle { pub readonly original: Snapshot }
+  claim @original.composition.tune().size >= 2
+  claim arrange(@original.village.plots, @original.composition.tune()).is_whole()
 
 pub type Lack = too_few_notes | gaps(Int)
 
@@ -28,27 +29,28 @@ pub fn lack_of(song: Song) -> Lack? {
 }
 
 // The code for a link.
-pub fn send(take card: Postcard) -> Text {
-  if is_blank(card.composition.title) { card.composition.title = untitled }
-  card.pack()
+pub fn send(take original: Snapshot) -> Text {
+  if is_blank(original.composition.title) { original.composition.title = untitled }
+  pack(original)
 }
 
 // Takes only what could have been sent from a green.
 pub fn receive(code: Str) -> Puzzle? {
-  var card = try unpack(code)
+  var original = try unpack(code)
 
   // This will be saved, so it mustn't keep whatever padding the melody came with.
-  card.composition.melody = write_melody(card.composition.tune())
-  if is_blank(card.composition.title) { return none }
-  if lack_of(arrange(card.village.plots, card.composition.tune())) is not none { return none }
-  Puzzle { card }
+  original.composition.melody = write_melody(original.composition.tune())
+  if is_blank(original.composition.title) { return none }
+  if lack_of(arrange(original.village.plots, original.composition.tune())) is not none {
+    return none
+  }
+
+  Puzzle { original }
 }
 
 fn is_blank(title: Str) -> Bool { unicode.trim(title).is_empty() }
 
-pub fn Puzzle.is_same(self, other: Puzzle) -> Bool {
-  @card.snapshot().is_like(other.card.snapshot())
-}
+pub fn Puzzle.is_same(self, other: Puzzle) -> Bool { @original.is_like(other.original) }
 
 // The plan keeps the rules of building with what the verse provides, and leaves no gaps.
 pub spec fn is_solvable(verse: Verse) -> Bool {
@@ -56,17 +58,17 @@ pub spec fn is_solvable(verse: Verse) -> Bool {
 }
 
 pub fn Puzzle.verse(self, id: Str) -> Verse {
-  claim result.id == id and result.plan == @card.village.plots
-  claim is_solvable(result) and result.par() == @card.village.lanes_laid()
+  claim result.id == id and result.plan == @original.village.plots
+  claim is_solvable(result) and result.par() == @original.village.lanes_laid()
 
   Verse {
     id,
-    title: @card.composition.title,
+    title: @original.composition.title,
     air: "a friend’s tune",
     advice: "Your friend’s village sang this with no gaps. Find a way of your own.",
-    tune: @card.composition.tune(),
-    start: as_found(@card.village, @card.roses),
-    plan: @card.village.plots,
+    tune: @original.composition.tune(),
+    start: as_found(@original.village, @original.roses),
+    plan: @original.village.plots,
   }
 }
 

@@ -1,5 +1,5 @@
 import ./grid { Plot, all_cells }
-import ./samples { brook, green_save, received, verse_code }
+import ./samples { brook, green_code, green_save, received, verse_code }
 import ./snapshot { Snapshot }
 import ./verses { green }
 import ./village { Ground }
@@ -10,7 +10,7 @@ test "whatever green is sent, its plan can be built a square at a time, and sing
   marked: List<Singer>,
 ) {
   // Nothing is built over the third row, so that the song is often whole.
-  var made = brook().postcard().snapshot()
+  var made = brook().snapshot(green)
   for (cell, plot) in builds {
     if cell / 11 != 2 {
       made.build(cell, plot) catch _ {}
@@ -22,9 +22,8 @@ test "whatever green is sent, its plan can be built a square at a time, and sing
   }
 
   for singer in marked { made.toggle_roses(singer) }
-  card = Postcard { ..brook().postcard(), village: made.village, roses: made.roses }
-  puzzle = receive(send(card))
-  expect (puzzle is not none) == arrange(made.village.plots, card.composition.tune()).is_whole()
+  puzzle = receive(send(made))
+  expect (puzzle is not none) == arrange(made.village.plots, made.composition.tune()).is_whole()
 
   verse = puzzle?.verse("any") else return
   var village = copy verse.start
@@ -38,7 +37,7 @@ test "a blank title is sent as A Friend's Verse, so a link that has one is forge
   var save = brook()
   save.composition.title = each("", "  ", "\u{a0}\u{3000}")
   expect received(save).verse("any").title == "A Friend's Verse"
-  expect receive(save.postcard().pack()) is none
+  expect receive(green_code(save)) is none
 }
 
 test "a link needs two notes and no gaps" {
@@ -49,19 +48,19 @@ test "a link needs two notes and no gaps" {
 
 test "a link can't have more lane or arches than a green" {
   (plot, room) = each((Plot.lane, 26), (Plot.arch, 5))
-  var card = brook().postcard()
-  card.village = Village(Site { ..card.village.site, lanes: 99, arches: 99 }, card.village.plots)
-  for cell in 39..39 + room { card.village.build(cell, plot) }
-  expect receive(send(card)) is not none
-  card.village.build(70, plot)
-  expect receive(send(card)) is none
+  var made = brook().snapshot(green)
+  made.village = Village(Site { ..made.village.site, lanes: 99, arches: 99 }, made.village.plots)
+  for cell in 39..39 + room { made.village.build(cell, plot) }
+  expect receive(send(made)) is not none
+  made.village.build(70, plot)
+  expect receive(send(made)) is none
 }
 
 test "two verses are the same only if title, land, tune, words, roses and plan all are" {
   var save = brook()
   first = received(save)
   save.composition.melody = "1:2   1 5:2 3"
-  expect received(save).is_same(first) and received(save).card == first.card
+  expect received(save).is_same(first) and received(save).original == first.original
   var village = save.village(green)
   match each(0..8) {
     0 => save.composition.title = "The brook"

@@ -2,6 +2,7 @@
 import ./composition { Composition }
 import ./drawing { read_plots, write_plots }
 import ./grid { Plots, cell_count, columns }
+import ./postcard { pack }
 import ./progress { Progress }
 import ./puzzle { Puzzle, receive, send }
 import ./song { Song, arrange }
@@ -57,8 +58,11 @@ pub fn brook() -> Progress {
   save
 }
 
-// The code in the link that Send as a verse gives for this save's green.
-pub fn verse_code(save: Progress) -> Text { send(save.postcard()) }
+// The code in the link that Share gives for this save's green.
+pub fn green_code(save: Progress) -> Text { pack(save.snapshot(green)) }
+
+// The code in the link that Send as a verse gives for it.
+pub fn verse_code(save: Progress) -> Text { send(save.snapshot(green)) }
 
 // The verse that a friend gets from that link.
 pub fn received(save: Progress) -> Puzzle {

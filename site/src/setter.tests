@@ -5,7 +5,7 @@ import ./playing {
   squares_of, stroke, voices, water,
 }
 import ./progress { Progress }
-import ./samples { brook, brook_code, green_save, shelf_save }
+import ./samples { brook, brook_code, green_code, green_save, shelf_save, verse_code }
 import ./speaker { Speaker }
 
 with test_tabs, Speaker = Ear {}
@@ -85,25 +85,25 @@ test "a link that's written by hand with a gap in its plan is refused, and chang
   tab = open_saved(shelf_save(1))
   before = saved_text(tab)
   forged = Progress { ..brook(), maps: green_save(".a++.h+d", "").maps }
-  tab.visit("/#verse-{forged.postcard().pack()}")
+  tab.visit("/#verse-{green_code(forged)}")
   expect tab.has_text(css(".toast"), "damaged") and heading(tab) == "Three Doors"
   expect saved_text(tab) == before
 }
 
 test "leaving for a verse that differs only in its title ends the song, and finishes neither" {
-  var card = brook().postcard()
-  card.roses = [:ada, :hugo]
+  var save = brook()
+  save.roses = [:ada, :hugo]
   tab = open_tab("/")
   for title in ["One", "Two"] {
-    card.composition.title = title
-    tab.visit("/#verse-{card.pack()}")
+    save.composition.title = title
+    tab.visit("/#verse-{verse_code(save)}")
     stroke(tab, "C3 E3")
   }
 
   tab.click("Sing")
   wait(500ms)
-  card.composition.title = "One"
-  tab.visit("/#verse-{card.pack()}")
+  save.composition.title = "One"
+  tab.visit("/#verse-{verse_code(save)}")
   expect heading(tab) == "One" and Speaker.hush.calls.size == 1
   wait(3s)
   expect tab.count(css(".applause")) == 0 and tab.has_text(css(".onward"), "hear it through")

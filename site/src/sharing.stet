@@ -7,9 +7,10 @@ import widgets/toasts
 
 import ./game
 import ./journey
-import ./postcard { Postcard, unpack }
+import ./postcard { pack, unpack }
 import ./puzzle { Puzzle, receive, send }
 import ./rescue { shelve_and_watch }
+import ./snapshot { Snapshot }
 import ./turns { in_turn }
 import ./verses { green }
 
@@ -35,14 +36,14 @@ action copy_link(fragment: Text, subject: Text, purpose: Text) {
 
 fn share() {
   copy_link(
-    "{green_mark}{game.progress.postcard().pack()}",
+    "{green_mark}{pack(game.progress.snapshot(green))}",
     "your green and its tune",
     "share your green",
   )
 }
 
 pub fn send_verse() {
-  copy_link("{verse_mark}{send(game.progress.postcard())}", "your verse", "send your verse")
+  copy_link("{verse_mark}{send(game.progress.snapshot(green))}", "your verse", "send your verse")
 }
 
 pub view ShareButton() {
@@ -65,7 +66,7 @@ pub view LinkOpener() {
 
     fragment = router.fragment()
     if fragment.strip_prefix(green_mark) is some(code) {
-      await open_postcard(code)
+      await open_green(code)
     } else {
       open_verse(fragment.strip_prefix(verse_mark) else return)
     }
@@ -78,20 +79,20 @@ pub view LinkOpener() {
   }
 }
 
-fn open_postcard(code: Str) {
-  card = unpack(code) else {
+fn open_green(code: Str) {
+  shared = unpack(code) else {
     toasts.show("That link is damaged, so its village can’t be opened.", kind: :error)
     return
   }
 
-  if game.progress.has_own_green() and not game.progress.snapshot(green).is_like(card.snapshot()) {
+  if game.progress.has_own_green() and not game.progress.snapshot(green).is_like(shared) {
     detail = "It will take the place of your own green and its tune. Undo brings your own back, until a reload."
     if not await dialog.confirm("Open the shared village?", detail: detail, accept: "Open it") {
       return
     }
   }
 
-  deliver(:green(card))
+  deliver(:green(shared))
 }
 
 fn open_verse(code: Str) {
@@ -103,15 +104,15 @@ fn open_verse(code: Str) {
   deliver(:verse(sent))
 }
 
-type Delivery = green(Postcard) | verse(Puzzle)
+type Delivery = green(Snapshot) | verse(Puzzle)
 
 // This is an action so that a link which is waiting for its turn isn't stopped by the next one.
 action deliver(delivery: Delivery) {
   overlap if running
 
   await in_turn(() => match delivery {
-    :green(card) => {
-      game.adopt(card)
+    :green(shared) => {
+      game.adopt(shared)
       journey.go_to(green.id)
     }
     :verse(sent) => if shelve_and_watch(sent, game.verse.id) is some(id) { journey.go_to(id) }

@@ -5,7 +5,7 @@ import ./playing {
   Ear, address_of, copied_address, house, lanes, notes, offer_link, open_saved, roses, stroke,
   trees, use_tool, voices, water,
 }
-import ./samples { brook, green_save, map_of }
+import ./samples { brook, green_code, green_save, map_of }
 import ./speaker { Speaker }
 
 with test_tabs, Speaker = Ear {}
@@ -130,7 +130,7 @@ test "a link brings land, roses and a title in one step, and asks before it fell
   tab = open_tab("/")
   for button in ["The Green", "Set"] { tab.click(button) }
   use_tool(tab, "Tree", "H6")
-  tab.visit("/#green-{brook().postcard().pack()}")
+  tab.visit("/#green-{green_code(brook())}")
   tab.click("Open it")
   expect water(tab) == "D2 D3 D4 F4" and trees(tab) == "A1 K1 A7 K7"
   expect roses(tab) == "Ada" and tab.value("Title") == "The Brook"

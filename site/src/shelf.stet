@@ -1,6 +1,7 @@
 // The verses that friends have sent.
 import json { Json }
 
+import ./postcard { pack }
 import ./puzzle { Puzzle, is_solvable, receive }
 import ./verses { Verse }
 
@@ -65,7 +66,7 @@ pub fn Shelf.add(edit self, sent: Puzzle) -> Text {
     @last_number += 1
     id = id_for(@last_number)
     if not @codes.has(id) {
-      @codes[id] = sent.card.pack()
+      @codes[id] = pack(sent.original)
       return id
     }
   }

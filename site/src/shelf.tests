@@ -55,7 +55,7 @@ test "a saved verse can't take the place of the green or of one of the seven" {
 test "a new verse gets nothing of another's, though the save has lost count" {
   var save = shelf_save(1)
   save.shelf.last_number = 0
-  save.keep("friend 2", brook().postcard().village)
+  save.keep("friend 2", brook().village(green))
   _ = save.record("friend 2", 4)
   _ = save.shelve(brook_received("New"))
   verse = save.shelf.verses()[1]

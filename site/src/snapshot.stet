@@ -1,19 +1,25 @@
-// All that the player has made of a verse, which is what a step of its history holds.
+// All that the player has made of a verse, which is what a step of its history holds. A link
+// holds one of the green.
 import ./composition { Composition }
 import ./grid { Cell, Plot, Plots }
 import ./singers { Singer }
 import ./village { Village }
 
-// Only the green has a composition, or roses. Those go by singer, so they move with a cottage.
-pub data Snapshot { village: Village, composition: Composition?, roses: List<Singer> = [] }
+// Only on the green does the player compose or plant roses, so elsewhere those stay empty. Roses go
+// by singer, so they move with a cottage.
+pub data Snapshot {
+  village: Village,
+  composition: Composition = Composition { melody: "", words: "" },
+  roses: List<Singer> = [],
+}
 
 // A melody can be written in more than one way, so `==` would see changes that a player doesn't.
 pub fn Snapshot.is_like(self, other: Snapshot) -> Bool {
   @village == other.village
     and @roses == other.roses
-    and @composition?.tune() == other.composition?.tune()
-    and @composition?.words == other.composition?.words
-    and @composition?.title == other.composition?.title
+    and @composition.tune() == other.composition.tune()
+    and @composition.words == other.composition.words
+    and @composition.title == other.composition.title
 }
 
 // Those of `singers` who have a cottage, once each and always in the same order.
