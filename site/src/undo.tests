@@ -1,21 +1,67 @@
-// Undo and Redo on the green, where building and composing share one history.
+// Undo and Redo, as the player meets them. trail.tests has the history by itself.
 import random
 import test_tabs { BrowserTab, css, open_tab }
 
 import ./playing {
-  Ear, house, lanes, lengths, notes, open_composer, open_saved, point, read_save, stroke, use_tool,
-  write_save,
+  Ear, address_of, house, lanes, lengths, notes, offer_link, open_composer, open_saved, point,
+  read_save, stroke, use_tool, write_save,
 }
-import ./samples { green_save }
+import ./progress { Progress }
+import ./samples { brook, green_save }
 import ./singers { Singer }
 import ./speaker { Speaker }
 import ./tune { Syllable }
+import ./verses { green }
 import ./village { Village }
 
 with test_tabs, Speaker = Ear {}
 
 const twinkle = "do do sol sol la la sol fa fa mi mi re re do"
 const twinkle_words = "Twin-kle, twin-kle, lit-tle star, how I won-der what you are."
+
+// What makes one step.
+
+test "a whole drag is one step to undo, and a refusal is none" {
+  tab = open_tab("/")
+  stroke(tab, "F4 G4 H4")
+  house(tab, "Bram", "I4")
+  stroke(tab, "A1")
+  tab.click("Undo")
+  expect address_of(tab, "Bram") == "" and lanes(tab) == "F4 G4 H4"
+  tab.press("ctrl+z")
+  expect lanes(tab) == "" and tab.is_disabled("Undo")
+  tab.click("Redo")
+  expect lanes(tab) == "F4 G4 H4"
+}
+
+test "starting over can be undone" {
+  tab = open_tab("/")
+  stroke(tab, "F4 G4")
+  tab.click("Start over")
+  expect lanes(tab) == "" and tab.is_disabled("Start over")
+  tab.click("Undo")
+  expect lanes(tab) == "F4 G4"
+}
+
+test "undoing in the middle of a drag ends the drag" {
+  tab = open_tab("/")
+  point(tab, "F4")
+  tab.pointer_down()
+  point(tab, "G4")
+  tab.press("ctrl+z")
+  point(tab, "H4")
+  tab.pointer_up()
+  expect lanes(tab) == ""
+}
+
+test "starting over can still be undone after a click on the open verse" {
+  tab = open_tab("/")
+  stroke(tab, "F4 G4")
+  tab.click("Start over")
+  tab.click("Verse 1")
+  tab.press("ctrl+z")
+  expect lanes(tab) == "F4 G4"
+}
 
 test "Undo brings back a note that was removed, and only then takes up the lane" {
   tab = open_composer()
@@ -73,6 +119,8 @@ test "so does closing Compose with a tap that leaves the focus in the field, as 
   expect tab.value("Words") == "One"
 }
 
+// The keys, in a field and out of one.
+
 test "inside the field, Ctrl+Z changes only the words" {
   tab = open_composer()
   stroke(tab, "C3")
@@ -94,6 +142,70 @@ test "Ctrl+Z brings back the only note, though its Remove went dim under the foc
   tab.press("ctrl+z")
   expect notes(tab) == "re"
 }
+
+// The browser still has " oops" to redo in Words, and the page has the lane at C5.
+fn undo_typing_and_lane() -> BrowserTab {
+  var save = brook()
+  save.composition.words = "la la"
+  tab = open_saved(save)
+  tab.click("Compose")
+  tab.focus("Words")
+  for key in ["ctrl+end", "space", "o", "o", "p", "s"] { tab.press(key) }
+  expect tab.value("Words") == "la la oops"
+  for _ in 0..5 {
+    if tab.value("Words") != "la la" { tab.press("ctrl+z") }
+  }
+
+  stroke(tab, "C5")
+  tab.press("ctrl+z")
+  expect tab.value("Words") == "la la" and lanes(tab) == "C3 D3 E3 G3"
+  tab
+}
+
+test "Ctrl+Y redoes a lane, and not typing that was taken back earlier" {
+  tab = undo_typing_and_lane()
+  for _ in 0..2 {
+    tab.press("ctrl+y")
+    expect lanes(tab) == "C3 D3 E3 G3 C5" and tab.value("Words") == "la la"
+  }
+}
+
+test "wherever the focus is outside a field, no key for Undo or Redo reaches the words" {
+  set_time_limit(180s)
+  place = each("Village map", "Add re", "Repeat", "Compose", "How to play")
+  tab = undo_typing_and_lane()
+  tab.focus(place)
+  is_in_dialog = place == "How to play"
+  if is_in_dialog { tab.press("enter") }
+  for redo in ["ctrl+shift+z", "ctrl+y", "meta+shift+z", "meta+y"] {
+    for (keys, has_lane) in [(redo, true), ("ctrl+z", false)] {
+      // The second press has nothing to undo or redo but for the typing, which came to nothing.
+      for _ in 0..2 { tab.press(keys) }
+      expect tab.texts(css(".word")) == ["la", "la", "sol", "mi"]
+      expect tab.value(css("textarea")) == "la la"
+      expect tab.count(css(".lane[data-square=C5]"))
+        == if has_lane and not is_in_dialog { 1 } else { 0 }
+    }
+  }
+}
+
+test "inside a field, Ctrl+Y is the field's own" {
+  (desk, field) = each(("Compose", "Words"), ("Set", "Title"))
+  tab = open_saved(brook())
+  tab.click(desk)
+  stroke(tab, "C5")
+  tab.press("ctrl+z")
+  tab.press_in(field, "ctrl+y")
+  expect lanes(tab) == "C3 D3 E3 G3" and tab.is_enabled("Redo")
+  tab.press("o")
+  typed = tab.value(field)
+  tab.press("ctrl+z")
+  expect tab.value(field) != typed
+  tab.press("ctrl+y")
+  expect tab.value(field) == typed
+}
+
+// A whole history, and how long it lasts.
 
 // Everything that a player can do to the green. Some of it often changes nothing.
 type Deed =
@@ -204,6 +316,72 @@ test "whatever is done to the green, Undo and Redo go through each change to it 
   }
 
   expect tab.is_disabled("Undo")
+}
+
+// Whatever a player can do that leaves the green as it is.
+type Detour =
+  | reopen
+  | build_in_a_verse
+  | look_at_words
+  | open_own_link
+  | open_link_with_melody_respelled
+  | decline_link
+  | look_in_other_tab
+  | build_a_verse_in_other_tab
+  | look_at_words_in_other_tab
+
+fn go_by(tab: BrowserTab, detour: Detour) {
+  match detour {
+    :reopen => tab.click("The Green")
+    :build_in_a_verse => build_in_a_verse(tab)
+    :look_at_words => look_at_words(tab)
+    :open_own_link => {
+      tab.click("Share")
+      tab.visit("/#{tab.copied()?.cut('#').1 else panic("no link was copied")}")
+    }
+    :open_link_with_melody_respelled => offer_link(tab, "", "1:2")
+    :decline_link => {
+      offer_link(tab, "+++", "5")
+      tab.click("Cancel")
+    }
+    :look_in_other_tab => open_tab("/").click("Verse 1")
+    :build_a_verse_in_other_tab => build_in_a_verse(open_tab("/"))
+    :look_at_words_in_other_tab => look_at_words(open_tab("/"))
+  }
+}
+
+fn build_in_a_verse(tab: BrowserTab) {
+  tab.click("Verse 1")
+  stroke(tab, "F4")
+  tab.click("The Green")
+}
+
+fn look_at_words(tab: BrowserTab) {
+  for target in ["Compose", "Words", "Build"] { tab.click(target) }
+}
+
+test "Undo and Redo last for as long as nothing else changes the green" {
+  set_time_limit(120s)
+  detour = Detour.all[each(0..Detour.all.size)]
+  tab = open_saved(green_save("a+b", "1"))
+  tab.click("Start over")
+  stroke(tab, "H2")
+  tab.click("Undo")
+
+  go_by(tab, detour)
+  tab.press("ctrl+shift+z")
+  expect lanes(tab) == "H2"
+  for _ in 0..2 { tab.press("ctrl+z") }
+  expect lanes(tab) == "B3" and address_of(tab, "Bram") == "C3" and tab.is_disabled("Undo")
+}
+
+// Changes from another tab.
+
+test "undo never erases what another tab has built" {
+  tab = open_tab("/")
+  stroke(tab, "F4")
+  stroke(open_tab("/"), "G4")
+  expect tab.is_disabled("Undo") and lanes(tab) == "F4 G4"
 }
 
 test "another tab drops the green's history by changing the green, and not by building a verse" {
