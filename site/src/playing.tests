@@ -1,7 +1,7 @@
 // Steps and questions that the page tests share. Squares go by their names, such as "E4". The saves
 // to open a page on are in samples.tests.
 import json
-import test_tabs { BrowserTab, css, open_blank_tab, open_tab }
+import test_tabs { BrowserTab, css, open_blank_tab, open_tab, wait }
 
 import ./progress { Progress }
 import ./samples { green_code, green_save }
@@ -16,6 +16,24 @@ pub Ear is Speaker {
   fn play(self, _sound: Sound, _delay: Duration) {}
   fn take_back_voice(self) {}
   fn hush(self) {}
+}
+
+// What the speaker has been asked to play, leaving out the noise of building.
+pub fn heard() -> Text {
+  Speaker.play.calls
+    .filter_map(call => match call.args.sound {
+      :voice(it) => "{it.singer.title}:{it.syllable.note.label}:{it.time.ms()}"
+      :chime(note) => "{note.label}"
+      :knock => none
+    })
+    .join(" ")
+}
+
+// Who has been asked to sing.
+pub fn singers_heard() -> Text {
+  Speaker.play.calls
+    .filter_map(call => if call.args.sound is :voice(it) { "{it.singer.title}" } else { none })
+    .join(" ")
 }
 
 const save_key = "progress"
@@ -98,6 +116,13 @@ pub fn solve_brook(tab: BrowserTab) {
   house(tab, "Hugo", "B5")
   stroke(tab, "B4")
   stroke(tab, "G6 J6")
+}
+
+// Presses Sing, and waits until the first note sounds.
+pub fn start_singing(tab: BrowserTab) {
+  tab.set_frame_rate(4)
+  tab.click("Sing")
+  wait(190ms)
 }
 
 // Follows a link to the green that `green_save` makes.
