@@ -1,6 +1,6 @@
 import test_tabs { css, open_tab, wait }
 
-import ./playing { Ear, house, open_saved }
+import ./playing { open_saved }
 import ./samples { brook, brook_code, planned_save }
 
 with test_tabs
@@ -23,22 +23,6 @@ test "the help opens and closes" {
   expect tab.is_visible("How the village sings") and tab.is_visible("Going round again")
   tab.press("escape")
   expect not tab.is_visible("How the village sings")
-}
-
-test "the page fits a phone, where the score follows the song" with Speaker = Ear {} {
-  tab = open_tab("/")
-  tab.resize(360, 740)
-  tab.click("The Green")
-  house(tab, "Ada", "C3")
-  expect not tab.overflows_horizontally(css("html"))
-
-  tab.set_reduced_motion(true)
-  tab.click("Hear the tune")
-  for time in [500ms, 5s] {
-    wait(time)
-    note = tab.bounding_box(css(".now"))
-    expect note.x >= 0.0 and note.x + note.width <= 360.0
-  }
 }
 
 // This uses the real speaker, so it would also catch a mistake in setting up the browser's sound.

@@ -1,7 +1,8 @@
-import test_tabs { BrowserTab, css, wait }
+// What fits on a phone. map.tests has how the map behaves under a finger.
+import test_tabs { BrowserTab, css, open_tab, wait }
 
 import ./playing {
-  Ear, Screen, address_of, copied_address, heading, open_saved, roses, water, x_of, y_of,
+  Ear, Screen, address_of, copied_address, heading, house, open_saved, roses, water, x_of, y_of,
 }
 import ./progress { Progress }
 import ./samples { brook, green_save, map_of, received, unlocked_save }
@@ -49,6 +50,22 @@ test "on a phone, the map, the tools, every singer, Sing, Repeat and the count f
     tab.scroll_by(css("#map"), 0.0, 75.0)
     wait(500ms)
     expect_all_in_sight(tab, 12)
+  }
+}
+
+test "the page fits a phone, where the score follows the song" {
+  tab = open_tab("/")
+  tab.resize(360, 740)
+  tab.click("The Green")
+  house(tab, "Ada", "C3")
+  expect not tab.overflows_horizontally(css("html"))
+
+  tab.set_reduced_motion(true)
+  tab.click("Hear the tune")
+  for time in [500ms, 5s] {
+    wait(time)
+    note = tab.bounding_box(css(".now"))
+    expect note.x >= 0.0 and note.x + note.width <= 360.0
   }
 }
 
