@@ -43,11 +43,11 @@ const tests = {
     await assertWrittenOut(open, { map: "a", melody: "3" }, 5, [[0, repeat], [2000, repeat]]);
   },
 
-  async "turned off at the last moment, the last note is whole and nothing follows it"(open) {
+  async "with Repeat turned off at the last moment, the last note is whole and nothing follows it"(open) {
     for (const early of [150, 10]) await assertWrittenOut(open, duet, 1, [[0, repeat], [join - early, repeat]]);
   },
 
-  async "turned on at the last moment, or off and on again, the first note comes once and on the beat"(open) {
+  async "with Repeat turned on at the last moment, or off and on again, the first note comes once and on the beat"(open) {
     for (const times of [[join - 10], [0, join - 150, join - 110], [join - 150, join - 110, join - 70]]) {
       await assertWrittenOut(open, duet, 2, [...times, join + 100].map((time) => [time, repeat]));
     }

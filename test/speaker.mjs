@@ -191,7 +191,7 @@ const tests = {
     }
   },
 
-  async "building knocks"(open) {
+  async "building is heard as a knock"(open) {
     const recording = await record(open, duet, async ({ click, wait }) => {
       await wait(200);
       await click("#map");
@@ -260,7 +260,7 @@ const tests = {
     assert.equal(transcribe(recording, lead, 7), "do do sol sol - do do");
   },
 
-  async "nor after an echoed la, at which the walls ring loudest"(open) {
+  async "no note is heard in the shortest gap after an echoed la, at which the walls ring loudest"(open) {
     const recording = await singThrough(open, { map: "...a*f", melody: "1 6 6:1 1" });
     assert.equal(transcribe(recording, lead, 7), "do do la la - do do");
   },

@@ -45,7 +45,7 @@ test "clicking and typing at random never breaks the page" {
   open_saved(planned_save(each(1, 7))).run_random_steps(60)
 }
 
-test "nor does it under Set, or in a friend's verse" {
+test "clicking and typing at random under Set, or in a friend's verse, never breaks the page" {
   set_time_limit(120s)
   tab = open_saved(brook())
   tab.click("Set")

@@ -1,4 +1,4 @@
-test "what's written reads back the same" (plots: Plots) {
+test "a map that's written reads back the same" (plots: Plots) {
   expect read_plots(write_plots(plots)) == plots
 }
 
@@ -7,7 +7,9 @@ test "a drawing of the wrong size, or with an unknown mark, isn't read" {
   expect read_plots("z" + ".".repeat(76)) is none
 }
 
-test "land reads back the same" (land: Land) { expect read_land(write_land(land)) == land }
+test "land that's written reads back the same" (land: Land) {
+  expect read_land(write_land(land)) == land
+}
 
 test "land of the wrong size, or with something built on it, isn't read" {
   expect read_land("~".repeat(each(0, 76, 78))) is none

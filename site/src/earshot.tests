@@ -16,7 +16,7 @@ test "a voice crosses three squares of lane, but not four, and never the grass" 
   expect way("a+ ..+b") is none
 }
 
-test "each arch gives it three squares more" {
+test "each arch gives a voice three squares more" {
   expect way("a+++*+++b") is not none
   expect way("a+*+++*+++b") is not none
   expect way("a++++*+b") is none

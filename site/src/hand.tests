@@ -71,7 +71,7 @@ test "a second finger is ignored, and an interrupted touch builds nothing" {
   expect lanes(tab) == "C2 D2"
 }
 
-test "the keys build too" {
+test "Enter builds on the map, and Delete clears" {
   tab = open_tab("/")
   tab.press_in("Village map", "right")
   tab.press("enter")

@@ -94,7 +94,7 @@ test "trying every chain finds none with fewer gaps" (pairs: [(Singer, Singer)],
   expect found == slowly_fewest(choir, tune, none, false)
 }
 
-test "nor does it when someone has the tune already" (
+test "when someone has the tune already, trying every chain finds none with fewer gaps" (
   pairs: [(Singer, Singer)],
   tune: [Note; 8],
   was_gap: Bool,

@@ -88,7 +88,7 @@ test "a drag that fills the last gap lays only what was drawn, and earns the sta
   expect tab.has_text(css(".applause"), "has its star")
 }
 
-test "a longer one stays in its row" {
+test "a drag that goes on after filling the last gap stays in its row" {
   set_time_limit(120s)
   screen = tall_screens[each(0..tall_screens.size)]
   tab = open_saved(Progress {}, screen: screen)
@@ -139,7 +139,7 @@ test "with any tool, on any screen, the map stays where it is while gaps come an
   expect water(tab) == "F4 E6 F6"
 }
 
-test "nor is it moved by a hint's button, a song that goes round, another tab or a key that scrolls" {
+test "a pressed map isn't moved by Hint's button, Repeat, another tab or a key that scrolls" {
   set_time_limit(300s)
   screen = Screen { width: each(360, 800, 900), height: 900, is_touched: false }
   tab = open_saved(Progress {}, screen: screen)
@@ -281,7 +281,7 @@ test "all round the edge of the squares, a swipe from outside scrolls, and one f
   }
 }
 
-test "a tap on the woods still puts the cursor away" {
+test "a tap on the woods puts the cursor away" {
   tab = open_saved(Progress {}, screen: sideways[0])
   scroll_to_map(tab)
   draw(tab, sideways[0], "E4")

@@ -50,7 +50,7 @@ fn forged_setting(land: Str, roses: List<Singer> = [], title: Str = "") -> Snaps
   unpack(codec.base64_url(json.encode(packed)))
 }
 
-test "so is one with land, roses or a title that couldn't" {
+test "a postcard with land, roses or a title that couldn't have been made here is refused" {
   expect forged_setting(".~.^", roses: [:ada], title: "歌".repeat(30)) is not none
   expect forged_setting(each("~", "^", ".^", "..~", "...?", ".".repeat(78))) is none
   expect forged_setting("", roses: [:ada, each(Singer.ada, Singer.bram)]) is none

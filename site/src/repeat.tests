@@ -87,7 +87,7 @@ test "Repeat counts as it stands when the last note ends, however late it's swit
   expect Speaker.play.calls.size - Speaker.take_back_voice.calls.size == (if is_on { 5 } else { 4 })
 }
 
-test "if the next time would begin with a gap, switching off late takes no voice back" {
+test "if the next time would begin with a gap, switching Repeat off late takes no voice back" {
   tab = open_saved(green_save(".a", "5 3"))
   tab.click("Repeat")
   start_singing(tab)
@@ -97,7 +97,7 @@ test "if the next time would begin with a gap, switching off late takes no voice
   expect tab.is_visible("Sing") and Speaker.take_back_voice.calls.is_empty()
 }
 
-test "a gap comes round with the song" {
+test "with Repeat on, a gap comes round with the song" {
   tab = open_saved(green_save(".a+b", "3 5 2"))
   tab.click("Repeat")
   start_singing(tab)
@@ -132,7 +132,7 @@ test "Repeat is only this tab's, lasts from verse to verse, and leaves the bells
   expect not tab.is_checked("Repeat")
 }
 
-test "the keys still work while the switch has the focus" {
+test "the keys work while the Repeat switch has the focus" {
   tab = open_saved(brook())
   tab.click("Repeat")
   expect tab.is_focused("Repeat")

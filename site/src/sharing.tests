@@ -20,7 +20,7 @@ fn shared_address(tab: BrowserTab) -> Text {
   copied_address(tab)
 }
 
-test "a friend who opens the link gets the green and its tune" {
+test "a friend who opens a Share link gets the green and its tune" {
   friend = open_tab(shared_address(open_tab("/")), browser: "friend")
   expect address_of(friend, "Hugo") == "C3"
   expect friend.texts(css(".word"))[..4] == ["Hel-", "lo", "♪", "sol"]
@@ -40,7 +40,7 @@ test "a friend's own green is replaced only if they agree" {
   expect lanes(friend) == "" and address_of(friend, "Hugo") == "C3"
 }
 
-test "so is a friend's own tune, though they've built nothing" {
+test "a friend's own tune is replaced only if they agree, though they've built nothing" {
   address = shared_address(open_tab("/"))
   friend = open_tab("/", browser: "friend")
   friend.click("The Green")
@@ -138,7 +138,7 @@ test "a link brings land, roses and a title in one step, and asks before it fell
   expect water(tab) == "F4" and trees(tab) == "A1 K1 H6 A7 K7" and tab.value("Title") == ""
 }
 
-test "a link from before there were any has the four trees and the pond, and no roses or title" {
+test "a link from before land could be shaped has the four trees and the pond, and no roses or title" {
   tab = open_saved(brook())
   packed = `{"map":"` + map_of(".a+") + `","composition":{"melody":"1","words":"O"}}`
   tab.visit("/#green-{codec.base64_url(packed)}")

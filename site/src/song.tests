@@ -57,7 +57,7 @@ test "the village looks ahead, so that a gap which it can avoid doesn't come rou
     == "Hugo Ada Cleo Hugo | - Ada Cleo Ada | Hugo Ada Cleo Ada | Hugo Ada Cleo Ada"
 }
 
-test "it does so even where a gap now would have spared more later" {
+test "the village looks ahead even where a gap now would have spared more later" {
   expect rounds(song_on(". ..d+f ...+ .l++e", "5 3 5 5 5 6 6"), 6).split_text(" | ").list() == [
     "Finn Dov Finn Dov Finn Edie Lark", "- - - - - Lark Edie",
     "Finn Dov Finn Dov Finn Edie Finn", "Dov - Dov Finn Dov Finn Edie",

@@ -108,7 +108,7 @@ test "leaving the field ends a spell of typing" {
   expect tab.value("Words") == "One"
 }
 
-test "so does closing Compose with a tap that leaves the focus in the field, as on an iPhone" {
+test "closing Compose ends a spell of typing, though the focus stays in the field on an iPhone" {
   tab = open_composer()
   for words in ["One", "Two"] {
     tab.type("Words", words)
@@ -121,7 +121,7 @@ test "so does closing Compose with a tap that leaves the focus in the field, as 
 
 // The keys, in a field and out of one.
 
-test "inside the field, Ctrl+Z changes only the words" {
+test "inside Words, Ctrl+Z changes only the words" {
   tab = open_composer()
   stroke(tab, "C3")
   tab.click("Remove")
